@@ -1,0 +1,46 @@
+const notched: List<Point> = [xy(0, 0), xy(5, 5), xy(10, 0), xy(10, 10), xy(0, 10)]
+
+expect area(notched) == 75.0
+expect area(notched.reversed()) == -75.0
+expect encloses(notched, xy(5, 7)) and encloses(notched, xy(1, 5))
+expect not encloses(notched, xy(5, 2)) and not encloses(notched, xy(-1, 5))
+expect outward(notched, 3) == xy(5, 5)
+expect bounds(notched) == Bounds { left: 0, top: 0, right: 10, bottom: 10 }
+expect edge(notched, 3).distance_to(xy(4, 13)) == 3.0
+expect edge(notched, 3).distance_to(xy(13, 14)) == 5.0
+
+// On so small a grid, segments often touch, overlap or have no length.
+type Coordinate = Int where 0 <= it <= 3
+type Spot = (Coordinate, Coordinate)
+
+fn between(a: Spot, b: Spot) -> Segment {
+  Segment { from: xy(F64(a.0), F64(a.1)), to: xy(F64(b.0), F64(b.1)) }
+}
+
+// Walks from a to b in whole numbers. On this grid, segments can only meet at a fraction of the way
+// whose denominator is at most 18.
+fn walks_onto(a: Spot, b: Spot, c: Spot, d: Spot) -> Bool {
+  for parts in 1..=18 {
+    for step in 0..=parts {
+      (x, y) = (a.0 * (parts - step) + b.0 * step, a.1 * (parts - step) + b.1 * step)
+      (cx, cy, dx, dy) = (c.0 * parts - x, c.1 * parts - y, d.0 * parts - x, d.1 * parts - y)
+      if cx * dy == cy * dx and cx * dx + cy * dy <= 0 { return true }
+    }
+  }
+
+  false
+}
+
+test "segments meet just when a walk along one lands on the other" (
+  a: Spot,
+  b: Spot,
+  c: Spot,
+  d: Spot,
+) {
+  expect between(a, b).meets(between(c, d)) == walks_onto(a, b, c, d)
+}
+
+test "the quick test misses no point that's in reach" (a: Spot, b: Spot, c: Spot) {
+  point = between(c, c).from
+  if between(a, b).distance_to(point) <= 1.0 { expect between(a, b).may_reach(point, 1.0) }
+}
