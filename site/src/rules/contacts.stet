@@ -1,0 +1,106 @@
+// Finds what the outline might run into during one step, and pushes it back out. Each contact's
+// direction is fixed before the step, so even a point that overshoots goes back to the right side.
+import ./body { Body, outline_size }
+import ./geometry { Point, Segment, edge, edges, outward }
+
+// The outline keeps this far from the middle of a wall, which leaves room for the wall and the fur.
+pub const clearance = 8.0
+
+// Anything that's further off than this can't be reached in one step.
+const lookahead = 7.0
+
+// The cat can't be pinched thinner than this, and a fold of it keeps this far from itself.
+const thinnest = 24.0
+const fold_gap = 3.0
+
+// Points that are fewer places apart than this are near each other on any tight curve.
+const neighborhood = 6
+
+// The place at `share` of the way along an edge has to stay beyond `limit`, along `normal`.
+type WallContact { edge: Int, share: F64, normal: Point, limit: F64 }
+
+// A point has to stay `gap` from a place on another part of the outline, along `normal`.
+type SelfContact { point: Int, edge: Int, share: F64, normal: Point, gap: F64 }
+
+pub type Contacts { walls: List<WallContact> = [], selves: List<SelfContact> = [] }
+
+pub fn Contacts.new(body: Body) -> Contacts {
+  var contacts = Contacts {}
+  sides = edges(body.outline)
+  for wall in body.walls { contacts.add_wall(sides, wall) }
+  for i, side in sides { contacts.add_side(body.outline, i, side) }
+  contacts
+}
+
+fn Contacts.add_wall(edit self, sides: [Segment], wall: Segment) {
+  reach = clearance + lookahead
+  for i, side in sides {
+    if wall.may_reach(side.from, reach) { @add_obstacle(i, side, 0.0, wall.nearest(side.from)) }
+
+    // A wall's ends could otherwise slip in between two points.
+    if side.may_reach(wall.from, reach) {
+      @add_obstacle(i, side, side.share_nearest(wall.from), wall.from)
+    }
+
+    if side.may_reach(wall.to, reach) {
+      @add_obstacle(i, side, side.share_nearest(wall.to), wall.to)
+    }
+  }
+}
+
+fn Contacts.add_obstacle(edit self, index: Int, side: Segment, share: F64, obstacle: Point) {
+  away = side.at(share) - obstacle
+  if away.length() > clearance + lookahead { return }
+  normal = away.normalize_or_zero()
+  @walls.push(WallContact { edge: index, share, normal, limit: obstacle.dot(normal) + clearance })
+}
+
+fn Contacts.add_side(edit self, outline: [Point], index: Int, side: Segment) {
+  for apart in 3..outline_size - 1 {
+    point = (index + apart) % outline_size
+    if not side.may_reach(outline[point], thinnest + lookahead) { continue }
+    share = side.share_nearest(outline[point])
+    away = outline[point] - side.at(share)
+    is_across_the_body = neighborhood < apart <= outline_size - neighborhood
+      and away.dot(outward(outline, point) - outward(outline, index)) > 0.0
+    gap = if is_across_the_body { thinnest } else { fold_gap }
+    if away.length() > gap + lookahead { continue }
+
+    // A place that's already too thin swells gently, since a jolt would tangle it.
+    @selves.push(SelfContact {
+      point,
+      edge: index,
+      share,
+      normal: away.normalize_or_zero(),
+      gap: min(gap, away.length() + 0.3),
+    })
+  }
+}
+
+// The walls come last, and twice, since it matters most that they win.
+pub fn Contacts.resolve(self, edit outline: List<Point>) {
+  for contact in @selves {
+    apart = outline[contact.point] - edge(outline, contact.edge).at(contact.share)
+    depth = contact.gap - apart.dot(contact.normal)
+    if depth <= 0.0 { continue }
+    outline[contact.point] += contact.normal * (depth / 2.0)
+    shove(edit outline, contact.edge, contact.share, contact.normal * (-depth / 2.0))
+  }
+
+  for _ in 0..2 {
+    for contact in @walls {
+      depth = contact.limit - edge(outline, contact.edge).at(contact.share).dot(contact.normal)
+      if depth > 0.0 {
+        shove(edit outline, contact.edge, contact.share, contact.normal * depth)
+      }
+    }
+  }
+}
+
+// Moves the ends of an edge, as little as possible, so that a place on it moves by `push`.
+fn shove(edit outline: List<Point>, index: Int, share: F64, push: Point) {
+  rest = 1.0 - share
+  scale = 1.0 / (share * share + rest * rest)
+  outline[index] += push * (rest * scale)
+  outline[(index + 1) % outline_size] += push * (share * scale)
+}

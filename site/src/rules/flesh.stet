@@ -1,0 +1,79 @@
+// Moves a body by the forces on its outline. Every point has a mass of 1.
+import math { pi, tau }
+import ./body { Body, Dinners, outline_size, size_after }
+import ./contacts { Contacts }
+import ./geometry { Point, Segment, area, average, heading, limited, outward, xy }
+
+pub const step_seconds: F64 = 1.0 / 180.0
+
+// At this speed, a point covers less than half of a wall's clearance in a step.
+const top_speed = 640.0
+
+// These are the shares of a difference in speed that are lost in a second.
+const air_drag = 0.9
+const viscosity = 5.5
+const skin_viscosity = 70.0
+
+pub type Flesh { pub readonly body: Body, pub readonly velocities: List<Point> }
+
+// A ball of cat at rest, or none if a wall is in the way.
+pub fn Flesh.ball(center: Point, dinners: Dinners, take walls: List<Segment>) -> Flesh? {
+  claim if result is some(flesh) { flesh.body.dinners == dinners }
+
+  circle = List.filled_by(outline_size, i => heading(tau * F64(i) / F64(outline_size) - pi / 4.0))
+  radius = (F64(size_after(dinners)) / area(circle)).sqrt()
+  body = try Body.of(circle.map(point => center + point * radius), dinners, walls)
+  Flesh { body, velocities: List.filled(outline_size, xy(0, 0)) }
+}
+
+// Moves on by one step. Returns false if the body refused the move, and then the cat stops dead.
+pub fn Flesh.step(edit self, forces: [Point]) -> ignorable Bool {
+  claim @body.dinners == old @body.dinners
+
+  before = copy @body.outline
+  speeds = accelerated(@velocities, forces)
+  drifted = List.filled_by(outline_size, i => before[i] + speeds[i] * step_seconds)
+  has_moved = @body.squeeze(inflated(@body, drifted, F64(size_after(@body.dinners))))
+  @velocities = List.filled_by(outline_size, i => (@body.outline[i] - before[i]) / step_seconds)
+  has_moved
+}
+
+// How fast the outline is changing shape or place, on average.
+pub fn Flesh.speed(self) -> F64 {
+  math.sum_of(@velocities, velocity => velocity.length()) / F64(outline_size)
+}
+
+fn accelerated(velocities: [Point], forces: [Point]) -> List<Point> {
+  drift = average(velocities)
+  List.filled_by(outline_size, i => {
+    own = velocities[i]
+    beside = velocities[(i + 1) % outline_size] + velocities[(i + outline_size - 1) % outline_size]
+    drag = own * air_drag + (own - drift) * viscosity + (own - beside / 2.0) * skin_viscosity
+    limited(own + (forces[i] - drag) * step_seconds, top_speed)
+  })
+}
+
+// Searches, by the secant method, for the pressure at which the outline has this area once the
+// walls have pushed back. So whatever is squeezed in at one place comes out at another.
+fn inflated(body: Body, drifted: [Point], size: F64) -> List<Point> {
+  contacts = Contacts(body)
+  normals = List.filled_by(outline_size, i => outward(body.outline, i))
+  free_slope = math.sum_of(normals, normal => normal.length_squared())
+  var outline: List<Point> = drifted
+  var pressure = 0.0, slope = free_slope, shortfall = size - area(drifted)
+  for _ in 0..8 {
+    change = shortfall / slope
+    pressure += change
+    for i in 0..outline_size { outline[i] = drifted[i] + normals[i] * pressure }
+    contacts.resolve(edit outline)
+    remaining = size - area(outline)
+    if remaining.abs() < 0.05 { break }
+    if change != 0.0 {
+      slope = ((shortfall - remaining) / change).clamp(free_slope / 10.0, free_slope)
+    }
+
+    shortfall = remaining
+  }
+
+  outline
+}

@@ -1,0 +1,25 @@
+// A container, seen in cross section.
+import ./geometry { Bounds, Point, Segment, segments, xy }
+import ./room
+
+pub const wall_thickness = 10.0
+pub const base: F64 = room.floor - wall_thickness
+
+// The line runs down the middle of the wall, from the left rim round to the right one.
+pub data Vessel { line: List<Point> } where line.size >= 3
+
+// A symmetrical vessel that stands at `center`. Each point of the profile is a half width and a
+// height, from the bottom up to the rim.
+pub fn Vessel.turned(center: F64, profile: [Point]) -> Vessel {
+  left = profile.map(point => xy(center - point.x, base - point.y))
+  right = profile.map(point => xy(center + point.x, base - point.y))
+  Vessel { line: left.reversed() + right }
+}
+
+pub fn Vessel.walls(self) -> List<Segment> { segments(@line) }
+
+pub fn Vessel.bounds(self) -> Bounds { geometry.bounds(@line) }
+
+pub fn Vessel.mouth(self) -> Segment { Segment { from: @line[0], to: @line[@line.size - 1] } }
+
+pub fn Vessel.holds(self, point: Point) -> Bool { geometry.encloses(@line, point) }
