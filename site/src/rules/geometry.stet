@@ -119,3 +119,18 @@ pub fn bounds(points: [Point]) -> Bounds {
 pub fn Bounds.width(self) -> F64 { @right - @left }
 pub fn Bounds.height(self) -> F64 { @bottom - @top }
 pub fn Bounds.center(self) -> Point { xy(@left + @right, @top + @bottom) / 2.0 }
+
+// Cuts every corner of an open line, no further back than `reach`. Twice over, that looks round.
+pub fn beveled(line: [Point], reach: F64) -> List<Point> {
+  var cut = List<Point>()
+  for i, point in line {
+    if i == 0 or i == line.size - 1 {
+      cut.push(point)
+    } else {
+      cut.push(point + limited((line[i - 1] - point) / 4.0, reach))
+      cut.push(point + limited((line[i + 1] - point) / 4.0, reach))
+    }
+  }
+
+  cut
+}

@@ -7,6 +7,7 @@ expect not encloses(notched, xy(5, 2)) and not encloses(notched, xy(-1, 5))
 expect outward(notched, 3) == xy(5, 5)
 expect bounds(notched) == Bounds { left: 0, top: 0, right: 10, bottom: 10 }
 expect edge(notched, 3).distance_to(xy(4, 13)) == 3.0
+expect beveled([xy(0, 0), xy(0, 8), xy(40, 8)], 5.0) == [xy(0, 0), xy(0, 6), xy(5, 8), xy(40, 8)]
 expect edge(notched, 3).distance_to(xy(13, 14)) == 5.0
 
 // On so small a grid, segments often touch, overlap or have no length.

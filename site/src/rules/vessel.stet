@@ -1,5 +1,5 @@
 // A container, seen in cross section.
-import ./geometry { Bounds, Point, Segment, segments, xy }
+import ./geometry { Bounds, Point, Segment, beveled, segments, xy }
 import ./room
 
 pub const wall_thickness = 10.0
@@ -15,6 +15,8 @@ pub fn Vessel.turned(center: F64, profile: [Point]) -> Vessel {
   right = profile.map(point => xy(center + point.x, base - point.y))
   Vessel { line: left.reversed() + right }
 }
+
+pub fn Vessel.rounded(self) -> Vessel { Vessel { line: beveled(beveled(@line, 30.0), 30.0) } }
 
 pub fn Vessel.walls(self) -> List<Segment> { segments(@line) }
 
