@@ -29,9 +29,22 @@ pub type Body {
   claim @outline.size == outline_size
   claim has_size(@outline, @dinners)
   claim is_clear(@outline, @walls)
+  claim is_untangled(@outline)
 
 fn has_size(outline: [Point], dinners: Dinners) -> Bool {
   (area(outline) - F64(size_after(dinners))).abs() <= area_tolerance
+}
+
+// An outline that crossed itself would count some of its area twice, or as less than nothing.
+fn is_untangled(outline: [Point]) -> Bool {
+  sides = edges(outline)
+  for i, side in sides {
+    for j in i + 2..min(sides.size, sides.size + i - 1) {
+      if side.meets(sides[j]) { return false }
+    }
+  }
+
+  true
 }
 
 // No wall touches the outline, and none is inside it.
@@ -54,7 +67,10 @@ fn any_meet(lines: [Segment], walls: [Segment]) -> Bool {
 }
 
 fn is_allowed(outline: [Point], dinners: Dinners, walls: [Segment]) -> Bool {
-  outline.size == outline_size and has_size(outline, dinners) and is_clear(outline, walls)
+  outline.size == outline_size
+    and has_size(outline, dinners)
+    and is_clear(outline, walls)
+    and is_untangled(outline)
 }
 
 pub fn Body.of(take outline: List<Point>, dinners: Dinners, take walls: List<Segment>) -> Body? {

@@ -46,3 +46,9 @@ test "an outline that's inside out, short of points or not a number is refused" 
   expect not body.squeeze([xy(0, 0), xy(120, 0), xy(120, 100), xy(0, 100)])
   expect not body.squeeze(block(F64.nan(), 120, 100))
 }
+
+test "an outline that doubles back over itself is refused, though its area is right" {
+  var body = beside_a_wall(), outline = block(0, 120, 100)
+  outline.swap(4, 6)
+  expect area(outline) == 12_000.0 and not body.squeeze(outline)
+}

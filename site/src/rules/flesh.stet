@@ -26,16 +26,27 @@ pub fn Flesh.ball(center: Point, dinners: Dinners, take walls: List<Segment>) ->
   Flesh { body, velocities: List.filled(outline_size, xy(0, 0)) }
 }
 
-// Moves on by one step. Returns false if the body refused the move, and then the cat stops dead.
-pub fn Flesh.step(edit self, forces: [Point]) -> ignorable Bool {
+// Moves on by one step, while the skin slips round the body at `roll` points a second. If the body
+// refuses the move, the cat stops dead.
+pub fn Flesh.step(edit self, forces: [Point], roll: F64) {
   claim @body.dinners == old @body.dinners
 
-  before = copy @body.outline
+  start = rolled(@body.outline, roll * step_seconds)
   speeds = accelerated(@velocities, forces)
-  drifted = List.filled_by(outline_size, i => before[i] + speeds[i] * step_seconds)
-  has_moved = @body.squeeze(inflated(@body, drifted, F64(size_after(@body.dinners))))
-  @velocities = List.filled_by(outline_size, i => (@body.outline[i] - before[i]) / step_seconds)
-  has_moved
+  drifted = List.filled_by(outline_size, i => start[i] + speeds[i] * step_seconds)
+  if @body.squeeze(inflated(@body, drifted, F64(size_after(@body.dinners)))) {
+    @velocities = List.filled_by(outline_size, i => (@body.outline[i] - start[i]) / step_seconds)
+  } else {
+    @velocities.fill(xy(0, 0))
+  }
+}
+
+fn rolled(outline: [Point], share: F64) -> List<Point> {
+  offset = if share > 0.0 { 1 } else { outline_size - 1 }
+  List.filled_by(
+    outline_size,
+    i => outline[i].mix(outline[(i + offset) % outline_size], share.abs()),
+  )
 }
 
 // How fast the outline is changing shape or place, on average.

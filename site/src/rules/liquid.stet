@@ -2,28 +2,40 @@
 // pulls back like surface tension.
 import math
 import ./body { outline_size }
-import ./geometry { Point, area, edges, outward, xy }
+import ./geometry { Point, area, distance, edges, outward }
+import ./vessel { Vessel }
 
 pub const gravity = 900.0
 
 // A firm skin holds the cat up in a loaf, and a melted one lets it into corners.
-pub const firm_skin = 9000.0
-pub const melted_skin = 5000.0
+const firm_skin = 9000.0
+const melted_skin = 1800.0
 
 // How much harder a long edge pulls than a short one, which keeps the points evenly spread.
 const evenness = 2500.0
 const bending_stiffness = 900.0
 
-// Each force is added to the one for the same point of the outline.
-pub fn add_pressure(edit forces: List<Point>, outline: [Point], share: F64) {
+// Adds `share` of the cat's weight, as a pressure, to the force on each point of the outline.
+pub fn add_pressure(edit forces: List<Point>, outline: [Point], share: F64, vessel: read Vessel?) {
   weight_per_area = share * gravity * F64(outline_size) / area(outline)
-  middle = geometry.average(outline).y
-  for i, point in outline {
-    forces[i] += outward(outline, i) * ((point.y - middle) * weight_per_area)
+  depths = outline.map(point => if vessel is some(bed) { depth_in(bed, point) } else { point.y })
+  usual_depth = math.sum(depths) / F64(outline_size)
+  for i, depth in depths {
+    forces[i] += outward(outline, i) * ((depth - usual_depth) * weight_per_area)
   }
 }
 
-pub fn add_skin(edit forces: List<Point>, outline: [Point], tension: F64) {
+// A true liquid that hung over a rim would siphon itself onto the floor. So for the part of the cat
+// that's outside, downhill is mostly toward the mouth, which leaves it bulging like a muffin.
+fn depth_in(vessel: Vessel, point: Point) -> F64 {
+  if vessel.holds(point) { return point.y }
+  entrance = vessel.mouth().nearest(point)
+  entrance.y + 0.5 * (point.y - entrance.y) - 0.75 * distance(point, entrance)
+}
+
+// `melt` goes from 0 for a firm skin to 1 for a melted one.
+pub fn add_skin(edit forces: List<Point>, outline: [Point], melt: F64) {
+  tension = firm_skin + (melted_skin - firm_skin) * melt
   sides = edges(outline)
   usual_length = math.sum_of(sides, side => side.length()) / F64(outline_size)
   for i, side in sides {
@@ -36,5 +48,3 @@ pub fn add_skin(edit forces: List<Point>, outline: [Point], tension: F64) {
     forces[next] -= pull + kink
   }
 }
-
-pub fn no_forces() -> List<Point> { List.filled(outline_size, xy(0, 0)) }
