@@ -12,7 +12,7 @@ pub data Glaze { wall: Text, inside: Text, pattern: Pattern }
 
 pub table glaze_of(dish: Dish) -> Glaze {
   :mixing_bowl                                  => Glaze { wall: "#4f9bb8", inside: "#cfe8ec", pattern: :dots }
-  :roasting_tin                                 => Glaze { wall: "#c9524a", inside: "#e9b8ad", pattern: :bands }
+  :stockpot                                     => Glaze { wall: "#c9524a", inside: "#e9b8ad", pattern: :bands }
   :shoebox                                      => Glaze { wall: "#e2718b", inside: "#f3c9cf", pattern: :bands }
   :poster_tube or :moving_box                   => Glaze { wall: "#cf9f66", inside: "#a67a4c", pattern: :tape }
   :flowerpot                                    => Glaze { wall: "#c9683f", inside: "#96492e", pattern: :bands }

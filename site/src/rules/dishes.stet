@@ -9,35 +9,35 @@ pub table Place | host: Str     | room_name: Str {
   attic         | "Dr. Quill"   | "attic"
 }
 
-pub table Dish | place: Place | label: Str     | center: F64 | is_round: Bool {
-  mixing_bowl  | :kitchen     | "mixing bowl"  | 420.0       | true
-  jam_jar      | :kitchen     | "jam jar"      | 615.0       | false
-  roasting_tin | :kitchen     | "roasting tin" | 845.0       | false
-  shoebox      | :new_flat    | "shoebox"      | 405.0       | false
-  poster_tube  | :new_flat    | "poster tube"  | 590.0       | false
-  moving_box   | :new_flat    | "moving box"   | 835.0       | false
-  flowerpot    | :sunroom     | "flowerpot"    | 395.0       | false
-  blue_vase    | :sunroom     | "blue vase"    | 590.0       | true
-  lily_basin   | :sunroom     | "lily basin"   | 845.0       | true
-  fishbowl     | :attic       | "fishbowl"     | 425.0       | true
-  hourglass    | :attic       | "hourglass"    | 650.0       | true
-  flask        | :attic       | "flask"        | 865.0       | false
+pub table Dish | place: Place | label: Str    | center: F64 | is_round: Bool {
+  mixing_bowl  | :kitchen     | "mixing bowl" | 420.0       | true
+  jam_jar      | :kitchen     | "jam jar"     | 610.0       | false
+  stockpot     | :kitchen     | "stockpot"    | 845.0       | false
+  shoebox      | :new_flat    | "shoebox"     | 405.0       | false
+  poster_tube  | :new_flat    | "poster tube" | 590.0       | false
+  moving_box   | :new_flat    | "moving box"  | 835.0       | false
+  flowerpot    | :sunroom     | "flowerpot"   | 395.0       | false
+  blue_vase    | :sunroom     | "blue vase"   | 590.0       | true
+  lily_basin   | :sunroom     | "lily basin"  | 845.0       | true
+  fishbowl     | :attic       | "fishbowl"    | 425.0       | true
+  hourglass    | :attic       | "hourglass"   | 650.0       | true
+  flask        | :attic       | "flask"       | 865.0       | false
 }
 
 // Half widths and heights, from the bottom up.
 table profile(dish: Dish) -> List<Point> {
-  :mixing_bowl  => [xy(50, 0), xy(88, 40), xy(96, 92)]
-  :jam_jar      => [xy(48, 0), xy(58, 10), xy(58, 82), xy(48, 96), xy(48, 108)]
-  :roasting_tin => [xy(120, 0), xy(128, 8), xy(134, 78)]
-  :shoebox      => [xy(82, 0), xy(82, 68)]
-  :poster_tube  => [xy(50, 0), xy(50, 175)]
-  :moving_box   => [xy(140, 0), xy(140, 100)]
-  :flowerpot    => [xy(46, 0), xy(72, 108)]
-  :blue_vase    => [xy(40, 0), xy(88, 56), xy(76, 112), xy(36, 140), xy(58, 176)]
-  :lily_basin   => [xy(110, 0), xy(136, 36), xy(130, 84)]
-  :fishbowl     => [xy(52, 0), xy(96, 42), xy(96, 102), xy(58, 138), xy(66, 150)]
-  :hourglass    => [xy(70, 0), xy(70, 50), xy(24, 88), xy(68, 126), xy(70, 168)]
-  :flask        => [xy(84, 0), xy(94, 8), xy(94, 20), xy(44, 118), xy(44, 156), xy(52, 168)]
+  :mixing_bowl => [xy(46, 0), xy(76, 34), xy(80, 86)]
+  :jam_jar     => [xy(48, 0), xy(58, 10), xy(58, 82), xy(48, 96), xy(48, 108)]
+  :stockpot    => [xy(112, 0), xy(122, 10), xy(122, 118)]
+  :shoebox     => [xy(82, 0), xy(82, 68)]
+  :poster_tube => [xy(50, 0), xy(50, 175)]
+  :moving_box  => [xy(118, 0), xy(118, 130)]
+  :flowerpot   => [xy(46, 0), xy(72, 108)]
+  :blue_vase   => [xy(40, 0), xy(88, 56), xy(76, 112), xy(36, 140), xy(58, 176)]
+  :lily_basin  => [xy(110, 0), xy(136, 36), xy(130, 84)]
+  :fishbowl    => [xy(52, 0), xy(96, 42), xy(96, 102), xy(58, 138), xy(66, 150)]
+  :hourglass   => [xy(70, 0), xy(70, 50), xy(24, 88), xy(68, 126), xy(70, 168)]
+  :flask       => [xy(84, 0), xy(94, 8), xy(94, 20), xy(44, 118), xy(44, 156), xy(52, 168)]
 }
 
 pub fn Dish.vessel(self) -> Vessel {

@@ -39,6 +39,10 @@ pub fn Segment.nearest(self, point: Point) -> Point { @at(@share_nearest(point))
 
 pub fn Segment.distance_to(self, point: Point) -> F64 { distance(point, @nearest(point)) }
 
+pub fn Segment.is_within(self, point: Point, reach: F64) -> Bool {
+  @may_reach(point, reach) and @distance_to(point) <= reach
+}
+
 // A quick test that's true of every point within `reach`, and of some that are further off.
 pub fn Segment.may_reach(self, point: Point, reach: F64) -> Bool {
   (point.x + reach >= @from.x or point.x + reach >= @to.x)

@@ -1,0 +1,62 @@
+// How much of the cat a vessel holds up: measured once it's inside, and sized up from across the
+// room.
+import math
+import ./contacts { clearance }
+import ./geometry { Point, edges }
+import ./vessel { Vessel }
+
+pub type Percent = Int where 0 <= it <= 100
+
+const touching: F64 = clearance + 3.0
+const slice_height = 2.0
+
+// The cat's top is rounded, so this much of each side doesn't reach the wall.
+const shoulder = 20.0
+
+// The share of the outline's length that lies against the inside of the vessel, rounded down.
+pub fn measured(outline: [Point], vessel: Vessel) -> Percent {
+  walls = vessel.walls()
+  var supported = 0.0, total = 0.0
+  for side in edges(outline) {
+    middle = side.at(0.5)
+    total += side.length()
+    if walls.any(wall => wall.is_within(middle, touching)) and vessel.holds(middle) {
+      supported += side.length()
+    }
+  }
+
+  percent(supported, total)
+}
+
+// What a cat of this size can expect, from filling the vessel with it a slice at a time.
+pub fn expected(size: F64, vessel: Vessel) -> Percent {
+  brim = max(vessel.mouth().from.y, vessel.mouth().to.y)
+  var level = vessel.bounds().bottom - clearance
+  var left_over = size, supported = 0.0, width = 0.0
+  while left_over > 0.0 and level > brim {
+    next_width = max(width_at(vessel, level) - 2.0 * clearance, 0.0)
+    supported += (next_width - width).hypot(2.0 * slice_height)
+    width = next_width
+    left_over -= width * slice_height
+    level -= slice_height
+  }
+
+  // Whatever doesn't fit sits on top, in a mound that spreads once it's about 60 high.
+  mound = max(left_over, 0.0)
+  mound_width = max(width, mound / 60.0)
+  mound_height = mound / max(mound_width, 1.0)
+  total = supported + 2.0 * (mound_width + mound_height) - width
+  percent(supported - 2.0 * max(shoulder - mound_height, 0.0), total - shoulder)
+}
+
+fn width_at(vessel: Vessel, level: F64) -> F64 {
+  math.sum_of(vessel.walls(), wall => {
+    if (wall.from.y > level) == (wall.to.y > level) { return 0.0 }
+    x = wall.at((level - wall.from.y) / (wall.to.y - wall.from.y)).x
+    if wall.to.y < wall.from.y { x } else { -x }
+  })
+}
+
+fn percent(part: F64, whole: F64) -> Percent {
+  (100.0 * part / whole).floor().to_int_clamped(0, 100)
+}
