@@ -1,10 +1,11 @@
-// The cat as an animal: how firm it is, which way it faces, and the forces on it while it rests or
-// is carried. Each of those moves it on by one step.
+// The cat as an animal: how firm it is, which way it faces, and the forces on it while it rests,
+// dangles or slides. Each of those moves it on by one step.
 import math { tau }
 import ./body { Body, Dinners, outline_size }
 import ./flesh { Flesh, step_seconds }
-import ./geometry { Point, Segment, approach, average, limited, xy }
+import ./geometry { Point, Segment, approach, average, distance, limited, xy }
 import ./liquid
+import ./route
 import ./spine
 import ./vessel { Vessel }
 
@@ -24,12 +25,23 @@ pub type Cat {
 // haunches cling to `anchor`, where they were lying.
 pub data Hold { hand: Point, grip: F64, anchor: Point, reluctance: F64 }
 
+// A move from one of the room's vessels to another, or to the floor if `to` is none.
+// The head is making for the point of the path that's `progress` along it, counted in points.
+pub data Slide { from: Int, to: Int?, path: List<Point>, progress: F64 = 0.0 }
+
+// These vertebrae steer themselves along the path, each this many points behind the head.
+const followers = [(3.0, 0.0), (11.0, 6.0), (19.0, 12.0), (28.0, 18.0)]
+const slide_speed: F64 = 200.0 / route.spacing
+
+pub fn Slide.is_over(self) -> Bool { @progress > F64(@path.size) + 20.0 }
+
 pub fn Cat.at(center: Point, dinners: Dinners, take walls: List<Segment>) -> Cat? {
   Cat { flesh: try Flesh.ball(center, dinners, walls) }
 }
 
 pub fn Cat.outline(self) -> [Point] { @flesh.body.outline }
 pub fn Cat.dinners(self) -> Dinners { @flesh.body.dinners }
+fn Cat.side(self) -> F64 { 1.0.copysign(@facing) }
 pub fn Cat.scruff(self) -> Point { spine.handful(@outline(), spine.scruff) }
 
 pub fn Cat.hold_at(self, hand: Point) -> Hold {
@@ -37,7 +49,7 @@ pub fn Cat.hold_at(self, hand: Point) -> Hold {
     hand,
     grip: spine.grip_near(@outline(), hand),
     anchor: spine.handful(@outline(), haunches),
-    reluctance: 1.0 - @tone,
+    reluctance: if @flesh.speed() < 60.0 { 1.0 - @tone } else { 0.0 },
   }
 }
 
@@ -45,18 +57,19 @@ pub fn Cat.hold_at(self, hand: Point) -> Hold {
 pub fn Cat.rest(edit self, vessel: read Vessel?) {
   claim @dinners() == old @dinners()
 
-  @ease_toward(
-    tone: 0.0,
-    melt: if vessel is none { 0.0 } else { 1.0 },
-    facing: 1.0.copysign(@facing),
-  )
+  @ease_toward(tone: 0.0, melt: if vessel is none { 0.0 } else { 1.0 }, facing: @side())
   var forces = @own_forces()
   liquid.add_pressure(edit forces, @outline(), 1.0 - @tone, vessel)
   @flesh.step(forces, @roll_upright() * (1.0 - @tone))
 }
 
+// Turns the cat a little toward `x`. That's faster than resting turns it back.
+pub fn Cat.look_toward(edit self, x: F64) {
+  @facing = approach(@facing, 1.0.copysign(x - average(@outline()).x), 6.0 * step_seconds)
+}
+
 // The cat slides through the hand until it hangs by the scruff.
-pub fn Cat.dangle(edit self, edit hold: Hold) {
+pub fn Cat.dangle(edit self, edit hold: Hold, vessels: [Vessel]) {
   claim @dinners() == old @dinners()
 
   is_lifted = hold.anchor.y - hold.hand.y > 110.0 or (hold.anchor - hold.hand).length() > 280.0
@@ -69,11 +82,39 @@ pub fn Cat.dangle(edit self, edit hold: Hold) {
   }
 
   upright = if hold.reluctance < 1.0 { 0.01 } else { 1.0 }
-  @ease_toward(tone: 1.0, melt: 0.0, facing: upright.copysign(@facing))
+  @ease_toward(tone: 1.0, melt: 0.0, facing: upright * @side())
   var forces = @own_forces()
   liquid.add_pressure(edit forces, @outline(), 1.0 - @tone, none)
-  @add_tug(edit forces, hold.grip, hold.hand, 3.3 * weight)
-  @add_tug(edit forces, haunches, hold.anchor, min(2.5 * hold.reluctance, 1.0) * 1.5 * weight)
+  goal = route.detour(spine.handful(@outline(), hold.grip), hold.hand, vessels)
+  cling = min(2.5 * hold.reluctance, 1.0) * 1.3 * weight
+  @add_tug(edit forces, hold.grip, goal, 2.0 * weight + cling / 2.0)
+  @add_tug(edit forces, haunches, hold.anchor, cling)
+  @flesh.step(forces, 0.0)
+}
+
+// The cat pours itself along a path, head first, and into the vessel if there's one at the end.
+pub fn Cat.slide(edit self, edit slide: Slide, vessels: [Vessel]) {
+  claim @dinners() == old @dinners()
+
+  lead = slide.path.get(slide.progress.to_int_clamped())
+  is_lagging = lead is some(goal) and distance(goal, @scruff()) > 60.0
+  pace = if lead is none { 1.6 } else if is_lagging { 0.2 } else { 1.0 }
+  slide.progress += slide_speed * pace * step_seconds
+
+  @ease_toward(tone: if lead is none { 0.1 } else { 0.8 }, melt: 0.5, facing: @side())
+  var forces = @own_forces()
+  liquid.add_pressure(
+    edit forces,
+    @outline(),
+    1.0 - @tone,
+    if lead is none and slide.to is some(to) { vessels[to] } else { none },
+  )
+  @add_tuck(edit forces, vessels[slide.from])
+  for (vertebra, lag) in followers {
+    goal = slide.path.get((slide.progress - lag).floor().to_int_clamped()) else continue
+    @add_tug(edit forces, vertebra, goal, if lag == 0.0 { 1.5 * weight } else { 0.6 * weight })
+  }
+
   @flesh.step(forces, 0.0)
 }
 
@@ -94,8 +135,15 @@ fn Cat.own_forces(self) -> List<Point> {
 // A damped spring that draws a handful of cat toward `goal`.
 fn Cat.add_tug(self, edit forces: List<Point>, grip: F64, goal: Point, strongest: F64) {
   spring = limited((goal - spine.handful(@outline(), grip)) * 5000.0, strongest)
-  damping = spine.handful(@flesh.velocities, grip) * (strongest / 900.0)
+  damping = spine.handful(@flesh.velocities, grip) * (strongest / 1500.0)
   spine.push_handful(edit forces, grip, spring - damping)
+}
+
+// Draws up whatever is still in the vessel, or a sagging belly would hook over its rim.
+fn Cat.add_tuck(self, edit forces: List<Point>, vessel: Vessel) {
+  for i, point in @outline() {
+    if vessel.holds(point) { forces[i].y -= 3.0 * liquid.gravity * @tone }
+  }
 }
 
 // How fast to turn the skin round the body, in points a second, so that the head comes out on top.

@@ -33,11 +33,11 @@ test "a lifted cat stretches a long way before its haunches leave the floor" {
   lying_length = bounds(cat.outline()).width()
   var hold = cat.hold_at(xy(500, 510))
   hold.hand = xy(500, 170)
-  for _ in 0..200 { cat.dangle(edit hold) }
+  for _ in 0..200 { cat.dangle(edit hold, []) }
   expect bounds(cat.outline()).bottom > 545.0
   expect bounds(cat.outline()).height() > 2.0 * lying_length
 
-  for _ in 0..500 { cat.dangle(edit hold) }
+  for _ in 0..500 { cat.dangle(edit hold, []) }
   expect bounds(cat.outline()).bottom < 470.0
   expect distance(cat.scruff(), hold.hand) < 20.0
 }

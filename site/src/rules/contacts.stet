@@ -11,10 +11,10 @@ const lookahead = 7.0
 
 // The cat can't be pinched thinner than this, and a fold of it keeps this far from itself.
 const thinnest = 24.0
-const fold_gap = 3.0
+const fold_gap = 7.0
 
-// Points that are fewer places apart than this are near each other on any tight curve.
-const neighborhood = 6
+// Points that are close along the outline only have to keep this far apart for each edge between.
+const shortest_edge = 3.5
 
 // The place at `share` of the way along an edge has to stay beyond `limit`, along `normal`.
 type WallContact { edge: Int, share: F64, normal: Point, limit: F64 }
@@ -56,45 +56,48 @@ fn Contacts.add_obstacle(edit self, index: Int, side: Segment, share: F64, obsta
 }
 
 fn Contacts.add_side(edit self, outline: [Point], index: Int, side: Segment) {
-  for apart in 3..outline_size - 1 {
-    point = (index + apart) % outline_size
+  for ahead in 2..outline_size {
+    point = (index + ahead) % outline_size
     if not side.may_reach(outline[point], thinnest + lookahead) { continue }
     share = side.share_nearest(outline[point])
     away = outline[point] - side.at(share)
-    is_across_the_body = neighborhood < apart <= outline_size - neighborhood
-      and away.dot(outward(outline, point) - outward(outline, index)) > 0.0
-    gap = if is_across_the_body { thinnest } else { fold_gap }
-    if away.length() > gap + lookahead { continue }
+    is_across_the_body = away.dot(outward(outline, point) - outward(outline, index)) > 0.0
+    edges_between = F64(min(ahead - 1, outline_size - ahead))
+    gap = min(if is_across_the_body { thinnest } else { fold_gap }, shortest_edge * edges_between)
+
+    // Near neighbors move together, so they can't close in as fast.
+    if away.length() > gap + min(lookahead, 1.0 + edges_between) { continue }
 
     // A place that's already too thin swells gently, since a jolt would tangle it.
+    eased = min(gap, away.length() + 1.5)
     @selves.push(SelfContact {
       point,
       edge: index,
       share,
       normal: away.normalize_or_zero(),
-      gap: min(gap, away.length() + 0.3),
+      gap: eased,
     })
   }
 }
 
-// The walls come last, and twice, since it matters most that they win.
+// The walls come last, since it matters most that they win.
 pub fn Contacts.resolve(self, edit outline: List<Point>) {
-  for contact in @selves {
-    apart = outline[contact.point] - edge(outline, contact.edge).at(contact.share)
-    depth = contact.gap - apart.dot(contact.normal)
-    if depth <= 0.0 { continue }
-    outline[contact.point] += contact.normal * (depth / 2.0)
-    shove(edit outline, contact.edge, contact.share, contact.normal * (-depth / 2.0))
+  for _ in 0..3 {
+    for contact in @selves { contact.resolve(edit outline) }
+    for contact in @walls { contact.resolve(edit outline) }
   }
+}
 
-  for _ in 0..2 {
-    for contact in @walls {
-      depth = contact.limit - edge(outline, contact.edge).at(contact.share).dot(contact.normal)
-      if depth > 0.0 {
-        shove(edit outline, contact.edge, contact.share, contact.normal * depth)
-      }
-    }
-  }
+fn SelfContact.resolve(self, edit outline: List<Point>) {
+  depth = @gap - (outline[@point] - edge(outline, @edge).at(@share)).dot(@normal)
+  if depth <= 0.0 { return }
+  outline[@point] += @normal * (depth / 2.0)
+  shove(edit outline, @edge, @share, @normal * (-depth / 2.0))
+}
+
+fn WallContact.resolve(self, edit outline: List<Point>) {
+  depth = @limit - edge(outline, @edge).at(@share).dot(@normal)
+  if depth > 0.0 { shove(edit outline, @edge, @share, @normal * depth) }
 }
 
 // Moves the ends of an edge, as little as possible, so that a place on it moves by `push`.

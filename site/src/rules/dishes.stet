@@ -26,9 +26,9 @@ pub table Dish | place: Place | label: Str    | center: F64 | is_round: Bool {
 
 // Half widths and heights, from the bottom up.
 table profile(dish: Dish) -> List<Point> {
-  :mixing_bowl => [xy(46, 0), xy(76, 34), xy(80, 86)]
+  :mixing_bowl => [xy(46, 0), xy(76, 34), xy(81, 91)]
   :jam_jar     => [xy(48, 0), xy(58, 10), xy(58, 82), xy(48, 96), xy(48, 108)]
-  :stockpot    => [xy(112, 0), xy(122, 10), xy(122, 118)]
+  :stockpot    => [xy(108, 0), xy(118, 10), xy(118, 118)]
   :shoebox     => [xy(82, 0), xy(82, 68)]
   :poster_tube => [xy(50, 0), xy(50, 175)]
   :moving_box  => [xy(118, 0), xy(118, 130)]

@@ -72,7 +72,7 @@ fn inflated(body: Body, drifted: [Point], size: F64) -> List<Point> {
   free_slope = math.sum_of(normals, normal => normal.length_squared())
   var outline: List<Point> = drifted
   var pressure = 0.0, slope = free_slope, shortfall = size - area(drifted)
-  for _ in 0..8 {
+  for _ in 0..16 {
     change = shortfall / slope
     pressure += change
     for i in 0..outline_size { outline[i] = drifted[i] + normals[i] * pressure }
@@ -80,7 +80,7 @@ fn inflated(body: Body, drifted: [Point], size: F64) -> List<Point> {
     remaining = size - area(outline)
     if remaining.abs() < 0.05 { break }
     if change != 0.0 {
-      slope = ((shortfall - remaining) / change).clamp(free_slope / 10.0, free_slope)
+      slope = ((shortfall - remaining) / change).clamp(free_slope / 20.0, free_slope)
     }
 
     shortfall = remaining

@@ -138,3 +138,6 @@ pub fn beveled(line: [Point], reach: F64) -> List<Point> {
 
   cut
 }
+
+// How far to one side of the bounds `x` is.
+pub fn Bounds.gap_to(self, x: F64) -> F64 { max(max(@left - x, x - @right), 0.0) }

@@ -6,7 +6,7 @@ import ./geometry { Point, Segment, area, distance, outward, xy }
 
 // Vertebrae are numbered from 0 at the nose to this at the rump.
 pub const rump: Int = outline_size / 2
-pub const scruff = 7.0
+pub const scruff = 5.0
 const neck = 7
 
 const skull_area = 3500.0
@@ -16,7 +16,7 @@ const brace_stiffness = 900.0
 const brace_span = 5
 
 // A hand closes round this many vertebrae on each side of the one that it aims for.
-const hand_span = 3.5
+const hand_span = 5.0
 
 pub fn twin(number: Int) -> Int { (outline_size - number) % outline_size }
 
@@ -40,37 +40,34 @@ pub fn push_vertebra(edit forces: List<Point>, number: Int, force: Point) {
 }
 
 // How long the cat is when it's awake, and nothing pulls on it.
-pub fn natural_length(size: F64) -> F64 { 30.0 + size.sqrt() * 1.3 }
+pub fn natural_length(size: F64) -> F64 { 110.0 + size.sqrt() * 0.55 }
 
 // Muscles draw the cat into a long, pear-shaped sausage. With no tone, it's just a liquid.
 pub fn add_muscles(edit forces: List<Point>, outline: [Point], tone: F64) {
   size = area(outline)
-  add_ribs(edit forces, outline, tone)
+  add_ribs(edit forces, outline, (size / 12_000.0).pow(1.1), tone)
   add_skull(edit forces, outline, min(3.0 * tone, 1.0))
   add_braces(edit forces, outline, tone)
   add_joints(edit forces, vertebrae(outline), natural_length(size) / F64(rump), tone)
 }
 
 // Ribs only pull. That keeps some pressure in the cat, which rounds out its head and its rump.
-fn add_ribs(edit forces: List<Point>, outline: [Point], tone: F64) {
+fn add_ribs(edit forces: List<Point>, outline: [Point], girth: F64, tone: F64) {
   for number in 1..rump {
-    excess = max(rib(outline, number).length() - slack_rib(number), 0.0)
+    excess = max(rib(outline, number).length() - slack_rib(number, girth), 0.0)
     draw_together(edit forces, outline, number, twin(number), excess * rib_stiffness * tone)
   }
 }
 
-// The chest is the tightest.
-table slack_rib(number: Int) -> F64 {
-  0..=7   => 45.0
-  8..=16  => 24.0
-  17..=21 => 36.0
-  else    => 52.0
+// The cat is pear-shaped, and its dinners don't go to its head.
+fn slack_rib(number: Int, girth: F64) -> F64 {
+  if number <= neck { 45.0 } else { girth * (F64(number) * 3.0 - 21.0).clamp(24.0, 52.0) }
 }
 
 // The head is a balloon that won't be emptied, so the face has room however long the cat gets.
 fn add_skull(edit forces: List<Point>, outline: [Point], tone: F64) {
   skull = outline[twin(neck)..] + outline[..=neck]
-  pressure = max(skull_area - area(skull), 0.0) * 0.5 * tone
+  pressure = (skull_area - area(skull)).clamp(0.0, 1400.0) * 0.5 * tone
   for i in 0..skull.size {
     forces[(twin(neck) + i) % outline_size] += outward(skull, i) * pressure
   }

@@ -18,14 +18,17 @@ pub fn measured(outline: [Point], vessel: Vessel) -> Percent {
   walls = vessel.walls()
   var supported = 0.0, total = 0.0
   for side in edges(outline) {
-    middle = side.at(0.5)
-    total += side.length()
-    if walls.any(wall => wall.is_within(middle, touching)) and vessel.holds(middle) {
-      supported += side.length()
+    length = side.length()
+    total += length
+    for third in 0..3 {
+      spot = side.at((F64(third) + 0.5) / 3.0)
+      if walls.any(wall => wall.is_within(spot, touching)) and vessel.holds(spot) {
+        supported += length
+      }
     }
   }
 
-  percent(supported, total)
+  percent(supported / 3.0, total)
 }
 
 // What a cat of this size can expect, from filling the vessel with it a slice at a time.

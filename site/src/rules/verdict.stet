@@ -23,6 +23,9 @@ pub fn decide(support: Percent, prospects: [Percent], tried: [Int]) -> Verdict {
   if support >= enough { return :stay }
   var verdict = Verdict.back_to_the_floor, best = support
   for i, prospect in prospects {
+    invariant every seen in 0..i { tried.has(seen) or prospects[seen] <= best }
+    invariant best == if verdict is :move_to(chosen) { prospects[chosen] } else { support }
+
     if prospect > best and not tried.has(i) {
       verdict = :move_to(i)
       best = prospect

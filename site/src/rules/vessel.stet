@@ -25,3 +25,9 @@ pub fn Vessel.bounds(self) -> Bounds { geometry.bounds(@line) }
 pub fn Vessel.mouth(self) -> Segment { Segment { from: @line[0], to: @line[@line.size - 1] } }
 
 pub fn Vessel.holds(self, point: Point) -> Bool { geometry.encloses(@line, point) }
+
+// A point just inside the mouth.
+pub fn Vessel.entrance(self) -> Point {
+  mouth = @mouth()
+  mouth.at(0.5) + (mouth.to - mouth.from).normalize_or_zero().perpendicular() * 12.0
+}

@@ -1,0 +1,44 @@
+// The things that a person does with the cat, for other tests to use.
+import ./body { Dinners }
+import ./geometry { Point, xy }
+import ./vessel { Vessel }
+import ./visit { Visit }
+
+// A step that the body refused would leave the cat exactly still.
+pub fn pass(edit visit: Visit, seconds: F64) {
+  for _ in 0..(seconds * 180.0).to_int_clamped() {
+    visit.step()
+    expect visit.cat.flesh.speed() > 0.0
+  }
+}
+
+pub fn arrive(vessels: [Vessel], dinners: Dinners) -> Visit {
+  var visit = Visit.begin(vessels, dinners) else panic("there's room to drop in")
+  pass(edit visit, 2.5)
+  visit
+}
+
+pub fn carry(edit visit: Visit, to: Point, seconds: F64) {
+  if visit.activity is not :held(_) { visit.pick_up(visit.cat.scruff()) }
+  visit.move_hand(to)
+  pass(edit visit, seconds)
+}
+
+pub fn pour(vessels: [Vessel], index: Int, dinners: Dinners) -> Visit {
+  var visit = arrive(vessels, dinners)
+  carry(edit visit, xy(vessels[index].entrance().x, 60), 5.0)
+  visit.let_go()
+  visit
+}
+
+// Waits until the cat is asleep in a vessel, or has been lying on the floor for a while.
+pub fn settle(edit visit: Visit) {
+  for _ in 0..120 {
+    pass(edit visit, 0.5)
+    if visit.activity is :napping(_) or (visit.activity is :lounging and visit.seconds > 2.5) {
+      return
+    }
+  }
+
+  panic("the cat was still restless after a minute")
+}

@@ -1,0 +1,140 @@
+// The cat's visit to one room: what it's doing, and what it does next.
+import ./body { Dinners, size_after }
+import ./cat { Cat, Hold, Slide }
+import ./flesh { step_seconds }
+import ./geometry { Point, average, edges, encloses, xy }
+import ./room
+import ./route
+import ./support { Percent }
+import ./verdict
+import ./vessel { Vessel }
+
+// The cat makes up its mind once it has stopped sloshing, within these times.
+const quickest_verdict = 2.4
+const slowest_verdict = 5.0
+
+const time_to_turn = 1.5
+const longest_slide = 14.0
+
+// A number is a vessel's place in the room's list. A cat that's eyeing none means to go to the
+// floor.
+pub type Activity =
+  | lounging
+  | held(Hold)
+  | settling(Int)
+  | napping(Int)
+  | eyeing(Int, Int?)
+  | leaving(Slide)
+
+pub type Visit {
+  pub readonly vessels: List<Vessel>,
+  pub readonly cat: Cat,
+  pub readonly activity: Activity = :lounging,
+  // How long the cat has been at this activity.
+  pub readonly seconds: F64 = 0.0,
+  // While the cat is leaving, this is what it had in the vessel that it's leaving.
+  pub readonly support: Percent = 0,
+  // The vessels that the cat has left since it was last picked up, in order.
+  pub readonly tried: List<Int> = [],
+}
+  claim if @activity is :napping(_) { @support >= verdict.enough }
+
+// The cat drops in from above. Returns none if a vessel is in the way.
+pub fn Visit.begin(take vessels: List<Vessel>, dinners: Dinners) -> Visit? {
+  cat = try Cat.at(xy(room.clearest_spot(vessels), 110), dinners, room.walls(vessels))
+  Visit { vessels, cat }
+}
+
+pub fn Visit.is_on_cat(self, point: Point, reach: F64) -> Bool {
+  encloses(@cat.outline(), point) or edges(@cat.outline()).any(side => side.is_within(point, reach))
+}
+
+pub fn Visit.pick_up(edit self, hand: Point) {
+  @tried.clear()
+  @start(:held(@cat.hold_at(hand)))
+  @support = 0
+}
+
+pub fn Visit.move_hand(edit self, hand: Point) {
+  if edit @activity is :held(hold) {
+    hold.hand = xy(hand.x.clamp(30.0, room.width - 30.0), hand.y.clamp(60.0, room.floor - 30.0))
+  }
+}
+
+pub fn Visit.let_go(edit self) {
+  if @activity is :held(_) { @start(:lounging) }
+}
+
+pub fn Visit.step(edit self) {
+  claim @cat.dinners() == old @cat.dinners()
+
+  @seconds += step_seconds
+  if @activity is :eyeing(_, next) { @cat.look_toward(@goal(next).x) }
+  match edit @activity {
+    :lounging => @cat.rest(none)
+    :held(hold) => @cat.dangle(edit hold, @vessels)
+    :settling(index) | :napping(index) | :eyeing(index, _) => @cat.rest(@vessels[index])
+    :leaving(slide) => @cat.slide(edit slide, @vessels)
+  }
+
+  @reconsider()
+}
+
+fn Visit.start(edit self, take activity: Activity) {
+  require activity is not :napping(_) or @support >= verdict.enough
+
+  @activity = activity
+  @seconds = 0.0
+}
+
+fn Visit.reconsider(edit self) {
+  match @activity {
+    :held(_) => {}
+    :lounging => if @vessel_entered() is some(index) { @start(:settling(index)) }
+    :settling(index) => {
+      @support = support.measured(@cat.outline(), @vessels[index])
+      patience = if @cat.flesh.speed() < 10.0 { quickest_verdict } else { slowest_verdict }
+      if @seconds >= patience { @give_verdict(index) }
+    }
+    :napping(index) => {
+      measured = support.measured(@cat.outline(), @vessels[index])
+      if measured < verdict.enough { @start(:settling(index)) }
+      @support = measured
+    }
+    :eyeing(index, next) => if @seconds > time_to_turn { @leave(index, next) }
+    :leaving(slide) => if slide.is_over() or @seconds > longest_slide {
+      @start(:lounging)
+      @support = 0
+    }
+  }
+}
+
+// The vessel that has the most of the cat in it, unless that's no more than a paw.
+fn Visit.vessel_entered(self) -> Int? {
+  shares = @vessels.map(vessel => @cat.outline().count(point => vessel.holds(point)))
+  most = try shares.max()
+  if most >= 3 { shares.find(most) } else { none }
+}
+
+fn Visit.give_verdict(edit self, index: Int) {
+  size = F64(size_after(@cat.dinners()))
+  prospects = @vessels.map(vessel => support.expected(size, vessel))
+  match verdict.decide(@support, prospects, @tried + [index]) {
+    :stay => @start(:napping(index))
+    :move_to(next) => @start(:eyeing(index, next))
+    :back_to_the_floor => @start(:eyeing(index, none))
+  }
+}
+
+fn Visit.goal(self, next: Int?) -> Point {
+  index = next else return xy(room.clearest_spot(@vessels), room.floor - 40.0)
+  @vessels[index].entrance()
+}
+
+fn Visit.leave(edit self, index: Int, next: Int?) {
+  // With its head in a crack there's no route, so the cat heads upward and hopes.
+  upward = @vessels[index].entrance() - xy(0, 200)
+  path = route.find(@cat.scruff(), @goal(next), @cat.flesh.body.walls) else [upward]
+  @tried.push(index)
+  @start(:leaving(Slide { from: index, to: next, path }))
+}

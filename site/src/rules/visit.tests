@@ -1,0 +1,74 @@
+import random
+import ./dishes { Dish, Place }
+import ./geometry { area, bounds }
+import ./handling { arrive, carry, pass, pour, settle }
+
+test "the cat naps in every dish, at some size" {
+  set_time_limit(120s)
+  for dish in Dish.all {
+    index = dish.place.dishes().find(dish) else panic("a dish is in its own place")
+    var visit = pour(dish.place.vessels(), index, if index == 2 { 7 } else { 0 })
+    settle(edit visit)
+    expect visit.activity == :napping(index) and visit.tried == []
+  }
+}
+
+test "a small cat leaves the stockpot for the jam jar, and stays there" {
+  var visit = pour(Place.kitchen.vessels(), 2, 0)
+  settle(edit visit)
+  pass(edit visit, 10.0)
+  expect visit.activity == :napping(1) and visit.tried == [2] and visit.seconds >= 10.0
+}
+
+test "a large cat leaves the mixing bowl, passes over the jam jar and naps in the stockpot" {
+  var visit = pour(Place.kitchen.vessels(), 0, 8)
+  settle(edit visit)
+  expect visit.activity == :napping(2) and visit.tried == [0]
+}
+
+test "with nowhere snugger, the cat slides back to the floor" {
+  var visit = pour([Dish.jam_jar.vessel()], 0, 8)
+  settle(edit visit)
+  expect visit.activity == :lounging and visit.tried == [0]
+  expect bounds(visit.cat.outline()).right < Dish.jam_jar.vessel().bounds().left
+}
+
+test "a cat that's dragged straight at a bowl goes over the rim and into it" {
+  var visit = arrive(Place.kitchen.vessels(), 0)
+  carry(edit visit, xy(420, 500), 3.0)
+  visit.let_go()
+  settle(edit visit)
+  expect visit.activity == :napping(0)
+}
+
+test "a cat that's caught on its way out forgets where it was going" {
+  var visit = pour(Place.kitchen.vessels(), 2, 0)
+  while visit.activity is not :leaving(_) { pass(edit visit, 0.5) }
+  carry(edit visit, xy(420, 100), 4.0)
+  visit.let_go()
+  settle(edit visit)
+  expect visit.activity == :napping(0) and visit.tried == []
+}
+
+// The body's own check only keeps the outline off the middle of a wall. This asks for more.
+test "rough handling never jams the cat, changes its area or presses it into a wall's thickness" {
+  set_time_limit(120s)
+  for seed in 0..8 {
+    var dice = random.new(seed)
+    var visit = arrive(Place.all[seed % 4].vessels(), seed)
+    for _ in 0..40 {
+      if dice.below(4) == 0 {
+        visit.let_go()
+      } else {
+        carry(edit visit, xy(dice.float() * 1200.0 - 100.0, dice.float() * 800.0 - 100.0), 0.0)
+      }
+
+      pass(edit visit, dice.float())
+      outline = visit.cat.outline()
+      expect area(outline).is_near(12_000.0 + 1_500.0 * F64(seed), 12.0)
+      expect visit.cat.flesh.body.walls.all(
+        wall => outline.all(point => not wall.is_within(point, 5.0))
+      )
+    }
+  }
+}
