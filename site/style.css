@@ -2,4 +2,69 @@
 
 @palette { color: #c2571a; gray: warm }
 
-#room { display: block; width: 100%; aspect-ratio: 1000 / 620 }
+:root {
+  --radius: 12px;
+  --font-heading: "Iowan Old Style", "Palatino Linotype", Palatino, Georgia, serif;
+  --paper: light-dark(#fffdf8, #30251f);
+  --snug: light-dark(#35794f, #86cf9c);
+}
+
+body { background: light-dark(#faf1e1, #1f1814) }
+
+/* The room is as large as it can be while all of it shows. */
+main {
+  max-width: clamp(58rem, (100dvh - 8.5rem) * 1000 / 620 + 21rem, 100rem);
+  margin: 0 auto;
+  padding: 1rem 1rem 3rem;
+}
+
+.masthead { display: flex; flex-wrap: wrap; align-items: baseline; gap: 0 1.25rem; margin-bottom: 0.5rem }
+.masthead h1 { font-size: 2.1rem }
+.masthead p { color: var(--muted-foreground) }
+
+.play { display: grid; grid-template-columns: minmax(0, 1fr) 18rem; gap: 1rem }
+
+.house [role="tablist"] { gap: 0.25rem; margin: 0; padding: 0 0 0.5rem; border: 0; box-shadow: none }
+.house [role="tab"] { margin: 0; padding: 0.35rem 0.9rem; border: 0; border-radius: 2rem; box-shadow: none }
+.house [role="tab"][aria-selected="true"] { background: var(--foreground); color: var(--background) }
+.house [role="tabpanel"] { margin: 0; padding: 0 }
+
+#room {
+  display: block;
+  width: 100%;
+  aspect-ratio: 1000 / 620;
+  border-radius: 16px;
+  box-shadow: 0 2px 14px #3b1e0a30;
+  touch-action: none;
+  user-select: none;
+}
+#room.can-grab { cursor: grab }
+#room.is-holding { cursor: grabbing }
+
+.panel {
+  display: flex;
+  flex-direction: column;
+  gap: 1.1rem;
+  padding: 1.25rem;
+  border-radius: 16px;
+  background: var(--paper);
+}
+.panel section { display: grid; gap: 0.55rem }
+.panel h2 { display: flex; justify-content: space-between; font-size: 1.1rem }
+.panel .muted { font-size: 0.85rem }
+.figure { font-family: var(--font-sans); font-variant-numeric: tabular-nums }
+
+/* It has room for its longest sentence, so that the buttons below it stay put. */
+.story { min-height: 4lh; font: italic 1.2rem / 1.3 var(--font-heading) }
+
+.gauge { position: relative; height: 0.9rem; border-radius: 1rem; background: light-dark(#f0e2cb, #4a3a30) }
+.gauge .level { height: 100%; border-radius: inherit; background: #f4a24c; transition: width 0.15s }
+.gauge.is-enough .level { background: var(--snug) }
+.gauge .mark { position: absolute; inset-block: -0.2rem; width: 2px; background: var(--foreground) }
+
+@media (max-width: 50rem) {
+  main { padding-inline: 0.5rem }
+  .play { grid-template-columns: minmax(0, 1fr) }
+  .house [role="tablist"] { flex-wrap: wrap }
+  .story { min-height: 3lh }
+}

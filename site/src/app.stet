@@ -1,39 +1,30 @@
-import browser
-import ./paint/pen { Pen, box, fill, fit_to_screen, ink, stroke, trace_blob }
-import ./paint/pottery
+// A page on which to pour a cat into things.
+import widgets/tabs
+import ./game
+import ./panel { Panel }
 import ./rules/dishes { Place }
-import ./rules/cat { Cat }
-import ./rules/geometry { xy }
-import ./rules/room
-
-fn animate(canvas: HTMLCanvasElement) {
-  pen = canvas.get_context("2d") else return
-  var cat = Cat.at(xy(420, 200), 4, room.walls(Place.kitchen.vessels())) else return
-  loop {
-    _ = await Window.next_frame()
-    for _ in 0..3 { cat.rest(Place.kitchen.vessels()[0]) }
-    paint(pen, cat)
-  }
-}
-
-fn paint(pen: Pen, cat: Cat) {
-  fit_to_screen(pen, room.width, room.height)
-  box(pen, 0, 0, room.width, room.height, "#fbeed5")
-  for dish in Place.kitchen.dishes() {
-    pottery.paint_back(pen, dish.vessel(), pottery.glaze_of(dish))
-  }
-
-  trace_blob(pen, cat.outline())
-  fill(pen, "#f4a24c")
-  stroke(pen, ink, 3)
-  for dish in Place.kitchen.dishes() {
-    pottery.paint_front(pen, dish.vessel(), pottery.glaze_of(dish))
-  }
-}
+import ./stage { Stage }
 
 view Page() {
   <main>
-    <h1>"The Cat Fits"</h1>
-    <canvas id="room" role="img" aria-label="The room" on.mount={await animate(element)}></canvas>
+    <header class="masthead">
+      <h1>"The Cat Fits"</h1>
+      <p>"Custard has no bones to speak of, and the neighbors have left their dishes out."</p>
+    </header>
+    <div class="play">
+      <div class="house">
+        <tabs.Tabs
+          id="places"
+          aria-label="Households"
+          items={Place.all}
+          selected={game.place}
+          on.select={game.go_to(value)}
+        >
+          view label(place) { {place.host} }
+        </tabs.Tabs>
+        <tabs.Panel id="places"><Stage/></tabs.Panel>
+      </div>
+      <Panel/>
+    </div>
   </main>
 }

@@ -1,9 +1,77 @@
-import test_tabs { css, open_tab, wait }
+import test_tabs { css, wait }
+import ./player { comes_to_say, dangle_over, is_ginger, open, pixels, point, pour_at, room, story }
 
-test "the cat lands in the bowl" with test_tabs {
-  tab = open_tab("/")
+with test_tabs
+
+const lounging = "Custard lies wherever she lands. Drag her into something."
+const dangling = "That's all of her. Lower her into something, and let go."
+
+test "the cat is carried from the floor to the bowl, and falls asleep in it" {
+  tab = open()
+  expect is_ginger(tab, 150, 515) and not is_ginger(tab, 395, 490)
+  expect tab.texts(css("#snugness")) == ["0%"]
+  dangle_over(tab, 420)
+  expect story(tab) == dangling and not is_ginger(tab, 150, 515)
+  tab.pointer_up()
+  expect comes_to_say(tab, "The cat fits! Custard is asleep in the mixing bowl.")
+  expect is_ginger(tab, 395, 490) and tab.count(css(".gauge.is-enough")) == 1
+
+  // About 260 of the outline's 430 units lie against the bowl.
+  shown = tab.texts(css("#snugness"))[0].strip_suffix("%")?.to_int() else 0
+  expect 58 <= shown <= 63
+}
+
+test "the cat leaves a pot that's too roomy, and says where she's going" {
+  tab = open()
+  pour_at(tab, 845)
+  expect comes_to_say(tab, "The stockpot is too roomy. Custard is off to the jam jar.")
+  expect tab.count(css(".gauge.is-enough")) == 0
+  expect comes_to_say(tab, "The cat fits! Custard is asleep in the jam jar.")
+  expect is_ginger(tab, 600, 500)
+}
+
+test "a drag that misses the cat does nothing" {
+  tab = open()
+  point(tab, 500, 200)
+  tab.pointer_down()
+  point(tab, 165, 520)
+  expect story(tab) == lounging
+}
+
+test "the cat can be poured with the keyboard alone" {
+  tab = open()
+  tab.focus(room())
+  for _ in 0..11 { tab.press("up") }
+  for _ in 0..10 { tab.press("right") }
+  wait(5s)
+  tab.press("space")
+  expect comes_to_say(tab, "The cat fits! Custard is asleep in the jam jar.")
+}
+
+test "the cat is let go when the focus leaves the room" {
+  tab = open()
+  tab.press_in(room(), "up")
+  expect story(tab) == "Most of Custard would rather stay where she is. Keep lifting."
+  tab.focus(css("[role=tab][aria-selected=true]"))
+  expect story(tab) == lounging
+}
+
+test "a second finger can't drop the cat, but an interrupted touch does" {
+  tab = open()
+  tab.finger_down(room(), pixels(tab, 165), pixels(tab, 520))
+  tab.finger_move(room(), pixels(tab, 165), pixels(tab, 100))
   wait(3s)
-  scale = tab.bounding_box(css("#room")).width / 1000.0
-  color = tab.color_at(css("#room"), 420.0 * scale, 450.0 * scale)
-  expect (color.r, color.g, color.b) == (244, 162, 76)
+  tab.finger_down(room(), pixels(tab, 165), pixels(tab, 200), finger: 2)
+  tab.finger_up(finger: 2)
+  expect story(tab) == dangling
+  tab.cancel_touch()
+  expect story(tab) == lounging
+}
+
+test "each household has its own dishes" {
+  tab = open()
+  tab.click(css("[role=tab]", showing: "Mr. Sato"))
+  wait(3s)
+  pour_at(tab, 590)
+  expect comes_to_say(tab, "The cat fits! Custard is asleep in the blue vase.")
 }

@@ -2,11 +2,11 @@
 import ./geometry { Point, xy }
 import ./vessel { Vessel }
 
-pub table Place | host: Str     | room_name: Str {
-  kitchen       | "Nana Bea"    | "kitchen"
-  new_flat      | "The Okafors" | "new flat"
-  sunroom       | "Mr. Sato"    | "sunroom"
-  attic         | "Dr. Quill"   | "attic"
+pub table Place | host: Str {
+  kitchen       | "Nana Bea"
+  new_flat      | "The Okafors"
+  sunroom       | "Mr. Sato"
+  attic         | "Dr. Quill"
 }
 
 pub table Dish | place: Place | label: Str    | center: F64 | is_round: Bool {

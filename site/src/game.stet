@@ -1,0 +1,39 @@
+// What the page knows, and the ways in which that changes.
+import ./rules/body { Dinners }
+import ./rules/dishes { Place }
+import ./rules/flesh { step_seconds }
+import ./rules/geometry { Point }
+import ./rules/narration
+import ./rules/visit { Visit }
+
+pub var place = Place.kitchen
+pub var visit = arrival(:kitchen, 0)
+
+// The physics takes whole steps, so this is the time that's left over from the last frame.
+var spare_seconds = 0.0
+
+pub live names = @place.dishes().map(dish => "{dish.label}")
+pub live story = narration.describe(@visit, @names)
+pub live is_holding = @visit.activity is :held(_)
+
+fn arrival(at: Place, dinners: Dinners) -> Visit {
+  Visit.begin(at.vessels(), dinners) else panic("no vessel is tall enough to be in the way")
+}
+
+pub fn go_to(next: Place) {
+  if next == @place { return }
+  @visit = arrival(next, @visit.cat.dinners())
+  @place = next
+}
+
+pub fn advance(seconds: F64) {
+  @spare_seconds += seconds
+  while @spare_seconds >= step_seconds {
+    @spare_seconds -= step_seconds
+    @visit.step()
+  }
+}
+
+pub fn pick_up(hand: Point) { @visit.pick_up(hand) }
+pub fn move_hand(hand: Point) { @visit.move_hand(hand) }
+pub fn let_go() { @visit.let_go() }

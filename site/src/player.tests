@@ -1,0 +1,50 @@
+// What a person does to the page and reads from it, in the room's own coordinates.
+import test_tabs { BrowserTab, css, wait }
+
+pub fn room() -> Text { css("#room") }
+
+pub fn pixels(tab: BrowserTab, units: F64) -> F64 {
+  units * tab.bounding_box(room()).width / 1000.0
+}
+
+// Opens the page, and waits for the cat to land. A low frame rate makes the waits cheaper.
+pub fn open() -> BrowserTab {
+  tab = test_tabs.open_tab("/")
+  tab.set_frame_rate(10)
+  wait(3s)
+  tab
+}
+
+pub fn point(tab: BrowserTab, x: F64, y: F64) {
+  tab.point_at(room(), pixels(tab, x), pixels(tab, y))
+}
+
+// Lifts the cat from where she lands at a neighbor's, and holds her above `x`.
+pub fn dangle_over(tab: BrowserTab, x: F64) {
+  point(tab, 165, 520)
+  tab.pointer_down()
+  point(tab, x, 80)
+  wait(5s)
+}
+
+pub fn pour_at(tab: BrowserTab, x: F64) {
+  dangle_over(tab, x)
+  tab.pointer_up()
+}
+
+pub fn story(tab: BrowserTab) -> Text { tab.texts(css(".story")).join("") }
+
+pub fn comes_to_say(tab: BrowserTab, words: Str) -> Bool {
+  for _ in 0..40 {
+    if story(tab) == words { return true }
+    wait(500ms)
+  }
+
+  false
+}
+
+// The fur and its stripes are a deeper orange than anything in the kitchen, even through a dish.
+pub fn is_ginger(tab: BrowserTab, x: F64, y: F64) -> Bool {
+  color = tab.color_at(room(), pixels(tab, x), pixels(tab, y))
+  color.r > 190 and color.r - color.b > 110 and 110 < color.g < 185
+}

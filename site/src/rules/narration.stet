@@ -1,0 +1,27 @@
+// Says in words what the cat is doing.
+import ./body { size_after }
+import ./geometry { area }
+import ./visit { Visit }
+
+// `names` has a name for each of the visit's vessels.
+pub fn describe(visit: Visit, names: [Text]) -> Text {
+  match visit.activity {
+    :lounging if visit.tried.is_empty() =>
+      "Custard lies wherever she lands. Drag her into something."
+    :lounging => "Custard saw nowhere snugger, so the floor will do."
+    :held(hold) if hold.reluctance > 0.0 =>
+      "Most of Custard would rather stay where she is. Keep lifting."
+    :held(_) => "That's all of her. Lower her into something, and let go."
+    :settling(index) => "Custard is oozing into the {names[index]}…"
+    :napping(index) => "The cat fits! Custard is asleep in the {names[index]}."
+    :eyeing(index, next) => departure(visit, names, index, next)
+    :leaving(slide) => departure(visit, names, slide.from, slide.to)
+  }
+}
+
+fn departure(visit: Visit, names: [Text], from: Int, to: Int?) -> Text {
+  overflows = F64(size_after(visit.cat.dinners())) > area(visit.vessels[from].line).abs()
+  complaint = if overflows { "small" } else { "roomy" }
+  goal = if to is some(next) { names[next] } else { "floor" }
+  "The {names[from]} is too {complaint}. Custard is off to the {goal}."
+}
