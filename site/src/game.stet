@@ -1,6 +1,7 @@
 // What the page knows, and the ways in which that changes.
 import ./rules/body { Dinners }
 import ./rules/dishes { Place }
+import ./rules/figure { Figure }
 import ./rules/flesh { step_seconds }
 import ./rules/geometry { Point }
 import ./rules/narration
@@ -8,6 +9,8 @@ import ./rules/visit { Visit }
 
 pub var place = Place.kitchen
 pub var visit = arrival(:kitchen, 0)
+pub var figure = Figure.of(@visit.cat, [], 0.0, 0.0)
+var clock = 0.0
 
 // The physics takes whole steps, so this is the time that's left over from the last frame.
 var spare_seconds = 0.0
@@ -32,6 +35,9 @@ pub fn advance(seconds: F64) {
     @spare_seconds -= step_seconds
     @visit.step()
   }
+
+  @clock += seconds
+  @figure = Figure.of(@visit.cat, @figure.tail, seconds, @clock)
 }
 
 pub fn pick_up(hand: Point) { @visit.pick_up(hand) }

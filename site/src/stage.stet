@@ -1,7 +1,7 @@
 // The canvas, its frames, and the pointer and keys that act on it.
 import browser
 import ./game
-import ./paint/pen { fit_to_screen }
+import ./paint/shapes { fit_to_screen }
 import ./paint/scene
 import ./rules/geometry { Point, xy }
 import ./rules/room
@@ -70,7 +70,7 @@ fn animate(canvas: HTMLCanvasElement) {
     game.advance(min(now - last_frame, 100.0) / 1000.0)
     last_frame = now
     fit_to_screen(pen, room.width, room.height)
-    scene.paint(pen, game.place, game.visit)
+    scene.paint(pen, game.place, game.visit, game.figure)
   }
 }
 

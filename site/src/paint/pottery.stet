@@ -4,7 +4,7 @@ import ../rules/dishes { Dish }
 import ../rules/geometry { xy }
 import ../rules/room
 import ../rules/vessel { Vessel, wall_thickness }
-import ./pen { Pen, box, disc, fill, ink, isolated, line, oval, polygon, trace_line }
+import ./shapes { Pen, box, disc, fill, ink, isolated, line, oval, polygon, trace_line }
 
 pub type Pattern = bands | dots | tape | blossoms | glint
 

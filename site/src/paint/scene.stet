@@ -1,16 +1,63 @@
 // Paints a whole frame, from the back of the room to the front.
+import browser
 import ../rules/dishes { Place }
+import ../rules/figure { Figure }
+import ../rules/geometry { bounds, xy }
 import ../rules/room
 import ../rules/visit { Visit }
-import ./pen { Pen, box, fill, ink, stroke, trace_blob }
+import ./coat
+import ./face { Mood }
+import ./shapes { Pen, box, ink, isolated, line, oval }
 import ./pottery
 
-pub fn paint(pen: Pen, place: Place, visit: Visit) {
+pub fn paint(pen: Pen, place: Place, visit: Visit, figure: Figure) {
   glazes = place.dishes().map(pottery.glaze_of)
+  mood = mood_of(visit)
   box(pen, 0, 0, room.width, room.height, "#fbeed5")
+  paint_shadow(pen, figure)
   for i, vessel in visit.vessels { pottery.paint_back(pen, vessel, glazes[i]) }
-  trace_blob(pen, visit.cat.outline())
-  fill(pen, "#f4a24c")
-  stroke(pen, ink, 3)
+  coat.paint(pen, figure)
   for i, vessel in visit.vessels { pottery.paint_front(pen, vessel, glazes[i]) }
+  face.paint(pen, figure, mood)
+  if mood is :asleep | :blissful { paint_snores(pen, figure, visit.seconds) }
+}
+
+fn mood_of(visit: Visit) -> Mood {
+  match visit.activity {
+    :lounging => if visit.cat.flesh.speed() > 220.0 { :alarmed } else { :asleep }
+    :held(_) => if bounds(visit.cat.outline()).height() > 370.0 { :alarmed } else { :unimpressed }
+    :settling(_) => :unimpressed
+    :napping(_) => :blissful
+    :eyeing(_, _) | :leaving(_) => :curious
+  }
+}
+
+fn paint_shadow(pen: Pen, figure: Figure) {
+  span = bounds(figure.outline)
+  strength = 0.2 / (1.0 + (room.floor - span.bottom) / 150.0)
+  oval(
+    pen,
+    span.center().x,
+    room.floor - 4.0,
+    span.width() / 2.0 + 8.0,
+    8,
+    "rgb(43 20 10 / {strength.to_fixed(2)})",
+  )
+}
+
+fn paint_snores(pen: Pen, figure: Figure, seconds: F64) {
+  for i in 0..3 {
+    age = seconds / 3.6 - F64(i) / 3.0
+    if age < 0.0 { continue }
+    rise = age.floor_mod(1.0)
+    center = figure.face + xy(34.0 + rise * 30.0 + (rise * 7.0).sin() * 5.0, -54.0 - rise * 64.0)
+    zigzag = [xy(-1, -1), xy(1, -1), xy(-1, 1), xy(1, 1)].map(
+      corner => center + corner * (3.5 + rise * 5.0)
+    )
+    isolated(pen, () => {
+      pen.global_alpha = min(rise * 8.0, (1.0 - rise) * 2.0).clamp(0.0, 1.0)
+      line(pen, zigzag, "#fffaf0", 6)
+      line(pen, zigzag, ink, 2.4)
+    })
+  }
 }

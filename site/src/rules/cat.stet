@@ -149,7 +149,7 @@ fn Cat.add_tuck(self, edit forces: List<Point>, vessel: Vessel) {
 // How fast to turn the skin round the body, in points a second, so that the head comes out on top.
 fn Cat.roll_upright(self) -> F64 {
   middle = average(@outline())
-  up_and_ahead = xy(@facing * 0.9, -0.6)
+  up_and_ahead = xy(@facing * 0.6, -0.8)
   var phase = xy(0, 0)
   for i, point in @outline() {
     phase += geometry.heading(tau * F64(i) / F64(outline_size)) * (point - middle).dot(up_and_ahead)

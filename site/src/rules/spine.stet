@@ -29,12 +29,14 @@ pub fn vertebrae(outline: [Point]) -> List<Point> {
   List.filled_by(rump + 1, number => rib(outline, number).at(0.5))
 }
 
-// The way that the spine runs at a vertebra, from nose to rump.
-pub fn tailward(bones: [Point], number: Int) -> Point {
-  (bones[min(number + 4, rump)] - bones[max(number - 4, 0)]).normalize_or_zero()
+// A place on the cat that follows it into any shape: so far along the spine, and so far across a
+// rib.
+pub fn place(outline: [Point], vertebra: F64, across: F64) -> Point {
+  number = vertebra.floor().to_int_clamped(0, rump - 1)
+  rib(outline, number).at(across).mix(rib(outline, number + 1).at(across), vertebra - F64(number))
 }
 
-pub fn push_vertebra(edit forces: List<Point>, number: Int, force: Point) {
+fn push_vertebra(edit forces: List<Point>, number: Int, force: Point) {
   forces[number] += force / 2.0
   forces[twin(number)] += force / 2.0
 }
