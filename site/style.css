@@ -62,6 +62,13 @@ main {
 .gauge.is-enough .level { background: var(--snug) }
 .gauge .mark { position: absolute; inset-block: -0.2rem; width: 2px; background: var(--foreground) }
 
+.dinners { display: flex; justify-content: space-between; color: light-dark(#d9c8ad, #5c4a3e) }
+.dinners svg { width: 1.6rem; height: 1.6rem }
+.dinners .is-eaten { color: var(--primary-text) }
+.dinners .is-eaten svg { fill: #f4a24c80 }
+.buttons { display: flex; gap: 0.5rem }
+.buttons button { flex: 1; padding-inline: 0.5rem }
+
 @media (max-width: 50rem) {
   main { padding-inline: 0.5rem }
   .play { grid-template-columns: minmax(0, 1fr) }

@@ -75,3 +75,24 @@ test "each household has its own dishes" {
   pour_at(tab, 590)
   expect comes_to_say(tab, "The cat fits! Custard is asleep in the blue vase.")
 }
+
+test "dinners fatten the cat up to a limit, last through a reload, and can be walked off" {
+  tab = open()
+  expect tab.texts(css("#weight")) == ["3.2 kg of cat"] and tab.is_disabled("Walk one off")
+  expect not is_ginger(tab, 165, 462)
+  for _ in 0..8 { tab.click("Serve dinner") }
+  wait(2s)
+  expect tab.texts(css("#weight")) == ["6.4 kg of cat"] and tab.is_disabled("Serve dinner")
+  expect is_ginger(tab, 165, 462)
+  tab.click("Walk one off")
+  tab.reload()
+  expect tab.texts(css("#weight")) == ["6.0 kg of cat"] and tab.count(css(".is-eaten")) == 7
+}
+
+test "a cat that's fed until she overflows says that her jar is too small" {
+  tab = open()
+  pour_at(tab, 610)
+  expect comes_to_say(tab, "The cat fits! Custard is asleep in the jam jar.")
+  for _ in 0..6 { tab.click("Serve dinner") }
+  expect comes_to_say(tab, "The jam jar is too small. Custard is off to the stockpot.")
+}

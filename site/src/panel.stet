@@ -1,11 +1,16 @@
 // The panel beside the room, which says how the cat is getting on.
+import icons { Icon }
 import ./game
+import ./rules/body { most_dinners, size_after }
 import ./rules/verdict { enough }
+
+const area_per_kilogram = 3750.0
 
 pub view Panel() {
   <aside class="panel">
     <p class="story" role="status">{game.story}</p>
     <Snugness/>
+    <Dinners/>
   </aside>
 }
 
@@ -19,5 +24,28 @@ view Snugness() {
       <div class="mark" style.left="{enough}%"></div>
     </div>
     <p class="muted">"She stays if a container supports at least {enough}% of her outline."</p>
+  </section>
+}
+
+view Dinners() {
+  live kilograms = F64(size_after(game.visit.cat.dinners())) / area_per_kilogram
+
+  <section>
+    <h2>"Dinners" <span id="weight" class="figure">"{@kilograms.to_fixed(1)} kg of cat"</span></h2>
+    <div class="dinners" role="img" aria-label="{game.dinners} of {most_dinners} dinners">
+      for dinner in 0..most_dinners {
+        <span class.is-eaten={dinner < game.dinners}><Icon name={icons.fish}/></span>
+      }
+    </div>
+    <div class="buttons">
+      <button
+        class="primary"
+        disabled={game.dinners == most_dinners}
+        on.click={game.serve_dinner()}
+      >
+        "Serve dinner"
+      </button>
+      <button disabled={game.dinners == 0} on.click={game.walk_off_dinner()}>"Walk one off"</button>
+    </div>
   </section>
 }

@@ -70,7 +70,7 @@ fn animate(canvas: HTMLCanvasElement) {
     game.advance(min(now - last_frame, 100.0) / 1000.0)
     last_frame = now
     fit_to_screen(pen, room.width, room.height)
-    scene.paint(pen, game.place, game.visit, game.figure)
+    scene.paint(pen, game.place, game.visit, game.figure, game.seconds_since_dinner)
   }
 }
 

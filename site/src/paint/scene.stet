@@ -10,16 +10,20 @@ import ./face { Mood }
 import ./shapes { Pen, box, ink, isolated, line, oval }
 import ./pottery
 
-pub fn paint(pen: Pen, place: Place, visit: Visit, figure: Figure) {
+pub fn paint(pen: Pen, place: Place, visit: Visit, figure: Figure, seconds_since_dinner: F64) {
   glazes = place.dishes().map(pottery.glaze_of)
-  mood = mood_of(visit)
+  mood = if seconds_since_dinner < 1.0 { Mood.blissful } else { mood_of(visit) }
   box(pen, 0, 0, room.width, room.height, "#fbeed5")
   paint_shadow(pen, figure)
   for i, vessel in visit.vessels { pottery.paint_back(pen, vessel, glazes[i]) }
   coat.paint(pen, figure)
   for i, vessel in visit.vessels { pottery.paint_front(pen, vessel, glazes[i]) }
   face.paint(pen, figure, mood)
-  if mood is :asleep | :blissful { paint_snores(pen, figure, visit.seconds) }
+  if seconds_since_dinner < 1.0 {
+    paint_fishbone(pen, figure, seconds_since_dinner)
+  } else if mood is :asleep | :blissful {
+    paint_snores(pen, figure, visit.seconds)
+  }
 }
 
 fn mood_of(visit: Visit) -> Mood {
@@ -43,6 +47,26 @@ fn paint_shadow(pen: Pen, figure: Figure) {
     8,
     "rgb(43 20 10 / {strength.to_fixed(2)})",
   )
+}
+
+// A dinner goes down too fast to see, but its bones come flying back out.
+fn paint_fishbone(pen: Pen, figure: Figure, seconds: F64) {
+  center = figure.face + xy(130.0.copysign(figure.facing), 300.0 * seconds - 380.0) * seconds
+  backbone = [
+    xy(12, 0), xy(12, -8), xy(25, 0), xy(12, 8), xy(12, 0), xy(-18, 0), xy(-26, -7), xy(-26, 7),
+    xy(-18, 0),
+  ]
+  isolated(pen, () => {
+    pen.global_alpha = min(4.0 * (1.0 - seconds), 1.0)
+    pen.translate(center.x, center.y)
+    pen.rotate(seconds * 7.0)
+    for (color, width) in [(ink, 7.0), (coat.cream, 3.5)] {
+      line(pen, backbone, color, width)
+      for x in [-11.0, -3.0, 5.0] {
+        line(pen, [xy(x - 2.0, -8), xy(x, 0), xy(x - 2.0, 8)], color, width)
+      }
+    }
+  })
 }
 
 fn paint_snores(pen: Pen, figure: Figure, seconds: F64) {

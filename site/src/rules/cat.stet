@@ -44,6 +44,8 @@ pub fn Cat.dinners(self) -> Dinners { @flesh.body.dinners }
 fn Cat.side(self) -> F64 { 1.0.copysign(@facing) }
 pub fn Cat.scruff(self) -> Point { spine.handful(@outline(), spine.scruff) }
 
+pub fn Cat.resize(edit self, dinners: Dinners) { @flesh.resize(dinners) }
+
 pub fn Cat.hold_at(self, hand: Point) -> Hold {
   Hold {
     hand,
@@ -74,7 +76,9 @@ pub fn Cat.dangle(edit self, edit hold: Hold, vessels: [Vessel]) {
 
   is_lifted = hold.anchor.y - hold.hand.y > 110.0 or (hold.anchor - hold.hand).length() > 280.0
   if is_lifted {
-    hold.reluctance = approach(hold.reluctance, 0.0, 0.5 * step_seconds)
+    is_overstretched = distance(@scruff(), hold.anchor) > 390.0
+    haste = if is_overstretched { 2.5 } else { 0.5 }
+    hold.reluctance = approach(hold.reluctance, 0.0, haste * step_seconds)
   }
 
   if is_lifted or hold.reluctance < 1.0 {

@@ -1,7 +1,8 @@
 // Finds what the outline might run into during one step, and pushes it back out. Each contact's
 // direction is fixed before the step, so even a point that overshoots goes back to the right side.
-import ./body { Body, outline_size }
-import ./geometry { Point, Segment, edge, edges, outward }
+import math
+import ./body { outline_size }
+import ./geometry { Point, Segment, area, edge, edges, outward }
 
 // The outline keeps this far from the middle of a wall, which leaves room for the wall and the fur.
 pub const clearance = 8.0
@@ -24,11 +25,14 @@ type SelfContact { point: Int, edge: Int, share: F64, normal: Point, gap: F64 }
 
 pub type Contacts { walls: List<WallContact> = [], selves: List<SelfContact> = [] }
 
-pub fn Contacts.new(body: Body) -> Contacts {
+pub fn Contacts.new(outline: [Point], walls: [Segment]) -> Contacts {
   var contacts = Contacts {}
-  sides = edges(body.outline)
-  for wall in body.walls { contacts.add_wall(sides, wall) }
-  for i, side in sides { contacts.add_side(body.outline, i, side) }
+  sides = edges(outline)
+  for wall in walls { contacts.add_wall(sides, wall) }
+
+  // A cat that's stretched very long hasn't the area to be as thick as usual all the way along.
+  thickness = min(thinnest, 1.5 * area(outline) / math.sum_of(sides, side => side.length()))
+  for i, side in sides { contacts.add_side(outline, i, side, thickness) }
   contacts
 }
 
@@ -55,15 +59,15 @@ fn Contacts.add_obstacle(edit self, index: Int, side: Segment, share: F64, obsta
   @walls.push(WallContact { edge: index, share, normal, limit: obstacle.dot(normal) + clearance })
 }
 
-fn Contacts.add_side(edit self, outline: [Point], index: Int, side: Segment) {
+fn Contacts.add_side(edit self, outline: [Point], index: Int, side: Segment, thickness: F64) {
   for ahead in 2..outline_size {
     point = (index + ahead) % outline_size
-    if not side.may_reach(outline[point], thinnest + lookahead) { continue }
+    if not side.may_reach(outline[point], thickness + lookahead) { continue }
     share = side.share_nearest(outline[point])
     away = outline[point] - side.at(share)
     is_across_the_body = away.dot(outward(outline, point) - outward(outline, index)) > 0.0
     edges_between = F64(min(ahead - 1, outline_size - ahead))
-    gap = min(if is_across_the_body { thinnest } else { fold_gap }, shortest_edge * edges_between)
+    gap = min(if is_across_the_body { thickness } else { fold_gap }, shortest_edge * edges_between)
 
     // Near neighbors move together, so they can't close in as fast.
     if away.length() > gap + min(lookahead, 1.0 + edges_between) { continue }

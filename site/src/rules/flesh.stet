@@ -34,11 +34,27 @@ pub fn Flesh.step(edit self, forces: [Point], roll: F64) {
   start = rolled(@body.outline, roll * step_seconds)
   speeds = accelerated(@velocities, forces)
   drifted = List.filled_by(outline_size, i => start[i] + speeds[i] * step_seconds)
-  if @body.squeeze(inflated(@body, drifted, F64(size_after(@body.dinners)))) {
+  if @body.squeeze(inflated(@body.outline, drifted, @body.walls, F64(size_after(@body.dinners)))) {
     @velocities = List.filled_by(outline_size, i => (@body.outline[i] - start[i]) / step_seconds)
   } else {
     @velocities.fill(xy(0, 0))
   }
+}
+
+// Swells or shrinks all at once, so the body is never between two sizes. The new shape is worked
+// out in small stages, which lets it find its way round the walls. If the body refuses it, nothing
+// changes.
+pub fn Flesh.resize(edit self, dinners: Dinners) {
+  claim @body.dinners == dinners or @body.dinners == old @body.dinners
+
+  (from, to) = (F64(size_after(@body.dinners)), F64(size_after(dinners)))
+  var outline = copy @body.outline
+  for stage in 1..=40 {
+    evened = rolled(rolled(outline, 0.1), -0.1)
+    outline = inflated(outline, evened, @body.walls, from + (to - from) * F64(stage) / 40.0)
+  }
+
+  _ = @body.change_to(outline, dinners)
 }
 
 fn rolled(outline: [Point], share: F64) -> List<Point> {
@@ -66,9 +82,9 @@ fn accelerated(velocities: [Point], forces: [Point]) -> List<Point> {
 
 // Searches, by the secant method, for the pressure at which the outline has this area once the
 // walls have pushed back. So whatever is squeezed in at one place comes out at another.
-fn inflated(body: Body, drifted: [Point], size: F64) -> List<Point> {
-  contacts = Contacts(body)
-  normals = List.filled_by(outline_size, i => outward(body.outline, i))
+fn inflated(before: [Point], drifted: [Point], walls: [Segment], size: F64) -> List<Point> {
+  contacts = Contacts(before, walls)
+  normals = List.filled_by(outline_size, i => outward(before, i))
   free_slope = math.sum_of(normals, normal => normal.length_squared())
   var outline: List<Point> = drifted
   var pressure = 0.0, slope = free_slope, shortfall = size - area(drifted)

@@ -34,13 +34,15 @@ pub type Visit {
   pub readonly seconds: F64 = 0.0,
   // While the cat is leaving, this is what it had in the vessel that it's leaving.
   pub readonly support: Percent = 0,
-  // The vessels that the cat has left since it was last picked up, in order.
+  // The vessels that the cat has left since it was last picked up or changed size, in order.
   pub readonly tried: List<Int> = [],
 }
   claim if @activity is :napping(_) { @support >= verdict.enough }
 
 // The cat drops in from above. Returns none if a vessel is in the way.
 pub fn Visit.begin(take vessels: List<Vessel>, dinners: Dinners) -> Visit? {
+  claim if result is some(visit) { visit.cat.dinners() == dinners }
+
   cat = try Cat.at(xy(room.clearest_spot(vessels), 110), dinners, room.walls(vessels))
   Visit { vessels, cat }
 }
@@ -63,6 +65,25 @@ pub fn Visit.move_hand(edit self, hand: Point) {
 
 pub fn Visit.let_go(edit self) {
   if @activity is :held(_) { @start(:lounging) }
+}
+
+// Brings the cat one dinner nearer to the number that it's been served. If it's wedged too tightly
+// for that, nothing happens, so call this until the two agree.
+pub fn Visit.digest(edit self, served: Dinners) {
+  spec before = old @cat.dinners()
+  claim (@cat.dinners() - before).abs() <= 1
+  claim min(before, served) <= @cat.dinners() <= max(before, served)
+
+  eaten = @cat.dinners()
+  if eaten == served { return }
+  @cat.resize(if served > eaten { eaten + 1 } else { eaten - 1 })
+  if @cat.dinners() == eaten { return }
+
+  // At a new size, every vessel deserves another chance.
+  @tried.clear()
+  if @activity is :settling(index) | :napping(index) | :eyeing(index, _) {
+    @start(:settling(index))
+  }
 }
 
 pub fn Visit.step(edit self) {

@@ -72,3 +72,21 @@ test "rough handling never jams the cat, changes its area or presses it into a w
     }
   }
 }
+
+test "every dinner goes down at once, and comes off again, even in a narrow neck" {
+  var visit = pour([each(Dish.flask, Dish.hourglass, Dish.blue_vase).vessel()], 0, 0)
+  settle(edit visit)
+  for served in [1, 2, 3, 4, 5, 6, 7, 8, 7, 6, 5, 4, 3, 2, 1, 0] {
+    visit.digest(served)
+    expect area(visit.cat.outline()).is_near(12_000.0 + 1_500.0 * F64(served), 12.0)
+    pass(edit visit, 0.2)
+  }
+}
+
+test "a sleeping cat that outgrows its jar wakes up and moves" {
+  var visit = pour(Place.kitchen.vessels(), 1, 0)
+  settle(edit visit)
+  for _ in 0..6 { visit.digest(6) }
+  settle(edit visit)
+  expect visit.cat.dinners() == 6 and visit.activity == :napping(2)
+}
