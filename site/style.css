@@ -9,7 +9,7 @@
   --snug: light-dark(#35794f, #86cf9c);
 }
 
-body { background: light-dark(#faf1e1, #1f1814) }
+html, body { background: light-dark(#faf1e1, #1f1814) }
 
 /* The room is as large as it can be while all of it shows. */
 main {
@@ -29,15 +29,9 @@ main {
 .house [role="tab"][aria-selected="true"] { background: var(--foreground); color: var(--background) }
 .house [role="tabpanel"] { margin: 0; padding: 0 }
 
-#room {
-  display: block;
-  width: 100%;
-  aspect-ratio: 1000 / 620;
-  border-radius: 16px;
-  box-shadow: 0 2px 14px #3b1e0a30;
-  touch-action: none;
-  user-select: none;
-}
+.stage { position: relative; aspect-ratio: 1000 / 620; border-radius: 16px; box-shadow: 0 2px 14px #3b1e0a30 }
+.stage canvas { position: absolute; width: 100%; height: 100%; border-radius: inherit }
+#room { touch-action: none; user-select: none }
 #room.can-grab { cursor: grab }
 #room.is-holding { cursor: grabbing }
 

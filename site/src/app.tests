@@ -68,10 +68,12 @@ test "a second finger can't drop the cat, but an interrupted touch does" {
   expect story(tab) == lounging
 }
 
-test "each household has its own dishes" {
+test "each household has its own room and dishes" {
   tab = open()
+  expect tab.color_at(css("#scenery"), 4, 100).r == 0xfb
   tab.click(css("[role=tab]", showing: "Mr. Sato"))
   wait(3s)
+  expect tab.color_at(css("#scenery"), 4, 100).r == 0xe8
   pour_at(tab, 590)
   expect comes_to_say(tab, "The cat fits! Custard is asleep in the blue vase.")
 }

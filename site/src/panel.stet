@@ -34,7 +34,7 @@ view Dinners() {
     <h2>"Dinners" <span id="weight" class="figure">"{@kilograms.to_fixed(1)} kg of cat"</span></h2>
     <div class="dinners" role="img" aria-label="{game.dinners} of {most_dinners} dinners">
       for dinner in 0..most_dinners {
-        <span class.is-eaten={dinner < game.dinners}><Icon name={icons.fish}/></span>
+        <span class.is-eaten={dinner < game.dinners}><Icon name={icons.fish_symbol}/></span>
       }
     </div>
     <div class="buttons">

@@ -43,7 +43,7 @@ pub fn comes_to_say(tab: BrowserTab, words: Str) -> Bool {
   false
 }
 
-// The fur and its stripes are a deeper orange than anything in the kitchen, even through a dish.
+// This is true of the fur and its stripes, even through a dish.
 pub fn is_ginger(tab: BrowserTab, x: F64, y: F64) -> Bool {
   color = tab.color_at(room(), pixels(tab, x), pixels(tab, y))
   color.r > 190 and color.r - color.b > 110 and 110 < color.g < 185

@@ -3,6 +3,7 @@ import browser
 import ./game
 import ./paint/shapes { fit_to_screen }
 import ./paint/scene
+import ./paint/scenery
 import ./rules/geometry { Point, xy }
 import ./rules/room
 
@@ -74,7 +75,28 @@ fn animate(canvas: HTMLCanvasElement) {
   }
 }
 
+// The scenery never moves, so it's painted just once, at twice the size, on a canvas of its own.
+fn decorate(canvas: HTMLCanvasElement) {
+  pen = canvas.get_context("2d") else return
+  pen.scale(2, 2)
+  scenery.paint(pen, game.place)
+}
+
 pub view Stage() {
+  <div class="stage">
+    <canvas
+      id="scenery"
+      key={game.place}
+      width="2000"
+      height="1240"
+      aria-hidden="true"
+      on.mount={decorate(element)}
+    ></canvas>
+    <Room/>
+  </div>
+}
+
+view Room() {
   <canvas
     id="room"
     tabindex="0"

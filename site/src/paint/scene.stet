@@ -7,13 +7,13 @@ import ../rules/room
 import ../rules/visit { Visit }
 import ./coat
 import ./face { Mood }
-import ./shapes { Pen, box, ink, isolated, line, oval }
+import ./shapes { Pen, ink, isolated, line, oval }
 import ./pottery
 
 pub fn paint(pen: Pen, place: Place, visit: Visit, figure: Figure, seconds_since_dinner: F64) {
   glazes = place.dishes().map(pottery.glaze_of)
   mood = if seconds_since_dinner < 1.0 { Mood.blissful } else { mood_of(visit) }
-  box(pen, 0, 0, room.width, room.height, "#fbeed5")
+  pen.clear_rect(0, 0, room.width, room.height)
   paint_shadow(pen, figure)
   for i, vessel in visit.vessels { pottery.paint_back(pen, vessel, glazes[i]) }
   coat.paint(pen, figure)

@@ -36,7 +36,7 @@ pub fn Figure.of(cat: Cat, last_tail: [Point], seconds: F64, clock: F64) -> Figu
     face,
     tilt,
     ears: [-1.0, 1.0].map(side => ear(face, tilt, side, sides, cat.flesh.body.walls)),
-    legs: [leg(cat, 23.0, -1.0), leg(cat, 23.0, 1.0), leg(cat, 10.0, 1.0), leg(cat, 10.0, -1.0)],
+    legs: [leg(cat, 24.0, -1.0), leg(cat, 24.0, 1.0), leg(cat, 13.0, 1.0), leg(cat, 13.0, -1.0)],
     tail: trailing_tail(cat, last_tail, seconds, clock),
   }
 }
@@ -91,8 +91,8 @@ fn free_run(from: Point, direction: Point, obstacles: [Segment], longest: F64) -
 // flank.
 fn leg(cat: Cat, vertebra: F64, side: F64) -> Segment {
   profile = cat.facing.abs()
-  hind_drop = if vertebra > 16.0 { 4.0 * (1.0 - profile) } else { 0.0 }
-  on_flank = under_skin(cat.outline(), (vertebra + hind_drop) * side)
+  spread = if vertebra > 16.0 { 3.0 } else { -3.0 }
+  on_flank = under_skin(cat.outline(), (vertebra + spread) * side)
   on_belly = under_skin(cat.outline(), (vertebra + side * 1.4).copysign(cat.facing))
   hip = on_flank.mix(on_belly, profile)
   hang = xy(side * 0.3 * (1.0 - profile), 1).normalize_or_zero()
