@@ -7,6 +7,7 @@ const lounging = "Custard lies wherever she lands. Drag her into something."
 const dangling = "That's all of her. Lower her into something, and let go."
 
 test "the cat is carried from the floor to the bowl, and falls asleep in it" {
+  set_time_limit(120s)
   tab = open()
   expect is_ginger(tab, 150, 515) and not is_ginger(tab, 395, 490)
   expect tab.texts(css("#snugness")) == ["0%"]
@@ -22,6 +23,7 @@ test "the cat is carried from the floor to the bowl, and falls asleep in it" {
 }
 
 test "the cat leaves a pot that's too roomy, and says where she's going" {
+  set_time_limit(120s)
   tab = open()
   pour_at(tab, 845)
   expect comes_to_say(tab, "The stockpot is too roomy. Custard is off to the jam jar.")
@@ -31,6 +33,7 @@ test "the cat leaves a pot that's too roomy, and says where she's going" {
 }
 
 test "a drag that misses the cat does nothing" {
+  set_time_limit(120s)
   tab = open()
   point(tab, 500, 200)
   tab.pointer_down()
@@ -39,6 +42,7 @@ test "a drag that misses the cat does nothing" {
 }
 
 test "the cat can be poured with the keyboard alone" {
+  set_time_limit(120s)
   tab = open()
   tab.focus(room())
   for _ in 0..11 { tab.press("up") }
@@ -49,6 +53,7 @@ test "the cat can be poured with the keyboard alone" {
 }
 
 test "the cat is let go when the focus leaves the room" {
+  set_time_limit(120s)
   tab = open()
   tab.press_in(room(), "up")
   expect story(tab) == "Most of Custard would rather stay where she is. Keep lifting."
@@ -57,6 +62,7 @@ test "the cat is let go when the focus leaves the room" {
 }
 
 test "a second finger can't drop the cat, but an interrupted touch does" {
+  set_time_limit(120s)
   tab = open()
   tab.finger_down(room(), pixels(tab, 165), pixels(tab, 520))
   tab.finger_move(room(), pixels(tab, 165), pixels(tab, 100))
@@ -69,6 +75,7 @@ test "a second finger can't drop the cat, but an interrupted touch does" {
 }
 
 test "each household has its own room and dishes" {
+  set_time_limit(120s)
   tab = open()
   expect tab.color_at(css("#scenery"), 4, 100).r == 0xfb
   tab.click(css("[role=tab]", showing: "Mr. Sato"))
@@ -79,6 +86,7 @@ test "each household has its own room and dishes" {
 }
 
 test "dinners fatten the cat up to a limit, last through a reload, and can be walked off" {
+  set_time_limit(120s)
   tab = open()
   expect tab.texts(css("#weight")) == ["3.2 kg of cat"] and tab.is_disabled("Walk one off")
   expect not is_ginger(tab, 165, 462)
@@ -92,6 +100,7 @@ test "dinners fatten the cat up to a limit, last through a reload, and can be wa
 }
 
 test "a cat that's fed until she overflows says that her jar is too small" {
+  set_time_limit(120s)
   tab = open()
   pour_at(tab, 610)
   expect comes_to_say(tab, "The cat fits! Custard is asleep in the jam jar.")

@@ -1,6 +1,6 @@
 // The cat's body, and the rules that it never breaks. The physics only proposes an outline. This
 // file decides whether the cat may take it, and no other file can change a Body.
-import ./geometry { Point, Segment, area, edges, encloses }
+import ./geometry { Point, Segment, area, edges, encloses, is_untangled }
 
 pub const outline_size = 64
 pub const most_dinners = 8
@@ -33,18 +33,6 @@ pub type Body {
 
 fn has_size(outline: [Point], dinners: Dinners) -> Bool {
   (area(outline) - F64(size_after(dinners))).abs() <= area_tolerance
-}
-
-// An outline that crossed itself would count some of its area twice, or as less than nothing.
-fn is_untangled(outline: [Point]) -> Bool {
-  sides = edges(outline)
-  for i, side in sides {
-    for j in i + 2..min(sides.size, sides.size + i - 1) {
-      if side.meets(sides[j]) { return false }
-    }
-  }
-
-  true
 }
 
 // No wall touches the outline, and none is inside it.

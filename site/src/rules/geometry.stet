@@ -103,6 +103,18 @@ pub fn encloses(ring: [Point], point: Point) -> Bool {
   is_inside
 }
 
+// A ring that crossed itself would count some of its area twice, or as less than nothing.
+pub fn is_untangled(ring: [Point]) -> Bool {
+  sides = edges(ring)
+  for i, side in sides {
+    for j in i + 2..min(sides.size, sides.size + i - 1) {
+      if side.meets(sides[j]) { return false }
+    }
+  }
+
+  true
+}
+
 pub fn average(points: [Point]) -> Point {
   var total = xy(0.0, 0.0)
   for point in points { total += point }

@@ -1,0 +1,88 @@
+// Turns a line that someone has drawn into a vessel that stands on the floor at home.
+import ./geometry { Point, average, bounds, distance, segments, xy }
+import ./room
+import ./vessel { Vessel, base }
+
+// The rug is kept clear, so the cat always has somewhere to land.
+pub const leftmost = 320.0
+pub const rightmost: F64 = room.width - 20.0
+pub const tallest = 240.0
+
+const elbow_room = 32.0
+const narrowest_mouth = 64.0
+const shallowest = 35.0
+
+pub table Problem | advice: Str {
+  too_shallow     | "That wouldn't hold any cat. Draw it deeper, like a U."
+  no_opening      | "She needs a way in. Leave a wider opening at the top."
+  tangled         | "That line crosses itself. Go down one side, along the bottom and up the other."
+  no_room         | "There's no room on the floor for that. Draw it narrower, or put a pot away."
+  too_many        | "Four pots is plenty. Put one away first."
+}
+
+// The vessel stands as near to where it was drawn as its neighbors allow.
+pub fn to_vessel(stroke: [Point], neighbors: [Vessel]) -> Vessel {
+  line = standing(without_lips(tidied(stroke)))
+  if line.size < 3 { fail Problem.too_shallow }
+  vessel = Vessel { line: if geometry.area(line) > 0.0 { line.reversed() } else { line } }
+  mouth = vessel.mouth()
+  if base - max(mouth.from.y, mouth.to.y) < shallowest { fail Problem.too_shallow }
+  if not geometry.is_untangled(vessel.line) { fail Problem.tangled }
+  if mouth.to.x - mouth.from.x < narrowest_mouth { fail Problem.no_opening }
+
+  shift = shift_to_fit(vessel, neighbors) else fail Problem.no_room
+  Vessel { line: vessel.line.map(point => (point + xy(shift, 0)).map(n => n.round())) }
+}
+
+// Smooths a shaky hand, and keeps no more than about 50 points, however long the stroke is.
+fn tidied(stroke: [Point]) -> List<Point> {
+  var length = 0.0
+  for segment in segments(stroke) { length += segment.length() }
+  spacing = max(14.0, length / 50.0)
+  var kept = List<Point>()
+  for i, point in stroke {
+    around = stroke[max(i - 4, 0)..min(i + 5, stroke.size)]
+    steadied = average(around.filter(other => distance(other, point) < 14.0))
+    if kept.last() is some(last) and distance(last, steadied) < spacing { continue }
+    kept.push(steadied)
+  }
+
+  kept
+}
+
+// Ends each side at its highest point, since a lip that curled down would be outside the mouth.
+fn without_lips(line: [Point]) -> List<Point> {
+  if line.is_empty() { return [] }
+  bottom = furthest(line, xy(0, 1))
+  line[furthest(line[..=bottom], xy(0, -1))..=bottom + furthest(line[bottom..], xy(0, -1))]
+}
+
+fn furthest(line: [Point], direction: Point) -> Int {
+  var best = 0
+  for i, point in line {
+    if point.dot(direction) > line[best].dot(direction) { best = i }
+  }
+
+  best
+}
+
+// Lowers the line to the floor, and squashes it if it's too tall to lift a cat into.
+fn standing(line: [Point]) -> List<Point> {
+  span = bounds(line)
+  squash = tallest / max(span.height(), tallest)
+  line.map(point => xy(point.x, base - (span.bottom - point.y) * squash))
+}
+
+// The smallest sideways move that leaves the vessel clear of the rug, the wall and its neighbors.
+fn shift_to_fit(vessel: Vessel, neighbors: [Vessel]) -> F64? {
+  own = vessel.bounds()
+  spans = neighbors.map(neighbor => neighbor.bounds()).sorted_by(span => span.left)
+  var shifts = List<F64>()
+  for gap in 0..=spans.size {
+    least = (if gap == 0 { leftmost } else { spans[gap - 1].right + elbow_room }) - own.left
+    most = (if gap == spans.size { rightmost } else { spans[gap].left - elbow_room }) - own.right
+    if least <= most { shifts.push(0.0.clamp(least, most)) }
+  }
+
+  shifts.min_by(shift => shift.abs())
+}

@@ -1,0 +1,54 @@
+import random
+import ./handling { pour, settle }
+
+fn cup(left: F64, width: F64, depth: F64) -> List<Point> {
+  [xy(left, 100), xy(left, 100.0 + depth), xy(left + width, 100.0 + depth), xy(left + width, 100)]
+}
+
+test "a cup drops straight to the floor, whichever end it's drawn from" {
+  stroke = cup(500, 120, 90)
+  vessel = to_vessel(if each(true, false) { stroke } else { stroke.reversed() }, [])
+  expect vessel.line == [xy(500, 460), xy(500, 550), xy(620, 550), xy(620, 460)]
+}
+
+test "a cup moves off the rug, or aside for a neighbor, and a tall one is squashed" {
+  expect to_vessel(cup(50, 120, 90), []).bounds().left == 320.0
+  expect to_vessel(cup(560, 120, 90), [to_vessel(cup(500, 120, 90), [])]).bounds().left == 652.0
+  expect to_vessel(cup(500, 120, 480), []).bounds().top == 310.0
+}
+
+test "a lip that curls down is trimmed off" {
+  expect to_vessel([xy(470, 130)] + cup(500, 120, 90), []) == to_vessel(cup(500, 120, 90), [])
+}
+
+expect to_vessel([], []) fails Problem.too_shallow
+expect to_vessel(cup(500, 120, 20), []) fails Problem.too_shallow
+expect to_vessel(cup(500, 120, -90), []) fails Problem.too_shallow
+expect to_vessel(cup(500, 40, 90), []) fails Problem.no_opening
+expect to_vessel(cup(100, 800, 90), []) fails Problem.no_room
+expect to_vessel([xy(400, 0), xy(600, 200), xy(400, 200), xy(600, 0)], []) fails Problem.tangled
+
+test "any scribble is refused, or stands on the free floor" (scribble: List<(u8, u8)>) {
+  neighbor = to_vessel(cup(860, 120, 90), [])
+  stroke = scribble.map(((x, y)) => xy(F64(x) * 3.0 - 50.0, F64(y) * 3.0 - 50.0))
+  span = to_vessel(stroke, [neighbor]).bounds() catch _ { return }
+  expect span.left >= 320.0 and span.right <= 828.0 and span.top >= 310.0 and span.bottom == 550.0
+}
+
+test "the cat either naps in a lopsided, lumpy pot or gets out of it" {
+  set_time_limit(120s)
+  for seed in 0..9 {
+    var dice = random.new(seed), stroke = List<Point>()
+    rise = 20.0 + dice.float() * 50.0
+    for level in [-4.0, -3.0, -2.0, -1.0, 1.0, 2.0, 3.0, 4.0] {
+      across = (34.0 + dice.float() * 90.0).copysign(level)
+      stroke.push(xy(650.0 + across, 500.0 - level.abs() * rise - dice.float() * 12.0))
+    }
+
+    vessel = to_vessel(stroke, [])
+    var visit = pour([vessel], 0, seed)
+    settle(edit visit)
+    is_out = not visit.cat.outline().any(point => vessel.holds(point))
+    expect visit.activity == :napping(0) or (is_out and visit.tried.has(0))
+  }
+}
