@@ -32,6 +32,7 @@ main {
 .stage { position: relative; aspect-ratio: 1000 / 620; border-radius: 16px; box-shadow: 0 2px 14px #3b1e0a30 }
 .stage canvas { position: absolute; width: 100%; height: 100%; border-radius: inherit }
 #room { touch-action: none; user-select: none }
+#room.can-draw { cursor: crosshair }
 #room.can-grab { cursor: grab }
 #room.is-holding { cursor: grabbing }
 
@@ -62,6 +63,9 @@ main {
 .dinners .is-eaten svg { fill: #f4a24c80 }
 .buttons { display: flex; gap: 0.5rem }
 .buttons button { flex: 1; padding-inline: 0.5rem }
+
+.pots { display: grid; grid-template-columns: 1fr 1fr; gap: 0.4rem }
+.problem { color: var(--primary-text); font-weight: 600 }
 
 @media (max-width: 50rem) {
   main { padding-inline: 0.5rem }

@@ -20,7 +20,7 @@ view Page() {
           selected={game.place}
           on.select={game.go_to(value)}
         >
-          view label(place) { {place.host} }
+          view label(place) { {place.label} }
         </tabs.Tabs>
         <tabs.Panel id="places"><Stage/></tabs.Panel>
       </div>

@@ -6,32 +6,72 @@ import ./rules/figure { Figure }
 import ./rules/flesh { step_seconds }
 import ./rules/geometry { Point }
 import ./rules/narration
+import ./rules/pieces { Color, Pot }
+import ./rules/sketch { Problem }
+import ./rules/vessel { Vessel }
 import ./rules/visit { Visit }
 
 live served = storage.slot<Dinners>("dinners", 0)
+live saved_pots = storage.slot("pots", List<Pot>())
 
 pub var place = Place.kitchen
-pub var visit = arrival(:kitchen, @served.value)
+
+// These are in the same order as the visit's vessels, and the two always change together.
+pub var furnishings = pieces.at(:kitchen, [])
+pub var visit = arrival(@served.value)
 pub var figure = Figure.of(@visit.cat, [], 0.0, 0.0)
 var clock = 0.0
 pub var seconds_since_dinner = F64.infinity()
+
+// What was wrong with the last pot that was drawn.
+pub var problem: Problem? = none
 
 // The physics takes whole steps, so this is the time that's left over from the last frame.
 var spare_seconds = 0.0
 
 pub live dinners = @served.value
-pub live names = @place.dishes().map(dish => "{dish.label}")
+pub live pots = @saved_pots.value
+live names = @furnishings.map(piece => piece.label())
 pub live story = narration.describe(@visit, @names)
 pub live is_holding = @visit.activity is :held(_)
 
-fn arrival(at: Place, dinners: Dinners) -> Visit {
-  Visit.begin(at.vessels(), dinners) else panic("no vessel is tall enough to be in the way")
+fn vessels() -> List<Vessel> { @furnishings.map(piece => piece.vessel()) }
+
+fn arrival(dinners: Dinners) -> Visit {
+  Visit.begin(vessels(), dinners) else panic("no vessel is tall enough to be in the way")
 }
 
 pub fn go_to(next: Place) {
   if next == @place { return }
-  @visit = arrival(next, @visit.cat.dinners())
   @place = next
+  @furnishings = pieces.at(next, @pots)
+  @visit = arrival(@visit.cat.dinners())
+  @problem = none
+}
+
+// The pots can be changed by another tab, as well as by this one.
+task refurnish {
+  restart on @pots
+
+  wanted = pieces.at(@place, @pots)
+  if wanted == @furnishings { return }
+  @furnishings = wanted
+  @visit = @visit.refurnished(vessels()) else arrival(@visit.cat.dinners())
+}
+
+pub fn add_pot(stroke: [Point]) {
+  pot = Pot.drawn(stroke, @pots) catch refusal {
+    @problem = refusal
+    return
+  }
+
+  @problem = none
+  @saved_pots.change(it => it.push(pot))
+}
+
+pub fn put_away(color: Color) {
+  @problem = none
+  @saved_pots.change(it => it.retain(pot => pot.color != color))
 }
 
 pub fn advance(seconds: F64) {

@@ -11,6 +11,7 @@ pub view Panel() {
     <p class="story" role="status">{game.story}</p>
     <Snugness/>
     <Dinners/>
+    if game.place == :home { <Pots/> }
   </aside>
 }
 
@@ -46,6 +47,30 @@ view Dinners() {
         "Serve dinner"
       </button>
       <button disabled={game.dinners == 0} on.click={game.walk_off_dinner()}>"Walk one off"</button>
+    </div>
+  </section>
+}
+
+view Pots() {
+  <section>
+    <h2>"Your pots"</h2>
+    if game.problem is some(problem) {
+      <p class="problem" role="alert">{problem.advice}</p>
+    } else {
+      <p class="muted">
+        "Draw anywhere in the room: down one side, along the bottom and up the other."
+      </p>
+    }
+    <div class="pots">
+      for i, pot in game.pots key i {
+        <button
+          class="small"
+          aria-label="Put away the {pot.color.name} pot"
+          on.click={game.put_away(pot.color)}
+        >
+          "{pot.color.name} pot" <Icon name={icons.x}/>
+        </button>
+      }
     </div>
   </section>
 }

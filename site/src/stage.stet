@@ -1,10 +1,11 @@
 // The canvas, its frames, and the pointer and keys that act on it.
 import browser
 import ./game
-import ./paint/shapes { fit_to_screen }
+import ./paint/easel
 import ./paint/scene
 import ./paint/scenery
-import ./rules/geometry { Point, xy }
+import ./paint/shapes { fit_to_screen }
+import ./rules/geometry { Point, distance, xy }
 import ./rules/room
 
 // A press that's within this many screen pixels of the cat picks her up.
@@ -13,6 +14,7 @@ const key_stride = 40.0
 
 // The one pointer that's doing something. Any other finger is ignored until this one lifts.
 var active_pointer: Int? = none
+var stroke: List<Point> = []
 var is_over_cat = false
 
 fn position(event: PointerEvent) -> Point { xy(event.x, event.y) * (room.width / event.width) }
@@ -22,22 +24,35 @@ fn is_on_cat(event: PointerEvent) -> Bool {
 }
 
 fn press(event: PointerEvent) {
-  if event.button != 0 or @active_pointer is not none or not is_on_cat(event) { return }
+  if event.button != 0 or @active_pointer is not none { return }
+  if is_on_cat(event) {
+    game.pick_up(position(event))
+  } else if game.place == :home {
+    @stroke = [position(event)]
+  } else {
+    return
+  }
+
   @active_pointer = event.id
-  game.pick_up(position(event))
 }
 
 fn move(event: PointerEvent) {
   @is_over_cat = is_on_cat(event)
-  if @active_pointer == event.id { game.move_hand(position(event)) }
+  if @active_pointer != event.id { return }
+  if @stroke.is_empty() { game.move_hand(position(event)) } else { @stroke.push(position(event)) }
 }
 
 fn release(event: PointerEvent) {
-  if @active_pointer == event.id { interrupt() }
+  if @active_pointer != event.id { return }
+
+  // A mere click isn't an attempt at a pot.
+  if @stroke.any(point => distance(point, @stroke[0]) > 12.0) { game.add_pot(@stroke) }
+  end_gesture()
 }
 
-fn interrupt() {
+fn end_gesture() {
   @active_pointer = none
+  @stroke = []
   game.let_go()
 }
 
@@ -49,7 +64,7 @@ fn press_key(event: KeyEvent) {
     "ArrowUp" => nudge(xy(0, -1))
     "ArrowDown" => nudge(xy(0, 1))
     " " | "Enter" if not game.is_holding => nudge(xy(0, -1))
-    " " | "Enter" | "Escape" => interrupt()
+    " " | "Enter" | "Escape" => end_gesture()
     else => return
   }
 
@@ -71,7 +86,9 @@ fn animate(canvas: HTMLCanvasElement) {
     game.advance(min(now - last_frame, 100.0) / 1000.0)
     last_frame = now
     fit_to_screen(pen, room.width, room.height)
-    scene.paint(pen, game.place, game.visit, game.figure, game.seconds_since_dinner)
+    scene.paint(pen, game.furnishings, game.visit, game.figure, game.seconds_since_dinner)
+    if game.place == :home and game.pots.is_empty() { easel.paint_example(pen) }
+    easel.paint_stroke(pen, @stroke)
   }
 }
 
@@ -102,14 +119,15 @@ view Room() {
     tabindex="0"
     role="application"
     aria-label="The room. The arrow keys carry the cat, and Space lets go."
+    class.can-draw={game.place == :home}
     class.can-grab={@is_over_cat}
     class.is-holding={game.is_holding}
     on.pointerdown={press(event)}
     on.pointermove={move(event)}
     on.pointerup={release(event)}
-    on.pointercancel={if @active_pointer == event.id { interrupt() }}
+    on.pointercancel={if @active_pointer == event.id { end_gesture() }}
     on.keydown={press_key(event)}
-    on.blur={interrupt()}
+    on.blur={end_gesture()}
     on.mount={await animate(element)}
   ></canvas>
 }

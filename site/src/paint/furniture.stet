@@ -19,10 +19,10 @@ pub fn floorboards(pen: Pen, wood: Str, trim: Str) {
   }
 }
 
-pub fn rug(pen: Pen, x: F64, color: Str, band: Str) {
-  oval(pen, x, room.floor, 146, 30, color)
-  oval(pen, x, room.floor - 1.0, 128, 23, band)
-  oval(pen, x, room.floor - 1.0, 118, 19, color)
+pub fn rug(pen: Pen, color: Str, band: Str) {
+  oval(pen, room.rug, room.floor, 146, 30, color)
+  oval(pen, room.rug, room.floor - 1.0, 128, 23, band)
+  oval(pen, room.rug, room.floor - 1.0, 118, 19, color)
 }
 
 pub fn window_onto(pen: Pen, glass: Bounds, frame: Str, paint_view: fn()) {

@@ -2,6 +2,7 @@
 import browser
 import ../rules/dishes { Dish }
 import ../rules/geometry { xy }
+import ../rules/pieces { Color, Piece }
 import ../rules/room
 import ../rules/vessel { Vessel, wall_thickness }
 import ./shapes { Pen, box, disc, fill, ink, isolated, line, oval, polygon, trace_line }
@@ -10,7 +11,21 @@ pub type Pattern = bands | dots | tape | blossoms | glint
 
 pub data Glaze { wall: Text, inside: Text, pattern: Pattern }
 
-pub table glaze_of(dish: Dish) -> Glaze {
+pub fn glaze_of(piece: Piece) -> Glaze {
+  match piece {
+    :dish(dish) => dish_glaze(dish)
+    :pot(pot) => pot_glaze(pot.color)
+  }
+}
+
+table pot_glaze(color: Color) -> Glaze {
+  :teal => Glaze { wall: "#3fa39b", inside: "#c9ebe4", pattern: :dots }
+  :plum => Glaze { wall: "#8e5ba6", inside: "#e3d0ec", pattern: :blossoms }
+  :gold => Glaze { wall: "#e0b236", inside: "#faedbf", pattern: :bands }
+  :rose => Glaze { wall: "#e2718b", inside: "#fadbe0", pattern: :dots }
+}
+
+table dish_glaze(dish: Dish) -> Glaze {
   :mixing_bowl                                  => Glaze { wall: "#4f9bb8", inside: "#cfe8ec", pattern: :dots }
   :stockpot                                     => Glaze { wall: "#c9524a", inside: "#e9b8ad", pattern: :bands }
   :shoebox                                      => Glaze { wall: "#e2718b", inside: "#f3c9cf", pattern: :bands }
@@ -52,11 +67,11 @@ fn paint_pattern(pen: Pen, vessel: Vessel, glaze: Glaze) {
       box(pen, span.left, span.bottom - 16.0, span.width(), 6, glaze.wall)
       box(pen, span.left, span.bottom - 22.0, span.width(), 2, glaze.wall)
     }
-    :dots => for i in -6..=6 {
+    :dots => for i in -16..=16 {
       disc(pen, middle + F64(i) * 20.0, span.bottom - 18.0, 4, glaze.wall)
     }
     :tape => box(pen, middle - 13.0, span.bottom - 34.0, 26, 34, "#f7e6bd")
-    :blossoms => for i in -3..=3 {
+    :blossoms => for i in -9..=9 {
       paint_blossom(
         pen,
         middle + F64(i) * 36.0,

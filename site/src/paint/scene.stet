@@ -1,8 +1,8 @@
 // Paints a whole frame, from the back of the room to the front.
 import browser
-import ../rules/dishes { Place }
 import ../rules/figure { Figure }
 import ../rules/geometry { bounds, xy }
+import ../rules/pieces { Piece }
 import ../rules/room
 import ../rules/visit { Visit }
 import ./coat
@@ -10,8 +10,8 @@ import ./face { Mood }
 import ./shapes { Pen, ink, isolated, line, oval }
 import ./pottery
 
-pub fn paint(pen: Pen, place: Place, visit: Visit, figure: Figure, seconds_since_dinner: F64) {
-  glazes = place.dishes().map(pottery.glaze_of)
+pub fn paint(pen: Pen, pieces: [Piece], visit: Visit, figure: Figure, seconds_since_dinner: F64) {
+  glazes = pieces.map(pottery.glaze_of)
   mood = if seconds_since_dinner < 1.0 { Mood.blissful } else { mood_of(visit) }
   pen.clear_rect(0, 0, room.width, room.height)
   paint_shadow(pen, figure)

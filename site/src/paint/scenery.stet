@@ -14,6 +14,7 @@ pub fn paint(pen: Pen, place: Place) {
     :new_flat => new_flat(pen)
     :sunroom => sunroom(pen)
     :attic => attic(pen)
+    :home => home(pen)
   }
 }
 
@@ -39,7 +40,7 @@ fn kitchen(pen: Pen) {
   plant(pen, 910, 220, "#e58c7e")
   shelf(pen, 625, 220, 325, "#c99a6b")
   floorboards(pen, "#d8b48c", "#fffaf0")
-  rug(pen, 165, "#7fb0b8", "#e9f3ee")
+  rug(pen, "#7fb0b8", "#e9f3ee")
 }
 
 fn tiles(pen: Pen) {
@@ -78,7 +79,7 @@ fn new_flat(pen: Pen) {
   picture(pen, 400, 230, "#8c94b8")
   floorboards(pen, "#e3cfb0", "#ffffff")
   stepladder(pen)
-  rug(pen, 165, "#8c94b8", "#f6ecd9")
+  rug(pen, "#8c94b8", "#f6ecd9")
 }
 
 fn stepladder(pen: Pen) {
@@ -127,7 +128,7 @@ fn sunroom(pen: Pen) {
   plant(pen, 100, 324, "#f4efe2")
   plant(pen, 900, 324, "#8fa9c4")
   floorboards(pen, "#c5bfa6", "#b99872")
-  rug(pen, 165, "#7e9f7a", "#e8edd8")
+  rug(pen, "#7e9f7a", "#e8edd8")
 }
 
 fn garden(pen: Pen) {
@@ -174,6 +175,22 @@ fn attic(pen: Pen) {
   }
 
   floorboards(pen, "#7d6659", "#6d584f")
-  rug(pen, 165, "#8f4a5c", "#d2b06b")
+  rug(pen, "#8f4a5c", "#d2b06b")
   lamp(pen, 520, 130, "#5f9b86")
+}
+
+fn home(pen: Pen) {
+  wall(pen, "#f6ddd0")
+  for dot in 0..168 {
+    disc(pen, F64(dot % 21 * 50 + dot / 21 % 2 * 25), F64(30 + dot / 21 * 60), 3, "#eecbbb")
+  }
+
+  picture(pen, 170, 140, "#c98f7a")
+  books(pen, 75, 310, 6)
+  plant(pen, 245, 310, "#fffaf0")
+  shelf(pen, 55, 310, 235, "#c98f7a")
+  clock(pen, 890, 110, "#86a8a2")
+  floorboards(pen, "#cfa584", "#fffaf0")
+  rug(pen, "#c96f66", "#f6ddd0")
+  lamp(pen, 650, 110, "#86a8a2")
 }

@@ -39,6 +39,10 @@ pub fn Cat.at(center: Point, dinners: Dinners, take walls: List<Segment>) -> Cat
   Cat { flesh: try Flesh.ball(center, dinners, walls) }
 }
 
+pub fn Cat.among(self, take walls: List<Segment>) -> Cat? {
+  Cat { ..self, flesh: try @flesh.among(walls) }
+}
+
 pub fn Cat.outline(self) -> [Point] { @flesh.body.outline }
 pub fn Cat.dinners(self) -> Dinners { @flesh.body.dinners }
 fn Cat.side(self) -> F64 { 1.0.copysign(@facing) }

@@ -1,12 +1,13 @@
-// The four households, and what each has left out on the floor.
+// The four households, and what each has left out on the floor. Home has only what's drawn there.
 import ./geometry { Point, xy }
 import ./vessel { Vessel }
 
-pub table Place | host: Str {
+pub table Place | label: Str {
   kitchen       | "Nana Bea"
   new_flat      | "The Okafors"
   sunroom       | "Mr. Sato"
   attic         | "Dr. Quill"
+  home          | "Draw your own"
 }
 
 pub table Dish | place: Place | label: Str    | center: F64 | is_round: Bool {
@@ -50,6 +51,7 @@ pub fn Place.dishes(self) -> List<Dish> { Dish.all.filter(dish => dish.place == 
 pub fn Place.vessels(self) -> List<Vessel> { @dishes().map(dish => dish.vessel()) }
 
 test "a household's three dishes stand side by side, with a gap between them" (place: Place) {
+  if place == :home { return }
   spans = place.vessels().map(vessel => vessel.bounds())
   expect spans.size == 3
   for i in 1..3 { expect spans[i].left - spans[i - 1].right >= 30.0 }

@@ -26,6 +26,12 @@ pub fn Flesh.ball(center: Point, dinners: Dinners, take walls: List<Segment>) ->
   Flesh { body, velocities: List.filled(outline_size, xy(0, 0)) }
 }
 
+// The same flesh among other walls, or none if one of them is in its way.
+pub fn Flesh.among(self, take walls: List<Segment>) -> Flesh? {
+  if walls.any(wall => @body.outline.any(point => wall.is_within(point, 5.0))) { return none }
+  Flesh { body: try Body.of(@body.outline, @body.dinners, walls), velocities: @velocities }
+}
+
 // Moves on by one step, while the skin slips round the body at `roll` points a second. If the body
 // refuses the move, the cat stops dead.
 pub fn Flesh.step(edit self, forces: [Point], roll: F64) {

@@ -43,7 +43,15 @@ pub type Visit {
 pub fn Visit.begin(take vessels: List<Vessel>, dinners: Dinners) -> Visit? {
   claim if result is some(visit) { visit.cat.dinners() == dinners }
 
-  cat = try Cat.at(xy(room.clearest_spot(vessels), 110), dinners, room.walls(vessels))
+  cat = try Cat.at(xy(room.rug, 110), dinners, room.walls(vessels))
+  Visit { vessels, cat }
+}
+
+// The cat stays where it is while the vessels change. Returns none if a new one is in its way.
+pub fn Visit.refurnished(self, take vessels: List<Vessel>) -> Visit? {
+  claim if result is some(visit) { visit.cat.dinners() == @cat.dinners() }
+
+  cat = try @cat.among(room.walls(vessels))
   Visit { vessels, cat }
 }
 
@@ -148,7 +156,7 @@ fn Visit.give_verdict(edit self, index: Int) {
 }
 
 fn Visit.goal(self, next: Int?) -> Point {
-  index = next else return xy(room.clearest_spot(@vessels), room.floor - 40.0)
+  index = next else return xy(room.rug, room.floor - 40.0)
   @vessels[index].entrance()
 }
 

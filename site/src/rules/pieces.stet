@@ -1,0 +1,49 @@
+// Everything that the cat can be poured into: the neighbors' dishes, and the pots drawn at home.
+import json { Json }
+import ./dishes { Dish, Place }
+import ./geometry { Point }
+import ./sketch { Problem, leftmost, rightmost, tallest }
+import ./vessel { Vessel, base }
+
+// Each pot at home has its own color, which is also its name.
+pub type Color = teal | plum | gold | rose
+Color is Json
+
+// The `where` keeps a saved pot that has been tampered with out of the cat's way in.
+pub data Pot { color: Color, line: List<Point> } where line.size >= 3 and line.all(is_on_free_floor)
+pub Pot is Json
+
+fn is_on_free_floor(point: Point) -> Bool {
+  leftmost <= point.x <= rightmost and base - tallest <= point.y <= base
+}
+
+pub type Piece = dish(Dish) | pot(Pot)
+
+pub fn Piece.label(self) -> Text {
+  match self {
+    :dish(dish) => dish.label
+    :pot(pot) => "{pot.color.name} pot"
+  }
+}
+
+pub fn Piece.vessel(self) -> Vessel {
+  match self {
+    :dish(dish) => dish.vessel()
+    :pot(pot) => Vessel { line: pot.line }
+  }
+}
+
+pub fn at(place: Place, pots: [Pot]) -> List<Piece> {
+  if place == :home {
+    pots.map(pot => Piece.pot(pot))
+  } else {
+    place.dishes().map(dish => Piece.dish(dish))
+  }
+}
+
+// Fails with a Problem if the stroke can't be one more pot beside these.
+pub fn Pot.drawn(stroke: [Point], others: [Pot]) -> Pot {
+  color = Color.all.first_where(free => not others.any(pot => pot.color == free))
+    else fail Problem.too_many
+  Pot { color, line: sketch.to_vessel(stroke, others.map(pot => Vessel { line: pot.line })).line }
+}

@@ -1,0 +1,95 @@
+// Drawing pots at home.
+import test_tabs { BrowserTab, css, role, wait }
+import ./player { comes_to_say, is_ginger, open, pixels, point, pour_at }
+
+with test_tabs
+
+fn go_home(tab: BrowserTab) { tab.click(role(:tab, "Draw your own")) }
+
+fn draw_cup(tab: BrowserTab, left: F64, width: F64, depth: F64) {
+  point(tab, left, 200)
+  tab.pointer_down()
+  point(tab, left, 200.0 + depth)
+  point(tab, left + width, 200.0 + depth)
+  point(tab, left + width, 200)
+  tab.pointer_up()
+}
+
+fn pots(tab: BrowserTab) -> List<Text> { tab.texts(css(".pots button")) }
+
+fn is_teal(tab: BrowserTab, x: F64, y: F64) -> Bool {
+  color = tab.color_at(player.room(), pixels(tab, x), pixels(tab, y))
+  (color.r, color.g, color.b) == (0x3f, 0xa3, 0x9b)
+}
+
+test "the cat naps in a drawn pot, and flops to the floor when it's put away" {
+  set_time_limit(120s)
+  tab = open()
+  go_home(tab)
+  wait(3s)
+  draw_cup(tab, 600, 130, 110)
+  wait(500ms)
+  expect pots(tab) == ["teal pot"] and is_teal(tab, 600, 500) and not is_teal(tab, 600, 250)
+  pour_at(tab, 665)
+  expect comes_to_say(tab, "The cat fits! Custard is asleep in the teal pot.")
+  tab.click("Put away the teal pot")
+  wait(3s)
+  expect pots(tab) == [] and is_ginger(tab, 645, 515) and tab.texts(css("#snugness")) == ["0%"]
+
+  // A pot that's drawn on top of her sends her back to the rug.
+  draw_cup(tab, 600, 130, 110)
+  wait(3s)
+  expect is_ginger(tab, 150, 515) and not is_ginger(tab, 645, 515)
+}
+
+test "a poor drawing gets advice, which goes when a good one is made" {
+  tab = open()
+  go_home(tab)
+  draw_cup(tab, 600, 130, 10)
+  expect pots(tab) == [] and tab.has_text(role(:alert), "Draw it deeper")
+  for _ in 0..4 { draw_cup(tab, 330, 100, 100) }
+  expect pots(tab) == ["teal pot", "plum pot", "gold pot", "rose pot"]
+    and tab.count(role(:alert)) == 0
+  draw_cup(tab, 870, 100, 100)
+  expect pots(tab).size == 4 and tab.has_text(role(:alert), "Four pots is plenty")
+}
+
+test "a click, or a drawing that's interrupted, leaves nothing behind" {
+  tab = open()
+  go_home(tab)
+  draw_cup(tab, 600, 0, 0)
+  point(tab, 600, 200)
+  tab.pointer_down()
+  point(tab, 650, 400)
+  point(tab, 750, 200)
+  tab.press("escape")
+  tab.pointer_up()
+  expect pots(tab) == [] and tab.count(role(:alert)) == 0
+}
+
+test "pots last through a reload, and two tabs share them" {
+  set_time_limit(120s)
+  (first, second) = (open(), open())
+  go_home(first)
+  go_home(second)
+  draw_cup(first, 400, 130, 110)
+  draw_cup(second, 700, 130, 110)
+  wait(1s)
+  expect is_teal(second, 400, 500)
+  first.reload()
+  go_home(first)
+  expect pots(first) == ["teal pot", "plum pot"]
+}
+
+test "saved values that make no sense are ignored" {
+  tab = test_tabs.open_blank_tab()
+  tab.store(:local, "dinners", "2.5")
+  tab.store(
+    :local,
+    "pots",
+    `[{"color":"teal","line":[{"x":0,"y":110},{"x":999,"y":110},{"x":9,"y":9}]}]`,
+  )
+  tab.visit("/")
+  go_home(tab)
+  expect pots(tab) == [] and tab.texts(css("#weight")) == ["3.2 kg of cat"]
+}
