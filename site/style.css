@@ -67,9 +67,22 @@ main {
 .pots { display: grid; grid-template-columns: 1fr 1fr; gap: 0.4rem }
 .problem { color: var(--primary-text); font-weight: 600 }
 
+.gallery { margin-top: 1.25rem }
+.gallery header { display: flex; flex-wrap: wrap; align-items: baseline; gap: 0 1rem }
+.gallery h2 { font-size: 1.4rem }
+.gallery header p, .gallery small { color: var(--muted-foreground) }
+.gallery ul { display: grid; grid-template-columns: repeat(6, minmax(0, 1fr)); gap: 1rem; margin: 0.75rem 0 0; padding: 0; list-style: none }
+.gallery li { border: 2px dashed light-dark(#e4d3b8, #4a3a30); border-radius: 6px }
+.gallery button { display: grid; width: 100%; padding: 0.5rem; text-align: center }
+.gallery canvas { width: 100%; height: auto; margin-bottom: 0.4rem; opacity: 0.45 }
+.gallery .is-filled { border-color: transparent; background: var(--paper); box-shadow: 0 2px 8px #3b1e0a30; rotate: -1.2deg }
+.gallery .is-filled:nth-child(even) { rotate: 1deg }
+.gallery .is-filled canvas { background: linear-gradient(#e3eee4 84%, #e3cfb0 0); opacity: 1 }
+
 @media (max-width: 50rem) {
   main { padding-inline: 0.5rem }
   .play { grid-template-columns: minmax(0, 1fr) }
   .house [role="tablist"] { flex-wrap: wrap }
   .story { min-height: 3lh }
+  .gallery ul { grid-template-columns: repeat(3, minmax(0, 1fr)); gap: 0.5rem }
 }

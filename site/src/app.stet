@@ -1,5 +1,7 @@
 // A page on which to pour a cat into things.
 import widgets/tabs
+import widgets/toasts
+import ./gallery { Gallery }
 import ./game
 import ./panel { Panel }
 import ./rules/dishes { Place }
@@ -26,5 +28,7 @@ view Page() {
       </div>
       <Panel/>
     </div>
+    <Gallery/>
+    <toasts.ToastList/>
   </main>
 }

@@ -1,18 +1,21 @@
 // What the page knows, and the ways in which that changes.
 import storage
+import widgets/toasts
+import ./rules/album { Album, Photo }
 import ./rules/body { Dinners }
-import ./rules/dishes { Place }
+import ./rules/dishes { Dish, Place }
 import ./rules/figure { Figure }
 import ./rules/flesh { step_seconds }
 import ./rules/geometry { Point }
 import ./rules/narration
-import ./rules/pieces { Color, Pot }
+import ./rules/pieces { Color, Piece, Pot }
 import ./rules/sketch { Problem }
 import ./rules/vessel { Vessel }
 import ./rules/visit { Visit }
 
 live served = storage.slot<Dinners>("dinners", 0)
 live saved_pots = storage.slot("pots", List<Pot>())
+live saved_album = storage.slot("album", Album())
 
 pub var place = Place.kitchen
 
@@ -30,10 +33,12 @@ pub var problem: Problem? = none
 var spare_seconds = 0.0
 
 pub live dinners = @served.value
+pub live album = @saved_album.value
 pub live pots = @saved_pots.value
 live names = @furnishings.map(piece => piece.label())
 pub live story = narration.describe(@visit, @names)
 pub live is_holding = @visit.activity is :held(_)
+live bed: Piece? = if @visit.activity is :napping(index) { @furnishings[index] } else { none }
 
 fn vessels() -> List<Vessel> { @furnishings.map(piece => piece.vessel()) }
 
@@ -57,6 +62,22 @@ task refurnish {
   if wanted == @furnishings { return }
   @furnishings = wanted
   @visit = @visit.refurnished(vessels()) else arrival(@visit.cat.dinners())
+}
+
+task photograph {
+  restart on @bed
+
+  some(:dish(dish)) = @bed else return
+  await sleep(600ms)
+  photo = Photo { support: @visit.support, figure: @figure }
+  is_first = @album.record(dish) is none
+  @saved_album.change(it => it.offer(dish, photo))
+  if is_first {
+    toasts.show(
+      "A photo for the album! That's {@album.photos.size} of {Dish.all.size}.",
+      kind: :success,
+    )
+  }
 }
 
 pub fn add_pot(stroke: [Point]) {

@@ -26,6 +26,22 @@ pub fn paint(pen: Pen, pieces: [Piece], visit: Visit, figure: Figure, seconds_si
   }
 }
 
+// A close-up that fills a square canvas.
+pub fn paint_portrait(pen: Pen, piece: Piece, sleeper: read Figure?) {
+  (vessel, glaze) = (piece.vessel(), pottery.glaze_of(piece))
+  span = bounds(
+    if sleeper is some(figure) { vessel.line + figure.outline + figure.tail } else { vessel.line }
+  )
+  side = max(span.width(), span.height()) + 64.0
+  zoom = F64(pen.canvas.width) / side
+  pen.scale(zoom, zoom)
+  pen.translate(side / 2.0 - span.center().x, side - 24.0 - span.bottom)
+  pottery.paint_back(pen, vessel, glaze)
+  if sleeper is some(figure) { coat.paint(pen, figure) }
+  pottery.paint_front(pen, vessel, glaze)
+  if sleeper is some(figure) { face.paint(pen, figure, :blissful) }
+}
+
 fn mood_of(visit: Visit) -> Mood {
   match visit.activity {
     :lounging => if visit.cat.flesh.speed() > 220.0 { :alarmed } else { :asleep }

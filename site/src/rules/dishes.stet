@@ -1,4 +1,5 @@
 // The four households, and what each has left out on the floor. Home has only what's drawn there.
+import json { Json }
 import ./geometry { Point, xy }
 import ./vessel { Vessel }
 
@@ -24,6 +25,8 @@ pub table Dish | place: Place | label: Str    | center: F64 | is_round: Bool {
   hourglass    | :attic       | "hourglass"   | 650.0       | true
   flask        | :attic       | "flask"       | 865.0       | false
 }
+
+pub Dish is Json
 
 // Half widths and heights, from the bottom up.
 table profile(dish: Dish) -> List<Point> {

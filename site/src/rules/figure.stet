@@ -1,4 +1,5 @@
 // Where the face, ears, paws and tail go. They ride along on the body, and never push back on it.
+import json { Json }
 import math { pi }
 import ./cat { Cat }
 import ./geometry { Point, Segment, edges, heading, limited, xy }
@@ -13,6 +14,7 @@ const tail_gap = 14.0
 
 // An ear is a triangle whose base goes from the middle of the forehead outward.
 pub data Ear { inner: Point, tip: Point, outer: Point }
+Ear is Json
 
 pub data Figure {
   outline: List<Point>,
@@ -24,6 +26,8 @@ pub data Figure {
   legs: List<Segment>,
   tail: List<Point>,
 }
+
+pub Figure is Json
 
 // The tail trails from where it was `seconds` ago, and sways by the `clock`.
 pub fn Figure.of(cat: Cat, last_tail: [Point], seconds: F64, clock: F64) -> Figure {

@@ -1,10 +1,13 @@
 // Points, segments and rings in the plane, with y pointing down. A ring is a list of points whose
 // last is joined to its first.
+import json { Json }
 import vectors { Vec2 }
 
 pub type Point = Vec2<F64>
 
 pub data Segment { from: Point, to: Point }
+pub Segment is Json
+
 pub data Bounds { left: F64, top: F64, right: F64, bottom: F64 }
 
 pub fn xy(x: F64, y: F64) -> Point { Vec2 { x, y } }

@@ -1,0 +1,27 @@
+// A photo of the snuggest nap so far in each of the neighbors' dishes.
+import json { Json }
+import ./body { outline_size }
+import ./dishes { Dish }
+import ./figure { Figure }
+import ./support { Percent }
+
+pub data Photo { support: Percent, figure: Figure } where figure.outline.size == outline_size
+Photo is Json
+
+pub type Album { pub readonly photos: Map<Dish, Photo> = Map() }
+pub Album is Json
+
+pub fn Album.new() -> Album { Album {} }
+
+pub fn Album.offer(edit self, dish: Dish, photo: Photo) {
+  // The dish's record is the better of this nap and its old one.
+  claim @record(dish) == max(photo.support, old @record(dish) else 0)
+
+  // No other dish's record is made, lost or changed.
+  claim every other: Dish { other == dish or @record(other) == (old self).record(other) }
+
+  if @record(dish) is some(best) and best >= photo.support { return }
+  @photos[dish] = photo
+}
+
+pub fn Album.record(self, dish: Dish) -> Percent? { @photos.get(dish)?.support }
