@@ -65,6 +65,7 @@ main {
 .buttons button { flex: 1; padding-inline: 0.5rem }
 
 .pots { display: grid; grid-template-columns: 1fr 1fr; gap: 0.4rem }
+.settings { display: flex; gap: 1.5rem; margin-top: auto }
 .problem { color: var(--primary-text); font-weight: 600 }
 
 .gallery { margin-top: 1.25rem }

@@ -3,6 +3,7 @@ import icons { Icon }
 import ./game
 import ./rules/body { most_dinners, size_after }
 import ./rules/verdict { enough }
+import ./settings { Settings }
 
 const area_per_kilogram = 3750.0
 
@@ -12,6 +13,7 @@ pub view Panel() {
     <Snugness/>
     <Dinners/>
     if game.place == :home { <Pots/> }
+    <Settings/>
   </aside>
 }
 

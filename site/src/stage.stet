@@ -4,9 +4,11 @@ import ./game
 import ./paint/easel
 import ./paint/scene
 import ./paint/scenery
-import ./paint/shapes { fit_to_screen }
+import ./paint/shapes { Pen, fit_to_screen }
+import ./paint/x_ray
 import ./rules/geometry { Point, distance, xy }
 import ./rules/room
+import ./settings
 
 // A press that's within this many screen pixels of the cat picks her up.
 const grab_pixels = 14.0
@@ -85,11 +87,16 @@ fn animate(canvas: HTMLCanvasElement) {
     // A hidden tab gets no frames, so a long gap counts as a short one.
     game.advance(min(now - last_frame, 100.0) / 1000.0)
     last_frame = now
-    fit_to_screen(pen, room.width, room.height)
-    scene.paint(pen, game.furnishings, game.visit, game.figure, game.seconds_since_dinner)
-    if game.place == :home and game.pots.is_empty() { easel.paint_example(pen) }
-    easel.paint_stroke(pen, @stroke)
+    paint(pen)
   }
+}
+
+fn paint(pen: Pen) {
+  fit_to_screen(pen, room.width, room.height)
+  scene.paint(pen, game.furnishings, game.visit, game.figure, game.seconds_since_dinner)
+  if settings.shows_x_ray { x_ray.paint(pen, game.visit) }
+  if game.place == :home and game.pots.is_empty() { easel.paint_example(pen) }
+  easel.paint_stroke(pen, @stroke)
 }
 
 // The scenery never moves, so it's painted just once, at twice the size, on a canvas of its own.

@@ -93,3 +93,16 @@ test "saved values that make no sense are ignored" {
   go_home(tab)
   expect pots(tab) == [] and tab.texts(css("#weight")) == ["3.2 kg of cat"]
 }
+
+test "dinners and pots still work when the browser won't save them" {
+  tab = open()
+  tab.set_storage_full(true)
+  go_home(tab)
+  for _ in 0..2 {
+    tab.click("Serve dinner")
+    draw_cup(tab, 600, 130, 110)
+  }
+
+  wait(500ms)
+  expect pots(tab) == ["teal pot", "plum pot"] and tab.texts(css("#weight")) == ["4.0 kg of cat"]
+}

@@ -1,8 +1,7 @@
 // Finds what the outline might run into during one step, and pushes it back out. Each contact's
 // direction is fixed before the step, so even a point that overshoots goes back to the right side.
-import math
 import ./body { outline_size }
-import ./geometry { Point, Segment, area, edge, edges, outward }
+import ./geometry { Point, Segment, area, edge, edges, outward, total_length }
 
 // The outline keeps this far from the middle of a wall, which leaves room for the wall and the fur.
 pub const clearance = 8.0
@@ -31,7 +30,7 @@ pub fn Contacts.new(outline: [Point], walls: [Segment]) -> Contacts {
   for wall in walls { contacts.add_wall(sides, wall) }
 
   // A cat that's stretched very long hasn't the area to be as thick as usual all the way along.
-  thickness = min(thinnest, 1.5 * area(outline) / math.sum_of(sides, side => side.length()))
+  thickness = min(thinnest, 1.5 * area(outline) / total_length(sides))
   for i, side in sides { contacts.add_side(outline, i, side, thickness) }
   contacts
 }

@@ -1,6 +1,7 @@
 // Points, segments and rings in the plane, with y pointing down. A ring is a list of points whose
 // last is joined to its first.
 import json { Json }
+import math
 import vectors { Vec2 }
 
 pub type Point = Vec2<F64>
@@ -75,6 +76,8 @@ fn spans_overlap(a: F64, b: F64, c: F64, d: F64) -> Bool {
 pub fn segments(line: [Point]) -> List<Segment> {
   List.filled_by(max(line.size - 1, 0), i => Segment { from: line[i], to: line[i + 1] })
 }
+
+pub fn total_length(lines: [Segment]) -> F64 { math.sum_of(lines, line => line.length()) }
 
 pub fn edge(ring: [Point], index: Int) -> Segment {
   Segment { from: ring[index], to: ring[(index + 1) % ring.size] }

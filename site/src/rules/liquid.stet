@@ -2,7 +2,7 @@
 // pulls back like surface tension.
 import math
 import ./body { outline_size }
-import ./geometry { Point, area, distance, edges, outward }
+import ./geometry { Point, area, distance, edges, outward, total_length }
 import ./vessel { Vessel }
 
 pub const gravity = 900.0
@@ -37,7 +37,7 @@ fn depth_in(vessel: Vessel, point: Point) -> F64 {
 pub fn add_skin(edit forces: List<Point>, outline: [Point], melt: F64) {
   tension = firm_skin + (melted_skin - firm_skin) * melt
   sides = edges(outline)
-  usual_length = math.sum_of(sides, side => side.length()) / F64(outline_size)
+  usual_length = total_length(sides) / F64(outline_size)
   for i, side in sides {
     (previous, next) = ((i + outline_size - 1) % outline_size, (i + 1) % outline_size)
     strength = max(tension + evenness * (side.length() - usual_length), 0.0)

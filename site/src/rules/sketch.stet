@@ -1,5 +1,5 @@
 // Turns a line that someone has drawn into a vessel that stands on the floor at home.
-import ./geometry { Point, average, bounds, distance, segments, xy }
+import ./geometry { Point, average, bounds, distance, segments, total_length, xy }
 import ./room
 import ./vessel { Vessel, base }
 
@@ -36,9 +36,7 @@ pub fn to_vessel(stroke: [Point], neighbors: [Vessel]) -> Vessel {
 
 // Smooths a shaky hand, and keeps no more than about 50 points, however long the stroke is.
 fn tidied(stroke: [Point]) -> List<Point> {
-  var length = 0.0
-  for segment in segments(stroke) { length += segment.length() }
-  spacing = max(14.0, length / 50.0)
+  spacing = max(14.0, total_length(segments(stroke)) / 50.0)
   var kept = List<Point>()
   for i, point in stroke {
     around = stroke[max(i - 4, 0)..min(i + 5, stroke.size)]

@@ -2,7 +2,7 @@
 // room.
 import math
 import ./contacts { clearance }
-import ./geometry { Point, edges }
+import ./geometry { Point, Segment, edges, total_length }
 import ./vessel { Vessel }
 
 pub type Percent = Int where 0 <= it <= 100
@@ -15,20 +15,23 @@ const shoulder = 20.0
 
 // The share of the outline's length that lies against the inside of the vessel, rounded down.
 pub fn measured(outline: [Point], vessel: Vessel) -> Percent {
+  percent(total_length(supported_stretches(outline, vessel)), total_length(edges(outline)))
+}
+
+// Each edge is judged in thirds, so that the total doesn't jump as the skin shifts.
+pub fn supported_stretches(outline: [Point], vessel: Vessel) -> List<Segment> {
   walls = vessel.walls()
-  var supported = 0.0, total = 0.0
+  var stretches = List<Segment>()
   for side in edges(outline) {
-    length = side.length()
-    total += length
-    for third in 0..3 {
-      spot = side.at((F64(third) + 0.5) / 3.0)
-      if walls.any(wall => wall.is_within(spot, touching)) and vessel.holds(spot) {
-        supported += length
+    for third in [0.0, 1.0, 2.0] {
+      middle = side.at((third + 0.5) / 3.0)
+      if walls.any(wall => wall.is_within(middle, touching)) and vessel.holds(middle) {
+        stretches.push(Segment { from: side.at(third / 3.0), to: side.at((third + 1.0) / 3.0) })
       }
     }
   }
 
-  percent(supported / 3.0, total)
+  stretches
 }
 
 // What a cat of this size can expect, from filling the vessel with it a slice at a time.
