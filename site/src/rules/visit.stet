@@ -37,7 +37,16 @@ pub type Visit {
   // The vessels that the cat has left since it was last picked up or changed size, in order.
   pub readonly tried: List<Int> = [],
 }
-  claim if @activity is :napping(_) { @support >= verdict.enough }
+  claim is_justified(@activity, @support)
+
+// The cat never naps without enough support, and never walks out on a vessel that gave it enough.
+fn is_justified(activity: Activity, support: Percent) -> Bool {
+  match activity {
+    :napping(_) => support >= 55
+    :eyeing(_, _) | :leaving(_) => support < 55
+    :lounging | :held(_) | :settling(_) => true
+  }
+}
 
 // The cat drops in from above. Returns none if a vessel is in the way.
 pub fn Visit.begin(take vessels: List<Vessel>, dinners: Dinners) -> Visit? {
@@ -110,7 +119,7 @@ pub fn Visit.step(edit self) {
 }
 
 fn Visit.start(edit self, take activity: Activity) {
-  require activity is not :napping(_) or @support >= verdict.enough
+  proved require is_justified(activity, @support)
 
   @activity = activity
   @seconds = 0.0
@@ -132,7 +141,7 @@ fn Visit.reconsider(edit self) {
     }
     :eyeing(index, next) => if @seconds > time_to_turn { @leave(index, next) }
     :leaving(slide) => if slide.is_over() or @seconds > longest_slide {
-      @start(:lounging)
+      @start(if @vessel_entered() is some(index) { :settling(index) } else { :lounging })
       @support = 0
     }
   }
@@ -161,6 +170,8 @@ fn Visit.goal(self, next: Int?) -> Point {
 }
 
 fn Visit.leave(edit self, index: Int, next: Int?) {
+  proved require @support < verdict.enough
+
   // With its head in a crack there's no route, so the cat heads upward and hopes.
   upward = @vessels[index].entrance() - xy(0, 200)
   path = route.find(@cat.scruff(), @goal(next), @cat.flesh.body.walls) else [upward]

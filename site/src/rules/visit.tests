@@ -2,6 +2,7 @@ import random
 import ./dishes { Dish, Place }
 import ./geometry { area, bounds }
 import ./handling { arrive, carry, pass, pour, settle }
+import ./narration
 
 test "the cat naps in every dish, at some size" {
   set_time_limit(120s)
@@ -89,4 +90,20 @@ test "a sleeping cat that outgrows its jar wakes up and moves" {
   for _ in 0..6 { visit.digest(6) }
   settle(edit visit)
   expect visit.cat.dinners() == 6 and visit.activity == :napping(2)
+}
+
+test "a move is told in order, with no word of giving up on the way" {
+  var visit = pour(Place.kitchen.vessels(), 2, 0), told = List<Text>()
+  for _ in 0..2500 {
+    visit.step()
+    words = narration.describe(visit, ["bowl", "jar", "pot"])
+    if told.last() != words { told.push(words) }
+  }
+
+  expect told[1..] == [
+    "Custard is oozing into the pot…",
+    "The pot is too roomy. Custard is off to the jar.",
+    "Custard is oozing into the jar…",
+    "The cat fits! Custard is asleep in the jar.",
+  ]
 }
