@@ -39,7 +39,7 @@ main {
 .panel {
   display: flex;
   flex-direction: column;
-  gap: 1.1rem;
+  gap: 1.4rem;
   padding: 1.25rem;
   border-radius: 16px;
   background: var(--paper);
@@ -50,7 +50,7 @@ main {
 .figure { font-family: var(--font-sans); font-variant-numeric: tabular-nums }
 
 /* It has room for its longest sentence, so that the buttons below it stay put. */
-.story { min-height: 4lh; font: italic 1.2rem / 1.3 var(--font-heading) }
+.story { min-height: 3lh; font: italic 1.2rem / 1.3 var(--font-heading) }
 
 .gauge { position: relative; height: 0.9rem; border-radius: 1rem; background: light-dark(#f0e2cb, #4a3a30) }
 .gauge .level { height: 100%; border-radius: inherit; background: #f4a24c; transition: width 0.15s }
@@ -83,7 +83,10 @@ main {
 @media (max-width: 50rem) {
   main { padding-inline: 0.5rem }
   .play { grid-template-columns: minmax(0, 1fr) }
-  .house [role="tablist"] { flex-wrap: wrap }
-  .story { min-height: 3lh }
+  .house [role="tablist"] { flex-wrap: wrap; gap: 0 }
+  .house [role="tab"] { padding-inline: 0.45rem; font-size: 0.75rem }
+  .masthead h1 { font-size: 1.6rem }
+  .panel { gap: 0.9rem; padding: 1rem }
+  .story { min-height: 2lh; font-size: 1.1rem }
   .gallery ul { grid-template-columns: repeat(3, minmax(0, 1fr)); gap: 0.5rem }
 }

@@ -107,3 +107,19 @@ test "a cat that's fed until she overflows says that her jar is too small" {
   for _ in 0..6 { tab.click("Serve dinner") }
   expect comes_to_say(tab, "The jam jar is too small. Custard is off to the stockpot.")
 }
+
+test "the page fits a phone, and the cat can be poured there" {
+  set_time_limit(120s)
+  tab = open()
+  tab.resize(360, 740)
+  expect not tab.overflows_horizontally(css("html"))
+  pour_at(tab, 610)
+  expect comes_to_say(tab, "The cat fits! Custard is asleep in the jam jar.")
+}
+
+test "clicking and typing at random breaks nothing" {
+  set_time_limit(120s)
+  tab = test_tabs.open_tab("/")
+  tab.set_frame_rate(1)
+  tab.run_random_steps(40)
+}

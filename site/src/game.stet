@@ -9,7 +9,6 @@ import ./rules/flesh { step_seconds }
 import ./rules/geometry { Point }
 import ./rules/narration
 import ./rules/pieces { Color, Piece, Pot }
-import ./rules/sketch { Problem }
 import ./rules/vessel { Vessel }
 import ./rules/visit { Visit }
 
@@ -24,10 +23,8 @@ pub var furnishings = pieces.at(:kitchen, [])
 pub var visit = arrival(@served.value)
 pub var figure = Figure.of(@visit.cat, [], 0.0, 0.0)
 var clock = 0.0
+pub var has_been_lifted = false
 pub var seconds_since_dinner = F64.infinity()
-
-// What was wrong with the last pot that was drawn.
-pub var problem: Problem? = none
 
 // The physics takes whole steps, so this is the time that's left over from the last frame.
 var spare_seconds = 0.0
@@ -51,7 +48,6 @@ pub fn go_to(next: Place) {
   @place = next
   @furnishings = pieces.at(next, @pots)
   @visit = arrival(@visit.cat.dinners())
-  @problem = none
 }
 
 // The pots can be changed by another tab, as well as by this one.
@@ -81,17 +77,15 @@ task photograph {
 }
 
 pub fn add_pot(stroke: [Point]) {
-  pot = Pot.drawn(stroke, @pots) catch refusal {
-    @problem = refusal
+  pot = Pot.drawn(stroke, @pots) catch problem {
+    toasts.show(problem.advice, kind: :warning, duration: 7s)
     return
   }
 
-  @problem = none
   @saved_pots.change(it => it.push(pot))
 }
 
 pub fn put_away(color: Color) {
-  @problem = none
   @saved_pots.change(it => it.retain(pot => pot.color != color))
 }
 
@@ -115,6 +109,10 @@ pub fn serve_dinner() {
 
 pub fn walk_off_dinner() { @served.set(Dinners.of(@dinners - 1) else return) }
 
-pub fn pick_up(hand: Point) { @visit.pick_up(hand) }
+pub fn pick_up(hand: Point) {
+  @has_been_lifted = true
+  @visit.pick_up(hand)
+}
+
 pub fn move_hand(hand: Point) { @visit.move_hand(hand) }
 pub fn let_go() { @visit.let_go() }

@@ -12,7 +12,13 @@ pub view Panel() {
     <p class="story" role="status">{game.story}</p>
     <Snugness/>
     <Dinners/>
-    if game.place == :home { <Pots/> }
+    if game.place == :home {
+      <Pots/>
+    } else {
+      <p class="muted wide-only">
+        "No mouse? Tab to the room, carry her with the arrow keys, and let go with Space."
+      </p>
+    }
     <Settings/>
   </aside>
 }
@@ -56,13 +62,7 @@ view Dinners() {
 view Pots() {
   <section>
     <h2>"Your pots"</h2>
-    if game.problem is some(problem) {
-      <p class="problem" role="alert">{problem.advice}</p>
-    } else {
-      <p class="muted">
-        "Draw anywhere in the room: down one side, along the bottom and up the other."
-      </p>
-    }
+    <p class="muted">"Draw down one side, along the bottom and up the other."</p>
     <div class="pots">
       for i, pot in game.pots key i {
         <button

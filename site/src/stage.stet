@@ -58,6 +58,13 @@ fn end_gesture() {
   game.let_go()
 }
 
+// A second finger can change the room while the first is still down.
+task end_gesture_on_leaving {
+  restart on game.place
+
+  end_gesture()
+}
+
 fn press_key(event: KeyEvent) {
   if event.ctrl or event.alt or event.meta { return }
   match event.key {
@@ -96,6 +103,7 @@ fn paint(pen: Pen) {
   scene.paint(pen, game.furnishings, game.visit, game.figure, game.seconds_since_dinner)
   if settings.shows_x_ray { x_ray.paint(pen, game.visit) }
   if game.place == :home and game.pots.is_empty() { easel.paint_example(pen) }
+  if game.place == :kitchen and not game.has_been_lifted { easel.paint_invitation(pen) }
   easel.paint_stroke(pen, @stroke)
 }
 

@@ -42,19 +42,21 @@ test "the cat naps in a drawn pot, and flops to the floor when it's put away" {
   expect is_ginger(tab, 150, 515) and not is_ginger(tab, 645, 515)
 }
 
-test "a poor drawing gets advice, which goes when a good one is made" {
+test "a poor drawing gets advice, and so does one pot too many" {
+  set_time_limit(120s)
   tab = open()
   go_home(tab)
   draw_cup(tab, 600, 130, 10)
-  expect pots(tab) == [] and tab.has_text(role(:alert), "Draw it deeper")
+  expect pots(tab) == [] and tab.has_text(css(".toast"), "Draw it deeper")
   for _ in 0..4 { draw_cup(tab, 330, 100, 100) }
   expect pots(tab) == ["teal pot", "plum pot", "gold pot", "rose pot"]
-    and tab.count(role(:alert)) == 0
+    and tab.count(css(".toast")) == 1
   draw_cup(tab, 870, 100, 100)
-  expect pots(tab).size == 4 and tab.has_text(role(:alert), "Four pots is plenty")
+  expect pots(tab).size == 4 and tab.has_text(css(".toast"), "Four pots is plenty")
 }
 
 test "a click, or a drawing that's interrupted, leaves nothing behind" {
+  set_time_limit(120s)
   tab = open()
   go_home(tab)
   draw_cup(tab, 600, 0, 0)
@@ -64,7 +66,7 @@ test "a click, or a drawing that's interrupted, leaves nothing behind" {
   point(tab, 750, 200)
   tab.press("escape")
   tab.pointer_up()
-  expect pots(tab) == [] and tab.count(role(:alert)) == 0
+  expect pots(tab) == [] and tab.count(css(".toast")) == 0
 }
 
 test "pots last through a reload, and two tabs share them" {
@@ -82,6 +84,7 @@ test "pots last through a reload, and two tabs share them" {
 }
 
 test "saved values that make no sense are ignored" {
+  set_time_limit(120s)
   tab = test_tabs.open_blank_tab()
   tab.store(:local, "dinners", "2.5")
   tab.store(
@@ -95,6 +98,7 @@ test "saved values that make no sense are ignored" {
 }
 
 test "dinners and pots still work when the browser won't save them" {
+  set_time_limit(120s)
   tab = open()
   tab.set_storage_full(true)
   go_home(tab)

@@ -1,8 +1,8 @@
-// Paints a pot while it's being drawn, and a dotted one to trace when there are none.
+// Paints a pot while it's being drawn, and the dotted hints that say what to do.
 import browser
 import ../rules/geometry { Point, xy }
 import ../rules/vessel { Vessel }
-import ./shapes { Pen, ink, isolated, line }
+import ./shapes { Pen, ink, isolated, line, stroke, trace_curve }
 
 const example = Vessel.turned(650, [xy(36, 0), xy(76, 46), xy(42, 102), xy(56, 130)]).rounded()
 
@@ -15,9 +15,26 @@ pub fn paint_example(pen: Pen) {
   isolated(pen, () => {
     pen.set_line_dash([1, 13])
     line(pen, example.line, ink, 6)
-    pen.font = "italic 30px Palatino, Georgia, serif"
-    pen.text_align = :center
-    pen.fill_style = ink
-    pen.fill_text("Draw a pot, in one line", 650, 385)
   })
+
+  caption(pen, "Draw a pot, in one line", xy(650, 380))
+}
+
+// Shows a newcomer the way from the rug to the first dish.
+pub fn paint_invitation(pen: Pen) {
+  isolated(pen, () => {
+    pen.set_line_dash([1, 11])
+    trace_curve(pen, xy(160, 435), xy(300, 260), xy(405, 385))
+    stroke(pen, ink, 5)
+  })
+
+  line(pen, [xy(390, 388), xy(414, 396), xy(412, 371)], ink, 5)
+  caption(pen, "Lift her in", xy(455, 322))
+}
+
+fn caption(pen: Pen, words: Str, at: Point) {
+  pen.font = "italic 30px Palatino, Georgia, serif"
+  pen.text_align = :center
+  pen.fill_style = ink
+  pen.fill_text(words, at.x, at.y)
 }

@@ -47,7 +47,7 @@ pub fn paint_front(pen: Pen, vessel: Vessel, glaze: Glaze) {
   isolated(pen, () => {
     trace_line(pen, vessel.line)
     pen.clip()
-    pen.global_alpha = 0.14
+    pen.global_alpha = 0.08
     fill(pen, glaze.wall)
     pen.global_alpha = 0.6
     line(pen, [vessel.mouth().from, vessel.mouth().to], glaze.wall, 3)
