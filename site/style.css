@@ -90,3 +90,10 @@ main {
   .story { min-height: 2lh; font-size: 1.1rem }
   .gallery ul { grid-template-columns: repeat(3, minmax(0, 1fr)); gap: 0.5rem }
 }
+
+/* A phone on its side only has the height for the room. */
+@media (max-height: 28rem) {
+  main { padding-top: 0.25rem }
+  .masthead { position: absolute; width: 1px; height: 1px; overflow: hidden }
+  .stage { max-width: calc((100dvh - 3.5rem) * 1000 / 620) }
+}
