@@ -25,6 +25,19 @@ pub type Cat {
 // haunches cling to `anchor`, where they were lying.
 pub data Hold { hand: Point, grip: F64, anchor: Point, reluctance: F64 }
 
+// Once the cat has been lifted, its haunches slowly give up, and it slips through the hand until it
+// hangs by the scruff.
+fn Hold.loosen(edit self, scruff: Point) {
+  is_lifted = @anchor.y - @hand.y > 110.0 or distance(@anchor, @hand) > 280.0
+  is_overstretched = distance(scruff, @anchor) > 390.0
+  haste = if is_overstretched { 2.5 } else { 0.5 }
+  if is_lifted {
+    @reluctance = approach(@reluctance, 0.0, haste * step_seconds)
+  }
+
+  if @reluctance < 1.0 { @grip = approach(@grip, spine.scruff, 20.0 * step_seconds) }
+}
+
 // A move from one of the room's vessels to another, or to the floor if `to` is none.
 // The head is making for the point of the path that's `progress` along it, counted in points.
 pub data Slide { from: Int, to: Int?, path: List<Point>, progress: F64 = 0.0 }
@@ -74,23 +87,15 @@ pub fn Cat.look_toward(edit self, x: F64) {
   @facing = approach(@facing, 1.0.copysign(x - average(@outline()).x), 6.0 * step_seconds)
 }
 
-// The cat slides through the hand until it hangs by the scruff.
+// The cat firms up, and is stretched between the hand and the place where it was lying.
 pub fn Cat.dangle(edit self, edit hold: Hold, vessels: [Vessel]) {
   claim @dinners() == old @dinners()
 
-  is_lifted = hold.anchor.y - hold.hand.y > 110.0 or (hold.anchor - hold.hand).length() > 280.0
-  if is_lifted {
-    is_overstretched = distance(@scruff(), hold.anchor) > 390.0
-    haste = if is_overstretched { 2.5 } else { 0.5 }
-    hold.reluctance = approach(hold.reluctance, 0.0, haste * step_seconds)
-  }
+  hold.loosen(@scruff())
 
-  if is_lifted or hold.reluctance < 1.0 {
-    hold.grip = approach(hold.grip, spine.scruff, 20.0 * step_seconds)
-  }
-
-  upright = if hold.reluctance < 1.0 { 0.01 } else { 1.0 }
-  @ease_toward(tone: 1.0, melt: 0.0, facing: upright * @side())
+  // Facing never quite reaches 0, so that its sign remembers which way to lie down again.
+  profile = if hold.reluctance < 1.0 { 0.01 } else { 1.0 }
+  @ease_toward(tone: 1.0, melt: 0.0, facing: profile * @side())
   var forces = @own_forces()
   liquid.add_pressure(edit forces, @outline(), 1.0 - @tone, none)
   goal = route.detour(spine.handful(@outline(), hold.grip), hold.hand, vessels)
