@@ -123,3 +123,11 @@ test "clicking and typing at random breaks nothing" {
   tab.set_frame_rate(1)
   tab.run_random_steps(40)
 }
+
+test "the room keeps its shape when it's just as wide as a new canvas" {
+  tab = test_tabs.open_blank_tab()
+  tab.resize(316, 1600)
+  tab.visit("/")
+  wait(100ms)
+  expect tab.attribute(room(), "width") == "300" and tab.attribute(room(), "height") == "186"
+}

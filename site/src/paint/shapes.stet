@@ -84,9 +84,10 @@ pub fn fit_to_screen(pen: Pen, width: F64, height: F64) {
   canvas = pen.canvas
   across = F64(canvas.client_width) * min(window.device_pixel_ratio, 2.0)
   pixels = across.round().to_int_clamped(1, 4096)
-  if canvas.width != pixels {
+  rows = (F64(pixels) * height / width).to_int_clamped(1, 4096)
+  if canvas.width != pixels or canvas.height != rows {
     canvas.width = pixels
-    canvas.height = (F64(pixels) * height / width).to_int_clamped(1, 4096)
+    canvas.height = rows
   }
 
   pen.set_transform(F64(pixels) / width, 0, 0, F64(pixels) / width, 0, 0)
