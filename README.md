@@ -41,9 +41,10 @@ step. The physics proposes an outline, and [body.stet](site/src/rules/body.stet)
 - none of its 64 points crosses such a line on its way from the last outline.
 
 It's proved that she can't have an outline that failed this check, and that the body takes any that
-passes. The floating-point geometry that the check is written in is only tested. So is the physics:
-that it keeps proposing outlines that pass, so she doesn't freeze. Her ears and tail are decoration,
-and are only tested to stay out of the walls while she naps in the neighbors' dishes.
+passes. Three things are only tested: the floating-point geometry that the check is written in, that
+it's given the walls that are painted, and that the physics keeps proposing outlines that pass, so she
+doesn't freeze. Her ears and tail are decoration, and are only tested to stay out of the walls while
+she naps in the neighbors' dishes.
 
 **She stays when enough of her outline is supported, and otherwise slides out toward a snugger
 container.** Enough is 55% of its length, judged once she has stopped sloshing. It's proved that she

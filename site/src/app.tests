@@ -20,6 +20,8 @@ test "the cat is carried from the floor to the bowl, and falls asleep in it" {
   // About 260 of the outline's 430 units lie against the bowl.
   shown = tab.texts(css("#snugness"))[0].strip_suffix("%")?.to_int() else 0
   expect 58 <= shown <= 63
+  filled = tab.attribute(css(".gauge .level"), "style")
+  expect filled == "width: {shown}%;"
 }
 
 test "the cat leaves a pot that's too roomy, and says where she's going" {
@@ -94,6 +96,8 @@ test "dinners fatten the cat up to a limit, last through a reload, and can be wa
   wait(2s)
   expect tab.texts(css("#weight")) == ["6.4 kg of cat"] and tab.is_disabled("Serve dinner")
   expect is_ginger(tab, 165, 462)
+  tab.click(css("[role=tab]", showing: "Dr. Quill"))
+  expect tab.texts(css("#weight")) == ["6.4 kg of cat"]
   tab.click("Walk one off")
   tab.reload()
   expect tab.texts(css("#weight")) == ["6.0 kg of cat"] and tab.count(css(".is-eaten")) == 7
