@@ -1,5 +1,5 @@
 import test_tabs { css, wait }
-import ./player { comes_to_say, dangle_over, is_ginger, open, pixels, point, pour_at, room, story }
+import ./player { comes_to_say, dangle_over, is_ginger, open, pixels, point, pour_at, room, story, told_over }
 
 with test_tabs
 
@@ -32,6 +32,21 @@ test "the cat leaves a pot that's too roomy, and says where she's going" {
   expect tab.count(css(".gauge.is-enough")) == 0
   expect comes_to_say(tab, "The cat fits! Custard is asleep in the jam jar.")
   expect is_ginger(tab, 600, 500)
+}
+
+test "a cat that slips in off the poster tube's rim stays, and the gauge shows how snug it is" {
+  set_time_limit(120s)
+  tab = open()
+  tab.click(css("[role=tab]", showing: "The Okafors"))
+  wait(3s)
+  pour_at(tab, 520)
+  expect told_over(tab, 10) == [
+    lounging,
+    "Custard is oozing into the poster tube…",
+    "The cat fits! Custard is asleep in the poster tube.",
+  ]
+  shown = tab.texts(css("#snugness"))[0].strip_suffix("%")?.to_int() else 0
+  expect 75 <= shown <= 80
 }
 
 test "a drag that misses the cat does nothing" {

@@ -43,6 +43,18 @@ pub fn comes_to_say(tab: BrowserTab, words: Str) -> Bool {
   false
 }
 
+// Each thing that the page says in the time to come, in order.
+pub fn told_over(tab: BrowserTab, seconds: Int) -> List<Text> {
+  var told: List<Text> = [story(tab)]
+  for _ in 0..seconds * 5 {
+    wait(200ms)
+    words = story(tab)
+    if told.last() != words { told.push(words) }
+  }
+
+  told
+}
+
 // This is true of the fur and its stripes, even through a dish.
 pub fn is_ginger(tab: BrowserTab, x: F64, y: F64) -> Bool {
   color = tab.color_at(room(), pixels(tab, x), pixels(tab, y))

@@ -31,6 +31,16 @@ pub fn pour(vessels: [Vessel], index: Int, dinners: Dinners) -> Visit {
   visit
 }
 
+// The cat is dragged from the rug to above `x`, as it would be by a pointer, and let go.
+pub fn pour_at(vessels: [Vessel], dinners: Dinners, x: F64) -> Visit {
+  var visit = arrive(vessels, dinners)
+  pass(edit visit, 0.5)
+  visit.pick_up(xy(165, 520))
+  carry(edit visit, xy(x, 80), 5.0)
+  visit.let_go()
+  visit
+}
+
 // Waits until the cat is asleep in a vessel, or has been lying on the floor for a while.
 pub fn settle(edit visit: Visit) {
   for _ in 0..120 {

@@ -1,8 +1,21 @@
 import random
 import ./dishes { Dish, Place }
 import ./geometry { area, bounds }
-import ./handling { arrive, carry, pass, pour, settle }
+import ./handling { arrive, carry, pass, pour, pour_at, settle }
 import ./narration
+
+// Each thing that the page says in the time to come, in order.
+fn told_over(edit visit: Visit, place: Place, seconds: Int) -> List<Text> {
+  names = place.dishes().map(dish => "{dish.label}")
+  var told = List<Text>()
+  for _ in 0..seconds * 180 {
+    visit.step()
+    words = narration.describe(visit, names)
+    if told.last() != words { told.push(words) }
+  }
+
+  told
+}
 
 test "the cat naps in every dish, at some size" {
   set_time_limit(120s)
@@ -106,4 +119,30 @@ test "a move is told in order, with no word of giving up on the way" {
     "Custard is oozing into the jar…",
     "The cat fits! Custard is asleep in the jar.",
   ]
+}
+
+test "a clean pour into a dish that plainly fits ends in a nap within 5 seconds" {
+  var visit = pour_at(Place.kitchen.vessels(), 0, 420)
+  pass(edit visit, 5.0)
+  expect visit.activity == :napping(0)
+}
+
+test "the largest cat calls the jam jar too small, and naps in the stockpot" {
+  var visit = pour_at(Place.kitchen.vessels(), 8, 610)
+  expect told_over(edit visit, :kitchen, 20)[1..] == [
+    "Custard is oozing into the jam jar…",
+    "The jam jar is too small. Custard is off to the stockpot.",
+    "Custard is oozing into the stockpot…",
+    "The cat fits! Custard is asleep in the stockpot.",
+  ]
+}
+
+test "a cat that hangs on a rim before it slips in naps there, with no complaint" {
+  (dish, x, least) = each((Dish.poster_tube, 520.0, 75), (Dish.flask, 957.0, 73))
+  var visit = pour_at(dish.place.vessels(), 0, x)
+  expect told_over(edit visit, dish.place, 20)[1..] == [
+    "Custard is oozing into the {dish.label}…",
+    "The cat fits! Custard is asleep in the {dish.label}.",
+  ]
+  expect visit.support >= least
 }
