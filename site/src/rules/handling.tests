@@ -1,6 +1,8 @@
 // The things that a person does with the cat, for other tests to use.
+import random
 import ./body { Dinners }
 import ./geometry { Point, xy }
+import ./sketch
 import ./vessel { Vessel }
 import ./visit { Visit }
 
@@ -51,4 +53,15 @@ pub fn settle(edit visit: Visit) {
   }
 
   panic("the cat was still restless after a minute")
+}
+
+pub fn lumpy_pot(seed: Int) -> Vessel {
+  var dice = random.new(seed), stroke = List<Point>()
+  rise = 20.0 + dice.float() * 50.0
+  for level in [-4.0, -3.0, -2.0, -1.0, 1.0, 2.0, 3.0, 4.0] {
+    across = (34.0 + dice.float() * 90.0).copysign(level)
+    stroke.push(xy(650.0 + across, 500.0 - level.abs() * rise - dice.float() * 12.0))
+  }
+
+  sketch.to_vessel(stroke, [])
 }

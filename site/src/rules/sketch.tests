@@ -1,5 +1,4 @@
-import random
-import ./handling { pour, settle }
+import ./handling { lumpy_pot, pour, settle }
 
 fn cup(left: F64, width: F64, depth: F64) -> List<Point> {
   [xy(left, 100), xy(left, 100.0 + depth), xy(left + width, 100.0 + depth), xy(left + width, 100)]
@@ -38,14 +37,7 @@ test "any scribble is refused, or stands on the free floor" (scribble: List<(u8,
 test "the cat either naps in a lopsided, lumpy pot or gets out of it" {
   set_time_limit(120s)
   for seed in 0..9 {
-    var dice = random.new(seed), stroke = List<Point>()
-    rise = 20.0 + dice.float() * 50.0
-    for level in [-4.0, -3.0, -2.0, -1.0, 1.0, 2.0, 3.0, 4.0] {
-      across = (34.0 + dice.float() * 90.0).copysign(level)
-      stroke.push(xy(650.0 + across, 500.0 - level.abs() * rise - dice.float() * 12.0))
-    }
-
-    vessel = to_vessel(stroke, [])
+    vessel = lumpy_pot(seed)
     var visit = pour([vessel], 0, seed)
     settle(edit visit)
     is_out = not visit.cat.outline().any(point => vessel.holds(point))

@@ -26,6 +26,14 @@ pub type Activity =
   | eyeing(Int, Int?)
   | leaving(Slide)
 
+// The vessel that the cat is resting in.
+pub fn Activity.vessel(self) -> Int? {
+  match self {
+    :settling(index) | :napping(index) | :eyeing(index, _) => index
+    :lounging | :held(_) | :leaving(_) => none
+  }
+}
+
 pub type Visit {
   pub readonly vessels: List<Vessel>,
   pub readonly cat: Cat,
@@ -106,6 +114,9 @@ pub fn Visit.digest(edit self, served: Dinners) {
 pub fn Visit.step(edit self) {
   claim @cat.dinners() == old @cat.dinners()
 
+  // Until the cat sets off, its support is that of the outline that it has now.
+  claim if @activity.vessel() is some(index) { @support == @support_in(index) }
+
   @seconds += step_seconds
   if @activity is :eyeing(_, next) { @cat.look_toward(@goal(next).x) }
   match edit @activity {
@@ -120,6 +131,9 @@ pub fn Visit.step(edit self) {
 
 fn Visit.start(edit self, take activity: Activity) {
   proved require is_justified(activity, @support)
+
+  // The cat never sets off from a vessel that supports enough of its outline as it is then.
+  proved require if activity is :leaving(slide) { @support_in(slide.from) < 55 }
 
   @activity = activity
   @seconds = 0.0
@@ -145,6 +159,10 @@ fn Visit.reconsider(edit self) {
       @support = 0
     }
   }
+}
+
+fn Visit.support_in(self, index: Int) -> Percent {
+  support.measured(@cat.outline(), @vessels[index])
 }
 
 // The vessel that has the most of the cat in it, unless that's no more than a paw.

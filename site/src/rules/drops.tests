@@ -1,0 +1,64 @@
+// Drops the cat where people do, which is seldom dead center, and watches every step that follows.
+import random
+import ./dishes { Dish }
+import ./handling { lumpy_pot, pour_at }
+import ./support
+import ./vessel { Vessel }
+import ./visit { Visit }
+
+test "a cat that's dropped beside the rim of a dish judges it fairly" {
+  set_time_limit(120s)
+  dish = each(Dish.all)
+  for dinners in 0..=8 {
+    x = beside_rim(dish.vessel(), seed: 9 * Int(dish) + dinners)
+    watch(pour_at(dish.place.vessels(), dinners, x))
+  }
+}
+
+test "a cat that's dropped beside the rim of a drawn pot judges it fairly" {
+  set_time_limit(120s)
+  seed = each(0..18)
+  pot = lumpy_pot(seed)
+  watch(pour_at([pot], seed % 9, beside_rim(pot, seed)))
+}
+
+fn beside_rim(vessel: Vessel, seed: Int) -> F64 {
+  var dice = random.new(seed)
+  gap = 15.0 + dice.float() * 25.0
+  if dice.below(2) == 0 { vessel.mouth().from.x - gap } else { vessel.mouth().to.x + gap }
+}
+
+// Follows the cat from vessel to vessel, until it has been asleep or on the floor for a while.
+fn watch(take visit: Visit) {
+  var steps_undecided = 0
+  for _ in 0..90 * 180 {
+    before = copy visit.activity
+    visit.step()
+    match (before, visit.activity) {
+      (:eyeing(_, _), :eyeing(_, _)) | (:leaving(_), :leaving(_)) => {}
+      (_, :eyeing(index, _)) => check_complaint(visit, visit.vessels[index])
+      (_, :leaving(slide)) => {
+        expect support.measured(visit.cat.outline(), visit.vessels[slide.from]) < 55
+      }
+      else => {}
+    }
+
+    steps_undecided = if visit.activity is :lounging | :napping(_) | :leaving(_) {
+      0
+    } else {
+      steps_undecided + 1
+    }
+
+    expect steps_undecided < 19 * 180  // Her fall takes up to a second more.
+    if visit.activity is :lounging | :napping(_) and visit.seconds > 4.0 { return }
+  }
+
+  panic("the cat was still restless after a minute and a half")
+}
+
+fn check_complaint(visit: Visit, vessel: Vessel) {
+  // A cat that had finished sinking would gain next to nothing by lying there longer.
+  var patient = copy visit.cat
+  for _ in 0..2 * 180 { patient.rest(vessel) }
+  expect support.measured(patient.outline(), vessel) <= visit.support + 2
+}
