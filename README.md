@@ -47,11 +47,19 @@ doesn't freeze. Her ears and tail are decoration, and are only tested to stay ou
 she naps in the neighbors' dishes.
 
 **She stays when enough of her outline is supported, and otherwise slides out toward a snugger
-container.** Enough is 55% of its length, judged once she has stopped sloshing. It's proved that she
-never naps on less, and never decides to leave on that much or more. It's also proved that the choice
-of where to go is the untried container that promises the most support, if that's more than she has,
-and the floor only if there's none. Measuring her support, estimating what a container promises,
-remembering which she has tried, and getting there are only tested.
+container.** Enough is 55% of its length. It's proved that she never naps on less, and that she
+neither turns a container down nor sets off from it while her outline, as it is then, has that much
+there. It's proved that until she sets off, each step leaves the gauge's number at the support that she
+has. It's also proved that the choice of where to go is the untried container that promises the most
+support, if that's more than she has, and the floor only if there's none. Measuring her support,
+estimating what a container promises, remembering which she has tried, and getting there are only
+tested.
+
+**She doesn't turn a container down while she's still sinking into it.** She naps as soon as she has
+stopped sloshing, which is within 5 seconds of a clean pour, but only complains once she's at rest:
+her middle has stayed within a thousandth of the room's width for a second and a half. A creep that's
+slower than that counts as rest. After 17 seconds in a container she decides on what she has, so that
+she's asleep or on her way within 20. All of this timing is only tested.
 
 **The album keeps the snuggest nap in each dish.** It's proved that a new photo leaves its dish with
 the better of the two scores, and changes no other dish's. Taking and saving it are only tested.

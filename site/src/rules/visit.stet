@@ -6,12 +6,9 @@ import ./geometry { Point, average, edges, encloses, xy }
 import ./room
 import ./route
 import ./support { Percent }
+import ./trial { Trial }
 import ./verdict
 import ./vessel { Vessel }
-
-// The cat makes up its mind once it has stopped sloshing, within these times.
-const quickest_verdict = 2.4
-const slowest_verdict = 5.0
 
 const time_to_turn = 1.5
 const longest_slide = 14.0
@@ -40,10 +37,11 @@ pub type Visit {
   pub readonly activity: Activity = :lounging,
   // How long the cat has been at this activity.
   pub readonly seconds: F64 = 0.0,
-  // While the cat is leaving, this is what it had in the vessel that it's leaving.
+  // While the cat is leaving, this is what it had when it set off.
   pub readonly support: Percent = 0,
   // The vessels that the cat has left since it was last picked up or changed size, in order.
   pub readonly tried: List<Int> = [],
+  trial: Trial = Trial(),
 }
   claim is_justified(@activity, @support)
 
@@ -51,8 +49,8 @@ pub type Visit {
 fn is_justified(activity: Activity, support: Percent) -> Bool {
   match activity {
     :napping(_) => support >= 55
-    :eyeing(_, _) | :leaving(_) => support < 55
-    :lounging | :held(_) | :settling(_) => true
+    :leaving(_) => support < 55
+    :lounging | :held(_) | :settling(_) | :eyeing(_, _) => true
   }
 }
 
@@ -106,9 +104,7 @@ pub fn Visit.digest(edit self, served: Dinners) {
 
   // At a new size, every vessel deserves another chance.
   @tried.clear()
-  if @activity is :settling(index) | :napping(index) | :eyeing(index, _) {
-    @start(:settling(index))
-  }
+  if @activity.vessel() is some(index) { @settle_into(index) }
 }
 
 pub fn Visit.step(edit self) {
@@ -132,7 +128,9 @@ pub fn Visit.step(edit self) {
 fn Visit.start(edit self, take activity: Activity) {
   proved require is_justified(activity, @support)
 
-  // The cat never sets off from a vessel that supports enough of its outline as it is then.
+  // The cat neither turns down a vessel nor sets off from it while that supports enough of its
+  // outline, as it is then.
+  proved require if activity is :eyeing(index, _) { @support_in(index) < 55 }
   proved require if activity is :leaving(slide) { @support_in(slide.from) < 55 }
 
   @activity = activity
@@ -140,24 +138,41 @@ fn Visit.start(edit self, take activity: Activity) {
 }
 
 fn Visit.reconsider(edit self) {
+  claim identical(@cat, old @cat)
+  claim if @activity.vessel() is some(index) { @support == @support_in(index) }
+
+  if @activity.vessel() is some(index) { @feel(index) }
   match @activity {
-    :held(_) => {}
-    :lounging => if @vessel_entered() is some(index) { @start(:settling(index)) }
-    :settling(index) => {
-      @support = support.measured(@cat.outline(), @vessels[index])
-      patience = if @cat.flesh.speed() < 10.0 { quickest_verdict } else { slowest_verdict }
-      if @seconds >= patience { @give_verdict(index) }
-    }
-    :napping(index) => {
-      measured = support.measured(@cat.outline(), @vessels[index])
-      if measured < verdict.enough { @start(:settling(index)) }
-      @support = measured
-    }
-    :eyeing(index, next) => if @seconds > time_to_turn { @leave(index, next) }
-    :leaving(slide) => if slide.is_over() or @seconds > longest_slide {
-      @start(if @vessel_entered() is some(index) { :settling(index) } else { :lounging })
-      @support = 0
-    }
+    :held(_) | :napping(_) => {}
+    :lounging => if @vessel_entered() is some(index) { @settle_into(index) }
+    :settling(index) => if @trial.is_over(@support) { @give_verdict(index) }
+    :eyeing(index, next) => if @seconds > time_to_turn { @leave_or_stay(index, next) }
+    :leaving(slide) => if slide.is_over() or @seconds > longest_slide { @land() }
+  }
+}
+
+fn Visit.feel(edit self, index: Int) {
+  proved require @activity.vessel() == index
+
+  measured = @support_in(index)
+  if @activity is :napping(_) and measured < verdict.enough { @settle_into(index) }
+  @support = measured
+  @trial.observe(@cat)
+}
+
+fn Visit.settle_into(edit self, index: Int) {
+  @start(:settling(index))
+  @support = @support_in(index)
+  @trial = Trial()
+}
+
+// The cat makes the best of wherever it has ended up.
+fn Visit.land(edit self) {
+  if @vessel_entered() is some(index) {
+    @settle_into(index)
+  } else {
+    @start(:lounging)
+    @support = 0
   }
 }
 
@@ -173,6 +188,8 @@ fn Visit.vessel_entered(self) -> Int? {
 }
 
 fn Visit.give_verdict(edit self, index: Int) {
+  proved require @support == @support_in(index)
+
   size = F64(size_after(@cat.dinners()))
   prospects = @vessels.map(vessel => support.expected(size, vessel))
   match verdict.decide(@support, prospects, @tried + [index]) {
@@ -187,8 +204,13 @@ fn Visit.goal(self, next: Int?) -> Point {
   @vessels[index].entrance()
 }
 
-fn Visit.leave(edit self, index: Int, next: Int?) {
-  proved require @support < verdict.enough
+fn Visit.leave_or_stay(edit self, index: Int, next: Int?) {
+  proved require @support == @support_in(index)
+
+  if @support >= verdict.enough {
+    if @trial.is_over(@support) { @start(:napping(index)) }
+    return
+  }
 
   // With its head in a crack there's no route, so the cat heads upward and hopes.
   upward = @vessels[index].entrance() - xy(0, 200)

@@ -146,3 +146,22 @@ test "a cat that hangs on a rim before it slips in naps there, with no complaint
   ]
   expect visit.support >= least
 }
+
+test "a cat that has enough support when it would set off stays, and the gauge follows it" {
+  var visit = pour_at(Place.new_flat.vessels(), 0, 520)
+  pass(edit visit, 5.5)
+  expect visit.support < 40
+  visit.start(:eyeing(1, 0))
+  pass(edit visit, 1.4)
+  expect visit.activity == :eyeing(1, 0) and visit.support > 70
+  pass(edit visit, 1.0)
+  expect visit.activity == :napping(1) and visit.tried == []
+}
+
+test "a cat that takes many seconds to creep over a rim is given the time" {
+  var visit = pour_at(Place.sunroom.vessels(), 3, 299)
+  pass(edit visit, 6.0)
+  expect visit.support < 50
+  settle(edit visit)
+  expect visit.activity == :napping(0) and visit.tried == []
+}

@@ -1,0 +1,48 @@
+// The cat's trial of one vessel, which goes on until its support there can be judged.
+import ./cat { Cat }
+import ./flesh { step_seconds }
+import ./geometry { Point, average, distance }
+import ./support { Percent }
+import ./verdict { enough }
+
+// The longest trial leaves time to fall in and to set off again, all within 20 seconds.
+const shortest = 2.4
+const longest = 17.0
+
+const sloshing_speed = 10.0
+
+// The cat can creep in more slowly than its skin shivers, so its speed doesn't tell whether it's
+// still sinking. It's at rest once its middle has stayed this near one spot for this long.
+const leeway = 1.0
+const time_to_rest = 1.5
+
+pub type Trial {
+  seconds: F64 = 0.0,
+  speed: F64 = 0.0,
+  spot: Point? = none,
+  seconds_still: F64 = 0.0,
+}
+
+pub fn Trial.new() -> Trial { Trial {} }
+
+// Call this after each step of the physics.
+pub fn Trial.observe(edit self, cat: Cat) {
+  @seconds += step_seconds
+  @speed = cat.flesh.speed()
+  middle = average(cat.outline())
+  if @spot is some(spot) and distance(spot, middle) <= leeway {
+    @seconds_still += step_seconds
+  } else {
+    @spot = middle
+    @seconds_still = 0.0
+  }
+}
+
+fn Trial.has_stopped_sloshing(self) -> Bool {
+  @seconds >= shortest and (@speed < sloshing_speed or @seconds_still >= time_to_rest)
+}
+
+pub fn Trial.is_over(self, support: Percent) -> Bool {
+  if @seconds >= longest { return true }
+  @has_stopped_sloshing() and (support >= enough or @seconds_still >= time_to_rest)
+}

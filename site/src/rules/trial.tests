@@ -1,0 +1,22 @@
+import ./geometry { xy }
+
+// How long the trial lasts, given the cat's depth and its support at each time.
+fn length_of_trial(depth_at: fn(F64) -> F64, support_at: fn(F64) -> Percent) -> F64 {
+  var trial = Trial()
+  loop {
+    cat = Cat.at(xy(500, depth_at(trial.seconds)), 0, []) else panic("there are no walls")
+    support = support_at(trial.seconds)
+    trial.observe(cat)
+    if trial.is_over(support) { return trial.seconds }
+  }
+}
+
+test "a poor fit is only judged once the cat has stopped sinking, but a good one needn't wait" {
+  expect length_of_trial(_ => 0.0, _ => 30).is_near(2.4, 0.1)
+  expect length_of_trial(time => 20.0 * min(time, 6.0), _ => 30).is_near(7.5, 0.1)
+  expect length_of_trial(time => time, _ => 70).is_near(2.4, 0.1)
+}
+
+test "a cat that never comes to rest decides all the same" {
+  expect length_of_trial(time => time, _ => 30).is_near(17.0, 0.1)
+}
