@@ -49,6 +49,18 @@ test "a cat that slips in off the poster tube's rim stays, and the gauge shows h
   expect 75 <= shown <= 80
 }
 
+test "a cat that slips off the outside of the fishbowl lies where she lands, with no complaint" {
+  set_time_limit(120s)
+  tab = open()
+  for _ in 0..6 { tab.click("Serve dinner") }
+  wait(1s)
+  tab.click(css("[role=tab]", showing: "Dr. Quill"))
+  wait(3s)
+  pour_at(tab, 329)
+  expect told_over(tab, 20) == [lounging, "Custard is oozing into the fishbowl…", lounging]
+  expect tab.texts(css("#snugness")) == ["0%"] and is_ginger(tab, 220, 510)
+}
+
 test "a drag that misses the cat does nothing" {
   set_time_limit(120s)
   tab = open()

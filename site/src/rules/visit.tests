@@ -165,3 +165,27 @@ test "a cat that takes many seconds to creep over a rim is given the time" {
   settle(edit visit)
   expect visit.activity == :napping(0) and visit.tried == []
 }
+
+test "a cat that slips off the outside of a dish has missed it" {
+  (dish, dinners, x) = each((Dish.fishbowl, 6, 329.0), (Dish.mixing_bowl, 0, 309.0))
+  var visit = pour_at(dish.place.vessels(), dinners, x)
+  expect told_over(edit visit, dish.place, 20)[1..] == [
+    "Custard is oozing into the {dish.label}…",
+    "Custard lies wherever she lands. Drag her into something.",
+  ]
+  expect visit.support == 0 and visit.tried == [] and visit.seconds > 18.0
+  puddle = bounds(visit.cat.outline())
+  expect puddle.bottom.is_near(552.0, 0.1) and puddle.center().x < dish.vessel().bounds().left
+}
+
+test "a cat that misses the dish that it was sliding to doesn't say that it saw nowhere snugger" {
+  var visit = pour(Place.kitchen.vessels(), 2, 0)
+  while visit.activity is not :leaving(_) { visit.step() }
+  astray = route.find(visit.cat.scruff(), xy(200, 520), visit.cat.flesh.body.walls)
+  if edit visit.activity is :leaving(slide) { slide.path = astray else panic("there's a way") }
+  expect told_over(edit visit, :kitchen, 15) == [
+    "The stockpot is too roomy. Custard is off to the jam jar.",
+    "Custard lies wherever she lands. Drag her into something.",
+  ]
+  expect visit.support == 0 and visit.tried == [2]
+}
