@@ -1,6 +1,7 @@
 // Drops the cat where people do, which is seldom dead center, and watches every step that follows.
 import random
 import ./dishes { Dish }
+import ./geometry { bounds }
 import ./handling { lumpy_pot, pour_at }
 import ./support
 import ./vessel { Vessel }
@@ -22,6 +23,16 @@ test "a cat that's dropped beside the rim of a drawn pot judges it fairly" {
   watch(pour_at([pot], seed % 9, beside_rim(pot, seed)))
 }
 
+// She's about 60 wide as she falls, and there's open floor to the left of each first dish.
+test "a cat that only grazes a rim either slips in or misses" {
+  set_time_limit(120s)
+  dish = each(Dish.mixing_bowl, Dish.shoebox, Dish.flowerpot, Dish.fishbowl)
+  for dinners in 0..=8 {
+    x = dish.vessel().mouth().from.x - F64(28 + 2 * (dinners % 3))
+    watch(pour_at(dish.place.vessels(), dinners, x))
+  }
+}
+
 fn beside_rim(vessel: Vessel, seed: Int) -> F64 {
   var dice = random.new(seed)
   gap = 15.0 + dice.float() * 25.0
@@ -41,6 +52,11 @@ fn watch(take visit: Visit) {
         expect support.measured(visit.cat.outline(), visit.vessels[slide.from]) < 55
       }
       else => {}
+    }
+
+    // A cat that's on the floor, with nothing in a vessel, isn't said to be in it.
+    if visit.activity.vessel() is some(index) and bounds(visit.cat.outline()).bottom > 551.9 {
+      expect visit.cat.outline().any(point => visit.vessels[index].holds(point))
     }
 
     steps_undecided = if visit.activity is :lounging | :napping(_) | :leaving(_) {

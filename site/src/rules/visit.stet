@@ -133,6 +133,14 @@ fn Visit.start(edit self, take activity: Activity) {
   proved require if activity is :eyeing(index, _) { @support_in(index) < 55 }
   proved require if activity is :leaving(slide) { @support_in(slide.from) < 55 }
 
+  // The cat only turns down a vessel that it's in, and only leaves the one that it turned down.
+  proved require if activity is :eyeing(index, _) {
+    @vessels.get(index) is some(vessel) and @cat.outline().count(point => vessel.holds(point)) >= 3
+  }
+  proved require if activity is :leaving(slide) {
+    @activity is :eyeing(index, _) and index == slide.from
+  }
+
   @activity = activity
   @seconds = 0.0
 }
@@ -205,7 +213,7 @@ fn Visit.goal(self, next: Int?) -> Point {
 }
 
 fn Visit.leave_or_stay(edit self, index: Int, next: Int?) {
-  proved require @support == @support_in(index)
+  proved require @activity == :eyeing(index, next) and @support == @support_in(index)
 
   if @support >= verdict.enough {
     if @trial.is_over(@support) { @start(:napping(index)) }
