@@ -2,9 +2,11 @@
 // dangles or slides. Each of those moves it on by one step.
 import math { tau }
 import ./body { Body, Dinners, outline_size }
+import ./contacts { clearance }
 import ./flesh { Flesh, step_seconds }
 import ./geometry { Point, Segment, approach, average, distance, limited, xy }
 import ./liquid
+import ./room
 import ./route
 import ./spine
 import ./vessel { Vessel }
@@ -60,6 +62,10 @@ pub fn Cat.outline(self) -> [Point] { @flesh.body.outline }
 pub fn Cat.dinners(self) -> Dinners { @flesh.body.dinners }
 fn Cat.side(self) -> F64 { 1.0.copysign(@facing) }
 pub fn Cat.scruff(self) -> Point { spine.handful(@outline(), spine.scruff) }
+
+pub fn Cat.is_on_floor(self) -> Bool {
+  @outline().any(point => point.y > room.floor - clearance - 1.0)
+}
 
 pub fn Cat.resize(edit self, dinners: Dinners) { @flesh.resize(dinners) }
 

@@ -6,9 +6,8 @@ import ./visit { Visit }
 // `names` has a name for each of the visit's vessels.
 pub fn describe(visit: Visit, names: [Text]) -> Text {
   match visit.activity {
-    :lounging if visit.tried.is_empty() =>
-      "Custard lies wherever she lands. Drag her into something."
-    :lounging => "Custard saw nowhere snugger, so the floor will do."
+    :lounging if visit.chose_the_floor() => "Custard saw nowhere snugger, so the floor will do."
+    :lounging => "Custard lies wherever she lands. Drag her into something."
     :held(hold) if hold.reluctance > 0.0 =>
       "Most of Custard would rather stay where she is. Keep lifting."
     :held(_) => "That's all of her. Lower her into something, and let go."

@@ -41,6 +41,8 @@ pub type Visit {
   pub readonly support: Percent = 0,
   // The vessels that the cat has left since it was last picked up or changed size, in order.
   pub readonly tried: List<Int> = [],
+  // Where the cat made for when it left the last of those.
+  last_goal: Int? = none,
   trial: Trial = Trial(),
 }
   claim is_justified(@activity, @support)
@@ -73,6 +75,8 @@ pub fn Visit.refurnished(self, take vessels: List<Vessel>) -> Visit? {
 pub fn Visit.is_on_cat(self, point: Point, reach: F64) -> Bool {
   encloses(@cat.outline(), point) or edges(@cat.outline()).any(side => side.is_within(point, reach))
 }
+
+pub fn Visit.chose_the_floor(self) -> Bool { not @tried.is_empty() and @last_goal is none }
 
 pub fn Visit.pick_up(edit self, hand: Point) {
   @tried.clear()
@@ -137,6 +141,7 @@ fn Visit.start(edit self, take activity: Activity) {
   proved require if activity is :eyeing(index, _) {
     @vessels.get(index) is some(vessel) and @cat.outline().count(point => vessel.holds(point)) >= 3
   }
+
   proved require if activity is :leaving(slide) {
     @activity is :eyeing(index, _) and index == slide.from
   }
@@ -153,7 +158,7 @@ fn Visit.reconsider(edit self) {
   match @activity {
     :held(_) | :napping(_) => {}
     :lounging => if @vessel_entered() is some(index) { @settle_into(index) }
-    :settling(index) => if @trial.is_over(@support) { @give_verdict(index) }
+    :settling(index) => @weigh_up(index)
     :eyeing(index, next) => if @seconds > time_to_turn { @leave_or_stay(index, next) }
     :leaving(slide) => if slide.is_over() or @seconds > longest_slide { @land() }
   }
@@ -195,8 +200,23 @@ fn Visit.vessel_entered(self) -> Int? {
   if most >= 3 { shares.find(most) } else { none }
 }
 
-fn Visit.give_verdict(edit self, index: Int) {
+fn Visit.weigh_up(edit self, index: Int) {
   proved require @support == @support_in(index)
+
+  if @vessel_entered() != index {
+    // A cat that hangs on the outside of a rim may yet slip in, unless it has come to rest there.
+    if @has_slipped_off(index) or @trial.is_over(@support) { @land() }
+  } else if @trial.is_over(@support) {
+    @give_verdict(index)
+  }
+}
+
+fn Visit.has_slipped_off(self, index: Int) -> Bool {
+  @cat.is_on_floor() and not @cat.outline().any(point => @vessels[index].holds(point))
+}
+
+fn Visit.give_verdict(edit self, index: Int) {
+  proved require @vessel_entered() == index and @support == @support_in(index)
 
   size = F64(size_after(@cat.dinners()))
   prospects = @vessels.map(vessel => support.expected(size, vessel))
@@ -224,5 +244,6 @@ fn Visit.leave_or_stay(edit self, index: Int, next: Int?) {
   upward = @vessels[index].entrance() - xy(0, 200)
   path = route.find(@cat.scruff(), @goal(next), @cat.flesh.body.walls) else [upward]
   @tried.push(index)
+  @last_goal = next
   @start(:leaving(Slide { from: index, to: next, path }))
 }

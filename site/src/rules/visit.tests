@@ -45,6 +45,7 @@ test "with nowhere snugger, the cat slides back to the floor" {
   settle(edit visit)
   expect visit.activity == :lounging and visit.tried == [0]
   expect bounds(visit.cat.outline()).right < Dish.jam_jar.vessel().bounds().left
+  expect narration.describe(visit, ["jar"]) == "Custard saw nowhere snugger, so the floor will do."
 }
 
 test "a cat that's dragged straight at a bowl goes over the rim and into it" {
@@ -188,4 +189,10 @@ test "a cat that misses the dish that it was sliding to doesn't say that it saw 
     "Custard lies wherever she lands. Drag her into something.",
   ]
   expect visit.support == 0 and visit.tried == [2]
+}
+
+test "a cat that comes to rest against the outside of one dish may go on to try the one below" {
+  var visit = pour_at(Place.new_flat.vessels(), 1, 518)
+  expect not told_over(edit visit, :new_flat, 25).any(words => words.contains("too"))
+  expect visit.activity == :napping(0) and visit.tried == []
 }
