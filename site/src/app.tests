@@ -61,6 +61,21 @@ test "a cat that slips off the outside of the fishbowl lies where she lands, wit
   expect tab.texts(css("#snugness")) == ["0%"] and is_ginger(tab, 220, 510)
 }
 
+test "a close fit gets one answer" {
+  set_time_limit(120s)
+  tab = open()
+  for _ in 0..3 { tab.click("Serve dinner") }
+  wait(1s)
+  pour_at(tab, 845)
+  expect told_over(tab, 22) == [
+    lounging,
+    "Custard is oozing into the stockpot…",
+    "The stockpot is too roomy. Custard is off to the mixing bowl.",
+    "Custard is oozing into the mixing bowl…",
+    "The cat fits! Custard is asleep in the mixing bowl.",
+  ]
+}
+
 test "a drag that misses the cat does nothing" {
   set_time_limit(120s)
   tab = open()

@@ -196,3 +196,19 @@ test "a cat that comes to rest against the outside of one dish may go on to try 
   expect not told_over(edit visit, :new_flat, 25).any(words => words.contains("too"))
   expect visit.activity == :napping(0) and visit.tried == []
 }
+
+test "a nap in a dish that's close to the mark isn't taken back" {
+  var visit = pour_at(Place.kitchen.vessels(), 3, 845)
+  while visit.activity is not :napping(_) { visit.step() }
+  told = told_over(edit visit, :kitchen, 30)
+  expect told.size == 1 and told[0].starts_with("The cat fits!")
+}
+
+test "a cat that sinks further in as it turns round doesn't complain and then nap" {
+  (dish, dinners, x) = each((Dish.jam_jar, 2, 624.0), (Dish.flask, 8, 937.0))
+  var visit = pour_at(dish.place.vessels(), dinners, x)
+  expect told_over(edit visit, dish.place, 20)[1..] == [
+    "Custard is oozing into the {dish.label}…",
+    "The cat fits! Custard is asleep in the {dish.label}.",
+  ]
+}
