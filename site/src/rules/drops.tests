@@ -1,5 +1,6 @@
 // Drops the cat where people do, which is seldom dead center, and watches every step that follows.
 import random
+import ./body { size_after }
 import ./dishes { Dish }
 import ./geometry { bounds }
 import ./handling { lumpy_pot, pour_at }
@@ -33,6 +34,16 @@ test "a cat that only grazes a rim either slips in or misses" {
   }
 }
 
+test "a cat gives one answer about every dish that's near the mark at its size" {
+  set_time_limit(120s)
+  dish = each(Dish.all)
+  for dinners in 0..=8 {
+    if support.expected(F64(size_after(dinners)), dish.vessel()) is 54..=57 {
+      watch(pour_at([dish.vessel()], dinners, dish.center))
+    }
+  }
+}
+
 fn beside_rim(vessel: Vessel, seed: Int) -> F64 {
   var dice = random.new(seed)
   gap = 15.0 + dice.float() * 25.0
@@ -54,6 +65,10 @@ fn watch(take visit: Visit) {
       else => {}
     }
 
+    // An answer that has been given isn't taken back.
+    if before is :napping(_) { expect visit.activity == before }
+    if before is :eyeing(_, _) { expect visit.activity is :eyeing(_, _) | :leaving(_) }
+
     // A cat that's on the floor, with nothing in a vessel, isn't said to be in it.
     if visit.activity.vessel() is some(index) and bounds(visit.cat.outline()).bottom > 551.9 {
       expect visit.cat.outline().any(point => visit.vessels[index].holds(point))
@@ -66,7 +81,8 @@ fn watch(take visit: Visit) {
     }
 
     expect steps_undecided < 19 * 180  // Her fall takes up to a second more.
-    if visit.activity is :lounging | :napping(_) and visit.seconds > 4.0 { return }
+    long_enough = if visit.support is 55..=57 { 30.0 } else { 4.0 }
+    if visit.activity is :lounging | :napping(_) and visit.seconds > long_enough { return }
   }
 
   panic("the cat was still restless after a minute and a half")
