@@ -55,11 +55,18 @@ support, if that's more than she has, and the floor only if there's none. Measur
 estimating what a container promises, remembering which she has tried, and getting there are only
 tested.
 
-**She doesn't turn a container down while she's still sinking into it.** She naps as soon as she has
-stopped sloshing, which is within 5 seconds of a clean pour, but only complains once she's at rest:
-her middle has stayed within a thousandth of the room's width for a second and a half. A creep that's
-slower than that counts as rest. After 17 seconds in a container she decides on what she has, so that
-she's asleep or on her way within 20. All of this timing is only tested.
+**She doesn't turn a container down while she's still sinking into it.** On 57% or more she naps as
+soon as she has stopped sloshing, which is within 5 seconds of a clean pour. But she only complains
+once she's at rest: her middle has stayed within a thousandth of the room's width for a second and a
+half. A creep that's slower than that counts as rest, and so does being wedged lopsided. After 17
+seconds in a container she decides on what she has, so that she's asleep or on her way within 20. All
+of this timing is only tested.
+
+**A close fit, from 53% to 56%, gets its answer once she has lain still for 3 seconds,** and for a nap,
+she has to have had 55% for 3 seconds without a break. In any fit that looks too poor, she turns toward
+the way out before she answers, since turning can shake her further in. This is only tested, and the
+limit is that she can't see ahead. If her support crosses 55% after she has answered, the mark wins:
+she wakes and judges afresh, or doesn't set off. That's likeliest if the 17 seconds hurried her.
 
 **She only calls a container too small or too roomy if she's in it.** It's proved that at least 3 of her
 64 points are inside it when she decides. She has missed if she reaches the floor with none inside, or
@@ -85,7 +92,7 @@ read back the words, the figures and some of the canvas's pixels. Nothing tests 
 
 | In site/src | What it has |
 |-|-|
-| rules/ | Plain values and functions, with no vars or views. `body` holds the rules, `flesh`, `contacts`, `liquid` and `spine` are the physics, and `cat`, `visit`, `support`, `verdict` and `route` are what she does. |
+| rules/ | Plain values and functions, with no vars or views. `body` holds the rules, `flesh`, `contacts`, `liquid` and `spine` are the physics, and `cat`, `visit`, `support`, `trial`, `verdict` and `route` are what she does. |
 | paint/ | Everything that's painted on a canvas. |
 | game.stet | The page's state, and what's saved. |
 | the rest | The views, the input and the purr. |

@@ -48,7 +48,7 @@ fn mood_of(visit: Visit) -> Mood {
     :held(_) => if bounds(visit.cat.outline()).height() > 370.0 { :alarmed } else { :unimpressed }
     :settling(_) => :unimpressed
     :napping(_) => :blissful
-    :eyeing(_, _) | :leaving(_) => :curious
+    :doubting(_, _) | :eyeing(_, _) | :leaving(_) => :curious
   }
 }
 

@@ -11,7 +11,7 @@ pub fn describe(visit: Visit, names: [Text]) -> Text {
     :held(hold) if hold.reluctance > 0.0 =>
       "Most of Custard would rather stay where she is. Keep lifting."
     :held(_) => "That's all of her. Lower her into something, and let go."
-    :settling(index) => "Custard is oozing into the {names[index]}…"
+    :settling(index) | :doubting(index, _) => "Custard is oozing into the {names[index]}…"
     :napping(index) => "The cat fits! Custard is asleep in the {names[index]}."
     :eyeing(index, next) => departure(visit, names, index, next)
     :leaving(slide) => departure(visit, names, slide.from, slide.to)

@@ -16,18 +16,26 @@ const sloshing_speed = 10.0
 const leeway = 1.0
 const time_to_rest = 1.5
 
+// Even at rest, the cat's support drifts, so a fit that's within this many points of the mark is
+// watched for longer.
+const close_margin = 2
+const time_for_a_close_fit = 3.0
+
 pub type Trial {
   seconds: F64 = 0.0,
   speed: F64 = 0.0,
   spot: Point? = none,
   seconds_still: F64 = 0.0,
+  // How long the cat has had enough support without a break.
+  seconds_supported: F64 = 0.0,
 }
 
 pub fn Trial.new() -> Trial { Trial {} }
 
 // Call this after each step of the physics.
-pub fn Trial.observe(edit self, cat: Cat) {
+pub fn Trial.observe(edit self, cat: Cat, support: Percent) {
   @seconds += step_seconds
+  @seconds_supported = if support >= enough { @seconds_supported + step_seconds } else { 0.0 }
   @speed = cat.flesh.speed()
   middle = average(cat.outline())
   if @spot is some(spot) and distance(spot, middle) <= leeway {
@@ -38,11 +46,19 @@ pub fn Trial.observe(edit self, cat: Cat) {
   }
 }
 
-fn Trial.has_stopped_sloshing(self) -> Bool {
+// The cat is about to move, so the time that it has lain still no longer counts.
+pub fn Trial.stir(edit self) { @seconds_still = 0.0 }
+
+pub fn Trial.has_stopped_sloshing(self) -> Bool {
   @seconds >= shortest and (@speed < sloshing_speed or @seconds_still >= time_to_rest)
 }
 
 pub fn Trial.is_over(self, support: Percent) -> Bool {
   if @seconds >= longest { return true }
+  if enough - close_margin <= support < enough + close_margin {
+    return @seconds_still >= time_for_a_close_fit
+      and (support < enough or @seconds_supported >= time_for_a_close_fit)
+  }
+
   @has_stopped_sloshing() and (support >= enough or @seconds_still >= time_to_rest)
 }

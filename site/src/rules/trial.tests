@@ -6,7 +6,7 @@ fn length_of_trial(depth_at: fn(F64) -> F64, support_at: fn(F64) -> Percent) -> 
   loop {
     cat = Cat.at(xy(500, depth_at(trial.seconds)), 0, []) else panic("there are no walls")
     support = support_at(trial.seconds)
-    trial.observe(cat)
+    trial.observe(cat, support)
     if trial.is_over(support) { return trial.seconds }
   }
 }
@@ -18,5 +18,16 @@ test "a poor fit is only judged once the cat has stopped sinking, but a good one
 }
 
 test "a cat that never comes to rest decides all the same" {
-  expect length_of_trial(time => time, _ => 30).is_near(17.0, 0.1)
+  support: Percent = each(30, 54, 55)
+  expect length_of_trial(time => time, _ => support).is_near(17.0, 0.1)
+}
+
+test "a fit from 53% to 56% takes 3 seconds of lying still" {
+  support: Percent = each(52, 53, 54, 55, 56, 57)
+  expected = if support is 52 | 57 { 2.4 } else { 3.0 }
+  expect length_of_trial(_ => 0.0, _ => support).is_near(expected, 0.1)
+}
+
+test "a close fit has to be enough for 3 seconds without a break" {
+  expect length_of_trial(_ => 0.0, time => if 1.9 < time < 2.0 { 54 } else { 55 }).is_near(5.0, 0.1)
 }

@@ -7,26 +7,27 @@ import ./room
 import ./route
 import ./support { Percent }
 import ./trial { Trial }
-import ./verdict
+import ./verdict { Verdict }
 import ./vessel { Vessel }
 
 const time_to_turn = 1.5
 const longest_slide = 14.0
 
 // A number is a vessel's place in the room's list. A cat that's eyeing none means to go to the
-// floor.
+// floor. One that's doubting has turned to look the same way, but hasn't decided yet.
 pub type Activity =
   | lounging
   | held(Hold)
   | settling(Int)
   | napping(Int)
+  | doubting(Int, Int?)
   | eyeing(Int, Int?)
   | leaving(Slide)
 
 // The vessel that the cat is resting in.
 pub fn Activity.vessel(self) -> Int? {
   match self {
-    :settling(index) | :napping(index) | :eyeing(index, _) => index
+    :settling(index) | :napping(index) | :doubting(index, _) | :eyeing(index, _) => index
     :lounging | :held(_) | :leaving(_) => none
   }
 }
@@ -52,7 +53,7 @@ fn is_justified(activity: Activity, support: Percent) -> Bool {
   match activity {
     :napping(_) => support >= 55
     :leaving(_) => support < 55
-    :lounging | :held(_) | :settling(_) | :eyeing(_, _) => true
+    :lounging | :held(_) | :settling(_) | :doubting(_, _) | :eyeing(_, _) => true
   }
 }
 
@@ -118,11 +119,12 @@ pub fn Visit.step(edit self) {
   claim if @activity.vessel() is some(index) { @support == @support_in(index) }
 
   @seconds += step_seconds
-  if @activity is :eyeing(_, next) { @cat.look_toward(@goal(next).x) }
+  if @activity is :doubting(_, next) | :eyeing(_, next) { @cat.look_toward(@goal(next).x) }
   match edit @activity {
     :lounging => @cat.rest(none)
     :held(hold) => @cat.dangle(edit hold, @vessels)
-    :settling(index) | :napping(index) | :eyeing(index, _) => @cat.rest(@vessels[index])
+    :settling(index) | :napping(index) | :doubting(index, _) | :eyeing(index, _) =>
+      @cat.rest(@vessels[index])
     :leaving(slide) => @cat.slide(edit slide, @vessels)
   }
 
@@ -158,7 +160,7 @@ fn Visit.reconsider(edit self) {
   match @activity {
     :held(_) | :napping(_) => {}
     :lounging => if @vessel_entered() is some(index) { @settle_into(index) }
-    :settling(index) => @weigh_up(index)
+    :settling(index) | :doubting(index, _) => @weigh_up(index)
     :eyeing(index, next) => if @seconds > time_to_turn { @leave_or_stay(index, next) }
     :leaving(slide) => if slide.is_over() or @seconds > longest_slide { @land() }
   }
@@ -170,7 +172,7 @@ fn Visit.feel(edit self, index: Int) {
   measured = @support_in(index)
   if @activity is :napping(_) and measured < verdict.enough { @settle_into(index) }
   @support = measured
-  @trial.observe(@cat)
+  @trial.observe(@cat, measured)
 }
 
 fn Visit.settle_into(edit self, index: Int) {
@@ -206,6 +208,12 @@ fn Visit.weigh_up(edit self, index: Int) {
   if @vessel_entered() != index {
     // A cat that hangs on the outside of a rim may yet slip in, unless it has come to rest there.
     if @has_slipped_off(index) or @trial.is_over(@support) { @land() }
+  } else if @activity is :settling(_)
+      and @support < verdict.enough
+      and @trial.has_stopped_sloshing() {
+    // Turning round can shake the cat further in, so it does that before it gives its answer.
+    @start(:doubting(index, if @verdict_on(index) is :move_to(next) { next } else { none }))
+    @trial.stir()
   } else if @trial.is_over(@support) {
     @give_verdict(index)
   }
@@ -215,12 +223,16 @@ fn Visit.has_slipped_off(self, index: Int) -> Bool {
   @cat.is_on_floor() and not @cat.outline().any(point => @vessels[index].holds(point))
 }
 
+fn Visit.verdict_on(self, index: Int) -> Verdict {
+  size = F64(size_after(@cat.dinners()))
+  prospects = @vessels.map(vessel => support.expected(size, vessel))
+  verdict.decide(@support, prospects, @tried + [index])
+}
+
 fn Visit.give_verdict(edit self, index: Int) {
   proved require @vessel_entered() == index and @support == @support_in(index)
 
-  size = F64(size_after(@cat.dinners()))
-  prospects = @vessels.map(vessel => support.expected(size, vessel))
-  match verdict.decide(@support, prospects, @tried + [index]) {
+  match @verdict_on(index) {
     :stay => @start(:napping(index))
     :move_to(next) => @start(:eyeing(index, next))
     :back_to_the_floor => @start(:eyeing(index, none))
