@@ -1,8 +1,8 @@
 // Drops the cat where people do, which is seldom dead center, and watches every step that follows.
 import random
-import ./body { size_after }
+import ./body { Dinners, size_after }
 import ./dishes { Dish }
-import ./geometry { bounds }
+import ./geometry { bounds, xy }
 import ./handling { lumpy_pot, pour_at }
 import ./support
 import ./vessel { Vessel }
@@ -42,6 +42,16 @@ test "a cat gives one answer about every dish that's near the mark at its size" 
       watch(pour_at([dish.vessel()], dinners, dish.center))
     }
   }
+}
+
+test "a large cat gives one answer about a tall, narrow pot that it slowly topples over" {
+  set_time_limit(120s)
+  dinners: Dinners = each(5, 6, 7)
+  for width in [72.0, 76.0, 80.0] { watch(pour_at([box(495, width, 204)], dinners, 514)) }
+}
+
+fn box(left: F64, width: F64, height: F64) -> Vessel {
+  Vessel.turned(left + width / 2.0, [xy(width / 2.0, 0), xy(width / 2.0, height)])
 }
 
 fn beside_rim(vessel: Vessel, seed: Int) -> F64 {
