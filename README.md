@@ -55,18 +55,19 @@ support, if that's more than she has, and the floor only if there's none. Measur
 estimating what a container promises, remembering which she has tried, and getting there are only
 tested.
 
-**She doesn't turn a container down while she's still sinking into it.** On 57% or more she naps as
-soon as she has stopped sloshing, which is within 5 seconds of a clean pour. But she only complains
-once she's at rest: her middle has stayed within a thousandth of the room's width for a second and a
-half. A creep that's slower than that counts as rest, and so does being wedged lopsided. After 17
-seconds in a container she decides on what she has, so that she's asleep or on her way within 20. All
-of this timing is only tested.
+**She doesn't turn a container down while she's still sinking into it.** A plain fit is 62% or more, and
+she naps in one as soon as she has stopped sloshing, which is within 5 seconds of a clean pour. Any
+other answer waits until she's at rest: her middle has stayed within a thousandth of the room's width
+for a second and a half. A creep that's slower than that counts as rest, and so does being wedged
+lopsided. After 17 seconds in a container she decides on what she has, so that she's asleep or on her
+way within 20. All of this timing is only tested.
 
 **A close fit, from 53% to 56%, gets its answer once she has lain still for 3 seconds,** and for a nap,
 she has to have had 55% for 3 seconds without a break. In any fit that looks too poor, she turns toward
 the way out before she answers, since turning can shake her further in. This is only tested, and the
 limit is that she can't see ahead. If her support crosses 55% after she has answered, the mark wins:
-she wakes and judges afresh, or doesn't set off. That's likeliest if the 17 seconds hurried her.
+she wakes and judges afresh, or doesn't set off. That has only been seen in tall, narrow drawn pots, in
+about one pour in 200, where she can topple over the rim too slowly to notice in time.
 
 **She only calls a container too small or too roomy if she's in it.** It's proved that at least 3 of her
 64 points are inside it when she decides. She has missed if she reaches the floor with none inside, or

@@ -3,7 +3,7 @@ import random
 import ./body { Dinners, size_after }
 import ./dishes { Dish }
 import ./geometry { bounds, xy }
-import ./handling { lumpy_pot, pour_at }
+import ./handling { lumpy_pot, pass, pour_at }
 import ./support
 import ./vessel { Vessel }
 import ./visit { Visit }
@@ -48,6 +48,15 @@ test "a large cat gives one answer about a tall, narrow pot that it slowly toppl
   set_time_limit(120s)
   dinners: Dinners = each(5, 6, 7)
   for width in [72.0, 76.0, 80.0] { watch(pour_at([box(495, width, 204)], dinners, 514)) }
+}
+
+test "a clean pour into any dish that plainly fits ends in a nap within 5 seconds" {
+  dish = each(Dish.all)
+  dinners: Dinners = each(0, 4, 8)
+  if support.expected(F64(size_after(dinners)), dish.vessel()) < 59 { return }
+  var visit = pour_at([dish.vessel()], dinners, dish.center)
+  pass(edit visit, 5.0)
+  expect visit.activity == :napping(0)
 }
 
 fn box(left: F64, width: F64, height: F64) -> Vessel {

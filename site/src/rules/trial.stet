@@ -9,6 +9,9 @@ import ./verdict { enough }
 const shortest = 2.4
 const longest = 17.0
 
+// A cat that's still toppling over a rim can lose several points, so it takes this many for a nap
+// to begin before it's at rest.
+const plain_fit = 62
 const sloshing_speed = 10.0
 
 // The cat can creep in more slowly than its skin shivers, so its speed doesn't tell whether it's
@@ -60,5 +63,5 @@ pub fn Trial.is_over(self, support: Percent) -> Bool {
       and (support < enough or @seconds_supported >= time_for_a_close_fit)
   }
 
-  @has_stopped_sloshing() and (support >= enough or @seconds_still >= time_to_rest)
+  @has_stopped_sloshing() and (support >= plain_fit or @seconds_still >= time_to_rest)
 }

@@ -11,10 +11,11 @@ fn length_of_trial(depth_at: fn(F64) -> F64, support_at: fn(F64) -> Percent) -> 
   }
 }
 
-test "a poor fit is only judged once the cat has stopped sinking, but a good one needn't wait" {
+test "a fit is only judged once the cat has stopped sinking, unless it's plainly enough" {
   expect length_of_trial(_ => 0.0, _ => 30).is_near(2.4, 0.1)
   expect length_of_trial(time => 20.0 * min(time, 6.0), _ => 30).is_near(7.5, 0.1)
-  expect length_of_trial(time => time, _ => 70).is_near(2.4, 0.1)
+  expect length_of_trial(time => 20.0 * min(time, 6.0), _ => 61).is_near(7.5, 0.1)
+  expect length_of_trial(time => time, _ => 62).is_near(2.4, 0.1)
 }
 
 test "a cat that never comes to rest decides all the same" {
