@@ -59,6 +59,11 @@ test "a clean pour into any dish that plainly fits ends in a nap within 5 second
   expect visit.activity == :napping(0)
 }
 
+test "a cat that lies across two pots isn't passed back and forth between them" {
+  pots = [box(330, 132, 51), box(494, 130, 184), box(656, 86, 59), box(774, 74, 85)]
+  watch(pour_at(pots, 6, each(781.0, 783.0, 785.0)))
+}
+
 fn box(left: F64, width: F64, height: F64) -> Vessel {
   Vessel.turned(left + width / 2.0, [xy(width / 2.0, 0), xy(width / 2.0, height)])
 }
