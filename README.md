@@ -71,8 +71,8 @@ about one pour in 200, where she can topple over the rim too slowly to notice in
 
 **She only calls a container too small or too roomy if she's in it.** It's proved that at least 3 of her
 64 points are inside it when she decides. She has missed if she reaches the floor with none inside, or
-comes to rest with fewer than that, or with more in another container. Then she lies where she landed,
-and the container doesn't count as tried. Noticing a miss, and the words on the page, are only tested.
+comes to rest with fewer than 3. Then she lies where she landed, and the container doesn't count as
+tried. Noticing a miss, and the words on the page, are only tested.
 
 **The album keeps the snuggest nap in each dish.** It's proved that a new photo leaves its dish with
 the better of the two scores, and changes no other dish's. Taking and saving it are only tested.

@@ -10,6 +10,9 @@ import ./trial { Trial }
 import ./verdict { Verdict }
 import ./vessel { Vessel }
 
+// With fewer of its points than this in a vessel, the cat has no more than a paw there.
+const foothold = 3
+
 const time_to_turn = 1.5
 const longest_slide = 14.0
 
@@ -195,19 +198,24 @@ fn Visit.support_in(self, index: Int) -> Percent {
   support.measured(@cat.outline(), @vessels[index])
 }
 
+fn Visit.points_in(self, index: Int) -> Int {
+  @cat.outline().count(point => @vessels[index].holds(point))
+}
+
 // The vessel that has the most of the cat in it, unless that's no more than a paw.
 fn Visit.vessel_entered(self) -> Int? {
   shares = @vessels.map(vessel => @cat.outline().count(point => vessel.holds(point)))
   most = try shares.max()
-  if most >= 3 { shares.find(most) } else { none }
+  if most >= foothold { shares.find(most) } else { none }
 }
 
 fn Visit.weigh_up(edit self, index: Int) {
   proved require @support == @support_in(index)
 
-  if @vessel_entered() != index {
+  inside = @points_in(index)
+  if inside < foothold {
     // A cat that hangs on the outside of a rim may yet slip in, unless it has come to rest there.
-    if @has_slipped_off(index) or @trial.is_over(@support) { @land() }
+    if (inside == 0 and @cat.is_on_floor()) or @trial.is_over(@support) { @land() }
   } else if @activity is :settling(_)
       and @support < verdict.enough
       and @trial.has_stopped_sloshing() {
@@ -219,10 +227,6 @@ fn Visit.weigh_up(edit self, index: Int) {
   }
 }
 
-fn Visit.has_slipped_off(self, index: Int) -> Bool {
-  @cat.is_on_floor() and not @cat.outline().any(point => @vessels[index].holds(point))
-}
-
 fn Visit.verdict_on(self, index: Int) -> Verdict {
   size = F64(size_after(@cat.dinners()))
   prospects = @vessels.map(vessel => support.expected(size, vessel))
@@ -230,7 +234,7 @@ fn Visit.verdict_on(self, index: Int) -> Verdict {
 }
 
 fn Visit.give_verdict(edit self, index: Int) {
-  proved require @vessel_entered() == index and @support == @support_in(index)
+  proved require @points_in(index) >= foothold and @support == @support_in(index)
 
   match @verdict_on(index) {
     :stay => @start(:napping(index))
