@@ -1,5 +1,7 @@
 import test_tabs { css, wait }
-import ./player { comes_to_say, dangle_over, is_ginger, open, pixels, point, pour_at, room, story, told_over }
+import ./player {
+  comes_to_say, dangle_over, is_ginger, open, pixels, point, pour_at, room, story, told_over,
+}
 
 with test_tabs
 
