@@ -30,6 +30,17 @@ pub type Body {
   claim has_size(@outline, @dinners)
   claim is_clear(@outline, @walls)
   claim is_untangled(@outline)
+  claim every method { (old self).can_become(self) }
+
+// The walls stay put, and the body either stays put too, or takes no point through one of them.
+pub spec fn Body.can_become(self, next: Body) -> Bool {
+  identical(next.walls, @walls)
+    and (identical(next.outline, @outline) or every i in 0..outline_size {
+      every wall in @walls {
+        not wall.meets(Segment { from: @outline[i], to: next.outline[i] })
+      }
+    })
+}
 
 fn has_size(outline: [Point], dinners: Dinners) -> Bool {
   (area(outline) - F64(size_after(dinners))).abs() <= area_tolerance
@@ -63,7 +74,9 @@ fn is_allowed(outline: [Point], dinners: Dinners, walls: [Segment]) -> Bool {
 
 pub fn Body.of(take outline: List<Point>, dinners: Dinners, take walls: List<Segment>) -> Body? {
   claim (result is not none) == is_allowed(outline, dinners, walls)
-  claim if result is some(body) { body.dinners == dinners }
+  claim if result is some(body) {
+    identical(body.outline, outline) and body.dinners == dinners and identical(body.walls, walls)
+  }
 
   if is_allowed(outline, dinners, walls) { Body { outline, dinners, walls } } else { none }
 }

@@ -22,6 +22,7 @@ pub type Cat {
   pub readonly tone: F64 = 0.0,
   melt: F64 = 0.0,
 }
+  claim every pub method { (old @flesh.body).can_become(@flesh.body) }
 
 // A hand that has the cat by the vertebra `grip`. While there's some `reluctance` left, the
 // haunches cling to `anchor`, where they were lying.

@@ -15,6 +15,7 @@ const viscosity = 5.5
 const skin_viscosity = 70.0
 
 pub type Flesh { pub readonly body: Body, pub readonly velocities: List<Point> }
+  claim every method { (old @body).can_become(@body) }
 
 // A ball of cat at rest, or none if a wall is in the way.
 pub fn Flesh.ball(center: Point, dinners: Dinners, take walls: List<Segment>) -> Flesh? {

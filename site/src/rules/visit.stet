@@ -51,6 +51,10 @@ pub type Visit {
 }
   claim is_justified(@activity, @support)
 
+  // Whatever is done to the cat, no point of it goes through a wall, and only a meal resizes it.
+  claim every pub method { (old @cat.flesh.body).can_become(@cat.flesh.body) }
+  claim every pub method except [digest] { @cat.flesh.body.dinners == old @cat.flesh.body.dinners }
+
 // The cat never naps without enough support, and never walks out on a vessel that gave it enough.
 fn is_justified(activity: Activity, support: Percent) -> Bool {
   match activity {
@@ -71,6 +75,7 @@ pub fn Visit.begin(take vessels: List<Vessel>, dinners: Dinners) -> Visit? {
 // The cat stays where it is while the vessels change. Returns none if a new one is in its way.
 pub fn Visit.refurnished(self, take vessels: List<Vessel>) -> Visit? {
   claim if result is some(visit) { visit.cat.dinners() == @cat.dinners() }
+  claim if result is some(visit) { identical(visit.cat.outline(), @cat.outline()) }
 
   cat = try @cat.among(room.walls(vessels))
   Visit { vessels, cat }
