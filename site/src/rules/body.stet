@@ -32,6 +32,25 @@ pub type Body {
   claim is_untangled(@outline)
   claim every method { (old self).can_become(self) }
 
+// The wall meets none of the outline's edges, and doesn't begin inside it.
+pub spec fn Body.keeps_off(self, wall: Segment) -> Bool {
+  opaque
+
+  not encloses(@outline, wall.from) and every i in 0..outline_size {
+    not wall.meets(Segment { from: @outline[i], to: @outline[(i + 1) % outline_size] })
+  }
+}
+
+// These are the rules in their own words, so that a slip in the checks below can't change both.
+pub proof fn keeps_the_rules(body: Body) {
+  claim 0 <= body.dinners <= 8 and body.outline.size == 64
+  claim every wall in body.walls { body.keeps_off(wall) }
+
+  // The area is off by no more than a thousandth of the cat's size.
+  spec size = size_after(body.dinners)
+  claim (area(body.outline) - F64(size)).abs() <= 12.0 and 12 * 1000 <= size
+}
+
 // The walls stay put, and the body either stays put too, or takes no point through one of them.
 pub spec fn Body.can_become(self, next: Body) -> Bool {
   identical(next.walls, @walls)

@@ -111,9 +111,24 @@ pub fn encloses(ring: [Point], point: Point) -> Bool {
 
 // A ring that crossed itself would count some of its area twice, or as less than nothing.
 pub fn is_untangled(ring: [Point]) -> Bool {
+  // No two edges meet, unless they're neighbors.
+  claim result == every i in 0..ring.size {
+    every j in i + 2..ring.size {
+      (i == 0 and j == ring.size - 1) or not edge(ring, i).meets(edge(ring, j))
+    }
+  }
+
   sides = edges(ring)
   for i, side in sides {
+    invariant every a in 0..i {
+      every b in a + 2..ring.size {
+        (a == 0 and b == ring.size - 1) or not edge(ring, a).meets(edge(ring, b))
+      }
+    }
+
     for j in i + 2..min(sides.size, sides.size + i - 1) {
+      invariant every b in i + 2..j { not edge(ring, i).meets(edge(ring, b)) }
+
       if side.meets(sides[j]) { return false }
     }
   }

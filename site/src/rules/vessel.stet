@@ -20,6 +20,13 @@ pub fn Vessel.rounded(self) -> Vessel { Vessel { line: beveled(beveled(@line, 30
 
 pub fn Vessel.walls(self) -> List<Segment> { segments(@line) }
 
+// The part of the line that ends at its point `i`.
+pub spec fn Vessel.stretch(self, i: Int) -> Segment {
+  require 1 <= i < @line.size
+
+  Segment { from: @line[i - 1], to: @line[i] }
+}
+
 pub fn Vessel.bounds(self) -> Bounds { geometry.bounds(@line) }
 
 pub fn Vessel.mouth(self) -> Segment { Segment { from: @line[0], to: @line[@line.size - 1] } }

@@ -1,5 +1,5 @@
 // The cat's visit to one room: what it's doing, and what it does next.
-import ./body { Dinners, size_after }
+import ./body { Dinners, keeps_the_rules, size_after }
 import ./cat { Cat, Hold, Slide }
 import ./flesh { step_seconds }
 import ./geometry { Point, average, edges, encloses, xy }
@@ -50,6 +50,10 @@ pub type Visit {
   trial: Trial = Trial(),
 }
   claim is_justified(@activity, @support)
+  claim room.are_walls_of(@cat.flesh.body.walls, @vessels)
+  claim is_within(@activity, @vessels.size)
+  claim every index in @tried { 0 <= index < @vessels.size }
+  claim every method { identical(@vessels, old @vessels) }
 
   // Whatever is done to the cat, no point of it goes through a wall, and only a meal resizes it.
   claim every pub method { (old @cat.flesh.body).can_become(@cat.flesh.body) }
@@ -64,9 +68,31 @@ fn is_justified(activity: Activity, support: Percent) -> Bool {
   }
 }
 
+// Each vessel that the activity names is one of the `count` in the room.
+spec fn is_within(activity: Activity, count: Int) -> Bool {
+  match activity {
+    :lounging | :held(_) => true
+    :settling(index) | :napping(index) => 0 <= index < count
+    :doubting(from, to) | :eyeing(from, to) | :leaving(Slide { from, to, .. }) => 0 <= from < count
+      and if to is some(next) { 0 <= next < count and next != from }
+  }
+}
+
+// The walls that the cat keeps off aren't just any: they're those of the room and its vessels.
+pub proof fn keeps_off_every_wall(visit: Visit) {
+  spec body = visit.cat.flesh.body
+  claim every side in 0..4 { body.keeps_off(room.side(side)) }
+  claim every vessel in visit.vessels {
+    every i in 1..vessel.line.size { body.keeps_off(vessel.stretch(i)) }
+  }
+
+  keeps_the_rules(body)
+}
+
 // The cat drops in from above. Returns none if a vessel is in the way.
 pub fn Visit.begin(take vessels: List<Vessel>, dinners: Dinners) -> Visit? {
   claim if result is some(visit) { visit.cat.dinners() == dinners }
+  claim if result is some(visit) { identical(visit.vessels, vessels) }
 
   cat = try Cat.at(xy(room.rug, 110), dinners, room.walls(vessels))
   Visit { vessels, cat }
@@ -76,6 +102,7 @@ pub fn Visit.begin(take vessels: List<Vessel>, dinners: Dinners) -> Visit? {
 pub fn Visit.refurnished(self, take vessels: List<Vessel>) -> Visit? {
   claim if result is some(visit) { visit.cat.dinners() == @cat.dinners() }
   claim if result is some(visit) { identical(visit.cat.outline(), @cat.outline()) }
+  claim if result is some(visit) { identical(visit.vessels, vessels) }
 
   cat = try @cat.among(room.walls(vessels))
   Visit { vessels, cat }
@@ -140,7 +167,7 @@ pub fn Visit.step(edit self) {
 }
 
 fn Visit.start(edit self, take activity: Activity) {
-  proved require is_justified(activity, @support)
+  proved require is_justified(activity, @support) and is_within(activity, @vessels.size)
 
   // The cat neither turns down a vessel nor sets off from it while that supports enough of its
   // outline, as it is then.
@@ -184,6 +211,8 @@ fn Visit.feel(edit self, index: Int) {
 }
 
 fn Visit.settle_into(edit self, index: Int) {
+  proved require 0 <= index < @vessels.size
+
   @start(:settling(index))
   @support = @support_in(index)
   @trial = Trial()
