@@ -1,6 +1,7 @@
 // The cat's visit to one room: what it's doing, and what it does next.
 import ./body { Dinners, keeps_the_rules, size_after }
 import ./cat { Cat, Hold, Slide }
+import ./conduct
 import ./flesh { step_seconds }
 import ./geometry { Point, average, edges, encloses, xy }
 import ./room
@@ -58,6 +59,9 @@ pub type Visit {
   // Whatever is done to the cat, no point of it goes through a wall, and only a meal resizes it.
   claim every pub method { (old @cat.flesh.body).can_become(@cat.flesh.body) }
   claim every pub method except [digest] { @cat.flesh.body.dinners == old @cat.flesh.body.dinners }
+  claim every pub method {
+    if conduct.has_true_gauge(old self) { conduct.has_true_gauge(self) }
+  }
 
 // The cat never naps without enough support, and never walks out on a vessel that gave it enough.
 fn is_justified(activity: Activity, support: Percent) -> Bool {
@@ -92,7 +96,9 @@ pub proof fn keeps_off_every_wall(visit: Visit) {
 // The cat drops in from above. Returns none if a vessel is in the way.
 pub fn Visit.begin(take vessels: List<Vessel>, dinners: Dinners) -> Visit? {
   claim if result is some(visit) { visit.cat.dinners() == dinners }
-  claim if result is some(visit) { identical(visit.vessels, vessels) }
+  claim if result is some(visit) {
+    identical(visit.vessels, vessels) and conduct.has_true_gauge(visit)
+  }
 
   cat = try Cat.at(xy(room.rug, 110), dinners, room.walls(vessels))
   Visit { vessels, cat }
@@ -102,7 +108,9 @@ pub fn Visit.begin(take vessels: List<Vessel>, dinners: Dinners) -> Visit? {
 pub fn Visit.refurnished(self, take vessels: List<Vessel>) -> Visit? {
   claim if result is some(visit) { visit.cat.dinners() == @cat.dinners() }
   claim if result is some(visit) { identical(visit.cat.outline(), @cat.outline()) }
-  claim if result is some(visit) { identical(visit.vessels, vessels) }
+  claim if result is some(visit) {
+    identical(visit.vessels, vessels) and conduct.has_true_gauge(visit)
+  }
 
   cat = try @cat.among(room.walls(vessels))
   Visit { vessels, cat }
@@ -121,12 +129,16 @@ pub fn Visit.pick_up(edit self, hand: Point) {
 }
 
 pub fn Visit.move_hand(edit self, hand: Point) {
+  claim old @activity is :held(_) or identical(self, old self)
+
   if edit @activity is :held(hold) {
     hold.hand = xy(hand.x.clamp(30.0, room.width - 30.0), hand.y.clamp(60.0, room.floor - 30.0))
   }
 }
 
 pub fn Visit.let_go(edit self) {
+  claim if old @activity is :held(_) { @activity is :lounging } else { identical(self, old self) }
+
   if @activity is :held(_) { @start(:lounging) }
 }
 
@@ -136,6 +148,9 @@ pub fn Visit.digest(edit self, served: Dinners) {
   spec before = old @cat.dinners()
   claim (@cat.dinners() - before).abs() <= 1
   claim min(before, served) <= @cat.dinners() <= max(before, served)
+
+  // This is called for every frame, so unless a dinner goes down, it mustn't disturb a nap.
+  claim @cat.dinners() != before or identical(self, old self)
 
   eaten = @cat.dinners()
   if eaten == served { return }
@@ -152,6 +167,7 @@ pub fn Visit.step(edit self) {
 
   // Until the cat sets off, its support is that of the outline that it has now.
   claim if @activity.vessel() is some(index) { @support == @support_in(index) }
+  claim conduct.naps_while_supported(old self, self)
 
   @seconds += step_seconds
   if @activity is :doubting(_, next) | :eyeing(_, next) { @cat.look_toward(@goal(next).x) }
@@ -190,6 +206,10 @@ fn Visit.start(edit self, take activity: Activity) {
 fn Visit.reconsider(edit self) {
   claim identical(@cat, old @cat)
   claim if @activity.vessel() is some(index) { @support == @support_in(index) }
+  claim conduct.naps_while_supported(old self, self)
+  claim if old @activity.vessel() is not none or conduct.has_true_gauge(old self) {
+    conduct.has_true_gauge(self)
+  }
 
   if @activity.vessel() is some(index) { @feel(index) }
   match @activity {
