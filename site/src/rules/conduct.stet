@@ -1,6 +1,10 @@
 // How the cat has to behave about containers, for Visit to claim. It's worded without any of
 // Visit's own helpers or constants, so that a slip in one of those can't change the rule too.
 import ./body { size_after }
+import ./cat { Slide }
+import ./geometry { xy }
+import ./room
+import ./route
 import ./support
 import ./visit { Visit }
 
@@ -25,5 +29,76 @@ pub spec fn naps_while_supported(before: Visit, after: Visit) -> Bool {
   if before.activity is :napping(index) {
     index < after.vessels.size
       and (after.activity is :napping(same) and same == index) == (support_in(after, index) >= 55)
+  }
+}
+
+// Of the vessels that the cat has neither left nor is in, `choice` promises the most support, and
+// more than the cat has. If none promises that much, the choice is the floor.
+pub spec fn is_snuggest(visit: Visit, from: Int, choice: Int?) -> Bool {
+  best = if choice is some(chosen) { promise_of(visit, chosen) } else { visit.support }
+  (if choice is some(chosen) { is_untried(visit, from, chosen) and best > visit.support })
+    and every i in 0..visit.vessels.size {
+      not is_untried(visit, from, i) or promise_of(visit, i) <= best
+    }
+}
+
+spec fn is_untried(visit: Visit, from: Int, index: Int) -> Bool {
+  index != from and not visit.tried.has(index)
+}
+
+spec fn promise_of(visit: Visit, index: Int) -> Int {
+  vessel = visit.vessels.get(index) else return 0
+  support.expected(F64(size_after(visit.cat.flesh.body.dinners)), vessel)
+}
+
+// The cat only turns down a vessel that it's in, and that gives too little support. It chooses
+// where to go there and then, and doesn't change its mind.
+pub spec fn turns_down_fairly(before: Visit, after: Visit) -> Bool {
+  if after.activity is :eyeing(from, choice) {
+    if before.activity is :eyeing(same_from, same_choice) {
+      same_from == from and same_choice == choice
+    } else {
+      after.cat.flesh.body.outline.count(point => after.vessels[from].holds(point)) >= 3
+        and support_in(after, from) < 55
+        and is_snuggest(after, from, choice)
+    }
+  }
+}
+
+// The cat only sets off from the vessel that it turned down, while that still gives too little. It
+// remembers that vessel, and makes for the place that it chose until the slide is over.
+pub spec fn sets_off_as_chosen(before: Visit, after: Visit) -> Bool {
+  if after.activity is :leaving(slide) {
+    match before.activity {
+      :leaving(earlier) => earlier.from == slide.from
+        and earlier.to == slide.to
+        and identical(earlier.path, slide.path)
+      :eyeing(from, choice) => from == slide.from
+        and choice == slide.to
+        and support_in(after, from) < 55
+        and after.tried == before.tried + [from]
+        and is_routed(after, slide)
+      else => false
+    }
+  }
+}
+
+// Setting off is all that adds to the vessels that the cat has tried, and none is forgotten.
+pub spec fn remembers(before: Visit, after: Visit) -> Bool {
+  after.tried == before.tried
+    or (before.activity is :eyeing(_, _) and after.activity is :leaving(_))
+}
+
+// If there's any route to the mouth of the vessel that the slide is for, or to the rug, it takes
+// it.
+spec fn is_routed(visit: Visit, slide: Slide) -> Bool {
+  goal = if slide.to is some(to) and visit.vessels.get(to) is some(vessel) {
+    vessel.entrance()
+  } else {
+    xy(room.rug, room.floor - 40.0)
+  }
+
+  if route.find(visit.cat.scruff(), goal, visit.cat.flesh.body.walls) returns some(path) {
+    identical(slide.path, path)
   }
 }

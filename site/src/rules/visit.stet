@@ -62,6 +62,9 @@ pub type Visit {
   claim every pub method {
     if conduct.has_true_gauge(old self) { conduct.has_true_gauge(self) }
   }
+  claim every pub method { conduct.turns_down_fairly(old self, self) }
+  claim every pub method { conduct.sets_off_as_chosen(old self, self) }
+  claim every pub method except [pick_up, digest] { conduct.remembers(old self, self) }
 
 // The cat never naps without enough support, and never walks out on a vessel that gave it enough.
 fn is_justified(activity: Activity, support: Percent) -> Bool {
@@ -123,6 +126,8 @@ pub fn Visit.is_on_cat(self, point: Point, reach: F64) -> Bool {
 pub fn Visit.chose_the_floor(self) -> Bool { not @tried.is_empty() and @last_goal is none }
 
 pub fn Visit.pick_up(edit self, hand: Point) {
+  claim @activity is :held(_) and @tried.is_empty()
+
   @tried.clear()
   @start(:held(@cat.hold_at(hand)))
   @support = 0
@@ -150,7 +155,7 @@ pub fn Visit.digest(edit self, served: Dinners) {
   claim min(before, served) <= @cat.dinners() <= max(before, served)
 
   // This is called for every frame, so unless a dinner goes down, it mustn't disturb a nap.
-  claim @cat.dinners() != before or identical(self, old self)
+  claim if @cat.dinners() == before { identical(self, old self) } else { @tried.is_empty() }
 
   eaten = @cat.dinners()
   if eaten == served { return }
@@ -207,6 +212,9 @@ fn Visit.reconsider(edit self) {
   claim identical(@cat, old @cat)
   claim if @activity.vessel() is some(index) { @support == @support_in(index) }
   claim conduct.naps_while_supported(old self, self)
+  claim conduct.turns_down_fairly(old self, self)
+  claim conduct.sets_off_as_chosen(old self, self)
+  claim conduct.remembers(old self, self)
   claim if old @activity.vessel() is not none or conduct.has_true_gauge(old self) {
     conduct.has_true_gauge(self)
   }
@@ -282,6 +290,9 @@ fn Visit.weigh_up(edit self, index: Int) {
 }
 
 fn Visit.verdict_on(self, index: Int) -> Verdict {
+  claim if result is :move_to(next) { conduct.is_snuggest(self, index, next) }
+  claim if result is :back_to_the_floor { conduct.is_snuggest(self, index, none) }
+
   size = F64(size_after(@cat.dinners()))
   prospects = @vessels.map(vessel => support.expected(size, vessel))
   verdict.decide(@support, prospects, @tried + [index])
