@@ -102,3 +102,23 @@ spec fn is_routed(visit: Visit, slide: Slide) -> Bool {
     identical(slide.path, path)
   }
 }
+
+// A cat that never made up its mind would keep all of the rules above, so it mustn't linger. One
+// that has just turned round gets a step's grace.
+pub spec fn is_prompt(visit: Visit, is_trial_over: Bool) -> Bool {
+  match visit.activity {
+    :settling(_) | :doubting(_, _) => not is_trial_over or visit.seconds == 0.0
+    :eyeing(_, _) => not (visit.seconds > 1.5) or (visit.support >= 55 and not is_trial_over)
+    :leaving(_) => not (visit.seconds > 14.0)
+    :lounging | :held(_) | :napping(_) => true
+  }
+}
+
+// The cat neither falls asleep nor turns a vessel down before its trial of that vessel is over.
+pub spec fn is_patient(before: Visit, after: Visit, is_trial_over: Bool) -> Bool {
+  match after.activity {
+    :napping(_) => is_trial_over or before.activity is :napping(_)
+    :eyeing(_, _) => is_trial_over or before.activity is :eyeing(_, _)
+    :lounging | :held(_) | :settling(_) | :doubting(_, _) | :leaving(_) => true
+  }
+}

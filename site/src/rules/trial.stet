@@ -57,6 +57,11 @@ pub fn Trial.has_stopped_sloshing(self) -> Bool {
 }
 
 pub fn Trial.is_over(self, support: Percent) -> Bool {
+  claim if @seconds >= 17.0 { result }
+
+  // Until then, only a plain fit is judged before the cat is at rest.
+  claim if result and support < 62 { @seconds >= 17.0 or @seconds_still >= 1.5 }
+
   if @seconds >= longest { return true }
   if enough - close_margin <= support < enough + close_margin {
     return @seconds_still >= time_for_a_close_fit

@@ -173,6 +173,8 @@ pub fn Visit.step(edit self) {
   // Until the cat sets off, its support is that of the outline that it has now.
   claim if @activity.vessel() is some(index) { @support == @support_in(index) }
   claim conduct.naps_while_supported(old self, self)
+  claim conduct.is_prompt(self, @trial.is_over(@support))
+  claim conduct.is_patient(old self, self, @trial.is_over(@support))
 
   @seconds += step_seconds
   if @activity is :doubting(_, next) | :eyeing(_, next) { @cat.look_toward(@goal(next).x) }
@@ -212,6 +214,8 @@ fn Visit.reconsider(edit self) {
   claim identical(@cat, old @cat)
   claim if @activity.vessel() is some(index) { @support == @support_in(index) }
   claim conduct.naps_while_supported(old self, self)
+  claim conduct.is_prompt(self, @trial.is_over(@support))
+  claim conduct.is_patient(old self, self, @trial.is_over(@support))
   claim conduct.turns_down_fairly(old self, self)
   claim conduct.sets_off_as_chosen(old self, self)
   claim conduct.remembers(old self, self)
