@@ -1,5 +1,9 @@
+import json
 import test_tabs { BrowserTab, css, role, wait }
-import ./player { comes_to_say, open, pour_at }
+import ./player { comes_to_say, dangle_over, open, pour_at, room, story }
+import ./rules/album { Album, Photo }
+import ./rules/geometry { area }
+import ./rules/support
 
 with test_tabs
 
@@ -24,6 +28,77 @@ test "a nap earns a lasting photo, but a dish that she walks out of doesn't" {
   expect tab.texts(css(".is-filled strong")) == ["jam jar"] and has_cat_in_jar_photo(tab)
   expect tab.texts(css(".is-filled small")) == ["{snugness} snug"]
   expect tab.texts(css("#tally"))[0].starts_with("1 of 12")
+}
+
+fn saved_photo(tab: BrowserTab, dish: Dish) -> Photo {
+  album =
+    json.try_decode<Album>(tab.stored(:local, "album") else "") else panic("no album is saved")
+  album.photos.get(dish) else panic("the dish has no photo")
+}
+
+// The colors down the middle of the jam jar's frame, which is enough to tell two naps apart.
+fn strip_of_jar_photo(tab: BrowserTab) -> List<Text> {
+  photo = css("#photo-jam_jar")
+  side = tab.bounding_box(photo).width
+  List.filled_by(10, i => {
+    color = tab.color_at(photo, side * 0.5, side * F64(i + 1) / 12.0)
+    "{color.r} {color.g} {color.b}"
+  })
+}
+
+fn nap_again_after(tab: BrowserTab, button: Str) {
+  tab.click(button)
+  expect comes_to_say(tab, "Custard is oozing into the jam jar…")
+  expect comes_to_say(tab, "The cat fits! Custard is asleep in the jam jar.")
+  wait(1s)
+}
+
+test "a photo shows the nap that earned its score, and only a snugger nap replaces it" {
+  set_time_limit(120s)
+  tab = open()
+  pour_at(tab, 610)
+  nap_again_after(tab, "Serve dinner")
+  (fed, fed_strip) = (saved_photo(tab, :jam_jar), strip_of_jar_photo(tab))
+  expect area(fed.figure.outline).is_near(13_500.0, 12.0)
+
+  nap_again_after(tab, "Walk one off")
+  (slim, slim_strip) = (saved_photo(tab, :jam_jar), strip_of_jar_photo(tab))
+  expect area(slim.figure.outline).is_near(12_000.0, 12.0)
+  expect slim.support > fed.support and slim_strip != fed_strip
+  for photo in [fed, slim] {
+    expect support.measured(photo.figure.outline, Dish.jam_jar.vessel()) == photo.support
+  }
+
+  nap_again_after(tab, "Serve dinner")
+  expect saved_photo(tab, :jam_jar) == slim and strip_of_jar_photo(tab) == slim_strip
+  expect tab.texts(css(".is-filled small")) == ["{slim.support}% snug"]
+}
+
+test "a nap that's broken off before the shutter clicks earns no photo" {
+  set_time_limit(120s)
+  tab = open()
+  pour_at(tab, 610)
+  for _ in 0..50 {
+    if not story(tab).starts_with("The cat fits!") { wait(100ms) }
+  }
+
+  expect story(tab) == "The cat fits! Custard is asleep in the jam jar."
+  tab.press_in(room(), "up")
+  wait(2s)
+  expect tab.stored(:local, "album") is none
+}
+
+test "two tabs that nap at the same time both get their photos" {
+  set_time_limit(120s)
+  (first, second) = (open(), open())
+  dangle_over(first, 420)
+  dangle_over(second, 610)
+  first.pointer_up()
+  second.pointer_up()
+  wait(6s)
+  for tab in [first, second] {
+    expect tab.texts(css(".is-filled strong")) == ["mixing bowl", "jam jar"]
+  }
 }
 
 test "a frame leads to the household that has its dish" {

@@ -9,6 +9,13 @@ pub data Photo { support: Percent, figure: Figure } where figure.outline.size ==
 Photo is Json
 
 pub type Album { pub readonly photos: Map<Dish, Photo> = Map() }
+  // Nothing ever takes a photo out of the album, or swaps it for one that isn't snugger.
+  claim every method {
+    every dish, earlier in old @photos {
+      @photos.get(dish) is some(now) and (identical(now, earlier) or now.support > earlier.support)
+    }
+  }
+
 pub Album is Json
 
 pub fn Album.new() -> Album { Album {} }
@@ -19,6 +26,16 @@ pub fn Album.offer(edit self, dish: Dish, photo: Photo) {
 
   // No other dish's record is made, lost or changed.
   claim every other: Dish { other == dish or @record(other) == (old self).record(other) }
+
+  // A picture stays with its score. The old one wins a tie, and the other dishes keep theirs.
+  spec earlier = (old @photos).get(dish)
+  claim identical(
+    @photos.get(dish),
+    if earlier is some(kept) and kept.support >= photo.support { earlier } else { photo },
+  )
+  claim every other: Dish {
+    other == dish or identical(@photos.get(other), (old @photos).get(other))
+  }
 
   if @record(dish) is some(best) and best >= photo.support { return }
   @photos[dish] = photo
