@@ -4,8 +4,13 @@ import widgets/toasts
 import ./gallery { Gallery }
 import ./game
 import ./panel { Panel }
+import ./rules/body { Body }
 import ./rules/dishes { Place }
 import ./stage { Stage }
+
+// A new body skips the check that no point has crossed a wall, so one is only made when the page
+// opens, or when the room or its pots change.
+claim never uses Body.of except [game.first_arrival, game.go_to, game.refurnish]
 
 view Page() {
   <main>

@@ -20,7 +20,7 @@ pub var place = Place.kitchen
 
 // These are in the same order as the visit's vessels, and the two always change together.
 pub var furnishings = pieces.at(:kitchen, [])
-pub var visit = arrival(@served.value)
+pub var visit = first_arrival()
 pub var figure = Figure.of(@visit.cat, [], 0.0, 0.0)
 var clock = 0.0
 pub var has_been_lifted = false
@@ -37,11 +37,16 @@ pub live story = narration.describe(@visit, @names)
 pub live is_holding = @visit.activity is :held(_)
 live bed: Piece? = if @visit.activity is :napping(index) { @furnishings[index] } else { none }
 
+// The dish that's named, glazed and photographed is the one whose walls the cat is in.
+tested claim @visit.vessels == @furnishings.map(piece => piece.vessel())
+
 fn vessels() -> List<Vessel> { @furnishings.map(piece => piece.vessel()) }
 
 fn arrival(dinners: Dinners) -> Visit {
   Visit.begin(vessels(), dinners) else panic("no vessel is tall enough to be in the way")
 }
+
+fn first_arrival() -> Visit { arrival(@served.value) }
 
 pub fn go_to(next: Place) {
   if next == @place { return }
