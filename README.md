@@ -84,8 +84,10 @@ read back the words, the figures and some of the canvas's pixels. Nothing tests 
 
 - She stops at eight dinners, which is twice her first size. Walking one off was added so that no dish
   is lost for good.
-- If nothing in the room is snugger, she goes back to the rug. She doesn't return to a container that
-  she has left until she's picked up, her size changes or the room does.
+- If nothing in the room is snugger, she goes back to the rug. She doesn't make for a container that
+  she has tried until she's picked up, her size changes or the room does.
+- Between close pots, she can fall back into one that she has left. The one that she was making for
+  then counts as tried, even if it would have fitted.
 - Drawn pots have a fifth room to themselves, since the neighbors' floors are full.
 - A pot with a sharp inward lip can snag her as she's pulled out sideways. Putting it away frees her.
 

@@ -8,9 +8,7 @@ import ./route
 import ./support
 import ./visit { Visit }
 
-spec fn support_in(visit: Visit, index: Int) -> Int {
-  require 0 <= index < visit.vessels.size
-
+fn support_in(visit: Visit, index: Int) -> Int {
   support.measured(visit.cat.flesh.body.outline, visit.vessels[index])
 }
 
@@ -32,7 +30,7 @@ pub spec fn naps_while_supported(before: Visit, after: Visit) -> Bool {
   }
 }
 
-// Of the vessels that the cat has neither left nor is in, `choice` promises the most support, and
+// Of the vessels that the cat hasn't tried and isn't in, `choice` promises the most support, and
 // more than the cat has. If none promises that much, the choice is the floor.
 pub spec fn is_snuggest(visit: Visit, from: Int, choice: Int?) -> Bool {
   best = if choice is some(chosen) { promise_of(visit, chosen) } else { visit.support }
@@ -46,7 +44,7 @@ spec fn is_untried(visit: Visit, from: Int, index: Int) -> Bool {
   index != from and not visit.tried.has(index)
 }
 
-spec fn promise_of(visit: Visit, index: Int) -> Int {
+fn promise_of(visit: Visit, index: Int) -> Int {
   vessel = visit.vessels.get(index) else return 0
   support.expected(F64(size_after(visit.cat.flesh.body.dinners)), vessel)
 }
@@ -61,8 +59,14 @@ pub spec fn turns_down_fairly(before: Visit, after: Visit) -> Bool {
       after.cat.flesh.body.outline.count(point => after.vessels[from].holds(point)) >= 3
         and support_in(after, from) < 55
         and is_snuggest(after, from, choice)
+        and not repeats_itself(after, from, choice)
     }
   }
+}
+
+// A cat that fell back into a vessel, and made for the same one again, might never get out.
+spec fn repeats_itself(visit: Visit, from: Int, choice: Int?) -> Bool {
+  visit.tried.has(from) and choice is not none and choice == visit.last_goal
 }
 
 // The cat only sets off from the vessel that it turned down, while that still gives too little. It
@@ -83,10 +87,19 @@ pub spec fn sets_off_as_chosen(before: Visit, after: Visit) -> Bool {
   }
 }
 
-// Setting off is all that adds to the vessels that the cat has tried, and none is forgotten.
+// The cat forgets no vessel that it has tried. Apart from setting off, it only adds one if it finds
+// itself back in a vessel that it has left, and that's the one that it was making for.
 pub spec fn remembers(before: Visit, after: Visit) -> Bool {
-  after.tried == before.tried
-    or (before.activity is :eyeing(_, _) and after.activity is :leaving(_))
+  if before.activity is :eyeing(_, _) and after.activity is :leaving(slide) {
+    return after.last_goal == slide.to
+  }
+
+  after.last_goal == before.last_goal
+    and (after.tried == before.tried
+      or (after.activity is :settling(index)
+        and before.tried.has(index)
+        and before.last_goal is some(goal)
+        and after.tried == before.tried + [goal]))
 }
 
 // If there's any route to the mouth of the vessel that the slide is for, or to the rug, it takes

@@ -3,7 +3,7 @@ import random
 import ./body { Dinners, size_after }
 import ./dishes { Dish }
 import ./geometry { bounds, xy }
-import ./handling { lumpy_pot, pass, pour_at }
+import ./handling { lumpy_pot, pass, pour_at, settle }
 import ./support
 import ./vessel { Vessel }
 import ./visit { Visit }
@@ -63,6 +63,27 @@ test "a cat that lies across two pots isn't passed back and forth between them" 
   pots = [box(330, 132, 51), box(494, 130, 184), box(656, 86, 59), box(774, 74, 85)]
   watch(pour_at(pots, 6, each(781.0, 783.0, 785.0)))
 }
+
+// Her head is in the next pot before she sets off, so that slide is too short to draw her out.
+test "a cat that falls back into a pot gives up on the one beside it, and gets out" {
+  set_time_limit(120s)
+  pots = [
+    drawn([
+      (607, 450), (614, 477), (608, 516), (616, 550), (698, 544), (687, 512), (702, 481),
+      (701, 449),
+    ]),
+    drawn([
+      (503, 431), (501, 470), (501, 502), (503, 550), (575, 539), (574, 502), (574, 472),
+      (573, 431),
+    ]),
+  ]
+  var visit = pour_at(pots, 3, 554)
+  settle(edit visit)
+  expect visit.activity == :lounging and visit.tried == [1, 0, 1]
+  expect bounds(visit.cat.outline()).right < 500.0
+}
+
+fn drawn(line: [(F64, F64)]) -> Vessel { Vessel { line: line.map(((x, y)) => xy(x, y)) } }
 
 fn box(left: F64, width: F64, height: F64) -> Vessel {
   Vessel.turned(left + width / 2.0, [xy(width / 2.0, 0), xy(width / 2.0, height)])

@@ -44,16 +44,20 @@ pub type Visit {
   pub readonly seconds: F64 = 0.0,
   // While the cat is leaving, this is what it had when it set off.
   pub readonly support: Percent = 0,
-  // The vessels that the cat has left since it was last picked up or changed size, in order.
+  // The vessels that the cat has left or given up on since it was last picked up or changed size.
   pub readonly tried: List<Int> = [],
-  // Where the cat made for when it left the last of those.
-  last_goal: Int? = none,
+  // Where the cat made for when it last set off.
+  pub readonly last_goal: Int? = none,
   trial: Trial = Trial(),
 }
   claim is_justified(@activity, @support)
   claim room.are_walls_of(@cat.flesh.body.walls, @vessels)
   claim is_within(@activity, @vessels.size)
   claim every index in @tried { 0 <= index < @vessels.size }
+  claim if @last_goal is some(goal) { 0 <= goal < @vessels.size }
+  claim if @activity.vessel() is some(index) and @tried.has(index) and @last_goal is some(goal) {
+    @tried.has(goal)
+  }
   claim every method { identical(@vessels, old @vessels) }
 
   // Whatever is done to the cat, no point of it goes through a wall, and only a meal resizes it.
@@ -192,6 +196,12 @@ pub fn Visit.step(edit self) {
 fn Visit.start(edit self, take activity: Activity) {
   proved require is_justified(activity, @support) and is_within(activity, @vessels.size)
 
+  proved require if activity.vessel() is some(index)
+      and @tried.has(index)
+      and @last_goal is some(goal) {
+    @tried.has(goal)
+  }
+
   // The cat neither turns down a vessel nor sets off from it while that supports enough of its
   // outline, as it is then.
   proved require if activity is :eyeing(index, _) { @support_in(index) < 55 }
@@ -245,6 +255,9 @@ fn Visit.feel(edit self, index: Int) {
 fn Visit.settle_into(edit self, index: Int) {
   proved require 0 <= index < @vessels.size
 
+  // Lying across two pots, the cat can have its head in the next while the rest of it stays behind.
+  // Unless it gave up on that one, it would set off and fall back for ever.
+  if @tried.has(index) and @last_goal is some(goal) and not @tried.has(goal) { @tried.push(goal) }
   @start(:settling(index))
   @support = @support_in(index)
   @trial = Trial()
@@ -276,7 +289,7 @@ fn Visit.vessel_entered(self) -> Int? {
 }
 
 fn Visit.weigh_up(edit self, index: Int) {
-  proved require @support == @support_in(index)
+  proved require @activity.vessel() == index and @support == @support_in(index)
 
   inside = @points_in(index)
   if inside < foothold {
@@ -303,6 +316,7 @@ fn Visit.verdict_on(self, index: Int) -> Verdict {
 }
 
 fn Visit.give_verdict(edit self, index: Int) {
+  proved require @activity.vessel() == index
   proved require @points_in(index) >= foothold and @support == @support_in(index)
 
   match @verdict_on(index) {
@@ -328,7 +342,7 @@ fn Visit.leave_or_stay(edit self, index: Int, next: Int?) {
   // With its head in a crack there's no route, so the cat heads upward and hopes.
   upward = @vessels[index].entrance() - xy(0, 200)
   path = route.find(@cat.scruff(), @goal(next), @cat.flesh.body.walls) else [upward]
+  @start(:leaving(Slide { from: index, to: next, path }))
   @tried.push(index)
   @last_goal = next
-  @start(:leaving(Slide { from: index, to: next, path }))
 }
