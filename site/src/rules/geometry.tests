@@ -45,3 +45,50 @@ test "the quick test misses no point that's in reach" (a: Spot, b: Spot, c: Spot
   point = between(c, c).from
   if between(a, b).distance_to(point) <= 1.0 { expect between(a, b).may_reach(point, 1.0) }
 }
+
+type Corners = List<Spot> where it.size <= 7
+
+fn ring_of(corners: [Spot]) -> List<Point> { corners.map(corner => between(corner, corner).from) }
+
+test "a ring's area is that of the trapezoids under its edges" (corners: Corners) {
+  var twice = 0
+  for i, a in corners {
+    b = corners[(i + 1) % corners.size]
+    twice += (a.0 - b.0) * (a.1 + b.1)
+  }
+
+  expect area(ring_of(corners)) == F64(twice) / 2.0
+}
+
+// This works in sevenths, and looks straight up where the real one looks sideways. At a seventh
+// past a whole x, it never runs along an edge or through a corner.
+fn is_under_an_odd_number_of_edges(corners: [Spot], x: Int, y: Int) -> Bool {
+  var crossings = 0
+  for i, corner in corners {
+    next = corners[(i + 1) % corners.size]
+    (a, b) = (min(corner, next), max(corner, next))
+    is_above = (b.1 - a.1) * (x - 7 * a.0) < (y - 7 * a.1) * (b.0 - a.0)
+    if 7 * a.0 < x < 7 * b.0 and is_above { crossings += 1 }
+  }
+
+  crossings % 2 == 1
+}
+
+test "a ring encloses the points that are under an odd number of its edges" (corners: Corners) {
+  ring = ring_of(corners)
+  for x in -6..28 by 7 {
+    for y in -7..=28 {
+      point = xy(F64(x), F64(y)) / 7.0
+      if edges(ring).any(side => side.is_within(point, 0.001)) { continue }
+      expect encloses(ring, point) == is_under_an_odd_number_of_edges(corners, x, y)
+    }
+  }
+}
+
+test "no place on a segment is nearer than its nearest" (a: Spot, b: Spot, c: Spot) {
+  (line, point) = (between(a, b), between(c, c).from)
+  places = List.filled_by(1001, i => line.from.mix(line.to, F64(i) / 1000.0))
+  least =
+    places.map(place => distance(place, point)).min_by(gap => gap) else panic("there are some")
+  expect line.distance_to(point).is_near(least, 0.003)
+}

@@ -1,4 +1,7 @@
+import ./body { Dinners, size_after }
+import ./dishes { Dish }
 import ./geometry { xy }
+import ./handling { pass, pour }
 
 const box = Vessel.turned(500, [xy(58, 0), xy(58, 150)])
 
@@ -13,10 +16,31 @@ test "support is the share of the outline that touches the inside" {
   expect measured(block(470, 450, 530, 500), box) == 0
 }
 
+test "the skin has to be within 11 of the middle of a wall" {
+  expect measured(block(453, 445, 547, 539), box) == 75
+  expect measured(block(453.1, 445, 546.9, 538.9), box) == 0
+}
+
+test "support is rounded down, so 54.9% isn't enough" {
+  // The bottom and the sides are 121.6 of its 221.6.
+  expect measured(block(450, 531.2, 550, 542), box) == 54
+}
+
 test "leaning on the outside doesn't count" { expect measured(block(334, 442, 434, 542), box) == 0 }
 
 test "a vessel that's far too small or too wide promises less than one that fits" {
   expect expected(12_000, box) > 65
   expect expected(12_000, Vessel.turned(500, [xy(40, 0), xy(40, 40)])) < 35
   expect expected(12_000, Vessel.turned(500, [xy(250, 0), xy(250, 150)])) < 50
+}
+
+// The choice of a snugger dish is only as good as this estimate.
+test "every dish gives within 6 points of the support that it promises" {
+  set_time_limit(120s)
+  dish = each(Dish.all)
+  dinners: Dinners = each(0, 4, 8)
+  var visit = pour([dish.vessel()], 0, dinners)
+  pass(edit visit, 4.0)
+  promised = expected(F64(size_after(dinners)), dish.vessel())
+  expect (visit.support - promised).abs() <= 6
 }
