@@ -1,9 +1,11 @@
 // Drops the cat where people do, which is seldom dead center, and watches every step that follows.
+import math { pi }
 import random
 import ./body { Dinners, size_after }
 import ./dishes { Dish }
 import ./geometry { bounds, xy }
 import ./handling { lumpy_pot, pass, pour_at, settle }
+import ./sketch
 import ./support
 import ./vessel { Vessel }
 import ./visit { Visit }
@@ -81,6 +83,26 @@ test "a cat that falls back into a pot gives up on the one beside it, and gets o
   settle(edit visit)
   expect visit.activity == :lounging and visit.tried == [1, 0, 1]
   expect bounds(visit.cat.outline()).right < 500.0
+}
+
+// This is the limit that README.md gives. She lies still on 55.4%, until a creep that's too slow to
+// notice lifts a third of one edge off the wall, and that's worth half a point.
+test "a nap in a rounded pot ends if it drifts under the mark, and she judges afresh" {
+  set_time_limit(120s)
+  stroke = List.filled_by(61, i => {
+    (across, down) = ((pi * F64(i) / 60.0).cos(), (pi * F64(i) / 60.0).sin())
+    xy(650.0 - 77.0 * across.abs().pow(0.7).copysign(across), 200.0 + 108.0 * down.abs().pow(0.7))
+  })
+
+  var visit = pour_at([sketch.to_vessel(stroke, [])], 4, 650)
+  settle(edit visit)
+  expect visit.activity == :napping(0) and visit.support == 55
+  for _ in 0..5 * 180 {
+    if visit.support == 55 { visit.step() }
+  }
+
+  expect visit.activity == :settling(0) and visit.support == 54
+  watch(visit)
 }
 
 fn drawn(line: [(F64, F64)]) -> Vessel { Vessel { line: line.map(((x, y)) => xy(x, y)) } }

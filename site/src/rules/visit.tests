@@ -1,8 +1,9 @@
 import random
 import ./dishes { Dish, Place }
 import ./geometry { area, bounds }
-import ./handling { arrive, carry, pass, pour, pour_at, settle }
+import ./handling { arrive, carry, lumpy_pot, pass, pour, pour_at, settle }
 import ./narration
+import ./sketch
 
 // Each thing that the page says in the time to come, in order.
 fn told_over(edit visit: Visit, place: Place, seconds: Int) -> List<Text> {
@@ -86,6 +87,39 @@ test "rough handling never jams the cat, changes its area or presses it into a w
       )
     }
   }
+}
+
+// A move that the body refuses is safe, but a cat whose moves were all refused would be frozen.
+test "the cat is never jammed by pots that come and go while it's carried and fed" {
+  set_time_limit(120s)
+  seed = each(0..6)
+  var dice = random.new(seed), pots = List<Vessel>()
+  var visit = arrive([], 4)
+  for _ in 0..30 {
+    match dice.below(5) {
+      0 => visit.let_go()
+      1 => {
+        served = Dinners.of(dice.below(9)) else panic("that's in range")
+        for _ in 0..8 { visit.digest(served) }
+        expect visit.cat.dinners() == served
+      }
+      2 => {
+        if pots.size == 2 { pots.remove(0) }
+        _ = pots.push(sketch.to_vessel(lumpy_pot(dice.below(18)).line, pots)) catch _ { continue }
+        visit = visit.refurnished(copy pots) else arrive(pots, visit.cat.dinners())
+      }
+      else => carry(edit visit, xy(300.0 + dice.float() * 700.0, dice.float() * 600.0), 0.0)
+    }
+
+    pass(edit visit, 2.0 * dice.float())
+  }
+}
+
+test "a pot that's drawn clear of the cat leaves it where it is, and one that's in its way is noticed" {
+  visit = arrive([], 0)
+  clear = visit.refurnished([Dish.jam_jar.vessel()]) else panic("the jar is well clear")
+  expect clear.cat.outline() == visit.cat.outline() and clear.vessels.size == 1
+  expect visit.refurnished([Vessel.turned(room.rug, [xy(20, 10), xy(20, 30)])]) is none
 }
 
 test "every dinner goes down at once, and comes off again, even in a narrow neck" {
