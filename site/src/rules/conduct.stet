@@ -102,8 +102,7 @@ pub spec fn remembers(before: Visit, after: Visit) -> Bool {
         and after.tried == before.tried + [goal]))
 }
 
-// If there's any route to the mouth of the vessel that the slide is for, or to the rug, it takes
-// it.
+// The slide takes the route to its vessel's mouth, or to the rug, if there is one.
 spec fn is_routed(visit: Visit, slide: Slide) -> Bool {
   goal = if slide.to is some(to) and visit.vessels.get(to) is some(vessel) {
     vessel.entrance()

@@ -23,6 +23,7 @@ pub fn decide(support: Percent, prospects: [Percent], tried: [Int]) -> Verdict {
   if support >= enough { return :stay }
   var verdict = Verdict.back_to_the_floor, best = support
   for i, prospect in prospects {
+    // `best` is what the choice so far promises, and no untried vessel so far promises more.
     invariant every seen in 0..i { tried.has(seen) or prospects[seen] <= best }
     invariant best == if verdict is :move_to(chosen) { prospects[chosen] } else { support }
 

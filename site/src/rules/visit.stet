@@ -51,18 +51,20 @@ pub type Visit {
   trial: Trial = Trial(),
 }
   claim is_justified(@activity, @support)
+
+  // The walls that stop the cat, and the vessels that it has in mind, are this room's.
   claim room.are_walls_of(@cat.flesh.body.walls, @vessels)
   claim is_within(@activity, @vessels.size)
   claim every index in @tried { 0 <= index < @vessels.size }
   claim if @last_goal is some(goal) { 0 <= goal < @vessels.size }
-  claim if @activity.vessel() is some(index) and @tried.has(index) and @last_goal is some(goal) {
-    @tried.has(goal)
-  }
   claim every method { identical(@vessels, old @vessels) }
 
   // Whatever is done to the cat, no point of it goes through a wall, and only a meal resizes it.
   claim every pub method { (old @cat.flesh.body).can_become(@cat.flesh.body) }
   claim every pub method except [digest] { @cat.flesh.body.dinners == old @cat.flesh.body.dinners }
+
+  // Whatever is done to the cat, it keeps the rules about staying and leaving.
+  claim has_given_up(@activity, @tried, @last_goal)
   claim every pub method {
     if conduct.has_true_gauge(old self) { conduct.has_true_gauge(self) }
   }
@@ -86,6 +88,13 @@ spec fn is_within(activity: Activity, count: Int) -> Bool {
     :settling(index) | :napping(index) => 0 <= index < count
     :doubting(from, to) | :eyeing(from, to) | :leaving(Slide { from, to, .. }) => 0 <= from < count
       and if to is some(next) { 0 <= next < count and next != from }
+  }
+}
+
+// If the cat is back in a vessel that it has left, the one that it was making for counts as tried.
+spec fn has_given_up(activity: Activity, tried: [Int], last_goal: Int?) -> Bool {
+  if activity.vessel() is some(index) and tried.has(index) and last_goal is some(goal) {
+    tried.has(goal)
   }
 }
 
@@ -195,12 +204,7 @@ pub fn Visit.step(edit self) {
 
 fn Visit.start(edit self, take activity: Activity) {
   proved require is_justified(activity, @support) and is_within(activity, @vessels.size)
-
-  proved require if activity.vessel() is some(index)
-      and @tried.has(index)
-      and @last_goal is some(goal) {
-    @tried.has(goal)
-  }
+  proved require has_given_up(activity, @tried, @last_goal)
 
   // The cat neither turns down a vessel nor sets off from it while that supports enough of its
   // outline, as it is then.
