@@ -28,9 +28,10 @@ Her dinners, your pots and the album are saved in the browser.
 ## The rules
 
 **Her size changes only by whole dinners.** It's proved that she has had a whole number of them, from
-0 to 8, that each makes her larger by at most an eighth, and that a step of the physics never changes
-the number. It's also proved that digesting moves it by at most one, toward the number served. That a
-dinner does go down, even in a narrow neck, is only tested.
+0 to 8, and that each makes her larger by at most an eighth. It's proved that only digesting changes
+the number, and by at most one, toward the number served. So time passing, picking her up, carrying
+her and letting go all leave it alone. That a dinner does go down, even in a narrow neck, and that she
+takes her size to the next household, are only tested.
 
 **Squeezing preserves her area, and her body never passes through a wall.** These are checked on every
 step. The physics proposes an outline, and [body.stet](site/src/rules/body.stet) refuses it unless:
@@ -40,34 +41,57 @@ step. The physics proposes an outline, and [body.stet](site/src/rules/body.stet)
 - it neither touches nor surrounds the center line of any wall, and
 - none of its 64 points crosses such a line on its way from the last outline.
 
-It's proved that she can't have an outline that failed this check, and that the body takes any that
-passes. Three things are only tested: the floating-point geometry that the check is written in, that
-it's given the walls that are painted, and that the physics keeps proposing outlines that pass, so she
-doesn't freeze. Her ears and tail are decoration, and are only tested to stay out of the walls while
-she naps in the neighbors' dishes.
+It's proved that she can't have an outline that fails the first three, that no step, dinner or handling
+gives her one that fails the last, and that the body takes any that passes. It's proved that the walls
+are the room's four sides and the lines of its containers, with none left out or added. She only gets a
+new body, which has no last outline, when the page opens or the room or its pots change, and the
+compiler checks that. She then stays just where she was, or drops in above the rug.
+
+Three things are only tested: the floating-point geometry that the check is written in, that the
+containers are painted where they stand, and that the physics keeps proposing outlines that pass, so
+she doesn't freeze. Her ears and tail are decoration, and are only tested to stay out of the walls
+while she naps in the neighbors' dishes.
 
 **She stays when enough of her outline is supported, and otherwise slides out toward a snugger
-container.** Enough is 55% of its length. It's proved that she never naps on less, and that she
-neither turns a container down nor sets off from it while her outline, as it is then, has that much
-there. It's proved that until she sets off, each step leaves the gauge's number at the support that she
-has. It's also proved that the choice of where to go is the untried container that promises the most
-support, if that's more than she has, and the floor only if there's none. Measuring her support,
-estimating what a container promises, remembering which she has tried, and getting there are only
-tested.
+container.** Enough is 55% of its length. These are proved, most of them in the words of
+[conduct.stet](site/src/rules/conduct.stet):
+
+- She never naps on less, and a nap goes on for as long as she has that much, unless she's picked up,
+  her size changes or the room does.
+- She neither turns a container down nor sets off from it while her outline, as it is then, has that
+  much there.
+- Until she sets off, the gauge's number is the support that she has.
+- As she turns one down, she chooses the untried container that promises the most support, if that's
+  more than she has then, and the floor only if there's none.
+- She sets off for the place that she chose, by the route that's found to it, if one is.
+- The container that she left counts as tried until she's picked up, her size changes or the room
+  does. If she falls back into it, she doesn't make for the same container again.
+- Every container that she's in, is making for or has tried is one of the room's.
+
+Measuring her support, estimating what a container promises, finding a route and getting there are only
+tested. The estimate is within 6 points of a clean pour into each of the neighbors' dishes, at 0, 4 and
+8 dinners. That the page names and photographs the container that she's in is only tested.
 
 **She doesn't turn a container down while she's still sinking into it.** A plain fit is 62% or more, and
 she naps in one as soon as she has stopped sloshing, which is within 5 seconds of a clean pour. Any
 other answer waits until she's at rest: her middle has stayed within a thousandth of the room's width
 for a second and a half. A creep that's slower than that counts as rest, and so does being wedged
 lopsided. After 17 seconds in a container she decides on what she has, so that she's asleep or on her
-way within 20. All of this timing is only tested.
+way within 20. It's proved that, by her own timers, she gives no such answer before that second and a
+half or those 17 seconds are up. That the timers run and start again when they should, and so how long
+anything really takes, is only tested.
 
 **A close fit, from 53% to 56%, gets its answer once she has lain still for 3 seconds,** and for a nap,
 she has to have had 55% for 3 seconds without a break. In any fit that looks too poor, she turns toward
 the way out before she answers, since turning can shake her further in. This is only tested, and the
 limit is that she can't see ahead. If her support crosses 55% after she has answered, the mark wins:
-she wakes and judges afresh, or doesn't set off. That has only been seen in tall, narrow drawn pots, in
-about one pour in 200, where she can topple over the rim too slowly to notice in time.
+she wakes and judges afresh, or doesn't set off. Nothing rules that out in any container, and a nap has
+been seen to end by itself in two kinds of drawn pot:
+
+- In tall, narrow ones she can topple over the rim too slowly to notice in time. That was about one
+  pour in 200.
+- In rounded ones that give her just 55%, the slightest creep can lift a bit of her off the wall, which
+  costs half a point. That was 2 of 300 centered pours in one count, and 2 of 2,100 in another.
 
 **She only calls a container too small or too roomy if she's in it.** It's proved that at least 3 of her
 64 points are inside it when she decides. She has missed if she reaches the floor with none inside, or
@@ -75,7 +99,9 @@ comes to rest with fewer than 3. Then she lies where she landed, and the contain
 tried. Noticing a miss, and the words on the page, are only tested.
 
 **The album keeps the snuggest nap in each dish.** It's proved that a new photo leaves its dish with
-the better of the two scores, and changes no other dish's. Taking and saving it are only tested.
+the better of the two scores and the picture that came with it, that the old one wins a tie, and that
+no other dish's photo changes. That the picture is of the nap that earned the score, and saving and
+showing it, are only tested.
 
 Page tests carry her by mouse, finger and keys, interrupt those gestures, draw good and bad pots, and
 read back the words, the figures and some of the canvas's pixels. Nothing tests how the purr sounds.
@@ -89,13 +115,15 @@ read back the words, the figures and some of the canvas's pixels. Nothing tests 
 - Between close pots, she can fall back into one that she has left. The one that she was making for
   then counts as tried, even if it would have fitted.
 - Drawn pots have a fifth room to themselves, since the neighbors' floors are full.
-- A pot with a sharp inward lip can snag her as she's pulled out sideways. Putting it away frees her.
+- A pot with a sharp inward lip can snag her as she's pulled out sideways. It can as she slides out,
+  too, and then she goes on trying: that was 1 of 2,500 pours among lumpy pots. Putting the pot away
+  frees her.
 
 ## The code
 
 | In site/src | What it has |
 |-|-|
-| rules/ | Plain values and functions, with no vars or views. `body` holds the rules, `flesh`, `contacts`, `liquid` and `spine` are the physics, and `cat`, `visit`, `support`, `trial`, `verdict` and `route` are what she does. |
+| rules/ | Plain values and functions, with no vars or views. `body` holds the rules, `flesh`, `contacts`, `liquid` and `spine` are the physics, and `cat`, `visit`, `support`, `trial`, `verdict` and `route` are what she does. `conduct` has only rules for `visit` to claim. |
 | paint/ | Everything that's painted on a canvas. |
 | game.stet | The page's state, and what's saved. |
 | the rest | The views, the input and the purr. |
