@@ -68,6 +68,7 @@ pub type Visit {
   claim every pub method {
     if conduct.has_true_gauge(old self) { conduct.has_true_gauge(self) }
   }
+  claim every pub method { conduct.is_patient(old self, self, @trial.is_over(@support)) }
   claim every pub method { conduct.turns_down_fairly(old self, self) }
   claim every pub method { conduct.sets_off_as_chosen(old self, self) }
   claim every pub method except [pick_up, digest] { conduct.remembers(old self, self) }
@@ -187,7 +188,6 @@ pub fn Visit.step(edit self) {
   claim if @activity.vessel() is some(index) { @support == @support_in(index) }
   claim conduct.naps_while_supported(old self, self)
   claim conduct.is_prompt(self, @trial.is_over(@support))
-  claim conduct.is_patient(old self, self, @trial.is_over(@support))
 
   @seconds += step_seconds
   if @activity is :doubting(_, next) | :eyeing(_, next) { @cat.look_toward(@goal(next).x) }
