@@ -83,6 +83,25 @@ test "pots last through a reload, and two tabs share them" {
   expect pots(first) == ["teal pot", "plum pot"]
 }
 
+// The second click lands on the same spot, whatever has moved there since the first.
+fn click_twice(tab: BrowserTab, target: Str) {
+  tab.point_at(target, 20, 10)
+  for _ in 0..2 {
+    tab.pointer_down()
+    tab.pointer_up()
+    wait(150ms)
+  }
+}
+
+test "a double click puts away just one pot" {
+  set_time_limit(120s)
+  tab = open()
+  go_home(tab)
+  for _ in 0..3 { draw_cup(tab, 330, 100, 100) }
+  click_twice(tab, "Put away the teal pot")
+  expect pots(tab) == ["plum pot", "gold pot"]
+}
+
 test "saved values that make no sense are ignored" {
   set_time_limit(120s)
   tab = test_tabs.open_blank_tab()
