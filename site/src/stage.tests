@@ -1,6 +1,8 @@
 // Drawing pots at home.
+import json
 import test_tabs { BrowserTab, css, role, wait }
 import ./player { comes_to_say, is_ginger, open, pixels, point, pour_at }
+import ./rules/pieces { Color, Pot }
 
 with test_tabs
 
@@ -100,6 +102,37 @@ test "a double click puts away just one pot" {
   for _ in 0..3 { draw_cup(tab, 330, 100, 100) }
   click_twice(tab, "Put away the teal pot")
   expect pots(tab) == ["plum pot", "gold pot"]
+}
+
+fn saved_cups(colors: [Color]) -> Text {
+  json.encode(colors.map(color => {
+    left = 330.0 + 150.0 * F64(Int(color))
+    (right, rim) = (left + 100.0, 450.0)
+    Pot { color, line: [xy(left, rim), xy(left, 550), xy(right, 550), xy(right, rim)] }
+  }))
+}
+
+test "whichever pots there are, pressing a pot's button twice puts away that pot and no other" {
+  set_time_limit(120s)
+  by_keys = each(false, true)
+  tab = test_tabs.open_tab("/")
+  tab.set_frame_rate(1)
+  go_home(tab)
+  for chosen in 1..16 {
+    colors = Color.all.filter(color => (chosen >> Int(color)) & 1 == 1)
+    for color in colors {
+      tab.store(:local, "pots", saved_cups(colors))
+      button = "Put away the {color.name} pot"
+      if by_keys {
+        tab.press_in(button, "enter")
+        tab.press("enter")
+      } else {
+        click_twice(tab, button)
+      }
+
+      expect tab.stored(:local, "pots") == saved_cups(colors.filter(other => other != color))
+    }
+  }
 }
 
 test "saved values that make no sense are ignored" {
