@@ -64,7 +64,7 @@ main {
 .buttons { display: flex; gap: 0.5rem }
 .buttons button { flex: 1; padding-inline: 0.5rem }
 
-.pots { display: grid; grid-template-columns: 1fr 1fr; gap: 0.4rem }
+.pots { display: grid; grid-template: 1fr 1fr / 1fr 1fr; gap: 0.4rem; outline: none }
 .settings { display: flex; gap: 1.5rem; margin-top: auto }
 .problem { color: var(--primary-text); font-weight: 600 }
 

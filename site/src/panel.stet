@@ -2,6 +2,7 @@
 import icons { Icon }
 import ./game
 import ./rules/body { most_dinners, size_after }
+import ./rules/pieces { Color }
 import ./rules/verdict { enough }
 import ./settings { Settings }
 
@@ -63,15 +64,20 @@ view Pots() {
   <section>
     <h2>"Your pots"</h2>
     <p class="muted">"Draw down one side, along the bottom and up the other."</p>
-    <div class="pots">
-      for i, pot in game.pots key i {
-        <button
-          class="small"
-          aria-label="Put away the {pot.color.name} pot"
-          on.click={game.put_away(pot.color)}
-        >
-          "{pot.color.name} pot" <Icon name={icons.x}/>
-        </button>
+    // Each color keeps its own place, or a double click would also put away the pot that moved up.
+    <div class="pots" tabindex="-1">
+      for color in Color.all {
+        if game.pots.any(pot => pot.color == color) {
+          <button
+            class="small"
+            aria-label="Put away the {color.name} pot"
+            on.click={game.put_away(color)}
+          >
+            "{color.name} pot" <Icon name={icons.x}/>
+          </button>
+        } else {
+          <span></span>
+        }
       }
     </div>
   </section>
