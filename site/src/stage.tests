@@ -135,6 +135,33 @@ test "whichever pots there are, pressing a pot's button twice puts away that pot
   }
 }
 
+test "a tab that hasn't heard of another's pot yet draws its own beside it, in the next color" {
+  set_time_limit(120s)
+  tab = test_tabs.open_tab("/")
+  tab.set_frame_rate(1)
+  go_home(tab)
+  tab.store(:local, "pots", saved_cups([:teal]), is_heard: false)
+  draw_cup(tab, 330, 100, 100)
+  saved = json.decode<List<Pot>>(tab.stored(:local, "pots") else "")
+  expect saved.map(pot => (pot.color, pot.line[0].x)) == [(:teal, 330.0), (:plum, 462.0)]
+}
+
+test "a tab that hasn't heard of another's dinners yet still changes them by one" {
+  set_time_limit(120s)
+  (elsewhere, button, expected) = each(
+    (6, "Serve dinner", 7),
+    (6, "Walk one off", 5),
+    (8, "Serve dinner", 8),
+    (0, "Walk one off", 0),
+  )
+  tab = test_tabs.open_tab("/")
+  tab.set_frame_rate(1)
+  tab.click("Serve dinner")
+  tab.store(:local, "dinners", "{elsewhere}", is_heard: false)
+  tab.click(button)
+  expect tab.stored(:local, "dinners") == "{expected}"
+}
+
 test "saved values that make no sense are ignored" {
   set_time_limit(120s)
   tab = test_tabs.open_blank_tab()
