@@ -2,13 +2,13 @@
 import storage
 import widgets/toasts
 import ./rules/album { Album, Photo }
-import ./rules/body { Dinners }
+import ./rules/body { Dinners, most_dinners }
 import ./rules/dishes { Dish, Place }
 import ./rules/figure { Figure }
 import ./rules/flesh { step_seconds }
 import ./rules/geometry { Point }
 import ./rules/narration
-import ./rules/pieces { Color, Piece, Pot }
+import ./rules/pieces { Piece, Pot }
 import ./rules/vessel { Vessel }
 import ./rules/visit { Visit }
 
@@ -82,17 +82,12 @@ task photograph {
 }
 
 pub fn add_pot(stroke: [Point]) {
-  pot = Pot.drawn(stroke, @pots) catch problem {
+  @saved_pots.change(it => it.push(Pot.drawn(stroke, it))) catch problem {
     toasts.show(problem.advice, kind: :warning, duration: 7s)
-    return
   }
-
-  @saved_pots.change(it => it.push(pot))
 }
 
-pub fn put_away(color: Color) {
-  @saved_pots.change(it => it.retain(pot => pot.color != color))
-}
+pub fn put_away(pot: Pot) { @saved_pots.change(it => it.retain(other => other != pot)) }
 
 pub fn advance(seconds: F64) {
   @visit.digest(@dinners)
@@ -108,11 +103,11 @@ pub fn advance(seconds: F64) {
 }
 
 pub fn serve_dinner() {
-  @served.set(Dinners.of(@dinners + 1) else return)
+  @served.change(it => it = min(it + 1, most_dinners))
   @seconds_since_dinner = 0.0
 }
 
-pub fn walk_off_dinner() { @served.set(Dinners.of(@dinners - 1) else return) }
+pub fn walk_off_dinner() { @served.change(it => it = max(it - 1, 0)) }
 
 pub fn pick_up(hand: Point) {
   @has_been_lifted = true

@@ -67,11 +67,11 @@ view Pots() {
     // Each color keeps its own place, or a double click would also put away the pot that moved up.
     <div class="pots" tabindex="-1">
       for color in Color.all {
-        if game.pots.any(pot => pot.color == color) {
+        if game.pots.first_where(drawn => drawn.color == color) is some(pot) {
           <button
             class="small"
             aria-label="Put away the {color.name} pot"
-            on.click={game.put_away(color)}
+            on.click={game.put_away(pot)}
           >
             "{color.name} pot" <Icon name={icons.x}/>
           </button>

@@ -146,6 +146,17 @@ test "a tab that hasn't heard of another's pot yet draws its own beside it, in t
   expect saved.map(pot => (pot.color, pot.line[0].x)) == [(:teal, 330.0), (:plum, 462.0)]
 }
 
+test "a tab that hasn't heard that a pot was redrawn doesn't put away the new one" {
+  set_time_limit(120s)
+  tab = test_tabs.open_tab("/")
+  tab.set_frame_rate(1)
+  go_home(tab)
+  draw_cup(tab, 600, 130, 110)
+  tab.store(:local, "pots", saved_cups([:teal]), is_heard: false)
+  tab.click("Put away the teal pot")
+  expect tab.stored(:local, "pots") == saved_cups([:teal])
+}
+
 test "a tab that hasn't heard of another's dinners yet still changes them by one" {
   set_time_limit(120s)
   (elsewhere, button, expected) = each(
