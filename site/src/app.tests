@@ -98,6 +98,16 @@ test "the cat can be poured with the keyboard alone" {
   expect comes_to_say(tab, "The cat fits! Custard is asleep in the jam jar.")
 }
 
+test "a long press of Space lets go of the cat, and doesn't pick her up again" {
+  set_time_limit(120s)
+  tab = open()
+  tab.press_in(room(), "up")
+  tab.key_down("space")
+  tab.key_repeat("space")
+  tab.key_up("space")
+  expect story(tab) == lounging
+}
+
 test "the cat is let go when the focus leaves the room" {
   set_time_limit(120s)
   tab = open()
