@@ -108,6 +108,24 @@ test "a long press of Space lets go of the cat, and doesn't pick her up again" {
   expect story(tab) == lounging
 }
 
+test "a key that picks up or lets go does so once, however long it's held down" {
+  set_time_limit(120s)
+  tab = test_tabs.open_tab("/")
+  tab.set_frame_rate(1)
+  tab.focus(room())
+  for key in ["space", "enter"] {
+    for is_held in [true, false] {
+      tab.key_down(key)
+      for _ in 0..3 {
+        expect (story(tab) != lounging) == is_held
+        tab.key_repeat(key)
+      }
+
+      tab.key_up(key)
+    }
+  }
+}
+
 test "the cat is let go when the focus leaves the room" {
   set_time_limit(120s)
   tab = open()
