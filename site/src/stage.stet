@@ -72,6 +72,7 @@ fn press_key(event: KeyEvent) {
     "ArrowRight" => nudge(xy(1, 0))
     "ArrowUp" => nudge(xy(0, -1))
     "ArrowDown" => nudge(xy(0, 1))
+    " " | "Enter" if event.repeat => {}
     " " | "Enter" if not game.is_holding => nudge(xy(0, -1))
     " " | "Enter" | "Escape" => end_gesture()
     else => return
