@@ -4,7 +4,7 @@ import random
 import ./body { Dinners, size_after }
 import ./dishes { Dish }
 import ./geometry { bounds, xy }
-import ./handling { lumpy_pot, pass, pour_at, settle }
+import ./handling { drawn, lumpy_pot, pass, pour_at, settle }
 import ./sketch
 import ./support
 import ./vessel { Vessel }
@@ -104,8 +104,6 @@ test "a nap in a rounded pot ends if it drifts under the mark, and she judges af
   expect visit.activity == :settling(0) and visit.support == 54
   watch(visit)
 }
-
-fn drawn(line: [(F64, F64)]) -> Vessel { Vessel { line: line.map(((x, y)) => xy(x, y)) } }
 
 fn box(left: F64, width: F64, height: F64) -> Vessel {
   Vessel.turned(left + width / 2.0, [xy(width / 2.0, 0), xy(width / 2.0, height)])

@@ -55,6 +55,8 @@ pub fn settle(edit visit: Visit) {
   panic("the cat was still restless after a minute")
 }
 
+pub fn drawn(line: [(F64, F64)]) -> Vessel { Vessel { line: line.map(((x, y)) => xy(x, y)) } }
+
 pub fn lumpy_pot(seed: Int) -> Vessel {
   var dice = random.new(seed), stroke = List<Point>()
   rise = 20.0 + dice.float() * 50.0
