@@ -1,6 +1,9 @@
 // Pots that are easier to get into than out of.
-import ./geometry { bounds }
+import random
+import ./geometry { Point, bounds, xy }
 import ./handling { drawn, pour_at, settle }
+import ./sketch
+import ./vessel { Vessel }
 
 const lidded = [(598.0, 448.0), (490, 453), (563, 550), (737, 550), (810, 453), (702, 448)]
 
@@ -16,4 +19,35 @@ test "a cat slides out from under a lip, and out of a bottle" {
   settle(edit visit)
   expect visit.activity == :lounging and visit.tried == [0]
   expect bounds(visit.cat.outline()).right < pot.bounds().left
+}
+
+// A wide pot with a low ceiling. Every other one has a neck too, like an ink bottle.
+fn overhung_pot(seed: Int) -> Vessel {
+  var dice = random.new(seed)
+  (half_width, height) = (140.0 + dice.float() * 50.0, 70.0 + dice.float() * 60.0)
+  var profile: List<Point> = [
+    xy(half_width * (0.6 + 0.4 * dice.float()), 0),
+    xy(half_width, height),
+  ]
+  if seed % 2 == 0 {
+    profile.push(xy(34.0 + dice.float() * 30.0, height + 1.0 + dice.float() * 20.0))
+  } else {
+    shoulder = height + 10.0 + dice.float() * 30.0
+    profile += [xy(22.0 + dice.float() * 10.0, shoulder), xy(50, shoulder + 50.0)]
+  }
+
+  sketch.to_vessel(Vessel.turned(650, profile).line, [])
+}
+
+test "one slide takes a cat out of any pot that she turns down, however it overhangs" {
+  set_time_limit(120s)
+  seed = each(0..18)
+  pot = overhung_pot(seed)
+  var visit = pour_at([pot], seed % 9, 650)
+  settle(edit visit)
+  if visit.activity is :napping(_) {
+    expect visit.tried == []
+  } else {
+    expect visit.tried == [0] and bounds(visit.cat.outline()).right < pot.bounds().left
+  }
 }
