@@ -115,15 +115,14 @@ read back the words, the figures and some of the canvas's pixels. Nothing tests 
 - Between close pots, she can fall back into one that she has left. The one that she was making for
   then counts as tried, even if it would have fitted.
 - Drawn pots have a fifth room to themselves, since the neighbors' floors are full.
-- A pot with a sharp inward lip can snag her as she's pulled out sideways. It can as she slides out,
-  too, and then she goes on trying: that was 1 of 2,500 pours among lumpy pots. Putting the pot away
-  frees her.
+- If a lip or a neck holds her back as she slides out, she goes limp and wells up out of the mouth.
+- A pot with a sharp inward lip can snag her as she's pulled out sideways. Putting it away frees her.
 
 ## The code
 
 | In site/src | What it has |
 |-|-|
-| rules/ | Plain values and functions, with no vars or views. `body` holds the rules, `flesh`, `contacts`, `liquid` and `spine` are the physics, and `cat`, `visit`, `support`, `trial`, `verdict` and `route` are what she does. `conduct` has only rules for `visit` to claim. |
+| rules/ | Plain values and functions, with no vars or views. `body` holds the rules, `flesh`, `contacts`, `liquid` and `spine` are the physics, and `cat`, `visit`, `support`, `trial`, `verdict`, `route` and `snag` are what she does. `conduct` has only rules for `visit` to claim. |
 | paint/ | Everything that's painted on a canvas. |
 | game.stet | The page's state, and what's saved. |
 | the rest | The views, the input and the purr. |

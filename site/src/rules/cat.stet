@@ -8,6 +8,7 @@ import ./geometry { Point, Segment, approach, average, distance, limited, xy }
 import ./liquid
 import ./room
 import ./route
+import ./snag { Snag }
 import ./spine
 import ./vessel { Vessel }
 
@@ -43,13 +44,35 @@ fn Hold.loosen(edit self, scruff: Point) {
 
 // A move from one of the room's vessels to another, or to the floor if `to` is none.
 // The head is making for the point of the path that's `progress` along it, counted in points.
-pub data Slide { from: Int, to: Int?, path: List<Point>, progress: F64 = 0.0 }
+// After a snag, the points before `rejoined` are left out.
+pub data Slide {
+  from: Int,
+  to: Int?,
+  path: List<Point>,
+  progress: F64 = 0.0,
+  snag: Snag = Snag(),
+  rejoined: Int? = none,
+}
 
 // These vertebrae steer themselves along the path, each this many points behind the head.
 const followers = [(3.0, 0.0), (11.0, 6.0), (19.0, 12.0), (28.0, 18.0)]
 const slide_speed: F64 = 200.0 / route.spacing
 
 pub fn Slide.is_over(self) -> Bool { @progress > F64(@path.size) + 20.0 }
+
+// A cat that has welled up rejoins its path at the vessel's edge, so that it isn't led back in.
+fn Slide.rejoin_beyond(edit self, vessel: Vessel) {
+  span = vessel.bounds()
+  edge = @path.find_last_where(point => point.y < span.top and span.gap_to(point.x) == 0.0) else 0
+  @rejoined = edge
+  @progress = F64(edge)
+}
+
+// Where a vertebra that's `lag` points behind the head is making for, if it's on the path.
+fn Slide.goal(self, lag: F64) -> Point? {
+  behind = (@progress - lag).floor().to_int_clamped()
+  @path.get(max(behind, @rejoined else behind))
+}
 
 pub fn Cat.at(center: Point, dinners: Dinners, take walls: List<Segment>) -> Cat? {
   Cat { flesh: try Flesh.ball(center, dinners, walls) }
@@ -63,6 +86,8 @@ pub fn Cat.outline(self) -> [Point] { @flesh.body.outline }
 pub fn Cat.dinners(self) -> Dinners { @flesh.body.dinners }
 fn Cat.side(self) -> F64 { 1.0.copysign(@facing) }
 pub fn Cat.scruff(self) -> Point { spine.handful(@outline(), spine.scruff) }
+
+pub fn Cat.points_in(self, vessel: Vessel) -> Int { @outline().count(point => vessel.holds(point)) }
 
 pub fn Cat.is_on_floor(self) -> Bool {
   @outline().any(point => point.y > room.floor - clearance - 1.0)
@@ -118,6 +143,13 @@ pub fn Cat.slide(edit self, edit slide: Slide, vessels: [Vessel]) {
 
   lead = slide.path.get(slide.progress.to_int_clamped())
   is_lagging = lead is some(goal) and distance(goal, @scruff()) > 60.0
+  left = vessels[slide.from]
+  if @points_in(left) > 0 { slide.snag.observe(@scruff(), is_lagging) } else { slide.snag = Snag() }
+  if slide.snag.is_caught() {
+    slide.rejoin_beyond(left)
+    return @well_up(left)
+  }
+
   pace = if lead is none { 1.6 } else if is_lagging { 0.2 } else { 1.0 }
   slide.progress += slide_speed * pace * step_seconds
 
@@ -129,12 +161,20 @@ pub fn Cat.slide(edit self, edit slide: Slide, vessels: [Vessel]) {
     1.0 - @tone,
     if lead is none and slide.to is some(to) { vessels[to] } else { none },
   )
-  @add_tuck(edit forces, vessels[slide.from])
+  @add_tuck(edit forces, left)
   for (vertebra, lag) in followers {
-    goal = slide.path.get((slide.progress - lag).floor().to_int_clamped()) else continue
+    goal = slide.goal(lag) else continue
     @add_tug(edit forces, vertebra, goal, if lag == 0.0 { 1.5 * weight } else { 0.6 * weight })
   }
 
+  @flesh.step(forces, 0.0)
+}
+
+// A firm cat can hook on a lip, or jam in a neck. Then it leaves as it came, as a liquid.
+fn Cat.well_up(edit self, vessel: Vessel) {
+  @ease_toward(tone: 0.0, melt: 1.0, facing: @side())
+  var forces = @own_forces()
+  liquid.add_suction(edit forces, @outline(), 2.0, vessel.entrance() - xy(0, 150))
   @flesh.step(forces, 0.0)
 }
 

@@ -17,8 +17,17 @@ const bending_stiffness = 900.0
 
 // Adds `share` of the cat's weight, as a pressure, to the force on each point of the outline.
 pub fn add_pressure(edit forces: List<Point>, outline: [Point], share: F64, vessel: read Vessel?) {
-  weight_per_area = share * gravity * F64(outline_size) / area(outline)
   depths = outline.map(point => if vessel is some(bed) { depth_in(bed, point) } else { point.y })
+  add_pressure_at(edit forces, outline, share, depths)
+}
+
+// The same, but with downhill toward `spot` from all sides.
+pub fn add_suction(edit forces: List<Point>, outline: [Point], share: F64, spot: Point) {
+  add_pressure_at(edit forces, outline, share, outline.map(point => -distance(point, spot)))
+}
+
+fn add_pressure_at(edit forces: List<Point>, outline: [Point], share: F64, depths: [F64]) {
+  weight_per_area = share * gravity * F64(outline_size) / area(outline)
   usual_depth = math.sum(depths) / F64(outline_size)
   for i, depth in depths {
     forces[i] += outward(outline, i) * ((depth - usual_depth) * weight_per_area)

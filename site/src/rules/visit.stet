@@ -281,13 +281,11 @@ fn Visit.support_in(self, index: Int) -> Percent {
   support.measured(@cat.outline(), @vessels[index])
 }
 
-fn Visit.points_in(self, index: Int) -> Int {
-  @cat.outline().count(point => @vessels[index].holds(point))
-}
+fn Visit.points_in(self, index: Int) -> Int { @cat.points_in(@vessels[index]) }
 
 // The vessel that has the most of the cat in it, unless that's no more than a paw.
 fn Visit.vessel_entered(self) -> Int? {
-  shares = @vessels.map(vessel => @cat.outline().count(point => vessel.holds(point)))
+  shares = @vessels.map(vessel => @cat.points_in(vessel))
   most = try shares.max()
   if most >= foothold { shares.find(most) } else { none }
 }

@@ -1,0 +1,25 @@
+// Notices when a vessel is holding back a cat that's being drawn out of it.
+import ./flesh { step_seconds }
+import ./geometry { Point, distance }
+
+// A jammed cat can shudder, so its speed doesn't tell. It's snagged once the part that's pulled has
+// stayed this near one spot for this long.
+const leeway = 20.0
+const time_to_snag = 0.8
+
+pub type Snag { spot: Point? = none, seconds: F64 = 0.0 }
+
+pub fn Snag.new() -> Snag { Snag {} }
+
+pub fn Snag.is_caught(self) -> Bool { @seconds >= time_to_snag }
+
+// Call this for each step in which some of the cat is in the vessel. Once it's caught, it stays so.
+pub fn Snag.observe(edit self, pulled: Point, is_lagging: Bool) {
+  if @is_caught() { return }
+  if is_lagging and @spot is some(spot) and distance(spot, pulled) <= leeway {
+    @seconds += step_seconds
+  } else {
+    @spot = pulled
+    @seconds = 0.0
+  }
+}
