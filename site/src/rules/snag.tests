@@ -1,9 +1,10 @@
 // Pots that are easier to get into than out of.
 import random
-import ./geometry { Point, bounds, xy }
-import ./handling { drawn, pour_at, settle }
+import ./geometry { Point, bounds, distance, xy }
+import ./handling { carry, drawn, pour_at, settle }
 import ./sketch
 import ./vessel { Vessel }
+import ./visit { Visit }
 
 const lidded = [(598.0, 448.0), (490, 453), (563, 550), (737, 550), (810, 453), (702, 448)]
 
@@ -19,6 +20,22 @@ test "a cat slides out from under a lip, and out of a bottle" {
   settle(edit visit)
   expect visit.activity == :lounging and visit.tried == [0]
   expect bounds(visit.cat.outline()).right < pot.bounds().left
+}
+
+// The hand goes straight to `x`, at the top of the room.
+fn is_lifted_out(take visit: Visit, x: F64) -> Bool {
+  carry(edit visit, xy(x, 60), 10.0)
+  distance(visit.cat.scruff(), xy(x, 60)) < 20.0 and visit.cat.points_in(visit.vessels[0]) == 0
+}
+
+test "a cat that's asleep in a bottle can be lifted out of it" {
+  set_time_limit(120s)
+  pot = drawn([
+    (591, 394), (619, 444), (506, 470), (511, 550), (789, 550), (794, 470), (681, 444), (709, 394),
+  ])
+  var visit = pour_at([pot], 7, 653)
+  settle(edit visit)
+  expect visit.activity == :napping(0) and is_lifted_out(visit, 650)
 }
 
 // A wide pot with a low ceiling. Every other one has a neck too, like an ink bottle.
