@@ -1,7 +1,7 @@
 // Pots that are easier to get into than out of.
 import random
 import ./geometry { Point, bounds, distance, xy }
-import ./handling { carry, drawn, pour_at, settle }
+import ./handling { carry, drawn, pass, pour_at, settle }
 import ./sketch
 import ./vessel { Vessel }
 import ./visit { Visit }
@@ -67,4 +67,12 @@ test "one slide takes a cat out of any pot that she turns down, however it overh
   } else {
     expect visit.tried == [0] and bounds(visit.cat.outline()).right < pot.bounds().left
   }
+}
+
+test "a cat that has been poured into any overhanging pot can be lifted out, up or sideways" {
+  set_time_limit(120s)
+  seed = each(0..18)
+  var visit = pour_at([overhung_pot(seed)], seed % 9, 650)
+  while visit.activity is not :napping(_) | :eyeing(_, _) { pass(edit visit, 0.5) }
+  for x in [170.0, 650.0] { expect is_lifted_out(copy visit, x) }
 }
