@@ -115,8 +115,8 @@ read back the words, the figures and some of the canvas's pixels. Nothing tests 
 - Between close pots, she can fall back into one that she has left. The one that she was making for
   then counts as tried, even if it would have fitted.
 - Drawn pots have a fifth room to themselves, since the neighbors' floors are full.
-- If a lip or a neck holds her back as she slides out, she goes limp and wells up out of the mouth.
-- A pot with a sharp inward lip can snag her as she's pulled out sideways. Putting it away frees her.
+- If a lip or a neck holds her back as she slides out, or as she's lifted by a hand that's higher than
+  the rim, she goes limp and wells up out of the mouth.
 
 ## The code
 

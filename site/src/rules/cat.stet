@@ -27,7 +27,7 @@ pub type Cat {
 
 // A hand that has the cat by the vertebra `grip`. While there's some `reluctance` left, the
 // haunches cling to `anchor`, where they were lying.
-pub data Hold { hand: Point, grip: F64, anchor: Point, reluctance: F64 }
+pub data Hold { hand: Point, grip: F64, anchor: Point, reluctance: F64, snag: Snag = Snag() }
 
 // Once the cat has been lifted, its haunches slowly give up, and it slips through the hand until it
 // hangs by the scruff.
@@ -124,6 +124,13 @@ pub fn Cat.dangle(edit self, edit hold: Hold, vessels: [Vessel]) {
   claim @dinners() == old @dinners()
 
   hold.loosen(@scruff())
+  if @vessel_below(hold.hand, vessels) is some(vessel) {
+    pulled = spine.handful(@outline(), hold.grip)
+    hold.snag.observe(pulled, hold.reluctance == 0.0 and distance(pulled, hold.hand) > 60.0)
+    if hold.snag.is_caught() { return @well_up(vessel) }
+  } else {
+    hold.snag = Snag()
+  }
 
   // Facing never quite reaches 0, so that its sign remembers which way to lie down again.
   profile = if hold.reluctance < 1.0 { 0.01 } else { 1.0 }
@@ -135,6 +142,12 @@ pub fn Cat.dangle(edit self, edit hold: Hold, vessels: [Vessel]) {
   @add_tug(edit forces, hold.grip, goal, 2.0 * weight + cling / 2.0)
   @add_tug(edit forces, haunches, hold.anchor, cling)
   @flesh.step(forces, 0.0)
+}
+
+// The vessel that has the most of the cat in it, if the hand has been raised above that.
+fn Cat.vessel_below(self, hand: Point, vessels: [Vessel]) -> read Vessel? {
+  vessel = try vessels.max_by(other => @points_in(other))
+  if @points_in(vessel) > 0 and hand.y < vessel.bounds().top { vessel } else { none }
 }
 
 // The cat pours itself along a path, head first, and into the vessel if there's one at the end.

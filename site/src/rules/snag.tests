@@ -22,10 +22,12 @@ test "a cat slides out from under a lip, and out of a bottle" {
   expect bounds(visit.cat.outline()).right < pot.bounds().left
 }
 
-// The hand goes straight to `x`, at the top of the room.
+// The hand goes straight to `x`, at the top of the room, and then takes her clear of the mouth.
 fn is_lifted_out(take visit: Visit, x: F64) -> Bool {
   carry(edit visit, xy(x, 60), 10.0)
-  distance(visit.cat.scruff(), xy(x, 60)) < 20.0 and visit.cat.points_in(visit.vessels[0]) == 0
+  has_followed = distance(visit.cat.scruff(), xy(x, 60)) < 20.0
+  carry(edit visit, xy(170, 60), 1.5)
+  has_followed and visit.cat.points_in(visit.vessels[0]) == 0
 }
 
 test "a cat that's asleep in a bottle can be lifted out of it" {
