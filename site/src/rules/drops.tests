@@ -66,10 +66,33 @@ test "a cat that lies across two pots isn't passed back and forth between them" 
   watch(pour_at(pots, 6, each(781.0, 783.0, 785.0)))
 }
 
-// Her head is in the next pot before she sets off, so that slide is too short to draw her out.
-test "a cat that falls back into a pot gives up on the one beside it, and gets out" {
+// The middle of a shallow funnel is too near its walls for the grid to have a route there.
+test "a cat that finds no route to the snugger pot still gets to it" {
   set_time_limit(120s)
-  pots = [
+  funnel = drawn([
+    (738, 432), (776, 455), (726, 494), (719, 511), (749, 550), (845, 550), (875, 513), (862, 485),
+    (819, 459), (842, 440),
+  ])
+  var visit = pour_at([box(400, 240, 110), funnel], 1, 520)
+  expect next_vessel(edit visit) == 1
+}
+
+test "a cat whose head is already in the snugger pot goes on into it" {
+  set_time_limit(120s)
+  var visit = pour_at(close_pots(), 3, 554)
+  expect next_vessel(edit visit) == 0
+}
+
+// Where the cat finds itself after its first slide.
+fn next_vessel(edit visit: Visit) -> Int? {
+  while visit.activity is not :leaving(_) | :napping(_) { visit.step() }
+  while visit.activity is :leaving(_) { visit.step() }
+  pass(edit visit, 1.0)
+  visit.activity.vessel()
+}
+
+fn close_pots() -> List<Vessel> {
+  [
     drawn([
       (607, 450), (614, 477), (608, 516), (616, 550), (698, 544), (687, 512), (702, 481),
       (701, 449),
@@ -79,7 +102,12 @@ test "a cat that falls back into a pot gives up on the one beside it, and gets o
       (573, 431),
     ]),
   ]
-  var visit = pour_at(pots, 3, 554)
+}
+
+// Her head is in the next pot before she sets off, so that slide is too short to draw her out.
+test "a cat that falls back into a pot gives up on the one beside it, and gets out" {
+  set_time_limit(120s)
+  var visit = pour_at(close_pots(), 3, 554)
   settle(edit visit)
   expect visit.activity == :lounging and visit.tried == [1, 0, 1]
   expect bounds(visit.cat.outline()).right < 500.0
