@@ -83,6 +83,17 @@ test "a cat whose head is already in the snugger pot goes on into it" {
   expect next_vessel(edit visit) == 0
 }
 
+test "a cat that's poured between two close pots gets to the place that it sets off for" {
+  set_time_limit(120s)
+  (width, height) = each((70.0, 110.0), (78.0, 110.0), (78.0, 150.0))
+  dinners: Dinners = each(3, 5, 7)
+  for (beside, x) in [(468.0, 620.0), (632.0 + width, 616.0 + width / 2.0)] {
+    var visit = pour_at([box(600, width, height), box(beside, 100, height - 20.0)], dinners, x)
+    arrived = next_vessel(edit visit)
+    if not visit.tried.is_empty() { expect arrived == visit.last_goal }
+  }
+}
+
 // Where the cat finds itself after its first slide.
 fn next_vessel(edit visit: Visit) -> Int? {
   while visit.activity is not :leaving(_) | :napping(_) { visit.step() }
@@ -157,6 +168,9 @@ fn watch(take visit: Visit) {
       }
       else => {}
     }
+
+    // A slide doesn't leave the cat where it was.
+    if before is :leaving(slide) { expect visit.activity.vessel() != slide.from }
 
     // An answer that has been given isn't taken back.
     if before is :napping(_) { expect visit.activity == before }
