@@ -112,8 +112,8 @@ read back the words, the figures and some of the canvas's pixels. Nothing tests 
   is lost for good.
 - If nothing in the room is snugger, she goes back to the rug. She doesn't make for a container that
   she has tried until she's picked up, her size changes or the room does.
-- Between close pots, she can fall back into one that she has left. The one that she was making for
-  then counts as tried, even if it would have fitted.
+- A slide lasts 14 seconds at most. If she's then back in a container that she has left, the one that
+  she was making for counts as tried, even if it would have fitted.
 - Drawn pots have a fifth room to themselves, since the neighbors' floors are full.
 - If a lip or a neck holds her back as she slides out, or as she's lifted by a hand that's higher than
   the rim, she goes limp and wells up out of the mouth.

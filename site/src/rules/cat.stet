@@ -181,6 +181,13 @@ pub fn Cat.slide(edit self, edit slide: Slide, vessels: [Vessel]) {
   }
 
   @flesh.step(forces, 0.0)
+
+  // A short path can end before it has drawn the cat out, and then the cat takes it again.
+  gained = if slide.to is some(to) { @points_in(vessels[to]) } else { 0 }
+  if slide.is_over() and @points_in(left) > gained {
+    slide.rejoin_beyond(left)
+    slide.snag = Snag.caught()
+  }
 }
 
 // A firm cat can hook on a lip, or jam in a neck. Then it leaves as it came, as a liquid.

@@ -79,7 +79,17 @@ test "a cat that finds no route to the snugger pot still gets to it" {
 
 test "a cat whose head is already in the snugger pot goes on into it" {
   set_time_limit(120s)
-  var visit = pour_at(close_pots(), 3, 554)
+  pots = [
+    drawn([
+      (607, 450), (614, 477), (608, 516), (616, 550), (698, 544), (687, 512), (702, 481),
+      (701, 449),
+    ]),
+    drawn([
+      (503, 431), (501, 470), (501, 502), (503, 550), (575, 539), (574, 502), (574, 472),
+      (573, 431),
+    ]),
+  ]
+  var visit = pour_at(pots, 3, 554)
   expect next_vessel(edit visit) == 0
 }
 
@@ -100,28 +110,6 @@ fn next_vessel(edit visit: Visit) -> Int? {
   while visit.activity is :leaving(_) { visit.step() }
   pass(edit visit, 1.0)
   visit.activity.vessel()
-}
-
-fn close_pots() -> List<Vessel> {
-  [
-    drawn([
-      (607, 450), (614, 477), (608, 516), (616, 550), (698, 544), (687, 512), (702, 481),
-      (701, 449),
-    ]),
-    drawn([
-      (503, 431), (501, 470), (501, 502), (503, 550), (575, 539), (574, 502), (574, 472),
-      (573, 431),
-    ]),
-  ]
-}
-
-// Her head is in the next pot before she sets off, so that slide is too short to draw her out.
-test "a cat that falls back into a pot gives up on the one beside it, and gets out" {
-  set_time_limit(120s)
-  var visit = pour_at(close_pots(), 3, 554)
-  settle(edit visit)
-  expect visit.activity == :lounging and visit.tried == [1, 0, 1]
-  expect bounds(visit.cat.outline()).right < 500.0
 }
 
 // This is the limit that README.md gives. She lies still on 55.4%, until a creep that's too slow to

@@ -12,6 +12,7 @@ const rows = 56
 const narrowest_gap = 15.0
 const favorite_gap = 36.0
 const open_air = 60.0
+const above_every_rim = 220.0
 
 // Returns none if there's no gap that leads there.
 pub fn find(from: Point, to: Point, walls: [Segment]) -> List<Point>? {
@@ -35,6 +36,15 @@ pub fn find(from: Point, to: Point, walls: [Segment]) -> List<Point>? {
   }
 
   none
+}
+
+// Straight up, across and down, for when one end is too near a wall for any gap to lead there.
+pub fn overhead(from: Point, to: Point) -> List<Point> {
+  corners: List<Point> = [from, xy(from.x, above_every_rim), xy(to.x, above_every_rim), to]
+  geometry.segments(corners).flat_map(leg => {
+    points = (leg.length() / spacing).to_int_clamped(1, columns)
+    List.filled_by(points, i => leg.at(F64(i + 1) / F64(points)))
+  })
 }
 
 // Where to pull a carried cat so that it gets to the hand. If a vessel is in the way, that's up and

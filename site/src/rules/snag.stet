@@ -11,6 +11,8 @@ pub type Snag { spot: Point? = none, seconds: F64 = 0.0 }
 
 pub fn Snag.new() -> Snag { Snag {} }
 
+pub fn Snag.caught() -> Snag { Snag { seconds: time_to_snag } }
+
 pub fn Snag.is_caught(self) -> Bool { @seconds >= time_to_snag }
 
 // Call this for each step in which some of the cat is in the vessel. Once it's caught, it stays so.

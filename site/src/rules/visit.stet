@@ -259,8 +259,8 @@ fn Visit.feel(edit self, index: Int) {
 fn Visit.settle_into(edit self, index: Int) {
   proved require 0 <= index < @vessels.size
 
-  // Lying across two pots, the cat can have its head in the next while the rest of it stays behind.
-  // Unless it gave up on that one, it would set off and fall back for ever.
+  // A cat that has fallen back gives up on the vessel that it was making for, or it might set off
+  // and fall back for ever.
   if @tried.has(index) and @last_goal is some(goal) and not @tried.has(goal) { @tried.push(goal) }
   @start(:settling(index))
   @support = @support_in(index)
@@ -341,9 +341,8 @@ fn Visit.leave_or_stay(edit self, index: Int, next: Int?) {
     return
   }
 
-  // With its head in a crack there's no route, so the cat heads upward and hopes.
-  upward = @vessels[index].entrance() - xy(0, 200)
-  path = route.find(@cat.scruff(), @goal(next), @cat.flesh.body.walls) else [upward]
+  (head, goal) = (@cat.scruff(), @goal(next))
+  path = route.find(head, goal, @cat.flesh.body.walls) else route.overhead(head, goal)
   @start(:leaving(Slide { from: index, to: next, path }))
   @tried.push(index)
   @last_goal = next

@@ -225,6 +225,14 @@ test "a cat that misses the dish that it was sliding to doesn't say that it saw 
   expect visit.support == 0 and visit.tried == [2]
 }
 
+test "a cat that runs out of time and falls back gives up on that dish, and tries another" {
+  var visit = pour(Place.kitchen.vessels(), 2, 0)
+  while visit.activity is not :leaving(_) { visit.step() }
+  visit.seconds = longest_slide
+  settle(edit visit)
+  expect visit.activity == :napping(0) and visit.tried == [2, 1, 2]
+}
+
 test "a cat that comes to rest against the outside of one dish may go on to try the one below" {
   var visit = pour_at(Place.new_flat.vessels(), 1, 518)
   expect not told_over(edit visit, :new_flat, 25).any(words => words.contains("too"))
