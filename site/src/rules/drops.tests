@@ -2,9 +2,9 @@
 import math { pi }
 import random
 import ./body { Dinners, size_after }
-import ./dishes { Dish }
+import ./dishes { Dish, Place }
 import ./geometry { bounds, xy }
-import ./handling { drawn, lumpy_pot, pass, pour_at, settle }
+import ./handling { carry, drawn, lumpy_pot, pass, pour_at, settle }
 import ./sketch
 import ./support
 import ./vessel { Vessel }
@@ -112,9 +112,9 @@ fn next_vessel(edit visit: Visit) -> Int? {
   visit.activity.vessel()
 }
 
-// This is the limit that README.md gives. She lies still on 55.4%, until a creep that's too slow to
-// notice lifts a third of one edge off the wall, and that's worth half a point.
-test "a nap in a rounded pot ends if it drifts under the mark, and she judges afresh" {
+// She lies still on 55.4%, and a creep that's too slow to notice would lift a third of one edge off
+// the wall, which is worth half a point.
+test "a nap on just 55% in a rounded pot isn't taken back" {
   set_time_limit(120s)
   stroke = List.filled_by(61, i => {
     (across, down) = ((pi * F64(i) / 60.0).cos(), (pi * F64(i) / 60.0).sin())
@@ -124,11 +124,17 @@ test "a nap in a rounded pot ends if it drifts under the mark, and she judges af
   var visit = pour_at([sketch.to_vessel(stroke, [])], 4, 650)
   settle(edit visit)
   expect visit.activity == :napping(0) and visit.support == 55
-  for _ in 0..5 * 180 {
-    if visit.support == 55 { visit.step() }
-  }
+  watch(visit)
+}
 
-  expect visit.activity == :settling(0) and visit.support == 54
+test "a nap isn't taken back as she topples in the poster tube" {
+  set_time_limit(120s)
+  var visit = pour_at(Place.new_flat.vessels(), 8, 590)
+  pass(edit visit, 4.0)
+  carry(edit visit, xy(492, 263), 1.9)
+  visit.let_go()
+  settle(edit visit)
+  expect visit.activity == :napping(1)
   watch(visit)
 }
 
