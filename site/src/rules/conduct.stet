@@ -30,6 +30,11 @@ pub spec fn naps_while_supported(before: Visit, after: Visit) -> Bool {
   }
 }
 
+// A player who has been told that the cat fits isn't then told otherwise.
+pub spec fn sleeps_on(before: Visit, after: Visit) -> Bool {
+  if before.activity is :napping(index) { after.activity is :napping(same) and same == index }
+}
+
 // Of the vessels that the cat hasn't tried and isn't in, `choice` promises the most support, and
 // more than the cat has. If none promises that much, the choice is the floor.
 pub spec fn is_snuggest(visit: Visit, from: Int, choice: Int?) -> Bool {

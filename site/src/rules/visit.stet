@@ -72,6 +72,7 @@ pub type Visit {
   claim every pub method { conduct.turns_down_fairly(old self, self) }
   claim every pub method { conduct.sets_off_as_chosen(old self, self) }
   claim every pub method except [pick_up, digest] { conduct.remembers(old self, self) }
+  claim every pub method except [pick_up, digest] { conduct.sleeps_on(old self, self) }
 
 // The cat never naps without enough support, and never walks out on a vessel that gave it enough.
 fn is_justified(activity: Activity, support: Percent) -> Bool {
