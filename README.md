@@ -56,8 +56,8 @@ while she naps in the neighbors' dishes.
 container.** Enough is 55% of its length. These are proved, most of them in the words of
 [conduct.stet](site/src/rules/conduct.stet):
 
-- She never naps on less, and a nap goes on for as long as she has that much, unless she's picked up,
-  her size changes or the room does.
+- She never naps on less, and a nap only ends when she's picked up, her size changes or the room does.
+  To keep both, she holds still in her sleep where oozing on would take her under the mark.
 - She neither turns a container down nor sets off from it while her outline, as it is then, has that
   much there.
 - Until she sets off, the gauge's number is the support that she has.
@@ -84,14 +84,8 @@ anything really takes, is only tested.
 **A close fit, from 53% to 56%, gets its answer once she has lain still for 3 seconds,** and for a nap,
 she has to have had 55% for 3 seconds without a break. In any fit that looks too poor, she turns toward
 the way out before she answers, since turning can shake her further in. This is only tested, and the
-limit is that she can't see ahead. If her support crosses 55% after she has answered, the mark wins:
-she wakes and judges afresh, or doesn't set off. Nothing rules that out in any container, and a nap has
-been seen to end by itself in two kinds of drawn pot:
-
-- In tall, narrow ones she can topple over the rim too slowly to notice in time. That was about one
-  pour in 200.
-- In rounded ones that give her just 55%, the slightest creep can lift a bit of her off the wall, which
-  costs half a point. That was 2 of 300 centered pours in one count, and 2 of 2,100 in another.
+limit is that she can't see ahead. If her support rises to 55% after she has complained, the mark wins,
+and she doesn't set off.
 
 **She only calls a container too small or too roomy if she's in it.** It's proved that at least 3 of her
 64 points are inside it when she decides. She has missed if she reaches the floor with none inside, or

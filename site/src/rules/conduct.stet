@@ -22,12 +22,9 @@ pub spec fn has_true_gauge(visit: Visit) -> Bool {
   }
 }
 
-// A nap goes on, in the same vessel, for just as long as that gives enough support.
-pub spec fn naps_while_supported(before: Visit, after: Visit) -> Bool {
-  if before.activity is :napping(index) {
-    index < after.vessels.size
-      and (after.activity is :napping(same) and same == index) == (support_in(after, index) >= 55)
-  }
+// The cat never naps on too little, going by the outline that it has.
+pub spec fn naps_on_enough(visit: Visit) -> Bool {
+  if visit.activity is :napping(index) { support_in(visit, index) >= 55 }
 }
 
 // A player who has been told that the cat fits isn't then told otherwise.

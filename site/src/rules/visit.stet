@@ -186,8 +186,11 @@ pub fn Visit.step(edit self) {
   claim @cat.dinners() == old @cat.dinners()
 
   // Until the cat sets off, its support is that of the outline that it has now.
-  claim if @activity.vessel() is some(index) { @support == @support_in(index) }
-  claim conduct.naps_while_supported(old self, self)
+  claim if conduct.has_true_gauge(old self) and @activity.vessel() is some(index) {
+    @support == @support_in(index)
+  }
+
+  claim if conduct.has_true_gauge(old self) { conduct.naps_on_enough(self) }
   claim conduct.is_prompt(self, @trial.is_over(@support))
 
   @seconds += step_seconds
@@ -195,12 +198,25 @@ pub fn Visit.step(edit self) {
   match edit @activity {
     :lounging => @cat.rest(none)
     :held(hold) => @cat.dangle(edit hold, @vessels)
-    :settling(index) | :napping(index) | :doubting(index, _) | :eyeing(index, _) =>
-      @cat.rest(@vessels[index])
+    :settling(index) | :doubting(index, _) | :eyeing(index, _) => @cat.rest(@vessels[index])
+    :napping(index) => return @doze(index)
     :leaving(slide) => @cat.slide(edit slide, @vessels)
   }
 
   @reconsider()
+}
+
+// A sleeping cat goes on oozing, but holds still where that would leave it too little support.
+fn Visit.doze(edit self, index: Int) {
+  proved require @activity == :napping(index)
+
+  var oozed = @cat
+  oozed.rest(@vessels[index])
+  measured = support.measured(oozed.outline(), @vessels[index])
+  if measured >= verdict.enough {
+    @cat = oozed
+    @support = measured
+  }
 }
 
 fn Visit.start(edit self, take activity: Activity) {
@@ -226,9 +242,9 @@ fn Visit.start(edit self, take activity: Activity) {
 }
 
 fn Visit.reconsider(edit self) {
+  proved require @activity is not :napping(_)
   claim identical(@cat, old @cat)
   claim if @activity.vessel() is some(index) { @support == @support_in(index) }
-  claim conduct.naps_while_supported(old self, self)
   claim conduct.is_prompt(self, @trial.is_over(@support))
   claim conduct.is_patient(old self, self, @trial.is_over(@support))
   claim conduct.turns_down_fairly(old self, self)
@@ -249,12 +265,10 @@ fn Visit.reconsider(edit self) {
 }
 
 fn Visit.feel(edit self, index: Int) {
-  proved require @activity.vessel() == index
+  proved require @activity.vessel() == index and @activity is not :napping(_)
 
-  measured = @support_in(index)
-  if @activity is :napping(_) and measured < verdict.enough { @settle_into(index) }
-  @support = measured
-  @trial.observe(@cat, measured)
+  @support = @support_in(index)
+  @trial.observe(@cat, @support)
 }
 
 fn Visit.settle_into(edit self, index: Int) {
