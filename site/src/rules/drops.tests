@@ -4,7 +4,7 @@ import random
 import ./body { Dinners, size_after }
 import ./dishes { Dish, Place }
 import ./geometry { bounds, xy }
-import ./handling { carry, drawn, lumpy_pot, pass, pour_at, settle }
+import ./handling { carry, drawn, lumpy_pot, pass, pour_at, settle, vase }
 import ./sketch
 import ./support
 import ./vessel { Vessel }
@@ -102,6 +102,13 @@ test "a cat that's poured between two close pots gets to the place that it sets 
     arrived = next_vessel(edit visit)
     if not visit.tried.is_empty() { expect arrived == visit.last_goal }
   }
+}
+
+test "a cat makes for a jar that fits, and not for a vase whose neck it can't get through" {
+  set_time_limit(120s)
+  var visit = pour_at([box(320, 240, 110), box(600, 140, 100), vase(880, 30)], 0, 440)
+  settle(edit visit)
+  expect visit.activity == :napping(1) and visit.tried == [0]
 }
 
 // Where the cat finds itself after its first slide.

@@ -57,6 +57,11 @@ pub fn settle(edit visit: Visit) {
 
 pub fn drawn(line: [(F64, F64)]) -> Vessel { Vessel { line: line.map(((x, y)) => xy(x, y)) } }
 
+// It's roomy enough for a cat, below a neck of this width.
+pub fn vase(center: F64, neck: F64) -> Vessel {
+  Vessel.turned(center, [xy(45, 0), xy(85, 50), xy(70, 95), xy(neck / 2.0, 130), xy(50, 170)])
+}
+
 pub fn lumpy_pot(seed: Int) -> Vessel {
   var dice = random.new(seed), stroke = List<Point>()
   rise = 20.0 + dice.float() * 50.0
