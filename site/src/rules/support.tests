@@ -1,7 +1,7 @@
 import ./body { Dinners, size_after }
 import ./dishes { Dish }
 import ./geometry { xy }
-import ./handling { pass, pour }
+import ./handling { pass, pour, vase }
 
 const box = Vessel.turned(500, [xy(58, 0), xy(58, 150)])
 
@@ -43,4 +43,15 @@ test "every dish gives within 6 points of the support that it promises" {
   pass(edit visit, 4.0)
   promised = expected(F64(size_after(dinners)), dish.vessel())
   expect (visit.support - promised).abs() <= 6
+}
+
+// Whether she gets through a neck between these widths depends on how she lands.
+test "a vase promises a fit just if it gives one, whether its neck is too narrow or wide enough" {
+  set_time_limit(120s)
+  pot = vase(650, each(16.0, 28.0, 38.0, 64.0, 80.0))
+  dinners: Dinners = each(0, 4, 8)
+  var visit = pour([pot], 0, dinners)
+  while visit.activity is not :napping(_) | :eyeing(_, _) { pass(edit visit, 0.5) }
+  promised = expected(F64(size_after(dinners)), pot)
+  expect (promised >= 55) == (visit.support >= 55) and (visit.support - promised).abs() <= 10
 }
