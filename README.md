@@ -70,7 +70,8 @@ container.** Enough is 55% of its length. These are proved, most of them in the 
 
 Measuring her support, estimating what a container promises, finding a route and getting there are only
 tested. The estimate is within 6 points of a clean pour into each of the neighbors' dishes, at 0, 4 and
-8 dinners. That the page names and photographs the container that she's in is only tested.
+8 dinners. It counts nothing below a neck under 40 wide, which she can't pass. Up to about 55 wide she
+only sometimes gets through, and the estimate hopes that she will. That the page names and photographs the container that she's in is only tested.
 
 **She doesn't turn a container down while she's still sinking into it.** A plain fit is 62% or more, and
 she naps in one as soon as she has stopped sloshing, which is within 5 seconds of a clean pour. Any

@@ -10,7 +10,7 @@ pub const clearance = 8.0
 const lookahead = 7.0
 
 // The cat can't be pinched thinner than this, and a fold of it keeps this far from itself.
-const thinnest = 24.0
+pub const thinnest = 24.0
 const fold_gap = 7.0
 
 // Points that are close along the outline only have to keep this far apart for each edge between.

@@ -1,7 +1,7 @@
 // How much of the cat a vessel holds up: measured once it's inside, and sized up from across the
 // room.
 import math
-import ./contacts { clearance }
+import ./contacts { clearance, thinnest }
 import ./geometry { Point, Segment, edges, total_length }
 import ./vessel { Vessel }
 
@@ -37,7 +37,7 @@ pub fn supported_stretches(outline: [Point], vessel: Vessel) -> List<Segment> {
 // What a cat of this size can expect, from filling the vessel with it a slice at a time.
 pub fn expected(size: F64, vessel: Vessel) -> Percent {
   brim = max(vessel.mouth().from.y, vessel.mouth().to.y)
-  var level = vessel.bounds().bottom - clearance
+  var level = lowest_reach(vessel, brim)
   var left_over = size, supported = 0.0, width = 0.0
   while left_over > 0.0 and level > brim {
     next_width = max(width_at(vessel, level) - 2.0 * clearance, 0.0)
@@ -53,6 +53,19 @@ pub fn expected(size: F64, vessel: Vessel) -> Percent {
   mound_height = mound / max(mound_width, 1.0)
   total = supported + 2.0 * (mound_width + mound_height) - width
   percent(supported - 2.0 * max(shoulder - mound_height, 0.0), total - shoulder)
+}
+
+// The cat can't sink past a place that's narrower than it can be pinched, however roomy it is
+// below.
+fn lowest_reach(vessel: Vessel, brim: F64) -> F64 {
+  var level = vessel.bounds().bottom - clearance
+  var lowest = level
+  while level > brim {
+    if width_at(vessel, level) < thinnest + 2.0 * clearance { lowest = level }
+    level -= slice_height
+  }
+
+  lowest
 }
 
 fn width_at(vessel: Vessel, level: F64) -> F64 {
