@@ -1,7 +1,7 @@
 import random
 import ./dishes { Dish, Place }
 import ./geometry { area, bounds }
-import ./handling { arrive, carry, lumpy_pot, pass, pour, pour_at, settle }
+import ./handling { arrive, carry, lumpy_pot, pass, pour, pour_at, settle, vase }
 import ./narration
 import ./sketch
 
@@ -170,6 +170,13 @@ test "the largest cat calls the jam jar too small, and naps in the stockpot" {
     "Custard is oozing into the stockpot…",
     "The cat fits! Custard is asleep in the stockpot.",
   ]
+}
+
+test "a cat that's stuck above a vase's neck doesn't call the vase too roomy" {
+  var visit = pour_at([vase(650, 30)], 0, 650)
+  while visit.activity is not :eyeing(_, _) { pass(edit visit, 0.5) }
+  expect narration.describe(visit, ["vase"])
+    == "The vase is too hard to get into. Custard is off to the floor."
 }
 
 test "a cat that hangs on a rim before it slips in naps there, with no complaint" {
