@@ -5,6 +5,7 @@ import ./body { Dinners, size_after }
 import ./dishes { Dish, Place }
 import ./geometry { bounds, xy }
 import ./handling { carry, drawn, lumpy_pot, pass, pour_at, settle, vase }
+import ./narration
 import ./sketch
 import ./support
 import ./vessel { Vessel }
@@ -24,6 +25,12 @@ test "a cat that's dropped beside the rim of a drawn pot judges it fairly" {
   seed = each(0..18)
   pot = lumpy_pot(seed)
   watch(pour_at([pot], seed % 9, beside_rim(pot, seed)))
+}
+
+test "a cat that's dropped on a vase judges it fairly, whatever its neck" {
+  set_time_limit(120s)
+  neck = each(20.0, 34.0, 48.0, 62.0)
+  for dinners in [0, 3] { watch(pour_at([vase(650, neck)], dinners, 660)) }
 }
 
 // She's about 60 wide as she falls, and there's open floor to the left of each first dish.
@@ -197,6 +204,11 @@ fn watch(take visit: Visit) {
 }
 
 fn check_complaint(visit: Visit, vessel: Vessel) {
+  // A vessel is only too roomy for a cat that has got down to its bottom, and is mostly in it.
+  if narration.describe(visit, visit.vessels.map(_ => "pot")).contains("roomy") {
+    expect bounds(visit.cat.outline()).bottom > 535.0 and visit.cat.points_in(vessel) >= 32
+  }
+
   // A cat that had finished sinking would gain next to nothing by lying there longer.
   var patient = copy visit.cat
   for _ in 0..2 * 180 { patient.rest(vessel) }
