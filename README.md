@@ -91,7 +91,8 @@ and she doesn't set off.
 **She only calls a container too small or too roomy if she's in it.** It's proved that at least 3 of her
 64 points are inside it when she decides. She has missed if she reaches the floor with none inside, or
 comes to rest with fewer than 3. Then she lies where she landed, and the container doesn't count as
-tried. Noticing a miss, and the words on the page, are only tested.
+tried. If a container is large enough but she's stuck on top of it, she calls it too hard to get into.
+Noticing a miss, and the words on the page, are only tested.
 
 **The album keeps the snuggest nap in each dish.** It's proved that a new photo leaves its dish with
 the better of the two scores and the picture that came with it, that the old one wins a tie, and that

@@ -3,6 +3,9 @@ import ./body { size_after }
 import ./geometry { area }
 import ./visit { Visit }
 
+// However roomy a vessel is, it gives more than this to a cat that lies on its bottom.
+const support_of_an_underside = 30
+
 // `names` has a name for each of the visit's vessels.
 pub fn describe(visit: Visit, names: [Text]) -> Text {
   match visit.activity {
@@ -20,7 +23,8 @@ pub fn describe(visit: Visit, names: [Text]) -> Text {
 
 fn departure(visit: Visit, names: [Text], from: Int, to: Int?) -> Text {
   overflows = F64(size_after(visit.cat.dinners())) > area(visit.vessels[from].line).abs()
-  complaint = if overflows { "small" } else { "roomy" }
+  is_perched = visit.support < support_of_an_underside
+  complaint = if overflows { "small" } else if is_perched { "hard to get into" } else { "roomy" }
   goal = if to is some(next) { names[next] } else { "floor" }
   "The {names[from]} is too {complaint}. Custard is off to the {goal}."
 }
