@@ -20,6 +20,12 @@ test "a lip that curls down is trimmed off" {
   expect to_vessel([xy(470, 130)] + cup(500, 120, 90), []) == to_vessel(cup(500, 120, 90), [])
 }
 
+test "a jug isn't taken for a tangle because its spout is higher than its other side" {
+  jug = [xy(480, 300), xy(540, 315), xy(560, 340), xy(560, 500), xy(680, 500), xy(680, 380)]
+  expect to_vessel(jug, []).line
+    == [xy(540, 365), xy(560, 390), xy(560, 550), xy(680, 550), xy(680, 430)]
+}
+
 expect to_vessel([], []) fails Problem.too_shallow
 expect to_vessel(cup(500, 120, 20), []) fails Problem.too_shallow
 expect to_vessel(cup(500, 120, -90), []) fails Problem.too_shallow
