@@ -33,6 +33,25 @@ expect to_vessel(cup(500, 40, 90), []) fails Problem.no_opening
 expect to_vessel(cup(100, 800, 90), []) fails Problem.no_room
 expect to_vessel([xy(400, 0), xy(600, 200), xy(400, 200), xy(600, 0)], []) fails Problem.tangled
 
+// The sides keep apart, and each only goes one way, so this line never crosses itself.
+fn wavy_side(wiggles: [(u8, u8)], side: F64) -> List<Point> {
+  var line: List<Point> = [xy(650.0 + 60.0 * side, 500), xy(650.0 + 60.0 * side, 440)]
+  for (across, up) in wiggles[..min(wiggles.size, 4)] {
+    height = line[line.size - 1].y - 2.0 - F64(up % 40)
+    line.push(xy(650.0 + (60.0 + F64(across % 120)) * side, height))
+  }
+
+  line
+}
+
+test "any line down one side, along the bottom and up the other makes a pot" (
+  left: List<(u8, u8)>,
+  right: List<(u8, u8)>,
+) {
+  vessel = to_vessel(wavy_side(left, -1.0).reversed() + wavy_side(right, 1.0), [])
+  expect vessel.holds(xy(650, 520)) and geometry.is_untangled(vessel.line)
+}
+
 test "any scribble is refused, or stands on the free floor" (scribble: List<(u8, u8)>) {
   neighbor = to_vessel(cup(860, 120, 90), [])
   stroke = scribble.map(((x, y)) => xy(F64(x) * 3.0 - 50.0, F64(y) * 3.0 - 50.0))
