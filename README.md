@@ -19,7 +19,8 @@ been tried in Chromium.
 - **Serve dinner** to make her larger, or **walk one off**. Some dishes only suit a small cat, and
   some a large one.
 - **Draw your own** pot in one line, which takes a mouse, a pen or a finger. It drops onto the nearest
-  free floor, and is squashed if it's very tall. If it lands on her, she starts again on the rug.
+  free floor, and is squashed if it's very tall. A rim that curls down, or flares out above the other,
+  is trimmed. If it lands on her, she starts again on the rug.
   There can be four.
 - **X-ray** shows her spine, and marks in green where she's supported.
 

@@ -1,5 +1,5 @@
 // Turns a line that someone has drawn into a vessel that stands on the floor at home.
-import ./geometry { Point, average, bounds, distance, segments, total_length, xy }
+import ./geometry { Point, Segment, average, bounds, distance, segments, total_length, xy }
 import ./room
 import ./vessel { Vessel, base }
 
@@ -22,7 +22,7 @@ pub table Problem | advice: Str {
 
 // The vessel stands as near to where it was drawn as its neighbors allow.
 pub fn to_vessel(stroke: [Point], neighbors: [Vessel]) -> Vessel {
-  line = standing(without_lips(tidied(stroke)))
+  line = without_spout(standing(without_lips(tidied(stroke))))
   if line.size < 3 { fail Problem.too_shallow }
   vessel = Vessel { line: if geometry.area(line) > 0.0 { line.reversed() } else { line } }
   mouth = vessel.mouth()
@@ -31,7 +31,7 @@ pub fn to_vessel(stroke: [Point], neighbors: [Vessel]) -> Vessel {
   if mouth.to.x - mouth.from.x < narrowest_mouth { fail Problem.no_opening }
 
   shift = shift_to_fit(vessel, neighbors) else fail Problem.no_room
-  Vessel { line: vessel.line.map(point => (point + xy(shift, 0)).map(n => n.round())) }
+  Vessel { line: vessel.line.map(point => point + xy(shift, 0)) }
 }
 
 // Smooths a shaky hand, and keeps no more than about 50 points, however long the stroke is.
@@ -55,6 +55,18 @@ fn without_lips(line: [Point]) -> List<Point> {
   line[furthest(line[..=bottom], xy(0, -1))..=bottom + furthest(line[bottom..], xy(0, -1))]
 }
 
+// A rim that flares out above the other would be outside the mouth too, so it's cut back.
+fn without_spout(line: [Point]) -> List<Point> {
+  var kept: List<Point> = line
+  while kept.size > 3 {
+    mouth = Segment { from: kept[0], to: kept[kept.size - 1] }
+    if not segments(kept[1..kept.size - 1]).any(wall => wall.meets(mouth)) { break }
+    kept = without_lips(if mouth.from.y < mouth.to.y { kept[1..] } else { kept[..kept.size - 1] })
+  }
+
+  kept
+}
+
 fn furthest(line: [Point], direction: Point) -> Int {
   var best = 0
   for i, point in line {
@@ -64,11 +76,12 @@ fn furthest(line: [Point], direction: Point) -> Int {
   best
 }
 
-// Lowers the line to the floor, and squashes it if it's too tall to lift a cat into.
+// Lowers the line to the floor, and squashes it if it's too tall to lift a cat into. It's rounded
+// here, so that the line that's checked is the one that's saved.
 fn standing(line: [Point]) -> List<Point> {
   span = bounds(line)
   squash = tallest / max(span.height(), tallest)
-  line.map(point => xy(point.x, base - (span.bottom - point.y) * squash))
+  line.map(point => xy(point.x, base - (span.bottom - point.y) * squash).map(n => n.round()))
 }
 
 // The smallest sideways move that leaves the vessel clear of the rug, the wall and its neighbors.

@@ -26,6 +26,11 @@ test "a jug isn't taken for a tangle because its spout is higher than its other 
     == [xy(540, 365), xy(560, 390), xy(560, 550), xy(680, 550), xy(680, 430)]
 }
 
+test "a line that doubles back within the pen's own width has run into itself" {
+  side = [xy(710, 500), xy(710, 440), xy(724, 438), xy(710, 436), xy(710, 422)]
+  expect to_vessel([xy(590, 440), xy(590, 500)] + side, []) fails Problem.tangled
+}
+
 expect to_vessel([], []) fails Problem.too_shallow
 expect to_vessel(cup(500, 120, 20), []) fails Problem.too_shallow
 expect to_vessel(cup(500, 120, -90), []) fails Problem.too_shallow
@@ -33,11 +38,11 @@ expect to_vessel(cup(500, 40, 90), []) fails Problem.no_opening
 expect to_vessel(cup(100, 800, 90), []) fails Problem.no_room
 expect to_vessel([xy(400, 0), xy(600, 200), xy(400, 200), xy(600, 0)], []) fails Problem.tangled
 
-// The sides keep apart, and each only goes one way, so this line never crosses itself.
+// The sides keep apart, and each stretch rises by the pen's width, so the line never meets itself.
 fn wavy_side(wiggles: [(u8, u8)], side: F64) -> List<Point> {
   var line: List<Point> = [xy(650.0 + 60.0 * side, 500), xy(650.0 + 60.0 * side, 440)]
   for (across, up) in wiggles[..min(wiggles.size, 4)] {
-    height = line[line.size - 1].y - 2.0 - F64(up % 40)
+    height = line[line.size - 1].y - 12.0 - F64(up % 30)
     line.push(xy(650.0 + (60.0 + F64(across % 120)) * side, height))
   }
 
@@ -50,6 +55,12 @@ test "any line down one side, along the bottom and up the other makes a pot" (
 ) {
   vessel = to_vessel(wavy_side(left, -1.0).reversed() + wavy_side(right, 1.0), [])
   expect vessel.holds(xy(650, 520)) and geometry.is_untangled(vessel.line)
+}
+
+test "rounding doesn't bring a flat rim up against the mouth" {
+  left = [xy(480, 419), xy(590, 425), xy(590, 428), xy(590, 435), xy(590, 440), xy(590, 500)]
+  stroke = left[..] + [xy(710, 500), xy(710, 440)]
+  expect geometry.is_untangled(to_vessel(stroke, []).line)
 }
 
 test "any scribble is refused, or stands on the free floor" (scribble: List<(u8, u8)>) {
