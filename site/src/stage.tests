@@ -44,6 +44,23 @@ test "the cat naps in a drawn pot, and flops to the floor when it's put away" {
   expect is_ginger(tab, 150, 515) and not is_ginger(tab, 645, 515)
 }
 
+fn press_all(tab: BrowserTab, keys: [(Str, Int)]) {
+  for (key, times) in keys {
+    for _ in 0..times { tab.press(key) }
+  }
+}
+
+test "a pot can be drawn with the keyboard alone" {
+  set_time_limit(120s)
+  tab = test_tabs.open_tab("/")
+  tab.set_frame_rate(1)
+  go_home(tab)
+  tab.press_in(player.room(), "d")
+  press_all(tab, [("space", 1), ("down", 5), ("space", 1), ("right", 6), ("space", 1), ("up", 5)])
+  tab.press("enter")
+  expect pots(tab) == ["teal pot"]
+}
+
 test "a poor drawing gets advice, and so does one pot too many" {
   set_time_limit(120s)
   tab = open()
