@@ -18,10 +18,10 @@ been tried in Chromium.
   she slides off to try something else.
 - **Serve dinner** to make her larger, or **walk one off**. Some dishes only suit a small cat, and
   some a large one.
-- **Draw your own** pot in one line, which takes a mouse, a pen or a finger. It drops onto the nearest
-  free floor, and is squashed if it's very tall. A rim that curls down, or flares out above the other,
-  is trimmed. If it lands on her, she starts again on the rug.
-  There can be four.
+- **Draw your own** pot in one line. With a keyboard, press D in that room, move the pen with the arrow
+  keys, pin each corner with Space, and end with Enter, or give up with Escape. The pot drops onto the
+  nearest free floor, and is squashed if it's very tall. A rim that curls down, or flares out above the
+  other, is trimmed. If it lands on her, she starts again on the rug. There can be four.
 - **X-ray** shows her spine, and marks in green where she's supported.
 
 Her dinners, your pots and the album are saved in the browser.

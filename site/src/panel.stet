@@ -63,7 +63,12 @@ view Dinners() {
 view Pots() {
   <section>
     <h2>"Your pots"</h2>
-    <p class="muted">"Draw down one side, along the bottom and up the other."</p>
+    <p class="muted">
+      "Draw down one side, along the bottom and up the other. "
+      <span class="wide-only">
+        "By keys, press D in the room. The arrows move the pen, Space pins a corner, and Enter ends."
+      </span>
+    </p>
     // Each color keeps its own place, or a double click would also put away the pot that moved up.
     <div class="pots" tabindex="-1">
       for color in Color.all {

@@ -13,11 +13,15 @@ import ./settings
 // A press that's within this many screen pixels of the cat picks her up.
 const grab_pixels = 14.0
 const key_stride = 40.0
+const nib_stride = 20.0
 
 // The one pointer that's doing something. Any other finger is ignored until this one lifts.
 var active_pointer: Int? = none
 var stroke: List<Point> = []
 var is_over_cat = false
+
+// While the keys are drawing, this is where the pen is, and the stroke has the corners so far.
+var nib: Point? = none
 
 fn position(event: PointerEvent) -> Point { xy(event.x, event.y) * (room.width / event.width) }
 
@@ -27,6 +31,7 @@ fn is_on_cat(event: PointerEvent) -> Bool {
 
 fn press(event: PointerEvent) {
   if event.button != 0 or @active_pointer is not none { return }
+  if @nib is not none { end_gesture() }
   if is_on_cat(event) {
     game.pick_up(position(event))
   } else if game.place == :home {
@@ -55,6 +60,7 @@ fn release(event: PointerEvent) {
 fn end_gesture() {
   @active_pointer = none
   @stroke = []
+  @nib = none
   game.let_go()
 }
 
@@ -65,17 +71,43 @@ task end_gesture_on_leaving {
   end_gesture()
 }
 
+table arrow(key: Str) -> Point? {
+  "ArrowLeft"  => xy(-1, 0)
+  "ArrowRight" => xy(1, 0)
+  "ArrowUp"    => xy(0, -1)
+  "ArrowDown"  => xy(0, 1)
+  else         => none
+}
+
 fn press_key(event: KeyEvent) {
   if event.ctrl or event.alt or event.meta { return }
+  if @nib is some(nib) { return draw_by_key(event, nib) }
   match event.key {
-    "ArrowLeft" => nudge(xy(-1, 0))
-    "ArrowRight" => nudge(xy(1, 0))
-    "ArrowUp" => nudge(xy(0, -1))
-    "ArrowDown" => nudge(xy(0, 1))
     " " | "Enter" if event.repeat => {}
     " " | "Enter" if not game.is_holding => nudge(xy(0, -1))
     " " | "Enter" | "Escape" => end_gesture()
-    else => return
+    "d" | "D" if game.place == :home => {
+      end_gesture()
+      @nib = xy(580, 300)
+    }
+    else => nudge(arrow(event.key) else return)
+  }
+
+  event.prevent_default()
+}
+
+fn draw_by_key(event: KeyEvent, take nib: Point) {
+  match event.key {
+    " " => @stroke.push(nib)
+    "Enter" => {
+      game.add_pot(@stroke + [nib])
+      end_gesture()
+    }
+    "Escape" => end_gesture()
+    else => {
+      moved = nib + (arrow(event.key) else return) * nib_stride
+      @nib = moved.max(xy(0, 0)).min(xy(room.width, room.height))
+    }
   }
 
   event.prevent_default()
@@ -106,6 +138,7 @@ fn paint(pen: Pen) {
   if game.place == :home and game.pots.is_empty() { easel.paint_example(pen) }
   if game.place == :kitchen and not game.has_been_lifted { easel.paint_invitation(pen) }
   easel.paint_stroke(pen, @stroke)
+  if @nib is some(nib) { easel.paint_nib(pen, @stroke.last() else nib, nib) }
 }
 
 // The scenery never moves, so it's painted just once, at twice the size, on a canvas of its own.
@@ -134,7 +167,13 @@ view Room() {
     id="room"
     tabindex="0"
     role="application"
-    aria-label="The room. The arrow keys carry the cat, and Space lets go."
+    aria-label={
+      if @nib is none {
+        "The room. The arrow keys carry the cat, and Space lets go."
+      } else {
+        "Drawing a pot. The arrow keys move the pen, Space pins a corner, and Enter finishes."
+      }
+    }
     class.can-draw={game.place == :home}
     class.can-grab={@is_over_cat}
     class.is-holding={game.is_holding}
@@ -143,7 +182,7 @@ view Room() {
     on.pointerup={release(event)}
     on.pointercancel={if @active_pointer == event.id { end_gesture() }}
     on.keydown={press_key(event)}
-    on.blur={end_gesture()}
+    on.blur={if @nib is none { end_gesture() }}
     on.mount={await animate(element)}
   ></canvas>
 }

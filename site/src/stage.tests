@@ -61,6 +61,24 @@ test "a pot can be drawn with the keyboard alone" {
   expect pots(tab) == ["teal pot"]
 }
 
+test "a drawing by keys shows its pen, outlasts a loss of focus, and is dropped by Escape" {
+  set_time_limit(120s)
+  tab = open()
+  tab.press_in(player.room(), "d")
+  wait(200ms)
+  expect not is_ginger(tab, 580, 300)
+  go_home(tab)
+  wait(3s)
+  tab.press_in(player.room(), "d")
+  press_all(tab, [("space", 1), ("down", 5)])
+  tab.focus("Serve dinner")
+  wait(200ms)
+  expect is_ginger(tab, 580, 400) and not is_ginger(tab, 580, 300)
+  tab.press_in(player.room(), "escape")
+  wait(200ms)
+  expect not is_ginger(tab, 580, 400) and pots(tab) == [] and tab.count(css(".toast")) == 0
+}
+
 // The pen starts at (580, 300), and each press of an arrow moves it by 20.
 test "the keys draw the same pot, or get the same advice, as a pointer that visits those corners" {
   set_time_limit(120s)

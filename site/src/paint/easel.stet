@@ -2,13 +2,20 @@
 import browser
 import ../rules/geometry { Point, xy }
 import ../rules/vessel { Vessel }
-import ./shapes { Pen, ink, isolated, line, stroke, trace_curve }
+import ./shapes { Pen, disc, ink, isolated, line, stroke, trace_curve }
 
 const example = Vessel.turned(650, [xy(36, 0), xy(76, 46), xy(42, 102), xy(56, 130)]).rounded()
 
 pub fn paint_stroke(pen: Pen, points: [Point]) {
   line(pen, points, ink, 12)
   line(pen, points, "#fffaf0", 7)
+}
+
+// The pen that the keys move, and the stretch that leads to it from the last corner.
+pub fn paint_nib(pen: Pen, corner: Point, nib: Point) {
+  paint_stroke(pen, [corner, nib])
+  disc(pen, nib.x, nib.y, 11, ink)
+  disc(pen, nib.x, nib.y, 6, "#f4a24c")
 }
 
 pub fn paint_example(pen: Pen) {
