@@ -61,7 +61,8 @@ container.** Enough is 55% of its length. These are proved, most of them in the 
   To keep both, she holds still in her sleep where oozing on would take her under the mark.
 - She neither turns a container down nor sets off from it while her outline, as it is then, has that
   much there.
-- Until she sets off, the gauge's number is the support that she has.
+- Left alone, she notices a container as soon as 3 of her 64 points are in it. From then until she sets
+  off, the gauge's number is the support that this container gives her. While she's held, it's 0.
 - As she turns one down, she chooses the untried container that promises the most support, if that's
   more than she has then, and the floor only if there's none.
 - She sets off for the place that she chose, by the route that's found to it, if one is.

@@ -117,14 +117,17 @@ spec fn is_routed(visit: Visit, slide: Slide) -> Bool {
   }
 }
 
-// A cat that never made up its mind would keep all of the rules above, so it mustn't linger. One
-// that has just turned round gets a step's grace.
+// A cat that never made up its mind would keep all of the rules above, so it mustn't linger, or
+// lie in a vessel without noticing. One that has just turned round gets a step's grace.
 pub spec fn is_prompt(visit: Visit, is_trial_over: Bool) -> Bool {
   match visit.activity {
     :settling(_) | :doubting(_, _) => not is_trial_over or visit.seconds == 0.0
     :eyeing(_, _) => not (visit.seconds > 1.5) or (visit.support >= 55 and not is_trial_over)
     :leaving(_) => not (visit.seconds > 14.0)
-    :lounging | :held(_) | :napping(_) => true
+    :lounging => every vessel in visit.vessels {
+      visit.cat.flesh.body.outline.count(point => vessel.holds(point)) < 3
+    }
+    :held(_) | :napping(_) => true
   }
 }
 
