@@ -100,6 +100,12 @@ test "a cat whose head is already in the snugger pot goes on into it" {
   expect next_vessel(edit visit) == 0
 }
 
+test "a cat that's split evenly between two pots as its path ends goes on" {
+  set_time_limit(120s)
+  var visit = pour_at([box(552, 95, 119), box(679, 114, 110)], 4, 643)
+  expect next_vessel(edit visit) == 1
+}
+
 test "a cat that's poured between two close pots gets to the place that it sets off for" {
   set_time_limit(120s)
   (width, height) = each((70.0, 110.0), (78.0, 110.0), (78.0, 150.0))
