@@ -184,7 +184,7 @@ pub fn Cat.slide(edit self, edit slide: Slide, vessels: [Vessel]) {
 
   // A short path can end before it has drawn the cat out, and then the cat takes it again.
   gained = if slide.to is some(to) { @points_in(vessels[to]) } else { 0 }
-  if slide.is_over() and @points_in(left) > gained {
+  if slide.is_over() and @points_in(left) >= max(gained, 1) {
     slide.rejoin_beyond(left)
     slide.snag = Snag.caught()
   }
