@@ -60,7 +60,7 @@ container.** Enough is 55% of its length. These are proved, most of them in the 
 - She never naps on less, and a nap only ends when she's picked up, her size changes or the room does.
   To keep both, she holds still in her sleep where oozing on would take her under the mark.
 - She neither turns a container down nor sets off from it while her outline, as it is then, has that
-  much there.
+  much there. Lying across two, she judges just the one that she noticed.
 - Left alone, she notices a container as soon as 3 of her 64 points are in it. From then until she sets
   off, the gauge's number is the support that this container gives her. While she's held, it's 0.
 - As she turns one down, she chooses the untried container that promises the most support, if that's
@@ -72,8 +72,10 @@ container.** Enough is 55% of its length. These are proved, most of them in the 
 
 Measuring her support, estimating what a container promises, finding a route and getting there are only
 tested. The estimate is within 6 points of a clean pour into each of the neighbors' dishes, at 0, 4 and
-8 dinners. It counts nothing below a neck under 40 wide, which she can't pass. Up to about 55 wide she
-only sometimes gets through, and the estimate hopes that she will. That the page names and photographs the container that she's in is only tested.
+8 dinners. It counts nothing below a neck under 40 wide, which is thinner than she can be pinched. Up to
+about 55 wide she only sometimes gets through, and the estimate hopes that she will. That she can get
+out of a pot with a lip or a neck, and that the page names and photographs the container that she's in,
+are only tested.
 
 **She doesn't turn a container down while she's still sinking into it.** A plain fit is 62% or more, and
 she naps in one as soon as she has stopped sloshing, which is within 5 seconds of a clean pour. Any
@@ -101,8 +103,9 @@ the better of the two scores and the picture that came with it, that the old one
 no other dish's photo changes. That the picture is of the nap that earned the score, and saving and
 showing it, are only tested.
 
-Page tests carry her by mouse, finger and keys, interrupt those gestures, draw good and bad pots, and
-read back the words, the figures and some of the canvas's pixels. Nothing tests how the purr sounds.
+Page tests carry her by mouse, finger and keys, interrupt those gestures, draw good and bad pots by
+mouse and keys, and read back the words, the figures and some of the canvas's pixels. Nothing tests how
+the purr sounds.
 
 ## Where the brief was silent
 
@@ -112,6 +115,7 @@ read back the words, the figures and some of the canvas's pixels. Nothing tests 
   she has tried until she's picked up, her size changes or the room does.
 - A slide lasts 14 seconds at most. If she's then back in a container that she has left, the one that
   she was making for counts as tried, even if it would have fitted.
+- On her way to the rug she can drop into another drawn pot, and then she judges that one.
 - Drawn pots have a fifth room to themselves, since the neighbors' floors are full.
 - If a lip or a neck holds her back as she slides out, or as she's lifted by a hand that's higher than
   the rim, she goes limp and wells up out of the mouth.
