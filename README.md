@@ -22,9 +22,11 @@ been tried in Chromium.
   keys, pin each corner with Space, and end with Enter, or give up with Escape. The pot drops onto the
   nearest free floor, and is squashed if it's very tall. A rim that curls down, or flares out above the
   other, is trimmed. If it lands on her, she starts again on the rug. There can be four.
+- **Take an order** from the frames beside the album. Draw a pot that meets its conditions, and have her
+  nap in it. The neighbor keeps a small copy on a shelf, and you can bring the pot home again.
 - **X-ray** shows her spine, and marks in green where she's supported.
 
-Her dinners, your pots and the album are saved in the browser.
+Her dinners, your pots, the album and the orders are saved in the browser.
 
 ## The rules
 
@@ -98,7 +100,8 @@ comes to rest with fewer than 3. Then she lies where she landed, and the contain
 tried. If a container is large enough but she's stuck on top of it, she calls it too hard to get into.
 Noticing a miss, and the words on the page, are only tested.
 
-**The album keeps the snuggest nap in each dish.** It's proved that a new photo leaves its dish with
+**The album keeps the snuggest nap in each dish.** A nap scores the highest that the gauge shows during
+it, however short it is, with a picture of that moment. It's proved that a new photo leaves its dish with
 the better of the two scores and the picture that came with it, that the old one wins a tie, and that
 no other dish's photo changes. That the picture is of the nap that earned the score, and saving and
 showing it, are only tested.
@@ -106,6 +109,50 @@ showing it, are only tested.
 Page tests carry her by mouse, finger and keys, interrupt those gestures, draw good and bad pots by
 mouse and keys, and read back the words, the figures and some of the canvas's pixels. Nothing tests how
 the purr sounds.
+
+## The orders
+
+| Neighbor | Order | Conditions | Snugness, at least |
+|-|-|-|-|
+| Nana Bea | pie dish | At most 18 cm high | 60% |
+| Nana Bea | bread crock | 8 dinners | 80% |
+| The Okafors | umbrella stand | At least 40 cm high, at most 22 wide | 80% |
+| The Okafors | box to grow into | 8 dinners, after a nap of 70% or more in that pot with none | 70% |
+| Mr. Sato | planter | A mouth of at least 38 cm | 70% |
+| Mr. Sato | spare bed | She slid there from another pot, and hasn't been picked up since | 65% |
+| Dr. Quill | petri dish | At most 18 cm high, 8 dinners | 55% |
+| Dr. Quill | retort | At least twice as wide as its mouth | 85% |
+
+Five of the room's units make a centimeter, and a pot is judged by the rounded figures that it shows.
+Its mouth is the sideways distance between its rims. Dinners are those that have gone down. The gauge
+is dimmed while she slides, since its number is then the old container's.
+
+**An order is filled only by a real nap that meets all of its conditions, in the pot that its photo
+shows.** Only the chosen order is judged, at every moment of a nap in a drawn pot. The box's first nap
+counts only while the box is chosen, and is remembered until that pot is put away.
+
+**A filled order stays filled, and its score never falls.** A snugger nap that meets it replaces its
+photo, score and pot, and a tie doesn't.
+
+**No two orders hold the same pot.** Pots of exactly the same shape and size are the same pot, wherever
+they stand. One that has been replaced is free again.
+
+**A pot comes home as it was.** It lands, or is refused, as a newly drawn pot would, unless it's there
+already. Neither that nor putting it away changes the order.
+
+Where the ticket was silent:
+
+- An order stays chosen once it's filled, so its score can rise as she sleeps. The neighbor only says
+  thanks the first time.
+- While an order is chosen, the page opens in the drawing room.
+- The conditions are shown for the pot that she's in, or else for the newest.
+- Color doesn't make a pot different, and nor does a corner that's pinned along a straight side. A
+  lopsided pot's mirror image is a different pot.
+- The box's first nap belongs to the very pot that she had it in. A twin beside it doesn't share it,
+  and a pot that's brought home needs a new one.
+- For the spare bed, a dinner or a change to the other pots doesn't undo her slide. Dropping in on her
+  way to the rug counts, and falling back into the only pot that she has left doesn't.
+- A pot that's brought home takes another color if its own is in use.
 
 ## Where the brief was silent
 
