@@ -56,6 +56,7 @@ main {
 .gauge .level { height: 100%; border-radius: inherit; background: #f4a24c; transition: width 0.15s }
 .gauge.is-enough .level { background: var(--snug) }
 .gauge .mark { position: absolute; inset-block: -0.2rem; width: 2px; background: var(--foreground) }
+.is-dimmed :is(.gauge, .figure) { opacity: 0.35 }
 
 .dinners { display: flex; justify-content: space-between; color: light-dark(#d9c8ad, #5c4a3e) }
 .dinners svg { width: 1.6rem; height: 1.6rem }

@@ -36,6 +36,29 @@ test "the cat leaves a pot that's too roomy, and says where she's going" {
   expect is_ginger(tab, 600, 500)
 }
 
+test "the gauge is dimmed while she slides, and at no other time" {
+  set_time_limit(120s)
+  tab = open()
+  pour_at(tab, 845)
+  var seen = List<(Text, Bool)>()
+  for _ in 0..100 {
+    now = (story(tab), tab.count(css(".is-dimmed .gauge")) == 1)
+    if seen.last() != now { seen.push(now) }
+    wait(200ms)
+  }
+
+  // She announces it before she sets off.
+  complaint = "The stockpot is too roomy. Custard is off to the jam jar."
+  expect seen == [
+    (lounging, false),
+    ("Custard is oozing into the stockpot…", false),
+    (complaint, false),
+    (complaint, true),
+    ("Custard is oozing into the jam jar…", false),
+    ("The cat fits! Custard is asleep in the jam jar.", false),
+  ]
+}
+
 test "a cat that slips in off the poster tube's rim stays, and the gauge shows how snug it is" {
   set_time_limit(120s)
   tab = open()

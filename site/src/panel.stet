@@ -27,7 +27,8 @@ pub view Panel() {
 view Snugness() {
   live support = game.visit.support
 
-  <section>
+  // While she slides, the number is still that of the container that she left.
+  <section class.is-dimmed={game.visit.activity is :leaving(_)}>
     <h2>"Snugness" <span id="snugness" class="figure">"{@support}%"</span></h2>
     <div class="gauge" class.is-enough={@support >= enough} aria-hidden="true">
       <div class="level" style.width="{@support}%"></div>
