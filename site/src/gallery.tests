@@ -1,6 +1,6 @@
 import json
 import test_tabs { BrowserTab, css, role, wait }
-import ./player { comes_to_say, dangle_over, open, pour_at, room, story }
+import ./player { comes_to_say, dangle_over, gauge, gauge_in_nap, open, pour_at, room, story }
 import ./rules/album { Album, Photo }
 import ./rules/geometry { area }
 import ./rules/support
@@ -20,9 +20,8 @@ test "a nap earns a lasting photo, but a dish that she walks out of doesn't" {
   tab = open()
   expect tab.texts(css("#tally"))[0].starts_with("0 of 12") and not has_cat_in_jar_photo(tab)
   pour_at(tab, 845)
-  expect comes_to_say(tab, "The cat fits! Custard is asleep in the jam jar.")
-  wait(700ms)
-  snugness = tab.texts(css("#snugness")).join("")
+  snugness = "{gauge_in_nap(tab).max() else 0}%"
+  expect story(tab) == "The cat fits! Custard is asleep in the jam jar."
   expect tab.is_visible("A photo for the album! That's 1 of 12.") and has_cat_in_jar_photo(tab)
   tab.reload()
   expect tab.texts(css(".is-filled strong")) == ["jam jar"] and has_cat_in_jar_photo(tab)
@@ -74,7 +73,7 @@ test "a photo shows the nap that earned its score, and only a snugger nap replac
   expect tab.texts(css(".is-filled small")) == ["{slim.support}% snug"]
 }
 
-test "a nap that's broken off before the shutter clicks earns no photo" {
+test "a nap that's broken off at once still scores what the gauge showed" {
   set_time_limit(120s)
   tab = open()
   pour_at(tab, 610)
@@ -83,9 +82,26 @@ test "a nap that's broken off before the shutter clicks earns no photo" {
   }
 
   expect story(tab) == "The cat fits! Custard is asleep in the jam jar."
+  shown = gauge(tab)
   tab.press_in(room(), "up")
   wait(2s)
-  expect tab.stored(:local, "album") is none
+  expect saved_photo(tab, :jam_jar).support == shown
+}
+
+test "a nap that grows snugger scores its highest, with a picture of that moment" {
+  set_time_limit(120s)
+  tab = open()
+  for _ in 0..8 { tab.click("Serve dinner") }
+  wait(1s)
+  tab.click(role(:tab, "Dr. Quill"))
+  wait(3s)
+  pour_at(tab, 865)
+  shown = gauge_in_nap(tab)
+  photo = saved_photo(tab, :flask)
+  expect 63 <= shown[0] <= 67 and 68 <= photo.support <= 71 and photo.support == shown.max()
+  expect support.measured(photo.figure.outline, Dish.flask.vessel()) == photo.support
+  expect tab.texts(css(".is-filled small")) == ["{photo.support}% snug"]
+  expect tab.count(css(".toast")) == 1
 }
 
 test "two tabs that nap at the same time both get their photos" {

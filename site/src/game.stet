@@ -65,11 +65,9 @@ task refurnish {
   @visit = @visit.refurnished(vessels()) else arrival(@visit.cat.dinners())
 }
 
-task photograph {
-  restart on @bed
-
-  some(:dish(dish)) = @bed else return
-  await sleep(600ms)
+fn photograph(dish: Dish) {
+  // This is called for every frame of a nap, so it only saves one that's an improvement.
+  if @album.record(dish) is some(best) and best >= @visit.support { return }
   photo = Photo { support: @visit.support, figure: @figure }
   is_first = @album.record(dish) is none
   @saved_album.change(it => it.offer(dish, photo))
@@ -100,6 +98,7 @@ pub fn advance(seconds: F64) {
   @clock += seconds
   @seconds_since_dinner += seconds
   @figure = Figure.of(@visit.cat, @figure.tail, seconds, @clock)
+  if @bed is some(:dish(dish)) { photograph(dish) }
 }
 
 pub fn serve_dinner() {

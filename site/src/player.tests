@@ -43,6 +43,24 @@ pub fn comes_to_say(tab: BrowserTab, words: Str) -> Bool {
   false
 }
 
+pub fn gauge(tab: BrowserTab) -> Int {
+  tab.texts(css("#snugness"))[0].strip_suffix("%")?.to_int() else panic("the gauge has no number")
+}
+
+pub fn is_napping(tab: BrowserTab) -> Bool { story(tab).starts_with("The cat fits!") }
+
+// What the gauge shows in each frame of the first three seconds of her next nap.
+pub fn gauge_in_nap(tab: BrowserTab) -> List<Int> {
+  var shown = List<Int>()
+  for _ in 0..300 {
+    if is_napping(tab) { shown.push(gauge(tab)) }
+    if shown.size == 30 { return shown }
+    wait(100ms)
+  }
+
+  panic("she didn't nap")
+}
+
 // Each thing that the page says in the time to come, in order.
 pub fn told_over(tab: BrowserTab, seconds: Int) -> List<Text> {
   var told: List<Text> = [story(tab)]
