@@ -2,6 +2,7 @@
 import icons { Icon }
 import ./game
 import ./rules/body { most_dinners, size_after }
+import ./rules/measures { Measures }
 import ./rules/pieces { Color }
 import ./rules/verdict { enough }
 import ./settings { Settings }
@@ -74,13 +75,17 @@ view Pots() {
     <div class="pots" tabindex="-1">
       for color in Color.all {
         if game.pots.first_where(drawn => drawn.color == color) is some(pot) {
-          <button
-            class="small"
-            aria-label="Put away the {color.name} pot"
-            on.click={game.put_away(pot)}
-          >
-            "{color.name} pot" <Icon name={icons.x}/>
-          </button>
+          size = Measures.of(pot.vessel())
+          <div>
+            <button
+              class="small"
+              aria-label="Put away the {color.name} pot"
+              on.click={game.put_away(pot)}
+            >
+              "{color.name} pot" <Icon name={icons.x}/>
+            </button>
+            <small>"{size.width} cm wide, {size.height} high, mouth {size.mouth}"</small>
+          </div>
         } else {
           <span></span>
         }

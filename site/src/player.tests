@@ -1,5 +1,6 @@
 // What a person does to the page and reads from it, in the room's own coordinates.
 import test_tabs { BrowserTab, css, wait }
+import ./rules/samples { Sample }
 
 pub fn room() -> Text { css("#room") }
 
@@ -30,6 +31,23 @@ pub fn dangle_over(tab: BrowserTab, x: F64) {
 pub fn pour_at(tab: BrowserTab, x: F64) {
   dangle_over(tab, x)
   tab.pointer_up()
+}
+
+// The pen starts at (580, 300), and each press of an arrow moves it by 20.
+pub fn draw(tab: BrowserTab, sample: Sample, shift: Int = 0) {
+  tab.press_in(room(), "d")
+  var pen = (580 - shift, 300)
+  for (x, y) in samples.corners(sample) {
+    (across, down) = ((x - pen.0) / 20, (y - pen.1) / 20)
+    for (key, times) in [("right", across), ("left", -across), ("down", down), ("up", -down)] {
+      for _ in 0..times { tab.press(key) }
+    }
+
+    tab.press("space")
+    pen = (x, y)
+  }
+
+  tab.press("enter")
 }
 
 pub fn story(tab: BrowserTab) -> Text { tab.texts(css(".story")).join("") }

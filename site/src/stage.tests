@@ -61,6 +61,17 @@ test "a pot can be drawn with the keyboard alone" {
   expect pots(tab) == ["teal pot"]
 }
 
+test "each pot shows its width, its height and its mouth" {
+  set_time_limit(120s)
+  tab = test_tabs.open_tab("/")
+  tab.set_frame_rate(1)
+  go_home(tab)
+  player.draw(tab, :tub)
+  player.draw(tab, :jar, shift: 220)
+  expect tab.texts(css(".pots small"))
+    == ["40 cm wide, 16 high, mouth 24", "24 cm wide, 44 high, mouth 24"]
+}
+
 test "a drawing by keys shows its pen, outlasts a loss of focus, and is dropped by Escape" {
   set_time_limit(120s)
   tab = open()

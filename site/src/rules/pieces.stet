@@ -17,6 +17,8 @@ fn is_on_free_floor(point: Point) -> Bool {
   leftmost <= point.x <= rightmost and base - tallest <= point.y <= base
 }
 
+pub fn Pot.vessel(self) -> Vessel { Vessel { line: @line } }
+
 pub type Piece = dish(Dish) | pot(Pot)
 
 pub fn Piece.label(self) -> Text {
@@ -29,7 +31,7 @@ pub fn Piece.label(self) -> Text {
 pub fn Piece.vessel(self) -> Vessel {
   match self {
     :dish(dish) => dish.vessel()
-    :pot(pot) => Vessel { line: pot.line }
+    :pot(pot) => pot.vessel()
   }
 }
 
@@ -45,5 +47,5 @@ pub fn at(place: Place, pots: [Pot]) -> List<Piece> {
 pub fn Pot.drawn(stroke: [Point], others: [Pot]) -> Pot {
   color = Color.all.first_where(free => not others.any(pot => pot.color == free))
     else fail Problem.too_many
-  Pot { color, line: sketch.to_vessel(stroke, others.map(pot => Vessel { line: pot.line })).line }
+  Pot { color, line: sketch.to_vessel(stroke, others.map(pot => pot.vessel())).line }
 }
