@@ -104,6 +104,15 @@ pub spec fn remembers(before: Visit, after: Visit) -> Bool {
         and after.tried == before.tried + [goal]))
 }
 
+// A vessel is noted as the cat sets off from it, and at no other time.
+pub spec fn notes_slides(before: Visit, after: Visit) -> Bool {
+  if before.activity is :eyeing(from, _) and after.activity is :leaving(_) {
+    identical(after.slid_from, before.slid_from + [before.vessels[from]])
+  } else {
+    identical(after.slid_from, before.slid_from)
+  }
+}
+
 // The slide takes the route to its vessel's mouth, or to the rug, if there is one.
 spec fn is_routed(visit: Visit, slide: Slide) -> Bool {
   goal = if slide.to is some(to) and visit.vessels.get(to) is some(vessel) {

@@ -48,6 +48,9 @@ pub type Visit {
   pub readonly tried: List<Int> = [],
   // Where the cat made for when it last set off.
   pub readonly last_goal: Int? = none,
+  // The vessels that the cat has set off from since it was last picked up. Unlike `tried`, this
+  // outlasts a dinner or a change of vessels, and has no say in where the cat goes.
+  pub readonly slid_from: List<Vessel> = [],
   trial: Trial = Trial(),
 }
   claim is_justified(@activity, @support)
@@ -73,6 +76,7 @@ pub type Visit {
   claim every pub method { conduct.sets_off_as_chosen(old self, self) }
   claim every pub method except [pick_up, digest] { conduct.remembers(old self, self) }
   claim every pub method except [pick_up, digest] { conduct.sleeps_on(old self, self) }
+  claim every pub method except [pick_up] { conduct.notes_slides(old self, self) }
 
 // The cat never naps without enough support, and never walks out on a vessel that gave it enough.
 fn is_justified(activity: Activity, support: Percent) -> Bool {
@@ -113,7 +117,10 @@ pub proof fn keeps_off_every_wall(visit: Visit) {
 
 // The cat drops in from above. Returns none if a vessel is in the way.
 pub fn Visit.begin(take vessels: List<Vessel>, dinners: Dinners) -> Visit? {
-  claim if result is some(visit) { visit.cat.dinners() == dinners }
+  claim if result is some(visit) {
+    visit.cat.dinners() == dinners and visit.slid_from.is_empty()
+  }
+
   claim if result is some(visit) {
     identical(visit.vessels, vessels) and conduct.has_true_gauge(visit)
   }
@@ -126,12 +133,13 @@ pub fn Visit.begin(take vessels: List<Vessel>, dinners: Dinners) -> Visit? {
 pub fn Visit.refurnished(self, take vessels: List<Vessel>) -> Visit? {
   claim if result is some(visit) { visit.cat.dinners() == @cat.dinners() }
   claim if result is some(visit) { identical(visit.cat.outline(), @cat.outline()) }
+  claim if result is some(visit) { identical(visit.slid_from, @slid_from) }
   claim if result is some(visit) {
     identical(visit.vessels, vessels) and conduct.has_true_gauge(visit)
   }
 
   cat = try @cat.among(room.walls(vessels))
-  Visit { vessels, cat }
+  Visit { vessels, cat, slid_from: @slid_from }
 }
 
 pub fn Visit.is_on_cat(self, point: Point, reach: F64) -> Bool {
@@ -140,10 +148,16 @@ pub fn Visit.is_on_cat(self, point: Point, reach: F64) -> Bool {
 
 pub fn Visit.chose_the_floor(self) -> Bool { not @tried.is_empty() and @last_goal is none }
 
+// Whether the cat is in a vessel that it slid to from another, and hasn't been picked up since.
+pub fn Visit.has_slid_in(self) -> Bool {
+  @activity.vessel() is some(index) and @slid_from.any(left => left != @vessels[index])
+}
+
 pub fn Visit.pick_up(edit self, hand: Point) {
-  claim @activity is :held(_) and @tried.is_empty()
+  claim @activity is :held(_) and @tried.is_empty() and @slid_from.is_empty()
 
   @tried.clear()
+  @slid_from.clear()
   @start(:held(@cat.hold_at(hand)))
   @support = 0
 }
@@ -250,6 +264,7 @@ fn Visit.reconsider(edit self) {
   claim conduct.turns_down_fairly(old self, self)
   claim conduct.sets_off_as_chosen(old self, self)
   claim conduct.remembers(old self, self)
+  claim conduct.notes_slides(old self, self)
   claim if old @activity.vessel() is not none or conduct.has_true_gauge(old self) {
     conduct.has_true_gauge(self)
   }
@@ -360,5 +375,6 @@ fn Visit.leave_or_stay(edit self, index: Int, next: Int?) {
   path = route.find(head, goal, @cat.flesh.body.walls) else route.overhead(head, goal)
   @start(:leaving(Slide { from: index, to: next, path }))
   @tried.push(index)
+  @slid_from.push(@vessels[index])
   @last_goal = next
 }

@@ -261,3 +261,36 @@ test "a cat that sinks further in as it turns round doesn't complain and then na
     "The cat fits! Custard is asleep in the {dish.label}.",
   ]
 }
+
+test "a slide from another vessel is remembered through a dinner or a change of vessels" {
+  set_time_limit(120s)
+  var visit = pour(Place.kitchen.vessels(), 2, 0)
+  pass(edit visit, 2.0)
+  expect visit.activity.vessel() == 2 and not visit.has_slid_in()
+  settle(edit visit)
+  expect visit.activity == :napping(1) and visit.has_slid_in()
+  visit.digest(1)
+  settle(edit visit)
+  expect visit.activity == :napping(1) and visit.tried == [] and visit.has_slid_in()
+  visit = visit.refurnished([Dish.jam_jar.vessel()]) else panic("nothing new is in the way")
+  settle(edit visit)
+  expect visit.activity == :napping(0) and visit.has_slid_in()
+
+  // Even a touch that doesn't lift the cat out ends it.
+  visit.pick_up(visit.cat.scruff())
+  visit.let_go()
+  settle(edit visit)
+  expect visit.activity == :napping(0) and not visit.has_slid_in()
+}
+
+test "a cat that falls back into the vessel that it left hasn't slid there from another" {
+  set_time_limit(120s)
+  stockpot = Dish.stockpot.vessel()
+  var visit = pour([stockpot], 0, 0)
+  while visit.activity is not :leaving(_) { visit.step() }
+
+  // A change of vessels cuts the slide short.
+  visit = visit.refurnished([Dish.mixing_bowl.vessel(), stockpot]) else panic("it's far off")
+  pass(edit visit, 1.0)
+  expect visit.activity.vessel() == 1 and visit.slid_from == [stockpot] and not visit.has_slid_in()
+}
