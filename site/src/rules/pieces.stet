@@ -10,7 +10,12 @@ pub type Color = teal | plum | gold | rose
 Color is Json
 
 // The `where` keeps a saved pot that has been tampered with out of the cat's way in.
-pub data Pot { color: Color, line: List<Point> } where line.size >= 3 and line.all(is_on_free_floor)
+pub data Pot {
+  color: Color,
+  line: List<Point>,
+  // The box to grow into needs this. It's kept here, so that it goes when the pot is put away.
+  has_had_first_nap: Bool = false,
+} where line.size >= 3 and line.all(is_on_free_floor)
 pub Pot is Json
 
 fn is_on_free_floor(point: Point) -> Bool {
