@@ -13,10 +13,12 @@ html, body { background: light-dark(#faf1e1, #1f1814) }
 
 /* The room is as large as it can be while all of it shows. */
 main {
-  max-width: clamp(58rem, (100dvh - 8.5rem) * 1000 / 620 + 21rem, 100rem);
+  --spare-height: 8.5rem;
+  max-width: clamp(58rem, (100dvh - var(--spare-height)) * 1000 / 620 + 21rem, 100rem);
   margin: 0 auto;
   padding: 1rem 1rem 3rem;
 }
+main:has(.docket) { --spare-height: 16rem }
 
 .masthead { display: flex; flex-wrap: wrap; align-items: baseline; gap: 0 1.25rem; margin-bottom: 0.5rem }
 .masthead h1 { font-size: 2.1rem }
@@ -35,6 +37,18 @@ main {
 #room.can-draw { cursor: crosshair }
 #room.can-grab { cursor: grab }
 #room.is-holding { cursor: grabbing }
+
+#bench { display: grid; gap: 0.5rem }
+.docket { display: grid; gap: 0.35rem; padding: 0.6rem 1rem; border-radius: 16px; background: var(--paper); font-size: 0.9rem }
+.docket header { display: flex; align-items: center; justify-content: space-between; gap: 0.5rem }
+.docket h2 { font-size: 1rem }
+.docket button { flex: none }
+.docket ul { display: flex; flex-wrap: wrap; gap: 0.25rem 1.5rem; margin: 0; padding: 0; list-style: none }
+.docket li { display: flex; align-items: center; gap: 0.4rem; line-height: 1.25 }
+.docket [role="img"] { display: flex; flex: none }
+.docket .figure { flex: none; padding: 0.1rem 0.5rem; border-radius: 1rem; background: light-dark(#f7eddb, #4a3a30) }
+.docket .is-met { color: var(--snug) }
+.docket p { color: var(--muted-foreground); line-height: 1.25 }
 
 .panel {
   display: flex;
@@ -71,17 +85,27 @@ main {
 .settings { display: flex; gap: 1.5rem; margin-top: auto }
 .problem { color: var(--primary-text); font-weight: 600 }
 
-.gallery { margin-top: 1.25rem }
+.frames { display: grid; gap: 1.25rem 2.5rem; margin-top: 1.25rem }
 .gallery header { display: flex; flex-wrap: wrap; align-items: baseline; gap: 0 1rem }
 .gallery h2 { font-size: 1.4rem }
 .gallery header p, .gallery small { color: var(--muted-foreground) }
-.gallery ul { display: grid; grid-template-columns: repeat(6, minmax(0, 1fr)); gap: 1rem; margin: 0.75rem 0 0; padding: 0; list-style: none }
+.gallery ul { display: grid; grid-template-columns: repeat(3, minmax(0, 1fr)); gap: 1rem; margin: 0.75rem 0 0; padding: 0; list-style: none }
 .gallery li { border: 2px dashed light-dark(#e4d3b8, #4a3a30); border-radius: 6px }
 .gallery button { display: grid; width: 100%; padding: 0.5rem; text-align: center }
 .gallery canvas { width: 100%; height: auto; margin-bottom: 0.4rem; opacity: 0.45 }
 .gallery .is-filled { border-color: transparent; background: var(--paper); box-shadow: 0 2px 8px #3b1e0a30; rotate: -1.2deg }
 .gallery .is-filled:nth-child(even) { rotate: 1deg }
 .gallery .is-filled canvas { background: linear-gradient(#e3eee4 84%, #e3cfb0 0); opacity: 1 }
+.orders .is-chosen { outline: 3px solid var(--primary-text); outline-offset: -2px }
+
+/* Side by side, each household has a row, with its three dishes and then its two orders. */
+@media (width > 50rem) {
+  .frames { grid-template-columns: 3fr 2fr; grid-template-rows: auto 1fr; row-gap: 0 }
+  .gallery { display: grid; grid-row: span 2; grid-template-rows: subgrid }
+  .gallery header { align-content: start }
+  .gallery ul { grid-auto-rows: 1fr }
+  .orders ul { grid-template-columns: repeat(2, minmax(0, 1fr)) }
+}
 
 @media (max-width: 50rem) {
   main { padding-inline: 0.5rem }
@@ -91,7 +115,10 @@ main {
   .masthead h1 { font-size: 1.6rem }
   .panel { gap: 0.9rem; padding: 1rem }
   .story { min-height: 2lh; font-size: 1.1rem }
-  .gallery ul { grid-template-columns: repeat(3, minmax(0, 1fr)); gap: 0.5rem }
+  .docket li { width: 100% }
+  .docket .figure { min-width: 4.6em; margin-left: auto; text-align: center }
+  .docket p { min-height: 2lh }
+  .gallery ul { gap: 0.5rem }
 }
 
 /* A phone on its side only has the height for the room. */
@@ -99,4 +126,8 @@ main {
   main { padding-top: 0.25rem }
   .masthead { position: absolute; width: 1px; height: 1px; overflow: hidden }
   .stage { max-width: calc((100dvh - 3.5rem) * 1000 / 620) }
+
+  /* So an order's conditions go beside it, where the panel might have been. */
+  main:has(.docket) .play { grid-template-columns: minmax(0, 1fr) }
+  #bench:has(.docket) { grid-template-columns: minmax(0, calc((100dvh - 3.5rem) * 1000 / 620)) minmax(15rem, 1fr); align-items: start }
 }

@@ -1,8 +1,10 @@
 // A page on which to pour a cat into things.
 import widgets/tabs
 import widgets/toasts
+import ./docket { Docket }
 import ./gallery { Gallery }
 import ./game
+import ./order_frames { OrderFrames }
 import ./panel { Panel }
 import ./rules/body { Body }
 import ./rules/dishes { Place }
@@ -29,11 +31,19 @@ view Page() {
         >
           view label(place) { {place.label} }
         </tabs.Tabs>
-        <tabs.Panel id="places"><Stage/></tabs.Panel>
+        <tabs.Panel id="places">
+          <div id="bench">
+            <Stage/>
+            if game.ledger.chosen is some(order) { <Docket order={order}/> }
+          </div>
+        </tabs.Panel>
       </div>
       <Panel/>
     </div>
-    <Gallery/>
+    <div class="frames">
+      <Gallery/>
+      <OrderFrames/>
+    </div>
     <toasts.ToastList/>
   </main>
 }

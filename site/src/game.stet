@@ -7,7 +7,9 @@ import ./rules/dishes { Dish, Place }
 import ./rules/figure { Figure }
 import ./rules/flesh { step_seconds }
 import ./rules/geometry { Point }
+import ./rules/ledger { Ledger }
 import ./rules/narration
+import ./rules/orders { Fitting, Order }
 import ./rules/pieces { Piece, Pot }
 import ./rules/vessel { Vessel }
 import ./rules/visit { Visit }
@@ -15,11 +17,12 @@ import ./rules/visit { Visit }
 live served = storage.slot<Dinners>("dinners", 0)
 live saved_pots = storage.slot("pots", List<Pot>())
 live saved_album = storage.slot("album", Album())
+live saved_ledger = storage.slot("orders", Ledger())
 
-pub var place = Place.kitchen
+pub var place = if @saved_ledger.value.chosen is none { Place.kitchen } else { Place.home }
 
 // These are in the same order as the visit's vessels, and the two always change together.
-pub var furnishings = pieces.at(:kitchen, [])
+pub var furnishings = pieces.at(@place, @saved_pots.value)
 pub var visit = first_arrival()
 pub var figure = Figure.of(@visit.cat, [], 0.0, 0.0)
 var clock = 0.0
@@ -32,6 +35,8 @@ var spare_seconds = 0.0
 pub live dinners = @served.value
 pub live album = @saved_album.value
 pub live pots = @saved_pots.value
+pub live ledger = @saved_ledger.value
+pub live fitting = Fitting.of(@visit, if @place == :home { @pots } else { [] })
 live names = @furnishings.map(piece => piece.label())
 pub live story = narration.describe(@visit, @names)
 pub live is_holding = @visit.activity is :held(_)
@@ -86,6 +91,13 @@ pub fn add_pot(stroke: [Point]) {
 }
 
 pub fn put_away(pot: Pot) { @saved_pots.change(it => it.retain(other => other != pot)) }
+
+pub fn choose(order: Order) {
+  @saved_ledger.change(it => it.choose(order))
+  go_to(:home)
+}
+
+pub fn set_aside() { @saved_ledger.change(it => it.choose(none)) }
 
 pub fn advance(seconds: F64) {
   @visit.digest(@dinners)

@@ -1,5 +1,6 @@
 // What a person does to the page and reads from it, in the room's own coordinates.
-import test_tabs { BrowserTab, css, wait }
+import test_tabs { BrowserTab, css, role, wait }
+import ./rules/orders { Order }
 import ./rules/samples { Sample }
 
 pub fn room() -> Text { css("#room") }
@@ -13,6 +14,13 @@ pub fn open() -> BrowserTab {
   tab = test_tabs.open_tab("/")
   tab.set_frame_rate(10)
   wait(3s)
+  tab
+}
+
+// For a test in which the cat plays no part.
+pub fn open_idle() -> BrowserTab {
+  tab = test_tabs.open_tab("/")
+  tab.set_frame_rate(1)
   tab
 }
 
@@ -96,3 +104,22 @@ pub fn is_ginger(tab: BrowserTab, x: F64, y: F64) -> Bool {
   color = tab.color_at(room(), pixels(tab, x), pixels(tab, y))
   color.r > 190 and color.r - color.b > 110 and 110 < color.g < 185
 }
+
+pub fn is_at_home(tab: BrowserTab) -> Bool {
+  tab.attribute(role(:tab, "Draw your own"), "aria-selected") == "true"
+}
+
+pub fn frame(order: Order) -> Text { css("#order-{order.name} .plain") }
+
+pub fn choose(tab: BrowserTab, order: Order) { tab.click(frame(order)) }
+
+// Each of the chosen order's conditions, as in "Met: 8 dinners: 8".
+pub fn conditions(tab: BrowserTab) -> List<Text> {
+  (wanted, figures) = (tab.texts(css(".docket .wanted")), tab.texts(css(".docket .figure")))
+  List.filled_by(wanted.size, i => {
+    mark = tab.name_of(css(".docket li:nth-child({i + 1}) span[role=img]"))
+    "{mark}: {wanted[i]}: {figures[i]}"
+  })
+}
+
+pub fn remark(tab: BrowserTab) -> Text { tab.texts(css(".docket p")).join("") }

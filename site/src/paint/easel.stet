@@ -27,6 +27,15 @@ pub fn paint_example(pen: Pen) {
   caption(pen, "Draw a pot, in one line", xy(650, 380))
 }
 
+// Fills the square frame of an order that has no pot yet.
+pub fn paint_unknown_pot(pen: Pen) {
+  zoom = F64(pen.canvas.width) / 190.0
+  pen.scale(zoom, zoom)
+  pen.translate(95.0 - example.bounds().center().x, 170.0 - example.bounds().bottom)
+  pen.set_line_dash([1, 11])
+  line(pen, example.line, "#a8805f", 5)
+}
+
 // Shows a newcomer the way from the rug to the first dish.
 pub fn paint_invitation(pen: Pen) {
   isolated(pen, () => {

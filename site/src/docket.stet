@@ -1,0 +1,40 @@
+// The card that goes with the room, and says how the chosen order's conditions stand.
+import icons { Icon }
+import ./game
+import ./rules/orders { Condition, Order }
+
+pub view Docket(order: Order) {
+  <section class="docket" aria-label="The chosen order">
+    <header>
+      <h2>{order.title()}</h2>
+      <button class="small" on.click={set_aside()}>"Set aside"</button>
+    </header>
+    <ul>
+      for i, condition in order.conditions() key i { <Requirement condition={condition}/> }
+    </ul>
+    <p role="status">{advice()}</p>
+  </section>
+}
+
+view Requirement(condition: Condition) {
+  live is_met = game.fitting.meets(condition)
+
+  <li class.is-met={@is_met}>
+    <span role="img" aria-label={if @is_met { "Met" } else { "Not met" }}>
+      <Icon name={if @is_met { icons.circle_check } else { icons.circle_dashed }}/>
+    </span>
+    <span class="wanted">{condition.words()}</span>
+    <strong class="figure">{game.fitting.figure_for(condition) else "no pot"}</strong>
+  </li>
+}
+
+fn advice() -> Text {
+  if game.place != :home { return "Only a pot that you draw can fill it." }
+  pot = game.fitting.pot else return "Draw a pot, and have her nap in it."
+  "These figures are for the {pot.color.name} pot. She has to nap in it."
+}
+
+fn set_aside() {
+  game.set_aside()
+  Window.focus("room")
+}

@@ -1,0 +1,62 @@
+import test_tabs { BrowserTab, css, role, wait }
+import ./player { choose, conditions, draw, frame, is_at_home, open_idle, remark, room }
+import ./rules/orders { Order }
+
+with test_tabs
+
+test "choosing an order, by pointer or keys, goes to the drawing room and lists its conditions" {
+  set_time_limit(120s)
+  tab = open_idle()
+  expect conditions(tab) == [] and not is_at_home(tab)
+  if each(true, false) { choose(tab, :retort) } else { tab.press_in(frame(:retort), "enter") }
+  expect is_at_home(tab) and tab.is_focused(room())
+  expect tab.texts(css(".docket h2")) == ["Dr. Quill's retort"]
+  expect conditions(tab)
+    == ["Not met: At least twice as wide as its mouth: no pot", "Not met: At least 85% snug: 0%"]
+  draw(tab, :bottle)
+  expect conditions(tab)[0] == "Met: At least twice as wide as its mouth: 40 cm, mouth 16"
+  expect remark(tab) == "These figures are for the teal pot. She has to nap in it."
+}
+
+test "one order is chosen at most, until it's set aside, and that lasts through a reload" {
+  set_time_limit(120s)
+  tab = open_idle()
+  choose(tab, :pie_dish)
+  choose(tab, :planter)
+  tab.reload()
+  expect tab.texts(css(".orders [aria-current=true] strong")) == ["planter"] and is_at_home(tab)
+  tab.click(role(:tab, "Mr. Sato"))
+  expect remark(tab) == "Only a pot that you draw can fill it."
+  tab.click("Set aside")
+  expect conditions(tab) == [] and tab.count(css(".orders [aria-current=true]")) == 0
+  tab.reload()
+  expect conditions(tab) == [] and not is_at_home(tab)
+}
+
+test "only the dinners that have gone down count" {
+  set_time_limit(120s)
+  tab = open_idle()
+  choose(tab, :bread_crock)
+
+  // All eight are served at once, and she digests one in each frame.
+  tab.store(:local, "dinners", "8")
+  expect tab.count(css(".is-eaten")) == 8 and conditions(tab)[0].starts_with("Not met: 8 dinners")
+  wait(7s)
+  expect conditions(tab)[0] == "Met: 8 dinners: 8"
+}
+
+test "the conditions are in view with the room, even on a phone" {
+  set_time_limit(120s)
+  (width, height) = each((360, 640), (740, 360), (844, 390), (1280, 720))
+  tab = open_idle()
+  tab.resize(width, height)
+  for order in [Order.box, Order.spare_bed] {
+    choose(tab, order)
+    wait(1s)
+    (stage, docket) = (tab.bounding_box(room()), tab.bounding_box(css(".docket")))
+    expect not stage.overlaps(docket) and not tab.overflows_horizontally(css("html"))
+    for part in [stage, docket] {
+      expect part.y.round() >= 0.0 and (part.y + part.height).round() <= F64(height)
+    }
+  }
+}
