@@ -6,7 +6,7 @@ import ./figure { Figure }
 import ./support { Percent }
 
 pub data Photo { support: Percent, figure: Figure } where figure.outline.size == outline_size
-Photo is Json
+pub Photo is Json
 
 pub type Album { pub readonly photos: Map<Dish, Photo> = Map() }
   // Nothing ever takes a photo out of the album, or swaps it for one that isn't snugger.

@@ -1,7 +1,7 @@
 // Everything that the cat can be poured into: the neighbors' dishes, and the pots drawn at home.
 import json { Json }
 import ./dishes { Dish, Place }
-import ./geometry { Point }
+import ./geometry { Point, Segment }
 import ./sketch { Problem, leftmost, rightmost, tallest }
 import ./vessel { Vessel, base }
 
@@ -16,6 +16,7 @@ pub data Pot {
   // The box to grow into needs this. It's kept here, so that it goes when the pot is put away.
   has_had_first_nap: Bool = false,
 } where line.size >= 3 and line.all(is_on_free_floor)
+
 pub Pot is Json
 
 fn is_on_free_floor(point: Point) -> Bool {
@@ -23,6 +24,23 @@ fn is_on_free_floor(point: Point) -> Bool {
 }
 
 pub fn Pot.vessel(self) -> Vessel { Vessel { line: @line } }
+
+// Whether the two have exactly the same shape and size, wherever they stand.
+pub fn Pot.is_same_as(self, other: Pot) -> Bool { corners(@line) == corners(other.line) }
+
+// The line's ends and bends, measured from its start. A drawn line's points are whole numbers, so
+// this is exact.
+fn corners(line: [Point]) -> List<Point> {
+  var found = List<Point>()
+  for i, point in line {
+    is_end = i == 0 or i == line.size - 1
+    if is_end or Segment { from: line[i - 1], to: line[i + 1] }.side(point) != 0.0 {
+      found.push(point - line[0])
+    }
+  }
+
+  found
+}
 
 pub type Piece = dish(Dish) | pot(Pot)
 
