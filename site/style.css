@@ -40,9 +40,9 @@ main:has(.docket) { --spare-height: 16rem }
 
 #bench { display: grid; gap: 0.5rem }
 .docket { display: grid; gap: 0.35rem; padding: 0.6rem 1rem; border-radius: 16px; background: var(--paper); font-size: 0.9rem }
-.docket header { display: flex; align-items: center; justify-content: space-between; gap: 0.5rem }
+.docket header { display: flex; align-items: center; gap: 0.5rem }
 .docket h2 { font-size: 1rem }
-.docket button { flex: none }
+.docket button { flex: none; margin-left: auto }
 .docket ul { display: flex; flex-wrap: wrap; gap: 0.25rem 1.5rem; margin: 0; padding: 0; list-style: none }
 .docket li { display: flex; align-items: center; gap: 0.4rem; line-height: 1.25 }
 .docket [role="img"] { display: flex; flex: none }

@@ -7,12 +7,13 @@ pub view Docket(order: Order) {
   <section class="docket" aria-label="The chosen order">
     <header>
       <h2>{order.title()}</h2>
+      if game.ledger.score(order) is some(score) { <span class="badge success">"Filled at {score}%"</span> }
       <button class="small" on.click={set_aside()}>"Set aside"</button>
     </header>
     <ul>
       for i, condition in order.conditions() key i { <Requirement condition={condition}/> }
     </ul>
-    <p role="status">{advice()}</p>
+    <p role="status">{advice(order)}</p>
   </section>
 }
 
@@ -28,10 +29,15 @@ view Requirement(condition: Condition) {
   </li>
 }
 
-fn advice() -> Text {
+fn advice(order: Order) -> Text {
   if game.place != :home { return "Only a pot that you draw can fill it." }
   pot = game.fitting.pot else return "Draw a pot, and have her nap in it."
-  "These figures are for the {pot.color.name} pot. She has to nap in it."
+  name = "{pot.color.name} pot"
+  match game.ledger.holder(pot) {
+    some(other) if other != order => "The {name} is {other.title()}, so it can't fill this order."
+    some(_) => "The {name} has filled this order. A snugger nap raises the score."
+    none => "These figures are for the {name}. She has to nap in it."
+  }
 }
 
 fn set_aside() {

@@ -8,6 +8,7 @@ import ./rules/figure { Figure }
 import ./rules/flesh { step_seconds }
 import ./rules/geometry { Point }
 import ./rules/ledger { Ledger }
+import ./rules/nap { Nap }
 import ./rules/narration
 import ./rules/orders { Fitting, Order }
 import ./rules/pieces { Piece, Pot }
@@ -84,6 +85,12 @@ fn photograph(dish: Dish) {
   }
 }
 
+fn judge(nap: Nap) {
+  if @ledger.wants(nap) and @saved_ledger.change(it => it.offer(nap)) is some(order) {
+    toasts.show(orders.thanks(order), kind: :success, duration: 7s)
+  }
+}
+
 pub fn add_pot(stroke: [Point]) {
   @saved_pots.change(it => it.push(Pot.drawn(stroke, it))) catch problem {
     toasts.show(problem.advice, kind: :warning, duration: 7s)
@@ -111,6 +118,7 @@ pub fn advance(seconds: F64) {
   @seconds_since_dinner += seconds
   @figure = Figure.of(@visit.cat, @figure.tail, seconds, @clock)
   if @bed is some(:dish(dish)) { photograph(dish) }
+  if @bed is some(:pot(pot)) and Nap.of(@visit, pot, @figure) is some(nap) { judge(nap) }
 }
 
 pub fn serve_dinner() {

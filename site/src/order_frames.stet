@@ -2,13 +2,22 @@
 import browser
 import ./game
 import ./paint/easel
+import ./paint/scene
 import ./rules/orders { Order }
 
 pub view OrderFrames() {
+  live count = game.ledger.filled.size
+
   <section class="gallery orders">
     <header>
       <h2>"Orders"</h2>
-      <p id="orders-tally">"Choose one, and draw its pot."</p>
+      <p id="orders-tally">
+        if @count == Order.all.size {
+          "All {@count} filled! Can you make any of them snugger?"
+        } else {
+          "{@count} of {Order.all.size} filled. Choose one, and draw its pot."
+        }
+      </p>
     </header>
     <ul>
       for order in Order.all { <Frame order={order}/> }
@@ -18,17 +27,26 @@ pub view OrderFrames() {
 
 view Frame(order: Order) {
   live is_chosen = game.ledger.chosen == order
+  live score = game.ledger.score(order)
 
-  <li id="order-{order.name}" class.is-chosen={@is_chosen}>
-    <button class="plain" aria-current={@is_chosen} on.click={choose(order)}>
-      <canvas width="320" height="320" aria-hidden="true" on.mount={develop(element)}></canvas>
+  <li id="order-{order.name}" class.is-filled={@score is not none} class.is-chosen={@is_chosen}>
+    <button class="plain" aria-current={@is_chosen} on.click={take_on(order)}>
+      <canvas
+        key={@score}
+        width="320"
+        height="320"
+        aria-hidden="true"
+        on.mount={develop(element, order)}
+      ></canvas>
       <strong>{order.label}</strong>
-      <small>{order.place.label}</small>
+      <small>
+        if @score is some(support) { "{support}% snug" } else { {order.place.label} }
+      </small>
     </button>
   </li>
 }
 
-fn choose(order: Order) {
+fn take_on(order: Order) {
   game.choose(order)
   show_room()
 }
@@ -39,7 +57,8 @@ fn show_room() {
   Window.scroll_into_view("bench")
 }
 
-fn develop(canvas: HTMLCanvasElement) {
+fn develop(canvas: HTMLCanvasElement, order: Order) {
   pen = canvas.get_context("2d") else return
-  easel.paint_unknown_pot(pen)
+  held = game.ledger.filled.get(order) else return easel.paint_unknown_pot(pen)
+  scene.paint_portrait(pen, :pot(held.pot), held.photo.figure)
 }

@@ -17,6 +17,24 @@ pub fn open() -> BrowserTab {
   tab
 }
 
+pub fn open_at_home() -> BrowserTab {
+  tab = test_tabs.open_tab("/")
+  tab.set_frame_rate(10)
+  return_to_rug(tab)
+  tab
+}
+
+// She drops in above the rug whenever the room changes.
+pub fn return_to_rug(tab: BrowserTab) {
+  for place in ["Nana Bea", "Draw your own"] { tab.click(role(:tab, place)) }
+  wait(3s)
+}
+
+pub fn serve(tab: BrowserTab, dinners: Int) {
+  for _ in 0..dinners { tab.click("Serve dinner") }
+  wait(2s)
+}
+
 // For a test in which the cat plays no part.
 pub fn open_idle() -> BrowserTab {
   tab = test_tabs.open_tab("/")

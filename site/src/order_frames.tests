@@ -1,0 +1,182 @@
+import json
+import test_tabs { BrowserTab, css, wait }
+import ./player {
+  choose, conditions, dangle_over, draw, gauge_in_nap, is_napping, open, open_at_home, pour_at,
+  remark, serve, story,
+}
+import ./rules/ledger { Delivery, Ledger }
+import ./rules/samples { Sample }
+import ./rules/support
+
+with test_tabs
+
+fn tally(tab: BrowserTab) -> Text { tab.texts(css("#orders-tally"))[0].first_bytes(6) }
+
+fn caption(tab: BrowserTab, order: Order) -> Text { tab.texts(css("#order-{order.name} small"))[0] }
+
+fn delivery(tab: BrowserTab, order: Order) -> Delivery? {
+  (try json.try_decode<Ledger>(try tab.stored(:local, "orders"))).filled.get(order)
+}
+
+// The frame has this score, and the saved photo is of a nap that's as snug as that in this pot.
+fn expect_filled(tab: BrowserTab, order: Order, sample: Sample, score: Int) {
+  held = delivery(tab, order) else panic("the order isn't filled")
+  expect caption(tab, order) == "{score}% snug" and held.pot.is_same_as(samples.pot(sample))
+  expect support.measured(held.photo.figure.outline, held.pot.vessel()) == score
+}
+
+// Returns the highest that the gauge showed in the nap, which has to be within 2 of `about`.
+fn nap_at(tab: BrowserTab, x: F64, about: Int) -> Int {
+  pour_at(tab, x)
+  highest = gauge_in_nap(tab).max() else 0
+  expect (highest - about).abs() <= 2
+  highest
+}
+
+fn swap_pot(tab: BrowserTab, sample: Sample, shift: Int = 0) {
+  tab.click("Put away the teal pot")
+  player.return_to_rug(tab)
+  draw(tab, sample, shift: shift)
+}
+
+fn has_cat_in_photo(tab: BrowserTab, order: Order) -> Bool {
+  photo = css("#order-{order.name} canvas")
+  side = tab.bounding_box(photo).width
+  color = tab.color_at(photo, side * 0.5, side * 0.75)
+  color.a == 255 and color.r - color.b > 50
+}
+
+test "an order that's chosen while she sleeps is filled, with thanks, and she sleeps on" {
+  set_time_limit(180s)
+  tab = open_at_home()
+  draw(tab, :tray)
+  score = nap_at(tab, 640, about: 64)
+  expect tally(tab) == "0 of 8" and not has_cat_in_photo(tab, :pie_dish)
+  choose(tab, :pie_dish)
+  for _ in 0..10 {
+    expect is_napping(tab)
+    wait(100ms)
+  }
+
+  expect_filled(tab, :pie_dish, :tray, score)
+  expect tab.count(css(".toast")) == 1 and tab.has_text(css(".toast"), "Nana Bea says, “Thank you")
+  expect tab.is_visible("Filled at {score}%")
+  expect remark(tab) == "The teal pot has filled this order. A snugger nap raises the score."
+  tab.reload()
+  expect tally(tab) == "1 of 8" and tab.texts(css("#tally"))[0].starts_with("0 of 12")
+  expect has_cat_in_photo(tab, :pie_dish)
+}
+
+test "a nap that meets only some of the conditions fills nothing" {
+  set_time_limit(180s)
+  tab = open_at_home()
+  choose(tab, :umbrella_stand)
+  draw(tab, :jar)
+  _ = nap_at(tab, 640, about: 72)
+  expect tally(tab) == "0 of 8"
+    and conditions(tab) == [
+      "Met: At least 40 cm high: 44 cm",
+      "Not met: At most 22 cm wide: 24 cm",
+      "Not met: At least 80% snug: {player.gauge(tab)}%",
+    ]
+  swap_pot(tab, :tube)
+  expect_filled(tab, :umbrella_stand, :tube, nap_at(tab, 640, about: 85))
+}
+
+test "the page says whose a pot is, wherever it's drawn again" {
+  set_time_limit(240s)
+  tab = open_at_home()
+  choose(tab, :pie_dish)
+  serve(tab, 2)
+  draw(tab, :pan)
+  score = nap_at(tab, 640, about: 69)
+  expect_filled(tab, :pie_dish, :pan, score)
+  choose(tab, :petri_dish)
+  serve(tab, 6)
+  _ = gauge_in_nap(tab)
+  taken = "The teal pot is Nana Bea's pie dish, so it can't fill this order."
+  expect remark(tab) == taken and conditions(tab).all(line => line.starts_with("Met"))
+  swap_pot(tab, :pan, shift: 100)
+  _ = nap_at(tab, 740, about: 58)
+  expect remark(tab) == taken
+    and tally(tab) == "1 of 8"
+    and caption(tab, :petri_dish) == "Dr. Quill"
+  expect_filled(tab, :pie_dish, :pan, score)
+}
+
+test "only a snugger nap replaces an order's pot, and there are no second thanks" {
+  set_time_limit(240s)
+  tab = open_at_home()
+  choose(tab, :pie_dish)
+  serve(tab, 2)
+  draw(tab, :pan)
+  score = nap_at(tab, 640, about: 69)
+  tab.click("Set aside")
+  for _ in 0..2 { tab.click("Walk one off") }
+  swap_pot(tab, :tray)
+  choose(tab, :pie_dish)
+  _ = nap_at(tab, 640, about: 64)
+  expect_filled(tab, :pie_dish, :pan, score)
+  swap_pot(tab, :tub)
+  expect_filled(tab, :pie_dish, :tub, nap_at(tab, 640, about: 75))
+  expect tab.count(css(".toast")) == 0 and tally(tab) == "1 of 8"
+}
+
+test "the spare bed is only filled by a pot that she slid to" {
+  set_time_limit(180s)
+  tab = open_at_home()
+  draw(tab, :pan)
+  draw(tab, :jar, shift: 220)
+  choose(tab, :spare_bed)
+  _ = nap_at(tab, 860, about: 72)
+  expect tally(tab) == "0 of 8" and conditions(tab)[0].starts_with("Not met: She slid")
+  player.return_to_rug(tab)
+  pour_at(tab, 640)
+  expect player.comes_to_say(tab, "The teal pot is too roomy. Custard is off to the plum pot.")
+  expect test_tabs.becomes_true(3s, () => tab.count(css(".is-dimmed")) == 1)
+  score = gauge_in_nap(tab).max() else 0
+  expect 70 <= score <= 74 and story(tab) == "The cat fits! Custard is asleep in the plum pot."
+  expect_filled(tab, :spare_bed, :jar, score)
+}
+
+test "a nap in a neighbor's dish fills no order" {
+  set_time_limit(180s)
+  tab = open()
+  choose(tab, :spare_bed)
+  tab.click(test_tabs.role(:tab, "Nana Bea"))
+  wait(3s)
+
+  // She slides from the stockpot to the jam jar, which would do if it were drawn.
+  pour_at(tab, 845)
+  expect gauge_in_nap(tab).all(shown => shown >= 65)
+  expect tally(tab) == "0 of 8" and tab.texts(css("#tally"))[0].starts_with("1 of 12")
+}
+
+test "two tabs that nap at the same time fill an order once" {
+  set_time_limit(180s)
+  tabs = [open_at_home(), open_at_home()]
+  draw(tabs[0], :funnel)
+  choose(tabs[1], :planter)
+  for tab in tabs { dangle_over(tab, 640) }
+  for tab in tabs { tab.pointer_up() }
+  wait(5s)
+  expect tabs.all(tab => is_napping(tab) and tally(tab) == "1 of 8")
+  expect tabs.sum(tab => tab.count(css(".toast"))) == 1
+}
+
+test "a tab that hasn't heard that its pot has filled one order doesn't fill another with it" {
+  set_time_limit(180s)
+  tab = open_at_home()
+  choose(tab, :pie_dish)
+  serve(tab, 2)
+  draw(tab, :pan)
+  _ = nap_at(tab, 640, about: 69)
+  choose(tab, :petri_dish)
+  filled = tab.stored(:local, "orders")
+  tab.store(:local, "orders", `{"chosen":"petri_dish"}`)
+  tab.store(:local, "orders", filled, is_heard: false)
+  expect tally(tab) == "0 of 8"
+  serve(tab, 6)
+  _ = gauge_in_nap(tab)
+  expect tab.stored(:local, "orders") == filled and tally(tab) == "1 of 8"
+}
