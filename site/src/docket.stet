@@ -7,7 +7,9 @@ pub view Docket(order: Order) {
   <section class="docket" aria-label="The chosen order">
     <header>
       <h2>{order.title()}</h2>
-      if game.ledger.score(order) is some(score) { <span class="badge success">"Filled at {score}%"</span> }
+      if game.ledger.score(order) is some(score) {
+        <span class="badge success">"Filled at {score}%"</span>
+      }
       <button class="small" on.click={set_aside()}>"Set aside"</button>
     </header>
     <ul>

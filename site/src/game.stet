@@ -65,9 +65,10 @@ pub fn go_to(next: Place) {
 task refurnish {
   restart on @pots
 
-  wanted = pieces.at(@place, @pots)
-  if wanted == @furnishings { return }
-  @furnishings = wanted
+  @furnishings = pieces.at(@place, @pots)
+
+  // Noting a first nap changes a pot too, and that mustn't wake the cat.
+  if vessels() == @visit.vessels { return }
   @visit = @visit.refurnished(vessels()) else arrival(@visit.cat.dinners())
 }
 
@@ -86,6 +87,10 @@ fn photograph(dish: Dish) {
 }
 
 fn judge(nap: Nap) {
+  if @ledger.counts_as_first(nap) and not nap.pot.has_had_first_nap {
+    @saved_pots.change(it => pieces.note_first_nap(edit it, nap.pot))
+  }
+
   if @ledger.wants(nap) and @saved_ledger.change(it => it.offer(nap)) is some(order) {
     toasts.show(orders.thanks(order), kind: :success, duration: 7s)
   }
@@ -97,7 +102,9 @@ pub fn add_pot(stroke: [Point]) {
   }
 }
 
-pub fn put_away(pot: Pot) { @saved_pots.change(it => it.retain(other => other != pot)) }
+pub fn put_away(pot: Pot) {
+  @saved_pots.change(it => it.retain(other => not other.is_the_very(pot)))
+}
 
 pub fn choose(order: Order) {
   @saved_ledger.change(it => it.choose(order))

@@ -122,6 +122,29 @@ test "only a snugger nap replaces an order's pot, and there are no second thanks
   expect tab.count(css(".toast")) == 0 and tally(tab) == "1 of 8"
 }
 
+test "the box remembers its first nap through a reload, but not once the pot is put away" {
+  set_time_limit(240s)
+  is_redrawn = each(false, true)
+  tab = open_at_home()
+  choose(tab, :box)
+  draw(tab, :jar)
+  pour_at(tab, 640)
+  expect player.told_over(tab, 6).count(words => words.starts_with("The cat fits!")) == 1
+  expect is_napping(tab) and tally(tab) == "0 of 8"
+  expect conditions(tab)[..2]
+    == ["Met: First, a nap of 70% or more in it with no dinners: yes", "Not met: 8 dinners: 0"]
+  if is_redrawn { swap_pot(tab, :jar) }
+  tab.reload()
+  serve(tab, 8)
+  wait(1s)
+  score = nap_at(tab, 640, about: 81)
+  if is_redrawn {
+    expect tally(tab) == "0 of 8" and conditions(tab)[0].starts_with("Not met: First")
+  } else {
+    expect_filled(tab, :box, :jar, score)
+  }
+}
+
 test "the spare bed is only filled by a pot that she slid to" {
   set_time_limit(180s)
   tab = open_at_home()

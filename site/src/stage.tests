@@ -235,6 +235,19 @@ test "a tab that hasn't heard that a pot was redrawn doesn't put away the new on
   expect tab.stored(:local, "pots") == saved_cups([:teal])
 }
 
+test "a pot that was saved before there were orders opens, and goes even after an unheard first nap" {
+  set_time_limit(120s)
+  tab = player.open_idle()
+  line = `[{"x":330,"y":450},{"x":330,"y":550},{"x":430,"y":550},{"x":430,"y":450}]`
+  tab.store(:local, "pots", `[{"color":"teal","line":` + line + "}]")
+  go_home(tab)
+  expect pots(tab) == ["teal pot"]
+  napped_in = `[{"color":"teal","has_had_first_nap":true,"line":` + line + "}]"
+  tab.store(:local, "pots", napped_in, is_heard: false)
+  tab.click("Put away the teal pot")
+  expect tab.stored(:local, "pots") == "[]"
+}
+
 test "a tab that hasn't heard of another's dinners yet still changes them by one" {
   set_time_limit(120s)
   (elsewhere, button, expected) = each(

@@ -59,6 +59,13 @@ pub fn Ledger.holder(self, pot: Pot) -> Order? {
   none
 }
 
+// Whether this is the nap that the box to grow into asks for first.
+pub fn Ledger.counts_as_first(self, nap: Nap) -> Bool {
+  claim result == (@chosen == :box and nap.dinners == 0 and nap.photo.support >= 70)
+
+  @chosen == :box and nap.dinners == 0 and nap.photo.support >= orders.first_nap_support
+}
+
 // Whether the nap fills the chosen order, or does better than the one that filled it.
 pub fn Ledger.wants(self, nap: Nap) -> Bool {
   claim result == (@chosen is some(order) and earns(self, order, nap))

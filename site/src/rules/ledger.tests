@@ -78,3 +78,18 @@ test "a tie replaces nothing" {
   for nap in [first, second] { _ = ledger.offer(nap) }
   expect ledger.filled.get(:umbrella_stand) == Delivery { pot: first.pot, photo: first.photo }
 }
+
+test "the box's first nap takes no dinners and 70%, while the box is chosen" {
+  set_time_limit(120s)
+  slim = nap_in(:jar, 0)
+  var ledger = Ledger()
+  expect not ledger.counts_as_first(slim)
+  for order in Order.all {
+    ledger.choose(order)
+    expect ledger.counts_as_first(slim) == (order == :box)
+  }
+
+  ledger.choose(:box)
+  expect not ledger.counts_as_first(nap_in(:jar, 1))
+    and not ledger.counts_as_first(nap_in(:tray, 0))
+}

@@ -15,9 +15,10 @@ pub type Nap {
 
 // Returns none unless the cat is asleep in this pot, and the figure is of the cat as it is now.
 pub fn Nap.of(visit: Visit, pot: Pot, figure: Figure) -> Nap? {
-  claim (result is not none) == (visit.activity is :napping(index)
-    and visit.vessels[index].line == pot.line
-    and figure.outline == visit.cat.flesh.body.outline)
+  claim (result is not none)
+    == (visit.activity is :napping(index)
+      and visit.vessels[index].line == pot.line
+      and figure.outline == visit.cat.flesh.body.outline)
   claim if result is some(nap) {
     identical(nap.pot, pot)
       and identical(nap.photo.figure, figure)

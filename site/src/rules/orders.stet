@@ -56,14 +56,14 @@ pub fn Order.title(self) -> Text {
 }
 
 pub table thanks(order: Order) -> Str {
-  :pie_dish => "Nana Bea says, “Thank you, dear. I'll rinse it before the pie goes in.”"
-  :bread_crock => "Nana Bea says, “Thank you, dear. It holds a whole loaf, I see.”"
+  :pie_dish       => "Nana Bea says, “Thank you, dear. I'll rinse it before the pie goes in.”"
+  :bread_crock    => "Nana Bea says, “Thank you, dear. It holds a whole loaf, I see.”"
   :umbrella_stand => "The Okafors say, “Thank you! Now we only have to find the umbrellas.”"
-  :box => "The Okafors say, “Thank you! They do grow up fast.”"
-  :planter => "Mr. Sato says, “Thank you. Something is thriving in it already.”"
-  :spare_bed => "Mr. Sato says, “Thank you. The best guests let themselves in.”"
-  :petri_dish => "Dr. Quill says, “Thank you. What a remarkable culture.”"
-  :retort => "Dr. Quill says, “Thank you. For once, I have no reply.”"
+  :box            => "The Okafors say, “Thank you! They do grow up fast.”"
+  :planter        => "Mr. Sato says, “Thank you. Something is thriving in it already.”"
+  :spare_bed      => "Mr. Sato says, “Thank you. The best guests let themselves in.”"
+  :petri_dish     => "Dr. Quill says, “Thank you. What a remarkable culture.”"
+  :retort         => "Dr. Quill says, “Thank you. For once, I have no reply.”"
 }
 
 // How things stand with one drawn pot, or with none. The support is 0 unless the cat is in it.

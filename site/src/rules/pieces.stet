@@ -25,6 +25,9 @@ fn is_on_free_floor(point: Point) -> Bool {
 
 pub fn Pot.vessel(self) -> Vessel { Vessel { line: @line } }
 
+// Whether the two are one pot in the room, before or after a first nap, and not just twins.
+pub fn Pot.is_the_very(self, other: Pot) -> Bool { @color == other.color and @line == other.line }
+
 // Whether the two have exactly the same shape and size, wherever they stand.
 pub fn Pot.is_same_as(self, other: Pot) -> Bool { corners(@line) == corners(other.line) }
 
@@ -71,4 +74,16 @@ pub fn Pot.drawn(stroke: [Point], others: [Pot]) -> Pot {
   color = Color.all.first_where(free => not others.any(pot => pot.color == free))
     else fail Problem.too_many
   Pot { color, line: sketch.to_vessel(stroke, others.map(pot => pot.vessel())).line }
+}
+
+pub fn note_first_nap(edit pots: List<Pot>, bed: Pot) {
+  claim pots.size == old pots.size
+  claim every i, was in old pots {
+    is_bed = was.color == bed.color and was.line == bed.line
+    identical(pots[i], Pot { ..was, has_had_first_nap: was.has_had_first_nap or is_bed })
+  }
+
+  for edit pot in pots {
+    if pot.is_the_very(bed) { pot.has_had_first_nap = true }
+  }
 }

@@ -21,3 +21,10 @@ test "the least change of shape or size makes a new pot, though its measures are
   )
   expect not pinned(pins).is_same_as(pot(:tray))
 }
+
+test "a twin doesn't share a pot's first nap" {
+  jar = pot(:jar)
+  var pots: List<Pot> = [jar, pot(:jar, shift: 220, beside: [jar])]
+  note_first_nap(edit pots, jar)
+  expect pots.map(drawn => drawn.has_had_first_nap) == [true, false]
+}
