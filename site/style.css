@@ -96,6 +96,7 @@ main:has(.docket) { --spare-height: 16rem }
 .gallery .is-filled { border-color: transparent; background: var(--paper); box-shadow: 0 2px 8px #3b1e0a30; rotate: -1.2deg }
 .gallery .is-filled:nth-child(even) { rotate: 1deg }
 .gallery .is-filled canvas { background: linear-gradient(#e3eee4 84%, #e3cfb0 0); opacity: 1 }
+.orders .link { padding: 0.25rem 0 0.6rem; font-size: 0.85rem }
 .orders .is-chosen { outline: 3px solid var(--primary-text); outline-offset: -2px }
 
 /* Side by side, each household has a row, with its three dishes and then its two orders. */

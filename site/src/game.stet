@@ -12,6 +12,7 @@ import ./rules/nap { Nap }
 import ./rules/narration
 import ./rules/orders { Fitting, Order }
 import ./rules/pieces { Piece, Pot }
+import ./rules/sketch { Problem }
 import ./rules/vessel { Vessel }
 import ./rules/visit { Visit }
 
@@ -97,10 +98,21 @@ fn judge(nap: Nap) {
 }
 
 pub fn add_pot(stroke: [Point]) {
-  @saved_pots.change(it => it.push(Pot.drawn(stroke, it))) catch problem {
-    toasts.show(problem.advice, kind: :warning, duration: 7s)
-  }
+  @saved_pots.change(it => it.push(Pot.drawn(stroke, it))) catch problem { refuse(problem) }
 }
+
+// Returns false if the pot is refused.
+pub fn bring_home(pot: Pot) -> Bool {
+  @saved_pots.change(it => pieces.bring_home(edit it, pot)) catch problem {
+    refuse(problem)
+    return false
+  }
+
+  go_to(:home)
+  true
+}
+
+fn refuse(problem: Problem) { toasts.show(problem.advice, kind: :warning, duration: 7s) }
 
 pub fn put_away(pot: Pot) {
   @saved_pots.change(it => it.retain(other => not other.is_the_very(pot)))

@@ -43,6 +43,15 @@ view Frame(order: Order) {
         if @score is some(support) { "{support}% snug" } else { {order.place.label} }
       </small>
     </button>
+    if game.ledger.filled.get(order) is some(held) {
+      <button
+        class="link"
+        aria-label="Bring it home: {order.title()}"
+        on.click={if game.bring_home(held.pot) { show_room() }}
+      >
+        "Bring it home"
+      </button>
+    }
   </li>
 }
 

@@ -145,6 +145,37 @@ test "the box remembers its first nap through a reload, but not once the pot is 
   }
 }
 
+test "a pot that's put away can be brought home, once, if there's room, and its order is unchanged" {
+  set_time_limit(180s)
+  tab = open_at_home()
+  choose(tab, :pie_dish)
+  draw(tab, :tray)
+  _ = nap_at(tab, 640, about: 64)
+  tab.click("Set aside")
+  (filled, tray) = (tab.stored(:local, "orders"), tab.stored(:local, "pots"))
+  (bring_it_home, elsewhere) =
+    ("Bring it home: Nana Bea's pie dish", test_tabs.role(:tab, "Mr. Sato"))
+  tab.click(bring_it_home)
+  wait(200ms)
+  expect is_napping(tab)
+  tab.click("Put away the teal pot")
+  expect tally(tab) == "1 of 8"
+  for _ in 0..2 {
+    tab.click(elsewhere)
+    tab.click(bring_it_home)
+    expect player.is_at_home(tab) and tab.stored(:local, "pots") == tray
+    expect tab.texts(css(".pots small")) == ["32 cm wide, 16 high, mouth 32"]
+  }
+
+  tab.click("Put away the teal pot")
+  for _ in 0..4 { draw(tab, :tube) }
+  tubes = tab.stored(:local, "pots")
+  tab.click(elsewhere)
+  tab.click(bring_it_home)
+  expect tab.is_visible("Four pots is plenty. Put one away first.") and not player.is_at_home(tab)
+  expect tab.stored(:local, "pots") == tubes and tab.stored(:local, "orders") == filled
+}
+
 test "the spare bed is only filled by a pot that she slid to" {
   set_time_limit(180s)
   tab = open_at_home()

@@ -71,9 +71,26 @@ pub fn at(place: Place, pots: [Pot]) -> List<Piece> {
 
 // Fails with a Problem if the stroke can't be one more pot beside these.
 pub fn Pot.drawn(stroke: [Point], others: [Pot]) -> Pot {
-  color = Color.all.first_where(free => not others.any(pot => pot.color == free))
-    else fail Problem.too_many
+  color = free_color(others)
   Pot { color, line: sketch.to_vessel(stroke, others.map(pot => pot.vessel())).line }
+}
+
+fn free_color(others: [Pot]) -> Color {
+  Color.all.first_where(free => not others.any(pot => pot.color == free)) else fail Problem.too_many
+}
+
+// Adds the pot unless it's there already, or fails with a Problem as a new drawing would. Its line
+// is only moved, since smoothing it again would make it another pot.
+pub fn bring_home(edit pots: List<Pot>, pot: Pot) {
+  spec before = old pots
+  claim if before.any(other => other.is_same_as(pot)) { succeeds and identical(pots, before) }
+  claim if fails { identical(pots, before) }
+  claim every i, was in before { pots.get(i) is some(now) and identical(now, was) }
+
+  if pots.any(other => other.is_same_as(pot)) { return }
+  color = if pots.any(other => other.color == pot.color) { free_color(pots) } else { pot.color }
+  line = sketch.placed(pot.vessel(), pots.map(other => other.vessel())).line
+  pots.push(Pot { color, line })
 }
 
 pub fn note_first_nap(edit pots: List<Pot>, bed: Pot) {

@@ -29,7 +29,11 @@ pub fn to_vessel(stroke: [Point], neighbors: [Vessel]) -> Vessel {
   if base - max(mouth.from.y, mouth.to.y) < shallowest { fail Problem.too_shallow }
   if not geometry.is_untangled(vessel.line) { fail Problem.tangled }
   if mouth.to.x - mouth.from.x < narrowest_mouth { fail Problem.no_opening }
+  placed(vessel, neighbors)
+}
 
+// The same vessel, moved sideways onto the nearest free floor.
+pub fn placed(vessel: Vessel, neighbors: [Vessel]) -> Vessel {
   shift = shift_to_fit(vessel, neighbors) else fail Problem.no_room
   Vessel { line: vessel.line.map(point => point + xy(shift, 0)) }
 }
