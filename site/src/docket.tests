@@ -1,5 +1,5 @@
 import test_tabs { BrowserTab, css, role, wait }
-import ./player { choose, conditions, draw, frame, is_at_home, open_idle, remark, room }
+import ./player { choose, conditions, draw, frame, is_at_home, open_idle, pixels, remark, room }
 import ./rules/orders { Order }
 
 with test_tabs
@@ -59,4 +59,29 @@ test "the conditions are in view with the room, even on a phone" {
       expect part.y.round() >= 0.0 and (part.y + part.height).round() <= F64(height)
     }
   }
+}
+
+fn is_guide(tab: BrowserTab, x: F64, y: F64) -> Bool {
+  color = tab.color_at(room(), pixels(tab, x), pixels(tab, y))
+  color.a > 128 and color.b - color.r > 80
+}
+
+// Each point is in the first dash of a guide. Pots stand on 550, and widths are centered on 640.
+test "limits on size are drawn in the drawing room, while their order is chosen" {
+  set_time_limit(120s)
+  case: (Order, List<(F64, F64)>) = each(
+    (Order.pie_dish, [(326, 460)]),
+    (Order.petri_dish, [(326, 460)]),
+    (Order.umbrella_stand, [(326, 350), (585, 316), (695, 316)]),
+    (Order.planter, [(545, 338), (735, 338)]),
+    (Order.retort, [(595, 338), (685, 338), (550, 436), (730, 436)]),
+  )
+  (order, points) = case
+  tab = open_idle()
+  choose(tab, order)
+  wait(1s)
+  expect points.all(((x, y)) => is_guide(tab, x, y))
+  tab.click("Set aside")
+  wait(1s)
+  expect not points.any(((x, y)) => is_guide(tab, x, y))
 }

@@ -2,6 +2,7 @@
 import browser
 import ./game
 import ./paint/easel
+import ./paint/guides
 import ./paint/scene
 import ./paint/scenery
 import ./paint/shapes { Pen, fit_to_screen }
@@ -135,7 +136,12 @@ fn paint(pen: Pen) {
   fit_to_screen(pen, room.width, room.height)
   scene.paint(pen, game.furnishings, game.visit, game.figure, game.seconds_since_dinner)
   if settings.shows_x_ray { x_ray.paint(pen, game.visit) }
-  if game.place == :home and game.pots.is_empty() { easel.paint_example(pen) }
+  if game.place == :home {
+    // The example would only break the order's limits.
+    has_guides = game.ledger.chosen is some(order) and guides.paint(pen, order.conditions())
+    if game.pots.is_empty() and not has_guides { easel.paint_example(pen) }
+  }
+
   if game.place == :kitchen and not game.has_been_lifted { easel.paint_invitation(pen) }
   easel.paint_stroke(pen, @stroke)
   if @nib is some(nib) { easel.paint_nib(pen, @stroke.last() else nib, nib) }
