@@ -81,7 +81,7 @@ main:has(.docket) { --spare-height: 16rem }
 
 .pots { display: grid; grid-template: 1fr 1fr / 1fr 1fr; gap: 0.4rem; outline: none }
 .pots div { display: grid; gap: 0.15rem; align-content: start }
-.pots small { color: var(--muted-foreground); font-size: 0.75rem; line-height: 1.25; text-align: center; text-wrap: balance }
+.pots small { color: var(--muted-foreground); font-size: 0.75rem; line-height: 1.25; text-align: center }
 .settings { display: flex; gap: 1.5rem; margin-top: auto }
 .problem { color: var(--primary-text); font-weight: 600 }
 

@@ -91,8 +91,8 @@ test "a nap that's broken off at once still scores what the gauge showed" {
 test "a nap that grows snugger scores its highest, with a picture of that moment" {
   set_time_limit(120s)
   tab = open()
-  for _ in 0..8 { tab.click("Serve dinner") }
-  wait(1s)
+  player.choose(tab, :bread_crock)
+  player.serve(tab, 8)
   tab.click(role(:tab, "Dr. Quill"))
   wait(3s)
   pour_at(tab, 865)
@@ -101,7 +101,7 @@ test "a nap that grows snugger scores its highest, with a picture of that moment
   expect 63 <= shown[0] <= 67 and 68 <= photo.support <= 71 and photo.support == shown.max()
   expect support.measured(photo.figure.outline, Dish.flask.vessel()) == photo.support
   expect tab.texts(css(".is-filled small")) == ["{photo.support}% snug"]
-  expect tab.count(css(".toast")) == 1
+  expect tab.count(css(".toast")) == 1 and tab.texts(css("#orders-tally"))[0].starts_with("0 of 8")
 }
 
 test "two tabs that nap at the same time both get their photos" {

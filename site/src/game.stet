@@ -38,6 +38,7 @@ pub live dinners = @served.value
 pub live album = @saved_album.value
 pub live pots = @saved_pots.value
 pub live ledger = @saved_ledger.value
+pub live deliveries = @ledger.deliveries_to(@place)
 pub live fitting = Fitting.of(@visit, if @place == :home { @pots } else { [] })
 live names = @furnishings.map(piece => piece.label())
 pub live story = narration.describe(@visit, @names)

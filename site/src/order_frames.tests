@@ -1,5 +1,5 @@
 import json
-import test_tabs { BrowserTab, css, wait }
+import test_tabs { BrowserTab, css, role, wait }
 import ./player {
   choose, conditions, dangle_over, draw, gauge_in_nap, is_napping, open, open_at_home, pour_at,
   remark, serve, story,
@@ -46,6 +46,12 @@ fn has_cat_in_photo(tab: BrowserTab, order: Order) -> Bool {
   color.a == 255 and color.r - color.b > 50
 }
 
+// Whether the inside of a small teal pot shows here on the wall.
+fn is_on_shelf(tab: BrowserTab, x: F64, y: F64) -> Bool {
+  color = tab.color_at(css("#scenery"), player.pixels(tab, x), player.pixels(tab, y))
+  (color.r, color.g, color.b) == (0xc9, 0xeb, 0xe4)
+}
+
 test "an order that's chosen while she sleeps is filled, with thanks, and she sleeps on" {
   set_time_limit(180s)
   tab = open_at_home()
@@ -65,6 +71,10 @@ test "an order that's chosen while she sleeps is filled, with thanks, and she sl
   tab.reload()
   expect tally(tab) == "1 of 8" and tab.texts(css("#tally"))[0].starts_with("0 of 12")
   expect has_cat_in_photo(tab, :pie_dish)
+  for place in ["Nana Bea", "The Okafors"] {
+    tab.click(role(:tab, place))
+    expect is_on_shelf(tab, 745, 98) == (place == "Nana Bea") and not is_on_shelf(tab, 543, 248)
+  }
 }
 
 test "a nap that meets only some of the conditions fills nothing" {
@@ -113,6 +123,11 @@ test "only a snugger nap replaces an order's pot, and there are no second thanks
   score = nap_at(tab, 640, about: 69)
   tab.click("Set aside")
   for _ in 0..2 { tab.click("Walk one off") }
+
+  // The pan's copy is wider, and so lower, than the tub's.
+  tab.click(role(:tab, "Nana Bea"))
+  expect is_on_shelf(tab, 745, 100) and not is_on_shelf(tab, 745, 88.5)
+  tab.click(role(:tab, "Draw your own"))
   swap_pot(tab, :tray)
   choose(tab, :pie_dish)
   _ = nap_at(tab, 640, about: 64)
@@ -120,6 +135,8 @@ test "only a snugger nap replaces an order's pot, and there are no second thanks
   swap_pot(tab, :tub)
   expect_filled(tab, :pie_dish, :tub, nap_at(tab, 640, about: 75))
   expect tab.count(css(".toast")) == 0 and tally(tab) == "1 of 8"
+  tab.click(role(:tab, "Nana Bea"))
+  expect is_on_shelf(tab, 745, 88.5)
 }
 
 test "the box remembers its first nap through a reload, but not once the pot is put away" {
@@ -153,8 +170,7 @@ test "a pot that's put away can be brought home, once, if there's room, and its 
   _ = nap_at(tab, 640, about: 64)
   tab.click("Set aside")
   (filled, tray) = (tab.stored(:local, "orders"), tab.stored(:local, "pots"))
-  (bring_it_home, elsewhere) =
-    ("Bring it home: Nana Bea's pie dish", test_tabs.role(:tab, "Mr. Sato"))
+  (bring_it_home, elsewhere) = ("Bring it home: Nana Bea's pie dish", role(:tab, "Mr. Sato"))
   tab.click(bring_it_home)
   wait(200ms)
   expect is_napping(tab)
@@ -174,6 +190,18 @@ test "a pot that's put away can be brought home, once, if there's room, and its 
   tab.click(bring_it_home)
   expect tab.is_visible("Four pots is plenty. Put one away first.") and not player.is_at_home(tab)
   expect tab.stored(:local, "pots") == tubes and tab.stored(:local, "orders") == filled
+}
+
+test "a pot that fills an order in another tab appears on its own household's shelf" {
+  set_time_limit(180s)
+  (potter, visitor) = (open_at_home(), open())
+  visitor.click(role(:tab, "Dr. Quill"))
+  choose(potter, :retort)
+  serve(potter, 4)
+  draw(potter, :bottle)
+  expect not is_on_shelf(visitor, 520, 266)
+  expect_filled(visitor, :retort, :bottle, nap_at(potter, 640, about: 87))
+  expect is_on_shelf(visitor, 520, 266)
 }
 
 test "the spare bed is only filled by a pot that she slid to" {
@@ -197,7 +225,7 @@ test "a nap in a neighbor's dish fills no order" {
   set_time_limit(180s)
   tab = open()
   choose(tab, :spare_bed)
-  tab.click(test_tabs.role(:tab, "Nana Bea"))
+  tab.click(role(:tab, "Nana Bea"))
   wait(3s)
 
   // She slides from the stockpot to the jam jar, which would do if it were drawn.

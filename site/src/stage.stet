@@ -3,6 +3,7 @@ import browser
 import ./game
 import ./paint/easel
 import ./paint/guides
+import ./paint/keepsakes
 import ./paint/scene
 import ./paint/scenery
 import ./paint/shapes { Pen, fit_to_screen }
@@ -152,13 +153,17 @@ fn decorate(canvas: HTMLCanvasElement) {
   pen = canvas.get_context("2d") else return
   pen.scale(2, 2)
   scenery.paint(pen, game.place)
+  keepsakes.paint(pen, game.place, game.deliveries.map(held => held.pot))
 }
 
 pub view Stage() {
+  // A pot on the shelf only changes when its score rises.
+  live total_score = game.deliveries.sum(held => Int(held.photo.support))
+
   <div class="stage">
     <canvas
       id="scenery"
-      key={game.place}
+      key={(game.place, @total_score)}
       width="2000"
       height="1240"
       aria-hidden="true"

@@ -1,6 +1,7 @@
 // Which order is chosen, and the pot and the photo that each filled one holds.
 import json { Json }
 import ./album { Photo }
+import ./dishes { Place }
 import ./nap { Nap }
 import ./orders { Order, is_as_ordered }
 import ./pieces { Pot }
@@ -43,6 +44,10 @@ pub fn Ledger.choose(edit self, order: Order?) {
 }
 
 pub fn Ledger.score(self, order: Order) -> Percent? { @filled.get(order)?.photo.support }
+
+pub fn Ledger.deliveries_to(self, place: Place) -> List<Delivery> {
+  Order.all.filter(order => order.place == place).filter_map(order => @filled.get(order))
+}
 
 // The order that holds this pot, wherever it now stands.
 pub fn Ledger.holder(self, pot: Pot) -> Order? {
