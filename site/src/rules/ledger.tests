@@ -93,3 +93,14 @@ test "the box's first nap takes no dinners and 70%, while the box is chosen" {
   expect not ledger.counts_as_first(nap_in(:jar, 1))
     and not ledger.counts_as_first(nap_in(:tray, 0))
 }
+
+test "a saved ledger in which two orders hold the same pot can't be read" {
+  set_time_limit(120s)
+  nap = nap_in(:tray, 0)
+  other = each(Sample.tray, Sample.tub)
+  entries = [(Order.pie_dish, nap.pot), (Order.planter, pot(other, shift: 100))].map(
+    ((order, drawn)) => (order, Delivery { pot: drawn, photo: nap.photo })
+  )
+  saved = `{"filled":` + json.encode(Map.of(entries, entry => entry)) + "}"
+  expect (json.try_decode<Ledger>(saved) is none) == (other == :tray)
+}

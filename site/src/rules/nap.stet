@@ -12,6 +12,8 @@ pub type Nap {
   pub readonly dinners: Dinners,
   pub readonly has_slid_in: Bool,
 }
+  // No neighbor is ever sent a picture of a cat that was about to walk out.
+  claim @photo.support >= 55
 
 // Returns none unless the cat is asleep in this pot, and the figure is of the cat as it is now.
 pub fn Nap.of(visit: Visit, pot: Pot, figure: Figure) -> Nap? {
