@@ -101,10 +101,10 @@ tried. If a container is large enough but she's stuck on top of it, she calls it
 Noticing a miss, and the words on the page, are only tested.
 
 **The album keeps the snuggest nap in each dish.** A nap scores the highest that the gauge shows during
-it, however short it is, with a picture of that moment. It's proved that a new photo leaves its dish with
-the better of the two scores and the picture that came with it, that the old one wins a tie, and that
-no other dish's photo changes. That the picture is of the nap that earned the score, and saving and
-showing it, are only tested.
+it, however short it is, with a picture of that moment. It's proved that a new photo leaves its dish
+with the better of the two scores and the picture that came with it, that the old one wins a tie, and
+that no other dish's photo changes. That the score is the gauge's highest, that the picture is of that
+moment, and saving and showing it, are only tested.
 
 Page tests carry her by mouse, finger and keys, interrupt those gestures, draw good and bad pots by
 mouse and keys, and read back the words, the figures and some of the canvas's pixels. Nothing tests how
@@ -128,17 +128,34 @@ Its mouth is the sideways distance between its rims. Dinners are those that have
 is dimmed while she slides, since its number is then the old container's.
 
 **An order is filled only by a real nap that meets all of its conditions, in the pot that its photo
-shows.** Only the chosen order is judged, at every moment of a nap in a drawn pot. The box's first nap
-counts only while the box is chosen, and is remembered until that pot is put away.
+shows.** Only the chosen order is judged, in every frame of a nap in a drawn pot. The box's first nap
+counts only while the box is chosen, and is remembered until that pot is put away. These are proved:
 
-**A filled order stays filled, and its score never falls.** A snugger nap that meets it replaces its
-photo, score and pot, and a tie doesn't.
+- An order takes nothing but a [Nap](site/src/rules/nap.stet), which can only be made while she's
+  asleep in that pot. It has her outline, her dinners and the gauge's number at that moment.
+- The chosen order takes a nap's pot and photo just when the nap meets the table above, beats any score
+  that it has, and isn't in another order's pot. No other order changes.
+- She counts as having slid in just when she has set off from a different container since she was last
+  picked up or dropped in above the rug.
+- A nap counts as the box's first just when the box is chosen, she has had no dinners and it's 70% or
+  more. Noting it marks that pot and no other.
 
-**No two orders hold the same pot.** Pots of exactly the same shape and size are the same pot, wherever
-they stand. One that has been replaced is free again.
+Measuring a pot, that the page offers each frame of a nap and notes a first one, and that a new or
+returned pot has had no first nap, are only tested.
+
+**A filled order stays filled, and its score never falls.** It's proved that only a snugger nap
+replaces its photo, score and pot, so a tie doesn't. Saving them is only tested.
+
+**No two orders hold the same pot.** That's proved, and a saved ledger that breaks it isn't read. Pots
+of exactly the same shape and size are the same pot, wherever they stand, and telling whether two are is
+only tested. One that has been replaced is free again.
 
 **A pot comes home as it was.** It lands, or is refused, as a newly drawn pot would, unless it's there
-already. Neither that nor putting it away changes the order.
+already. Neither that nor putting it away changes the order. It's proved that the room's other pots
+stay as they are, and that nothing is added if it's there already or is refused. That it keeps its shape,
+and where it lands, are only tested.
+
+So are the frames, the list of conditions, the guides, the thanks and the shelves.
 
 Where the ticket was silent:
 
@@ -152,7 +169,9 @@ Where the ticket was silent:
   and a pot that's brought home needs a new one.
 - For the spare bed, a dinner or a change to the other pots doesn't undo her slide. Dropping in on her
   way to the rug counts, and falling back into the only pot that she has left doesn't.
-- A pot that's brought home takes another color if its own is in use.
+- A pot that's brought home takes another color if its own is in use. If it's refused, the page stays
+  in the room that it's in.
+- The retort's guide shows the proportion for one mouth, of 18 cm, though any will do.
 
 ## Where the brief was silent
 
@@ -171,7 +190,7 @@ Where the ticket was silent:
 
 | In site/src | What it has |
 |-|-|
-| rules/ | Plain values and functions, with no vars or views. `body` holds the rules, `flesh`, `contacts`, `liquid` and `spine` are the physics, and `cat`, `visit`, `support`, `trial`, `verdict`, `route` and `snag` are what she does. `conduct` has only rules for `visit` to claim. |
+| rules/ | Plain values and functions, with no vars or views. `body` holds the rules, `flesh`, `contacts`, `liquid` and `spine` are the physics, and `cat`, `visit`, `support`, `trial`, `verdict`, `route` and `snag` are what she does. `conduct` has only rules for `visit` to claim. `orders`, `measures`, `nap` and `ledger` are the neighbors' orders. |
 | paint/ | Everything that's painted on a canvas. |
 | game.stet | The page's state, and what's saved. |
 | the rest | The views, the input and the purr. |
@@ -181,5 +200,7 @@ The page uses Stet's look, tabs, toasts and icons. These parts might have fitted
 - widgets/shortcuts is for commands that work anywhere. The keys here only act while the room has the
   focus, so that they still scroll the page and move between the tabs.
 - extra/gestures pans and zooms, and the room does neither.
-- widgets/dialog and extra/undo could guard putting a pot away, but a pot is one stroke to draw again.
+- widgets/dialog and extra/undo could guard putting a pot away, but a pot is one stroke to draw again,
+  and one that has filled an order can be brought home.
+- extra/data_table sorts and filters rows, and an order's conditions are a checklist of two or three.
 - widgets/tooltips has nothing to add, since every control has words on it.
