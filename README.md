@@ -22,6 +22,8 @@ been tried in Chromium.
   keys, pin each corner with Space, and end with Enter, or give up with Escape. The pot drops onto the
   nearest free floor, and is squashed if it's very tall. A rim that curls down, or flares out above the
   other, is trimmed. If it lands on her, she starts again on the rug. There can be four.
+- **Slide a pot** along the floor by the handle below it, or 4 cm at a time with its "Move left" and
+  "Move right" buttons. If she's in it, she rides along.
 - **Take an order** from the frames beside the album. Draw a pot that meets its conditions, and have her
   nap in it. The neighbor keeps a small copy on a shelf, and you can bring the pot home again.
 - **X-ray** shows her spine, and marks in green where she's supported.
@@ -110,6 +112,19 @@ Page tests carry her by mouse, finger and keys, interrupt those gestures, draw g
 mouse and keys, and read back the words, the figures and some of the canvas's pixels. Nothing tests how
 the purr sounds.
 
+## Sliding a pot
+
+**A pot that's moved keeps its shape, size and color,** and the box's first nap. Its new place is saved.
+The neighbors' dishes don't move.
+
+**Pots never overlap, or stand on the rug.** A pot stops at either end of the floor that new pots land
+on, and at the usual gap from another pot, which it neither pushes nor hops over.
+
+**Sliding a pot isn't a fresh start.** She doesn't drop in above the rug. If she's in the pot, she rides
+along, and a nap goes on. Her body still never passes through a wall.
+
+A press on a handle neither draws nor picks her up.
+
 ## The orders
 
 | Neighbor | Order | Conditions | Snugness, at least |
@@ -155,7 +170,9 @@ already. Neither that nor putting it away changes the order. It's proved that th
 stay as they are, and that nothing is added if it's there already or is refused. That it keeps its shape,
 and where it lands, are only tested.
 
-So are the frames, the list of conditions, the guides, the thanks and the shelves.
+So are the frames, the list of conditions, the guides, the thanks and the shelves. While she's asleep in
+a pot that no order holds, the card says that the nap falls short of the conditions, or doesn't beat the
+score.
 
 Where the ticket was silent:
 
