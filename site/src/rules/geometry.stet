@@ -77,6 +77,11 @@ pub fn segments(line: [Point]) -> List<Segment> {
   List.filled_by(max(line.size - 1, 0), i => Segment { from: line[i], to: line[i + 1] })
 }
 
+// The same points, this much further to the right.
+pub fn shifted(points: [Point], shift: F64) -> List<Point> {
+  points.map(point => xy(point.x + shift, point.y))
+}
+
 pub fn total_length(lines: [Segment]) -> F64 { math.sum_of(lines, line => line.length()) }
 
 pub fn edge(ring: [Point], index: Int) -> Segment {

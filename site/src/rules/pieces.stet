@@ -2,7 +2,7 @@
 import json { Json }
 import ./dishes { Dish, Place }
 import ./geometry { Point, Segment }
-import ./sketch { Problem, leftmost, rightmost, tallest }
+import ./sketch { Problem, elbow_room, leftmost, rightmost, tallest }
 import ./vessel { Vessel, base }
 
 // Each pot at home has its own color, which is also its name.
@@ -91,6 +91,31 @@ pub fn bring_home(edit pots: List<Pot>, pot: Pot) {
   color = if pots.any(other => other.color == pot.color) { free_color(pots) } else { pot.color }
   line = sketch.placed(pot.vessel(), pots.map(other => other.vessel())).line
   pots.push(Pot { color, line })
+}
+
+// How much of a move to the right, or to the left if it's negative, the pot at `index` has room
+// for. Moves are whole numbers, so that a line's points stay whole and its shape stays exact.
+pub fn room_to_move(pots: [Pot], index: Int, wanted: Int) -> Int {
+  own = pots[index].vessel().bounds()
+  var to_left = own.left - leftmost, to_right = rightmost - own.right
+  for i, other in pots {
+    if i == index { continue }
+    span = other.vessel().bounds()
+    if span.left < own.left {
+      to_left = min(to_left, own.left - span.right - elbow_room)
+    } else {
+      to_right = min(to_right, span.left - own.right - elbow_room)
+    }
+  }
+
+  wanted.clamp(-to_left.to_int_clamped(0), to_right.to_int_clamped(0))
+}
+
+// Slides the pot sideways, by as much of `wanted` as it has room for.
+pub fn move(edit pots: List<Pot>, pot: Pot, wanted: Int) {
+  index = pots.find_where(other => other.is_the_very(pot)) else return
+  shift = F64(room_to_move(pots, index, wanted))
+  pots[index] = Pot { ..pots[index], line: pots[index].vessel().shifted(shift).line }
 }
 
 pub fn note_first_nap(edit pots: List<Pot>, bed: Pot) {

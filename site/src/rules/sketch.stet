@@ -7,8 +7,8 @@ import ./vessel { Vessel, base }
 pub const leftmost = 320.0
 pub const rightmost: F64 = room.width - 20.0
 pub const tallest = 240.0
+pub const elbow_room = 32.0
 
-const elbow_room = 32.0
 const narrowest_mouth = 64.0
 const shallowest = 35.0
 
@@ -34,8 +34,7 @@ pub fn to_vessel(stroke: [Point], neighbors: [Vessel]) -> Vessel {
 
 // The same vessel, moved sideways onto the nearest free floor.
 pub fn placed(vessel: Vessel, neighbors: [Vessel]) -> Vessel {
-  shift = shift_to_fit(vessel, neighbors) else fail Problem.no_room
-  Vessel { line: vessel.line.map(point => point + xy(shift, 0)) }
+  vessel.shifted(shift_to_fit(vessel, neighbors) else fail Problem.no_room)
 }
 
 // Smooths a shaky hand, and keeps no more than about 50 points, however long the stroke is.
