@@ -1,6 +1,6 @@
 // The cat's body, and the rules that it never breaks. The physics only proposes an outline. This
 // file decides whether the cat may take it, and no other file can change a Body.
-import ./geometry { Point, Segment, area, edges, encloses, is_untangled }
+import ./geometry { Point, Segment, area, edges, encloses, is_untangled, shifted }
 
 pub const outline_size = 64
 pub const most_dinners = 8
@@ -30,7 +30,7 @@ pub type Body {
   claim has_size(@outline, @dinners)
   claim is_clear(@outline, @walls)
   claim is_untangled(@outline)
-  claim every method { (old self).can_become(self) }
+  claim every method except [shift] { (old self).can_become(self) }
 
 // The wall meets none of the outline's edges, and doesn't begin inside it.
 pub spec fn Body.keeps_off(self, wall: Segment) -> Bool {
@@ -59,6 +59,18 @@ pub spec fn Body.can_become(self, next: Body) -> Bool {
         not wall.meets(Segment { from: @outline[i], to: next.outline[i] })
       }
     })
+}
+
+// The same, where walls may move. Seen from each wall, no point of the body goes through it.
+pub spec fn Body.can_shift_to(self, next: Body) -> Bool {
+  next.walls.size == @walls.size and every at, wall in next.walls {
+    every i in 0..outline_size {
+      not wall.meets(Segment {
+        from: @outline[i] + (wall.from - @walls[at].from),
+        to: next.outline[i],
+      })
+    }
+  }
 }
 
 fn has_size(outline: [Point], dinners: Dinners) -> Bool {
@@ -105,6 +117,33 @@ pub fn Body.squeeze(edit self, outline: [Point]) -> Bool {
   claim @dinners == old @dinners
 
   @change_to(outline, @dinners)
+}
+
+// Moves sideways by `distance`, which may be 0, while each wall moves to its place in `walls`.
+// Returns false, and stays as it was, if that breaks a rule.
+pub fn Body.shift(edit self, distance: F64, take walls: List<Segment>) -> Bool {
+  require walls.size == @walls.size
+  claim @dinners == old @dinners
+  claim if result {
+    (old self).can_shift_to(self)
+      and identical(@walls, walls)
+      and identical(@outline, shifted(old @outline, distance))
+  } else {
+    identical(self, old self)
+  }
+
+  outline = shifted(@outline, distance)
+  if not is_allowed(outline, @dinners, walls) { return false }
+  for at, wall in walls {
+    moved = wall.from - @walls[at].from
+    for i in 0..outline_size {
+      if wall.meets(Segment { from: @outline[i] + moved, to: outline[i] }) { return false }
+    }
+  }
+
+  @outline = outline
+  @walls = walls
+  true
 }
 
 // Takes a new shape and size. Returns false, and stays as it was, if that breaks a rule.

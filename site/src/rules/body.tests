@@ -34,6 +34,18 @@ test "the cat can't lie across a wall, or skip to its far side" {
   expect not body.squeeze(block(400, 120, 100))
 }
 
+test "a wall that moves can't cross the cat or skip over it, but the cat can go along" {
+  var body = beside_a_wall()
+  for (x, distance, is_taken) in [
+    (60.0, 0.0, false), (-50.0, 0.0, false), (310.0, 400.0, false), (130.0, 0.0, true),
+    (-370.0, -500.0, true),
+  ] {
+    expect body.shift(distance, [Segment { from: xy(x, -500), to: xy(x, 500) }]) == is_taken
+  }
+
+  expect body.outline == block(-500, 120, 100)
+}
+
 test "a wall can't poke in between two points, or be swallowed" {
   spike = Segment { from: xy(200, 3), to: xy(110, 3) }
   crumb = Segment { from: xy(50, 50), to: xy(60, 50) }

@@ -23,7 +23,7 @@ pub type Cat {
   pub readonly tone: F64 = 0.0,
   melt: F64 = 0.0,
 }
-  claim every pub method { (old @flesh.body).can_become(@flesh.body) }
+  claim every pub method except [shift] { (old @flesh.body).can_become(@flesh.body) }
 
 // A hand that has the cat by the vertebra `grip`. While there's some `reluctance` left, the
 // haunches cling to `anchor`, where they were lying.
@@ -60,6 +60,12 @@ const slide_speed: F64 = 200.0 / route.spacing
 
 pub fn Slide.is_over(self) -> Bool { @progress > F64(@path.size) + 20.0 }
 
+// The new path starts at the head. That's still led a little way along it, or a cat that was
+// rerouted in every frame would never get anywhere.
+pub fn Slide.rerouted(self, take path: List<Point>) -> Slide {
+  Slide { ..self, path, progress: min(@progress, 3.0), rejoined: none }
+}
+
 // A cat that has welled up rejoins its path at the vessel's edge, so that it isn't led back in.
 fn Slide.rejoin_beyond(edit self, vessel: Vessel) {
   span = vessel.bounds()
@@ -80,6 +86,10 @@ pub fn Cat.at(center: Point, dinners: Dinners, take walls: List<Segment>) -> Cat
 
 pub fn Cat.among(self, take walls: List<Segment>) -> Cat? {
   Cat { ..self, flesh: try @flesh.among(walls) }
+}
+
+pub fn Cat.shift(edit self, distance: F64, take walls: List<Segment>) -> Bool {
+  @flesh.shift(distance, walls)
 }
 
 pub fn Cat.outline(self) -> [Point] { @flesh.body.outline }

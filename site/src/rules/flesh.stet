@@ -2,7 +2,7 @@
 import math { pi, tau }
 import ./body { Body, Dinners, outline_size, size_after }
 import ./contacts { Contacts }
-import ./geometry { Point, Segment, area, average, heading, limited, outward, xy }
+import ./geometry { Point, Segment, area, average, heading, limited, outward, shifted, xy }
 
 pub const step_seconds: F64 = 1.0 / 180.0
 
@@ -15,7 +15,7 @@ const viscosity = 5.5
 const skin_viscosity = 70.0
 
 pub type Flesh { pub readonly body: Body, pub readonly velocities: List<Point> }
-  claim every method { (old @body).can_become(@body) }
+  claim every method except [shift] { (old @body).can_become(@body) }
 
 // A ball of cat at rest, or none if a wall is in the way.
 pub fn Flesh.ball(center: Point, dinners: Dinners, take walls: List<Segment>) -> Flesh? {
@@ -31,6 +31,11 @@ pub fn Flesh.ball(center: Point, dinners: Dinners, take walls: List<Segment>) ->
 pub fn Flesh.among(self, take walls: List<Segment>) -> Flesh? {
   if walls.any(wall => @body.outline.any(point => wall.is_within(point, 5.0))) { return none }
   Flesh { body: try Body.of(@body.outline, @body.dinners, walls), velocities: @velocities }
+}
+
+// Moves sideways while the walls move too. Returns false, and stays put, if one would press on it.
+pub fn Flesh.shift(edit self, distance: F64, take walls: List<Segment>) -> Bool {
+  not contacts.is_pressed(shifted(@body.outline, distance), walls) and @body.shift(distance, walls)
 }
 
 // Moves on by one step, while the skin slips round the body at `roll` points a second. If the body

@@ -60,10 +60,10 @@ pub type Visit {
   claim is_within(@activity, @vessels.size)
   claim every index in @tried { 0 <= index < @vessels.size }
   claim if @last_goal is some(goal) { 0 <= goal < @vessels.size }
-  claim every method { identical(@vessels, old @vessels) }
+  claim every method except [shift_vessel] { identical(@vessels, old @vessels) }
 
   // Whatever is done to the cat, no point of it goes through a wall, and only a meal resizes it.
-  claim every pub method { (old @cat.flesh.body).can_become(@cat.flesh.body) }
+  claim every pub method except [shift_vessel] { (old @cat.flesh.body).can_become(@cat.flesh.body) }
   claim every pub method except [digest] { @cat.flesh.body.dinners == old @cat.flesh.body.dinners }
 
   // Whatever is done to the cat, it keeps the rules about staying and leaving.
@@ -73,10 +73,10 @@ pub type Visit {
   }
   claim every pub method { conduct.is_patient(old self, self, @trial.is_over(@support)) }
   claim every pub method { conduct.turns_down_fairly(old self, self) }
-  claim every pub method { conduct.sets_off_as_chosen(old self, self) }
+  claim every pub method except [reroute] { conduct.sets_off_as_chosen(old self, self) }
   claim every pub method except [pick_up, digest] { conduct.remembers(old self, self) }
   claim every pub method except [pick_up, digest] { conduct.sleeps_on(old self, self) }
-  claim every pub method except [pick_up] { conduct.notes_slides(old self, self) }
+  claim every pub method except [pick_up, shift_vessel] { conduct.notes_slides(old self, self) }
 
 // The cat never naps without enough support, and never walks out on a vessel that gave it enough.
 fn is_justified(activity: Activity, support: Percent) -> Bool {
@@ -194,6 +194,37 @@ pub fn Visit.digest(edit self, served: Dinners) {
   // At a new size, every vessel deserves another chance.
   @tried.clear()
   if @activity.vessel() is some(index) { @settle_into(index) }
+}
+
+// The vessel that the cat is resting in, or else the one that has the most of it.
+pub fn Visit.vessel_ridden(self) -> Int? { @activity.vessel() else try @vessel_entered() }
+
+// Moves a vessel a little way along the floor, and the cat too if `is_carried`. Returns false, and
+// changes nothing, if that would press the cat into a wall or end its nap.
+pub fn Visit.shift_vessel(edit self, index: Int, distance: F64, is_carried: Bool) -> Bool {
+  was = copy @vessels[index]
+  var vessels = @vessels, cat = @cat
+  vessels[index] = was.shifted(distance)
+  if not cat.shift(if is_carried { distance } else { 0.0 }, room.walls(vessels)) { return false }
+  if @activity.vessel() is some(bed) {
+    measured = support.measured(cat.outline(), vessels[bed])
+    if @activity is :napping(_) and measured < verdict.enough { return false }
+    @support = measured
+  }
+
+  // A twin that was put away may have stood just here, so the two trade places to stay distinct.
+  now = vessels[index]
+  @slid_from =
+    @slid_from.map(left => if left == was { now } else if left == now { was } else { left })
+  @vessels = vessels
+  @cat = cat
+  true
+}
+
+// A cat that's sliding finds its way again from where it is, since a vessel has moved.
+pub fn Visit.reroute(edit self) {
+  :leaving(slide) = @activity else return
+  @activity = :leaving(slide.rerouted(@path_to(slide.to)))
 }
 
 pub fn Visit.step(edit self) {
@@ -363,6 +394,11 @@ fn Visit.goal(self, next: Int?) -> Point {
   @vessels[index].entrance()
 }
 
+fn Visit.path_to(self, next: Int?) -> List<Point> {
+  (head, goal) = (@cat.scruff(), @goal(next))
+  route.find(head, goal, @cat.flesh.body.walls) else route.overhead(head, goal)
+}
+
 fn Visit.leave_or_stay(edit self, index: Int, next: Int?) {
   proved require @activity == :eyeing(index, next) and @support == @support_in(index)
 
@@ -371,9 +407,7 @@ fn Visit.leave_or_stay(edit self, index: Int, next: Int?) {
     return
   }
 
-  (head, goal) = (@cat.scruff(), @goal(next))
-  path = route.find(head, goal, @cat.flesh.body.walls) else route.overhead(head, goal)
-  @start(:leaving(Slide { from: index, to: next, path }))
+  @start(:leaving(Slide { from: index, to: next, path: @path_to(next) }))
   @tried.push(index)
   @slid_from.push(@vessels[index])
   @last_goal = next

@@ -1,0 +1,29 @@
+// Draws a vessel along the floor, whatever the cat is doing.
+import ./visit { Visit }
+
+// The cat has a wall's clearance before and after a stride, so no wall can skip over any of it.
+const strides = [10, 1]
+
+// Returns how far the vessel got, which is less than `distance` if it would have squashed the cat.
+pub fn tow(edit visit: Visit, index: Int, distance: Int) -> Int {
+  var towed = 0
+  for stride in strides {
+    while towed != distance {
+      step = (distance - towed).clamp(-stride, stride)
+      if not advance(edit visit, index, F64(step)) { break }
+      towed += step
+    }
+  }
+
+  if towed != 0 { visit.reroute() }
+  towed
+}
+
+// The vessel carries a cat that's in it, and pushes along one that's in none.
+fn advance(edit visit: Visit, index: Int, step: F64) -> Bool {
+  if visit.vessel_ridden() is some(ridden) {
+    return visit.shift_vessel(index, step, ridden == index)
+  }
+
+  visit.shift_vessel(index, step, false) or visit.shift_vessel(index, step, true)
+}
