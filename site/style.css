@@ -82,6 +82,8 @@ main:has(.docket) { --spare-height: 16rem }
 .pots { display: grid; grid-template: 1fr 1fr / 1fr 1fr; gap: 0.4rem; outline: none }
 .pots div { display: grid; gap: 0.15rem; align-content: start }
 .pots small { color: var(--muted-foreground); font-size: 0.75rem; line-height: 1.25; text-align: center }
+.moves { display: grid; grid-template-columns: 1fr 1fr; gap: 0.25rem }
+.moves button { height: auto; padding: 0.2rem 0.4rem; font-size: 0.75rem; line-height: 1.1; white-space: normal }
 .settings { display: flex; gap: 1.5rem; margin-top: auto }
 .problem { color: var(--primary-text); font-weight: 600 }
 

@@ -11,8 +11,9 @@ import ./rules/ledger { Ledger }
 import ./rules/nap { Nap }
 import ./rules/narration
 import ./rules/orders { Fitting, Order }
-import ./rules/pieces { Piece, Pot }
+import ./rules/pieces { Color, Piece, Pot }
 import ./rules/sketch { Problem }
+import ./rules/towing
 import ./rules/vessel { Vessel }
 import ./rules/visit { Visit }
 
@@ -64,12 +65,17 @@ pub fn go_to(next: Place) {
 }
 
 // The pots can be changed by another tab, as well as by this one.
-task refurnish {
+task follow_pots {
   restart on @pots
 
+  refurnish()
+}
+
+fn refurnish() {
   @furnishings = pieces.at(@place, @pots)
 
-  // Noting a first nap changes a pot too, and that mustn't wake the cat.
+  // Moving a pot, or noting a first nap in it, mustn't wake the cat.
+  towing.catch_up(edit @visit, vessels())
   if vessels() == @visit.vessels { return }
   @visit = @visit.refurnished(vessels()) else arrival(@visit.cat.dinners())
 }
@@ -117,6 +123,17 @@ fn refuse(problem: Problem) { toasts.show(problem.advice, kind: :warning, durati
 
 pub fn put_away(pot: Pot) {
   @saved_pots.change(it => it.retain(other => not other.is_the_very(pot)))
+}
+
+// Moves the pot to the right, or to the left if `distance` is negative, as far as it will go.
+pub fn move_pot(color: Color, distance: Int) {
+  if @place != :home { return }
+  index = @pots.find_where(pot => pot.color == color) else return
+  towed = towing.tow(edit @visit, index, pieces.room_to_move(@pots, index, distance))
+  if towed == 0 { return }
+  pot = copy @pots[index]
+  @saved_pots.change(it => pieces.move(edit it, pot, towed))
+  refurnish()
 }
 
 pub fn choose(order: Order) {

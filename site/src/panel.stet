@@ -2,12 +2,13 @@
 import icons { Icon }
 import ./game
 import ./rules/body { most_dinners, size_after }
-import ./rules/measures { Measures }
+import ./rules/measures { Measures, units_per_cm }
 import ./rules/pieces { Color }
 import ./rules/verdict { enough }
 import ./settings { Settings }
 
 const area_per_kilogram = 3750.0
+const move_units = (4.0 * units_per_cm).to_int_clamped()
 
 pub view Panel() {
   <aside class="panel">
@@ -85,6 +86,18 @@ view Pots() {
               "{color.name} pot" <Icon name={icons.x}/>
             </button>
             <small>"{size.width} cm wide, {size.height} high, mouth {size.mouth}"</small>
+            <span class="moves">
+              for (words, distance) in [("Move left", -move_units), ("Move right", move_units)]
+                  key words {
+                <button
+                  class="small"
+                  aria-label="{words}: {color.name} pot"
+                  on.click={game.move_pot(color, distance)}
+                >
+                  {words}
+                </button>
+              }
+            </span>
           </div>
         } else {
           <span></span>

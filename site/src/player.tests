@@ -1,6 +1,8 @@
 // What a person does to the page and reads from it, in the room's own coordinates.
+import json
 import test_tabs { BrowserTab, css, role, wait }
 import ./rules/orders { Order }
+import ./rules/pieces { Pot }
 import ./rules/samples { Sample }
 
 pub fn room() -> Text { css("#room") }
@@ -74,6 +76,12 @@ pub fn draw(tab: BrowserTab, sample: Sample, shift: Int = 0) {
   }
 
   tab.press("enter")
+}
+
+// Where each saved pot stands, from its leftmost corner to its rightmost.
+pub fn places(tab: BrowserTab) -> List<(F64, F64)> {
+  pots = json.try_decode<List<Pot>>(tab.stored(:local, "pots") else "[]") else panic("bad pots")
+  pots.map(pot => (pot.vessel().bounds().left, pot.vessel().bounds().right))
 }
 
 pub fn story(tab: BrowserTab) -> Text { tab.texts(css(".story")).join("") }

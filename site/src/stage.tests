@@ -17,7 +17,7 @@ fn draw_cup(tab: BrowserTab, left: F64, width: F64, depth: F64) {
   tab.pointer_up()
 }
 
-fn pots(tab: BrowserTab) -> List<Text> { tab.texts(css(".pots button")) }
+fn pots(tab: BrowserTab) -> List<Text> { tab.texts(css(".pots div > button")) }
 
 fn is_teal(tab: BrowserTab, x: F64, y: F64) -> Bool {
   color = tab.color_at(player.room(), pixels(tab, x), pixels(tab, y))

@@ -1,4 +1,5 @@
 // Draws a vessel along the floor, whatever the cat is doing.
+import ./vessel { Vessel }
 import ./visit { Visit }
 
 // The cat has a wall's clearance before and after a stride, so no wall can skip over any of it.
@@ -17,6 +18,15 @@ pub fn tow(edit visit: Visit, index: Int, distance: Int) -> Int {
 
   if towed != 0 { visit.reroute() }
   towed
+}
+
+// Tows each vessel that's in `vessels` too, but stands somewhere else there.
+pub fn catch_up(edit visit: Visit, vessels: [Vessel]) {
+  if vessels.size != visit.vessels.size { return }
+  for index, vessel in vessels {
+    distance = vessel.line[0].x - visit.vessels[index].line[0].x
+    if visit.vessels[index].shifted(distance) == vessel { _ = tow(edit visit, index, distance.to_int_clamped()) }
+  }
 }
 
 // The vessel carries a cat that's in it, and pushes along one that's in none.

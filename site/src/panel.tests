@@ -1,0 +1,94 @@
+// Moving pots by their buttons.
+import json
+import test_tabs { BrowserTab, css, role, wait }
+import ./player {
+  choose, conditions, draw, gauge_in_nap, is_ginger, is_napping, open_at_home, open_idle, places,
+  pour_at,
+}
+import ./rules/pieces { Pot }
+import ./rules/samples
+
+with test_tabs
+
+const left = "Move left: teal pot"
+const right = "Move right: teal pot"
+
+fn open_idle_at_home() -> BrowserTab {
+  tab = open_idle()
+  tab.click(role(:tab, "Draw your own"))
+  tab
+}
+
+test "moving a pot aside by keys makes room for one that was refused" {
+  set_time_limit(120s)
+  tab = open_idle_at_home()
+  draw(tab, :tub)
+  draw(tab, :pan)
+  expect places(tab) == [(540.0, 740.0)] and tab.has_text(css(".toast"), "no room on the floor")
+  tab.focus("Put away the teal pot")
+  tab.press("tab")
+  for _ in 0..11 { tab.press("enter") }
+  expect places(tab) == [(320.0, 520.0)] and tab.is_focused(left)
+  draw(tab, :pan)
+  expect places(tab) == [(320.0, 520.0), (552.0, 792.0)]
+  tab.click("Move right: plum pot")
+  expect places(tab) == [(320.0, 520.0), (572.0, 812.0)]
+}
+
+test "the box's first nap is remembered when its pot is moved, and the order can be filled" {
+  set_time_limit(240s)
+  tab = open_at_home()
+  choose(tab, :box)
+  draw(tab, :jar)
+  pour_at(tab, 640)
+  _ = gauge_in_nap(tab)
+  for _ in 0..5 {
+    tab.click(left)
+    expect is_napping(tab)
+  }
+
+  expect places(tab) == [(480.0, 600.0)] and conditions(tab)[0].starts_with("Met: First")
+  player.serve(tab, 8)
+  score = gauge_in_nap(tab).max() else 0
+  expect 79 <= score <= 83 and tab.is_visible("Filled at {score}%")
+}
+
+test "she sleeps on in one tab while two tabs take turns to move her pot" {
+  set_time_limit(180s)
+  (sleeper, other) = (open_at_home(), open_at_home())
+  draw(sleeper, :jar)
+  pour_at(sleeper, 640)
+  _ = gauge_in_nap(sleeper)
+  for _ in 0..4 {
+    for tab in [other, sleeper] {
+      tab.click(right)
+      wait(100ms)
+      expect is_napping(sleeper)
+    }
+  }
+
+  expect places(other) == [(740.0, 860.0)]
+  expect is_ginger(sleeper, 800, 520) and is_ginger(other, 150, 515)
+}
+
+test "a tab that hasn't heard of another's pot yet still stops short of it" {
+  set_time_limit(120s)
+  tab = open_idle_at_home()
+  draw(tab, :tray)
+  tray = samples.pot(:tray)
+  both: List<Pot> = [tray, samples.pot(:jar, shift: 180, beside: [tray])]
+  tab.store(:local, "pots", json.encode(both), is_heard: false)
+  tab.click(right)
+  expect places(tab) == [(568.0, 728.0), (760.0, 880.0)]
+}
+
+test "a pot can be moved when the browser won't save it" {
+  set_time_limit(120s)
+  tab = open_idle_at_home()
+  draw(tab, :tray)
+  tab.set_storage_full(true)
+  for _ in 0..3 { tab.click(right) }
+  tab.set_storage_full(false)
+  tab.click(right)
+  expect places(tab) == [(640.0, 800.0)]
+}
