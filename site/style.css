@@ -38,6 +38,13 @@ main:has(.docket) { --spare-height: 16rem }
 #room.can-grab { cursor: grab }
 #room.is-holding { cursor: grabbing }
 
+/* The handles stand on the strip of floor below the pots. Where that's too thin for a finger, they reach past it. */
+.handles { position: absolute; inset: calc(100% * 558 / 620) 0 0; pointer-events: none; touch-action: none; user-select: none }
+.handles span { position: absolute; width: 44px; height: max(100%, 44px); translate: -50%; pointer-events: auto; cursor: ew-resize }
+.handles svg { box-sizing: content-box; display: block; width: 18px; height: 18px; margin: 4px auto 0; padding: 3px 6px; border: 2px solid; border-radius: 1rem; background: #fffaf0; color: #4a2f27 }
+.handles.is-dragged { cursor: ew-resize }
+.stage:has(.handles) { margin-bottom: max(0px, 36px - 6.2%) }
+
 #bench { display: grid; gap: 0.5rem }
 .docket { display: grid; gap: 0.35rem; padding: 0.6rem 1rem; border-radius: 16px; background: var(--paper); font-size: 0.9rem }
 .docket header { display: flex; align-items: center; gap: 0.5rem }
@@ -79,7 +86,7 @@ main:has(.docket) { --spare-height: 16rem }
 .buttons { display: flex; gap: 0.5rem }
 .buttons button { flex: 1; padding-inline: 0.5rem }
 
-.pots { display: grid; grid-template: 1fr 1fr / 1fr 1fr; gap: 0.4rem; outline: none }
+.pots { display: grid; grid-template: 1fr 1fr / 1fr 1fr; gap: 0.8rem; outline: none }
 .pots div { display: grid; gap: 0.15rem; align-content: start }
 .pots small { color: var(--muted-foreground); font-size: 0.75rem; line-height: 1.25; text-align: center }
 .moves { display: grid; grid-template-columns: 1fr 1fr; gap: 0.25rem }

@@ -67,7 +67,7 @@ view Pots() {
   <section>
     <h2>"Your pots"</h2>
     <p class="muted">
-      "Draw down one side, along the bottom and up the other. "
+      "Draw down one side, along the bottom and up the other. Slide a pot by its handle. "
       <span class="wide-only">
         "By keys, press D in the room. The arrows move the pen, Space pins a corner, and Enter ends."
       </span>

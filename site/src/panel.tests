@@ -1,9 +1,9 @@
 // Moving pots by their buttons.
 import json
-import test_tabs { BrowserTab, css, role, wait }
+import test_tabs { css, wait }
 import ./player {
-  choose, conditions, draw, gauge_in_nap, is_ginger, is_napping, open_at_home, open_idle, places,
-  pour_at,
+  choose, conditions, draw, gauge_in_nap, is_ginger, is_napping, open_at_home, open_idle_at_home,
+  places, pour_at,
 }
 import ./rules/pieces { Pot }
 import ./rules/samples
@@ -12,12 +12,6 @@ with test_tabs
 
 const left = "Move left: teal pot"
 const right = "Move right: teal pot"
-
-fn open_idle_at_home() -> BrowserTab {
-  tab = open_idle()
-  tab.click(role(:tab, "Draw your own"))
-  tab
-}
 
 test "moving a pot aside by keys makes room for one that was refused" {
   set_time_limit(120s)

@@ -2,7 +2,7 @@
 import json
 import test_tabs { BrowserTab, css, role, wait }
 import ./rules/orders { Order }
-import ./rules/pieces { Pot }
+import ./rules/pieces { Color, Pot }
 import ./rules/samples { Sample }
 
 pub fn room() -> Text { css("#room") }
@@ -44,6 +44,12 @@ pub fn open_idle() -> BrowserTab {
   tab
 }
 
+pub fn open_idle_at_home() -> BrowserTab {
+  tab = open_idle()
+  tab.click(role(:tab, "Draw your own"))
+  tab
+}
+
 pub fn point(tab: BrowserTab, x: F64, y: F64) {
   tab.point_at(room(), pixels(tab, x), pixels(tab, y))
 }
@@ -82,6 +88,17 @@ pub fn draw(tab: BrowserTab, sample: Sample, shift: Int = 0) {
 pub fn places(tab: BrowserTab) -> List<(F64, F64)> {
   pots = json.try_decode<List<Pot>>(tab.stored(:local, "pots") else "[]") else panic("bad pots")
   pots.map(pot => (pot.vessel().bounds().left, pot.vessel().bounds().right))
+}
+
+pub fn handle(color: Color) -> Text { css("#handle-{color.name}") }
+
+// Presses the pointer on the middle of a pot's handle, and returns where in the room that is.
+pub fn press_handle(tab: BrowserTab, color: Color) -> (F64, F64) {
+  tab.hover(handle(color))
+  tab.pointer_down()
+  (grip, stage) = (tab.bounding_box(handle(color)), tab.bounding_box(room()))
+  units = 1000.0 / stage.width
+  ((grip.x + grip.width / 2.0 - stage.x) * units, (grip.y + grip.height / 2.0 - stage.y) * units)
 }
 
 pub fn story(tab: BrowserTab) -> Text { tab.texts(css(".story")).join("") }

@@ -1,5 +1,6 @@
 // The canvas, its frames, and the pointer and keys that act on it.
 import browser
+import icons { Icon }
 import ./game
 import ./paint/easel
 import ./paint/guides
@@ -9,6 +10,7 @@ import ./paint/scenery
 import ./paint/shapes { Pen, fit_to_screen }
 import ./paint/x_ray
 import ./rules/geometry { Point, distance, xy }
+import ./rules/pieces { Color, Pot }
 import ./rules/room
 import ./settings
 
@@ -24,6 +26,9 @@ var is_over_cat = false
 
 // While the keys are drawing, this is where the pen is, and the stroke has the corners so far.
 var nib: Point? = none
+
+// While a handle is dragged, this is its pot, and how far right of its middle it was taken.
+var tug: (Color, F64)? = none
 
 fn position(event: PointerEvent) -> Point { xy(event.x, event.y) * (room.width / event.width) }
 
@@ -51,6 +56,25 @@ fn move(event: PointerEvent) {
   if @stroke.is_empty() { game.move_hand(position(event)) } else { @stroke.push(position(event)) }
 }
 
+fn middle(pot: Pot) -> F64 { pot.vessel().bounds().center().x }
+
+// On a small screen two handles can overlap, and then the nearer one is meant.
+fn take_handle(event: PointerEvent) {
+  if event.button != 0 or @active_pointer is not none { return }
+  x = position(event).x
+  pot = game.pots.min_by(drawn => (middle(drawn) - x).abs()) else return
+  end_gesture()
+  @tug = (pot.color, x - middle(pot))
+  @active_pointer = event.id
+}
+
+fn drag_handle(event: PointerEvent) {
+  if @active_pointer != event.id { return }
+  (color, offset) = @tug else return
+  pot = game.pots.first_where(drawn => drawn.color == color) else return
+  game.move_pot(color, (position(event).x - offset - middle(pot)).round().to_int_clamped())
+}
+
 fn release(event: PointerEvent) {
   if @active_pointer != event.id { return }
 
@@ -63,6 +87,7 @@ fn end_gesture() {
   @active_pointer = none
   @stroke = []
   @nib = none
+  @tug = none
   game.let_go()
 }
 
@@ -170,6 +195,28 @@ pub view Stage() {
       on.mount={decorate(element)}
     ></canvas>
     <Room/>
+    if game.place == :home { <Handles/> }
+  </div>
+}
+
+// The whole row follows the pointer, since another tab could put a pot away in the middle of a
+// drag. The room keeps the focus, as losing it would end the drag.
+view Handles() {
+  <div
+    class="handles"
+    class.is-dragged={@tug is not none}
+    aria-hidden="true"
+    on.pointerdown={take_handle(event)}
+    on.pointermove={drag_handle(event)}
+    on.pointerup={release(event)}
+    on.pointercancel={if @active_pointer == event.id { end_gesture() }}
+    on.mousedown={event.prevent_default()}
+  >
+    for pot in game.pots key pot.color {
+      <span id="handle-{pot.color.name}" style.left="{100.0 * middle(pot) / room.width}%">
+        <Icon name={icons.move_horizontal}/>
+      </span>
+    }
   </div>
 }
 

@@ -1,7 +1,10 @@
-// Drawing pots at home.
+// Drawing pots at home, and dragging them by their handles.
 import json
 import test_tabs { BrowserTab, css, role, wait }
-import ./player { comes_to_say, is_ginger, open, pixels, point, pour_at }
+import ./player {
+  comes_to_say, draw, handle, is_ginger, open, open_at_home, open_idle_at_home, pixels, places,
+  point, pour_at, story, press_handle,
+}
 import ./rules/pieces { Color, Pot }
 
 with test_tabs
@@ -290,4 +293,100 @@ test "dinners and pots still work when the browser won't save them" {
 
   wait(500ms)
   expect pots(tab) == ["teal pot", "plum pot"] and tab.texts(css("#weight")) == ["4.0 kg of cat"]
+}
+
+test "a pot follows its handle along the floor, is saved there, and is as snug as before" {
+  set_time_limit(180s)
+  tab = open_at_home()
+  draw(tab, :tray)
+  lounging = story(tab)
+  (x, y) = press_handle(tab, :teal)
+  expect x.is_near(640.0, 1.0) and 560.0 < y < 620.0
+  point(tab, x + 100.0, y - 50.0)
+  wait(200ms)
+  expect places(tab) == [(660.0, 820.0)] and story(tab) == lounging
+  expect is_teal(tab, 660, 500) and is_teal(tab, 740, 550) and not is_teal(tab, 560, 500)
+  tab.pointer_up()
+  expect tab.texts(css(".pots small")) == ["32 cm wide, 16 high, mouth 32"]
+  expect tab.count(css(".toast")) == 0 and is_ginger(tab, 150, 515)
+  tab.reload()
+  player.return_to_rug(tab)
+  pour_at(tab, 740)
+  expect player.gauge_in_nap(tab).all(shown => 62 <= shown <= 66)
+}
+
+test "a pot keeps up with a finger's flick, and stops at either end of the floor" {
+  set_time_limit(120s)
+  tab = open_idle_at_home()
+  if each(false, true) { tab.resize(360, 740) }
+  draw(tab, :tray)
+  grip = tab.bounding_box(handle(:teal))
+  expect grip.width >= 44.0 and grip.height >= 44.0
+  tab.finger_down(handle(:teal), 22, 42)
+  tab.finger_move(player.room(), pixels(tab, 1000), pixels(tab, 590))
+  tab.finger_up()
+  expect places(tab) == [(820.0, 980.0)]
+  (_, y) = press_handle(tab, :teal)
+  point(tab, 0, y)
+  expect places(tab) == [(320.0, 480.0)]
+}
+
+test "a dragged pot stops at the usual gap from another, and its buttons go on from there" {
+  set_time_limit(120s)
+  tab = open_idle_at_home()
+  draw(tab, :tray)
+  draw(tab, :jar, shift: 220)
+  (_, y) = press_handle(tab, :teal)
+  point(tab, 1000, y)
+  tab.pointer_up()
+  expect places(tab) == [(608.0, 768.0), (800.0, 920.0)]
+  tab.click("Move right: teal pot")
+  expect places(tab) == [(608.0, 768.0), (800.0, 920.0)]
+  tab.click("Move left: teal pot")
+  expect places(tab) == [(588.0, 748.0), (800.0, 920.0)]
+  (x, _) = press_handle(tab, :plum)
+  point(tab, x + 30.0, y)
+  expect places(tab) == [(588.0, 748.0), (830.0, 950.0)]
+}
+
+test "she sleeps on, just as snug, while her pot is dragged" {
+  set_time_limit(180s)
+  tab = open_at_home()
+  draw(tab, :jar)
+  pour_at(tab, 640)
+  shown = player.gauge_in_nap(tab).last()
+  expect shown is some(70..=74)
+  (x, y) = press_handle(tab, :teal)
+  for dragged in [5.0, 10.0, 60.0, 199.0, 200.0] {
+    point(tab, x + dragged, y)
+    for _ in 0..2 {
+      expect story(tab) == "The cat fits! Custard is asleep in the teal pot."
+      expect player.gauge(tab) == shown
+      wait(100ms)
+    }
+  }
+
+  tab.pointer_up()
+  expect places(tab) == [(780.0, 900.0)]
+    and is_ginger(tab, 840, 520)
+    and not is_ginger(tab, 640, 520)
+}
+
+test "a second finger moves no pot, and a drag ends when it's interrupted or its pot goes" {
+  set_time_limit(120s)
+  tab = open_idle_at_home()
+  tab.store(:local, "pots", saved_cups([:teal, :rose]))
+  tab.finger_down(handle(:teal), 22, 20)
+  tab.finger_down(handle(:rose), 22, 20, finger: 2)
+  tab.finger_move(player.room(), pixels(tab, 900), pixels(tab, 590), finger: 2)
+  tab.finger_up(finger: 2)
+  tab.finger_move(player.room(), pixels(tab, 480), pixels(tab, 590))
+  tab.cancel_touch()
+  expect places(tab) == [(430.0, 530.0), (780.0, 880.0)]
+  tab.finger_down(handle(:teal), 22, 20)
+  tab.store(:local, "pots", saved_cups([:rose]))
+  tab.finger_move(player.room(), pixels(tab, 600), pixels(tab, 590))
+  tab.finger_up()
+  draw_cup(tab, 400, 100, 100)
+  expect places(tab) == [(780.0, 880.0), (400.0, 500.0)]
 }

@@ -38,7 +38,13 @@ pub fn Contacts.new(outline: [Point], walls: [Segment]) -> Contacts {
 // Whether some wall is nearer to the outline than a cat would lie to it.
 pub fn is_pressed(outline: [Point], walls: [Segment]) -> Bool {
   reach = clearance - 0.5
-  edges(outline).any(side => walls.any(wall => wall.is_within(side.from, reach) or side.is_within(wall.from, reach) or side.is_within(wall.to, reach)))
+  edges(outline).any(
+    side => walls.any(
+      wall => wall.is_within(side.from, reach)
+        or side.is_within(wall.from, reach)
+        or side.is_within(wall.to, reach)
+    )
+  )
 }
 
 fn Contacts.add_wall(edit self, sides: [Segment], wall: Segment) {

@@ -25,7 +25,9 @@ pub fn catch_up(edit visit: Visit, vessels: [Vessel]) {
   if vessels.size != visit.vessels.size { return }
   for index, vessel in vessels {
     distance = vessel.line[0].x - visit.vessels[index].line[0].x
-    if visit.vessels[index].shifted(distance) == vessel { _ = tow(edit visit, index, distance.to_int_clamped()) }
+    if visit.vessels[index].shifted(distance) == vessel {
+      _ = tow(edit visit, index, distance.to_int_clamped())
+    }
   }
 }
 

@@ -18,7 +18,9 @@ pub fn Vessel.turned(center: F64, profile: [Point]) -> Vessel {
 
 pub fn Vessel.rounded(self) -> Vessel { Vessel { line: beveled(beveled(@line, 30.0), 30.0) } }
 
-pub fn Vessel.shifted(self, shift: F64) -> Vessel { Vessel { line: geometry.shifted(@line, shift) } }
+pub fn Vessel.shifted(self, shift: F64) -> Vessel {
+  Vessel { line: geometry.shifted(@line, shift) }
+}
 
 pub fn Vessel.walls(self) -> List<Segment> { segments(@line) }
 
