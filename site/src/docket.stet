@@ -38,8 +38,19 @@ fn advice(order: Order) -> Text {
   match game.ledger.holder(pot) {
     some(other) if other != order => "The {name} is {other.title()}, so it can't fill this order."
     some(_) => "The {name} has filled this order. A snugger nap raises the score."
+    none if game.visit.activity is :napping(_) => nap_advice(order, name)
     none => "These figures are for the {name}. She has to nap in it."
   }
+}
+
+fn nap_advice(order: Order, name: Str) -> Text {
+  if not game.fitting.suits(order) { return "This nap in the {name} falls short of the conditions." }
+  if game.ledger.score(order) is some(best) and best >= game.fitting.support {
+    return "This nap in the {name} doesn't beat the score of {best}%."
+  }
+
+  // The order takes it in the next frame.
+  "This nap in the {name} will do."
 }
 
 fn set_aside() {

@@ -89,7 +89,9 @@ test "a nap that meets only some of the conditions fills nothing" {
       "Not met: At most 22 cm wide: 24 cm",
       "Not met: At least 80% snug: {player.gauge(tab)}%",
     ]
+  expect remark(tab) == "This nap in the teal pot falls short of the conditions."
   swap_pot(tab, :tube)
+  expect remark(tab) == "These figures are for the teal pot. She has to nap in it."
   expect_filled(tab, :umbrella_stand, :tube, nap_at(tab, 640, about: 85))
 }
 
@@ -132,6 +134,7 @@ test "only a snugger nap replaces an order's pot, and there are no second thanks
   choose(tab, :pie_dish)
   _ = nap_at(tab, 640, about: 64)
   expect_filled(tab, :pie_dish, :pan, score)
+  expect remark(tab) == "This nap in the teal pot doesn't beat the score of {score}%."
   swap_pot(tab, :tub)
   expect_filled(tab, :pie_dish, :tub, nap_at(tab, 640, about: 75))
   expect tab.count(css(".toast")) == 0 and tally(tab) == "1 of 8"
