@@ -140,4 +140,9 @@ main:has(.docket) { --spare-height: 16rem }
   /* So an order's conditions go beside it, where the panel might have been. */
   main:has(.docket) .play { grid-template-columns: minmax(0, 1fr) }
   #bench:has(.docket) { grid-template-columns: minmax(0, calc((100dvh - 3.5rem) * 1000 / 620)) minmax(15rem, 1fr); align-items: start }
+
+  /* The title takes a line of its own if there's a score to show too. */
+  .docket { padding-inline: 0.75rem }
+  .docket header:has(.badge) { flex-wrap: wrap; row-gap: 0.2rem }
+  .docket header:has(.badge) h2 { width: 100% }
 }

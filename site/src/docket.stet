@@ -44,7 +44,10 @@ fn advice(order: Order) -> Text {
 }
 
 fn nap_advice(order: Order, name: Str) -> Text {
-  if not game.fitting.suits(order) { return "This nap in the {name} falls short of the conditions." }
+  if not game.fitting.suits(order) {
+    return "This nap in the {name} falls short of the conditions."
+  }
+
   if game.ledger.score(order) is some(best) and best >= game.fitting.support {
     return "This nap in the {name} doesn't beat the score of {best}%."
   }

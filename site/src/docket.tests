@@ -1,6 +1,12 @@
+import json
 import test_tabs { BrowserTab, css, role, wait }
 import ./player { choose, conditions, draw, frame, is_at_home, open_idle, pixels, remark, room }
+import ./rules/album { Photo }
+import ./rules/figure { Figure }
+import ./rules/handling
+import ./rules/ledger { Delivery }
 import ./rules/orders { Order }
+import ./rules/samples { Sample }
 
 with test_tabs
 
@@ -58,6 +64,30 @@ test "the conditions are in view with the room, even on a phone" {
     for part in [stage, docket] {
       expect part.y.round() >= 0.0 and (part.y + part.height).round() <= F64(height)
     }
+  }
+}
+
+// Each order holds one of the samples, and the box's is the jar.
+fn fill_every_order(tab: BrowserTab) {
+  photo = Photo { support: 100, figure: Figure.of(handling.arrive([], 0).cat, [], 0.0, 0.0) }
+  filled = Map.of(
+    Order.all,
+    order => (order, Delivery { pot: samples.pot(Sample.all[Int(order)]), photo }),
+  )
+  tab.store(:local, "orders", `{"filled":` + json.encode(filled) + "}")
+}
+
+test "the whole of a filled order's card is in view, even on a small phone on its side" {
+  set_time_limit(120s)
+  (width, height) = each((740, 360), (667, 375), (640, 360), (844, 390), (360, 640))
+  tab = player.open_idle_at_home()
+  draw(tab, :jar)
+  fill_every_order(tab)
+  tab.resize(width, height)
+  for order in Order.all {
+    choose(tab, order)
+    expect tab.is_visible("Filled at 100%")
+    player.expect_bench_in_view(tab, width, height)
   }
 }
 

@@ -45,6 +45,11 @@ test "the box's first nap is remembered when its pot is moved, and the order can
   player.serve(tab, 8)
   score = gauge_in_nap(tab).max() else 0
   expect 79 <= score <= 83 and tab.is_visible("Filled at {score}%")
+  for (width, height) in [(740, 360), (667, 375)] {
+    tab.resize(width, height)
+    choose(tab, :box)
+    player.expect_bench_in_view(tab, width, height)
+  }
 }
 
 test "she sleeps on in one tab while two tabs take turns to move her pot" {
