@@ -71,7 +71,7 @@ main:has(.docket) { --spare-height: 16rem }
 .figure { font-family: var(--font-sans); font-variant-numeric: tabular-nums }
 
 /* It has room for its longest sentence, so that the buttons below it stay put. */
-.story { min-height: 3lh; font: italic 1.2rem / 1.3 var(--font-heading) }
+.story { min-height: 3lh; scroll-margin-top: 1.5rem; font: italic 1.2rem / 1.3 var(--font-heading) }
 
 .gauge { position: relative; height: 0.9rem; border-radius: 1rem; background: light-dark(#f0e2cb, #4a3a30) }
 .gauge .level { height: 100%; border-radius: inherit; background: #f4a24c; transition: width 0.15s }

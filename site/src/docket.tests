@@ -91,6 +91,24 @@ test "the whole of a filled order's card is in view, even on a small phone on it
   }
 }
 
+test "on a wide screen, choosing an order from below shows all the words about her too" {
+  set_time_limit(120s)
+  (width, height) = each((1366, 768), (1280, 720), (1920, 1080), (900, 600))
+  tab = open_idle()
+  tab.resize(width, height)
+
+  // The browser scrolls differently if some of the room still shows.
+  for depth in [100.0, 300.0, 500.0, 2000.0] {
+    tab.scroll_by(css(".orders h2"), 0, -3000)
+    tab.scroll_by(room(), 0, 150.0 + depth)
+    expect not player.is_in_view(tab, css(".story"), width, height)
+    choose(tab, :pie_dish)
+    player.expect_bench_in_view(tab, width, height)
+    expect player.is_in_view(tab, css(".story"), width, height)
+    tab.click("Set aside")
+  }
+}
+
 fn is_guide(tab: BrowserTab, x: F64, y: F64) -> Bool {
   color = tab.color_at(room(), pixels(tab, x), pixels(tab, y))
   color.a > 128 and color.b - color.r > 80

@@ -60,9 +60,10 @@ fn take_on(order: Order) {
   show_room()
 }
 
-// The keys can draw at once, and the conditions are in view too.
+// The keys can draw at once. The conditions are in view too, and so is the story if there's space.
 fn show_room() {
   Window.focus("room")
+  Window.scroll_into_view("story")
   Window.scroll_into_view("bench")
 }
 

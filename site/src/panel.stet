@@ -12,7 +12,7 @@ const move_units = (4.0 * units_per_cm).to_int_clamped()
 
 pub view Panel() {
   <aside class="panel">
-    <p class="story" role="status">{game.story}</p>
+    <p id="story" class="story" role="status">{game.story}</p>
     <Snugness/>
     <Dinners/>
     if game.place == :home {
