@@ -166,7 +166,12 @@ pub fn conditions(tab: BrowserTab) -> List<Text> {
 }
 
 pub fn is_in_view(tab: BrowserTab, target: Str, width: Int, height: Int) -> Bool {
-  tab.bounding_boxes(target).all(part => part.x.round() >= 0.0 and (part.x + part.width).round() <= F64(width) and part.y.round() >= 0.0 and (part.y + part.height).round() <= F64(height))
+  tab.bounding_boxes(target).all(
+    part => part.x.round() >= 0.0
+      and (part.x + part.width).round() <= F64(width)
+      and part.y.round() >= 0.0
+      and (part.y + part.height).round() <= F64(height)
+  )
 }
 
 // The room and every part of the card are on the screen, and nothing sticks out of the card.

@@ -113,6 +113,36 @@ pub spec fn notes_slides(before: Visit, after: Visit) -> Bool {
   }
 }
 
+// One vessel moves sideways, as it is, and the others stay where they are.
+pub spec fn moves_just_one(before: Visit, after: Visit, index: Int, distance: F64) -> Bool {
+  after.vessels.size == before.vessels.size and every i, was in before.vessels {
+    identical(after.vessels[i], if i == index { was.shifted(distance) } else { was })
+  }
+}
+
+// A vessel that the cat has left still counts as left once it has moved, and no other becomes it.
+pub spec fn follows_a_move(before: Visit, after: Visit, index: Int) -> Bool {
+  require 0 <= index < min(before.vessels.size, after.vessels.size)
+
+  (was, now) = (before.vessels[index], after.vessels[index])
+  after.slid_from.size == before.slid_from.size and every i, left in before.slid_from {
+    if left == was {
+      identical(after.slid_from[i], now)
+    } else {
+      after.slid_from[i] != now and (left == now or identical(after.slid_from[i], left))
+    }
+  }
+}
+
+// A cat that finds its way again makes for the same place. Any other just carries on.
+pub spec fn keeps_its_goal(before: Visit, after: Visit) -> Bool {
+  :leaving(earlier) = before.activity else return identical(after.activity, before.activity)
+  after.activity is :leaving(slide)
+    and slide.from == earlier.from
+    and slide.to == earlier.to
+    and is_routed(after, slide)
+}
+
 // The slide takes the route to its vessel's mouth, or to the rug, if there is one.
 spec fn is_routed(visit: Visit, slide: Slide) -> Bool {
   goal = if slide.to is some(to) and visit.vessels.get(to) is some(vessel) {

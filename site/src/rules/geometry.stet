@@ -148,14 +148,27 @@ pub fn average(points: [Point]) -> Point {
 }
 
 pub fn bounds(points: [Point]) -> Bounds {
+  spec is_finite = points.size > 0 and every point in points { point.x.is_finite() }
+  claim if is_finite { spans(result.left, result.right, points) }
+
   var low = xy(F64.infinity(), F64.infinity())
   var high = -low
-  for point in points {
+  for i, point in points {
+    invariant if i == 0 { low.x == F64.infinity() and high.x == -F64.infinity() }
+    invariant if is_finite and i > 0 { spans(low.x, high.x, points[..i]) }
+
     low = low.min(point)
     high = high.max(point)
   }
 
   Bounds { left: low.x, top: low.y, right: high.x, bottom: high.y }
+}
+
+// The points reach just as far as `left` and `right`.
+pub spec fn spans(left: F64, right: F64, points: [Point]) -> Bool {
+  (every point in points { left <= point.x <= right })
+    and (any point in points { point.x == left })
+    and (any point in points { point.x == right })
 }
 
 pub fn Bounds.width(self) -> F64 { @right - @left }

@@ -202,6 +202,21 @@ pub fn Visit.vessel_ridden(self) -> Int? { @activity.vessel() else try @vessel_e
 // Moves a vessel a little way along the floor, and the cat too if `is_carried`. Returns false, and
 // changes nothing, if that would press the cat into a wall or end its nap.
 pub fn Visit.shift_vessel(edit self, index: Int, distance: F64, is_carried: Bool) -> Bool {
+  require 0 <= index < @vessels.size
+  claim if not result { identical(self, old self) }
+  claim if result { (old @cat.flesh.body).can_shift_to(@cat.flesh.body) }
+  claim if result { conduct.moves_just_one(old self, self, index, distance) }
+  claim if result {
+    identical(
+      @cat.flesh.body.outline,
+      geometry.shifted(old @cat.flesh.body.outline, if is_carried { distance } else { 0.0 }),
+    )
+  }
+
+  // The cat carries on as it was, and still knows which vessels it has left.
+  claim identical(@activity, old @activity) and identical(@seconds, old @seconds)
+  claim if result { conduct.follows_a_move(old self, self, index) }
+
   was = copy @vessels[index]
   var vessels = @vessels, cat = @cat
   vessels[index] = was.shifted(distance)
@@ -212,17 +227,22 @@ pub fn Visit.shift_vessel(edit self, index: Int, distance: F64, is_carried: Bool
     @support = measured
   }
 
-  // A twin that was put away may have stood just here, so the two trade places to stay distinct.
-  now = vessels[index]
-  @slid_from =
-    @slid_from.map(left => if left == was { now } else if left == now { was } else { left })
+  @slid_from = traded(@slid_from, was, vessels[index])
   @vessels = vessels
   @cat = cat
   true
 }
 
+// A twin that was put away may have stood just where a vessel now does, so the two trade places.
+fn traded(vessels: [Vessel], was: Vessel, now: Vessel) -> List<Vessel> {
+  vessels.map(vessel => if vessel == was { now } else if vessel == now { was } else { vessel })
+}
+
 // A cat that's sliding finds its way again from where it is, since a vessel has moved.
 pub fn Visit.reroute(edit self) {
+  claim identical(self, Visit { ..old self, activity: @activity })
+  claim conduct.keeps_its_goal(old self, self)
+
   :leaving(slide) = @activity else return
   @activity = :leaving(slide.rerouted(@path_to(slide.to)))
 }
