@@ -50,7 +50,8 @@ It's proved that she can't have an outline that fails the first three, that no s
 gives her one that fails the last, and that the body takes any that passes. It's proved that the walls
 are the room's four sides and the lines of its containers, with none left out or added. She only gets a
 new body, which has no last outline, when the page opens or the room or its pots change, and the
-compiler checks that. She then stays just where she was, or drops in above the rug.
+compiler checks that. She then stays just where she was, or drops in above the rug. Sliding a pot is
+different, and has its own rules below.
 
 Three things are only tested: the floating-point geometry that the check is written in, that the
 containers are painted where they stand, and that the physics keeps proposing outlines that pass, so
@@ -114,16 +115,40 @@ the purr sounds.
 
 ## Sliding a pot
 
-**A pot that's moved keeps its shape, size and color,** and the box's first nap. Its new place is saved.
-The neighbors' dishes don't move.
+**A pot that's moved keeps its shape, size and color,** and the box's first nap. That's proved, to within
+a billionth of a unit, and so is that no other pot changes. That the shape is exact, so that it's still
+the same pot to an order, is only tested.
 
 **Pots never overlap, or stand on the rug.** A pot stops at either end of the floor that new pots land
-on, and at the usual gap from another pot, which it neither pushes nor hops over.
+on, and at the usual gap of 32 units from another pot. It's proved that two pots that had that gap still
+have it after a move, to within a thousandth, and haven't changed sides. That a pot is off the rug is
+checked whenever one is made, moved or loaded. That a new or returned pot lands with the gap, and that a
+moved one goes as far as it may, are only tested.
 
-**Sliding a pot isn't a fresh start.** She doesn't drop in above the rug. If she's in the pot, she rides
-along, and a nap goes on. Her body still never passes through a wall.
+**Sliding a pot isn't a fresh start.** It's proved that her nap goes on, and that she keeps her size and
+remembers which containers she has tried and left. The pot moves in strides of at most 2 cm. It's proved
+that in each one she moves with it if she's resting in it, and stays put if she's resting in another.
 
-A press on a handle neither draws nor picks her up.
+**Her body never passes through a moving wall either.** Each stride is checked as a step is, with her
+points' paths taken as each wall sees them, and it's proved that no stride fails that check. That rule
+outranks the pot's keeping up, so a pot stops early where it would squash her.
+
+The handles, the buttons, saving the new place, that the page keeps the same visit going, and that she
+isn't jammed or trapped afterward, are only tested.
+
+Where the ticket was silent:
+
+- If she's on the floor in a pot's way, it pushes her along. It stops once she's up against another pot
+  or the room's wall, and goes on when she has been moved.
+- A pot also stops early if it would run into her where she hangs over a rim, its own or another's.
+- If she's sliding when a pot moves, she finds her way again to the same place, within the same 14
+  seconds.
+- A move isn't a change of room. It doesn't give a container that she has tried another chance, and it
+  neither earns nor undoes the spare bed's slide.
+- Each part of a drag is saved at once, so an interrupted drag leaves the pot where it has got to.
+- Another tab follows the move in the same way. If she's in the way there and can't be pushed, the pot
+  counts as newly drawn in that tab, so she may start again on the rug.
+- A handle takes a press anywhere in 44 by 44 pixels. On a phone that reaches a little below the room.
 
 ## The orders
 
@@ -170,9 +195,9 @@ already. Neither that nor putting it away changes the order. It's proved that th
 stay as they are, and that nothing is added if it's there already or is refused. That it keeps its shape,
 and where it lands, are only tested.
 
-So are the frames, the list of conditions, the guides, the thanks and the shelves. While she's asleep in
-a pot that no order holds, the card says that the nap falls short of the conditions, or doesn't beat the
-score.
+So are the frames, the list of conditions, the guides, the thanks, the shelves and the card's advice.
+While she's asleep in a pot that no order holds, that says whether the nap falls short of the conditions
+or doesn't beat the score.
 
 Where the ticket was silent:
 
@@ -207,7 +232,7 @@ Where the ticket was silent:
 
 | In site/src | What it has |
 |-|-|
-| rules/ | Plain values and functions, with no vars or views. `body` holds the rules, `flesh`, `contacts`, `liquid` and `spine` are the physics, and `cat`, `visit`, `support`, `trial`, `verdict`, `route` and `snag` are what she does. `conduct` has only rules for `visit` to claim. `orders`, `measures`, `nap` and `ledger` are the neighbors' orders. |
+| rules/ | Plain values and functions, with no vars or views. `body` holds the rules, `flesh`, `contacts`, `liquid` and `spine` are the physics, and `cat`, `visit`, `support`, `trial`, `verdict`, `route` and `snag` are what she does. `towing` moves a pot with her in the room. `conduct` has only rules for `visit` to claim. `orders`, `measures`, `nap` and `ledger` are the neighbors' orders. |
 | paint/ | Everything that's painted on a canvas. |
 | game.stet | The page's state, and what's saved. |
 | the rest | The views, the input and the purr. |
@@ -216,8 +241,10 @@ The page uses Stet's look, tabs, toasts and icons. These parts might have fitted
 
 - widgets/shortcuts is for commands that work anywhere. The keys here only act while the room has the
   focus, so that they still scroll the page and move between the tabs.
-- extra/gestures pans and zooms, and the room does neither.
+- extra/gestures pans and zooms, and the room does neither. A handle only needs the pointer's place.
+- extra/sortable reorders by dragging, and a pot never passes another.
 - widgets/dialog and extra/undo could guard putting a pot away, but a pot is one stroke to draw again,
   and one that has filled an order can be brought home.
 - extra/data_table sorts and filters rows, and an order's conditions are a checklist of two or three.
-- widgets/tooltips has nothing to add, since every control has words on it.
+- widgets/tooltips has nothing to add, since every button has words on it and the panel explains the
+  handles.

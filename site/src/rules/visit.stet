@@ -63,6 +63,7 @@ pub type Visit {
   claim every method except [shift_vessel] { identical(@vessels, old @vessels) }
 
   // Whatever is done to the cat, no point of it goes through a wall, and only a meal resizes it.
+  // Where a vessel moves, `shift_vessel` and `reroute` claim the same things in their own terms.
   claim every pub method except [shift_vessel] { (old @cat.flesh.body).can_become(@cat.flesh.body) }
   claim every pub method except [digest] { @cat.flesh.body.dinners == old @cat.flesh.body.dinners }
 
