@@ -48,31 +48,33 @@ step. The physics proposes an outline, and [body.stet](site/src/rules/body.stet)
 
 It's proved that she can't have an outline that fails the first three, that no step, dinner or handling
 gives her one that fails the last, and that the body takes any that passes. It's proved that the walls
-are the room's four sides and the lines of its containers, with none left out or added. She only gets a
-new body, which has no last outline, when the page opens or the room or its pots change, and the
-compiler checks that. She then stays just where she was, or drops in above the rug. Sliding a pot is
-different, and has its own rules below.
+are the room's four sides and the lines of its containers, with none left out or added.
 
-Three things are only tested: the floating-point geometry that the check is written in, that the
-containers are painted where they stand, and that the physics keeps proposing outlines that pass, so
-she doesn't freeze. Her ears and tail are decoration, and are only tested to stay out of the walls
-while she naps in the neighbors' dishes.
+She gets a *fresh start* when the page opens, the room changes, or a pot is added to her room or put
+away. She then drops in above the rug, or stays just where she was, and the last check doesn't apply.
+The compiler checks that just three functions can give her one, but when they do is only tested.
+
+These are only tested too: the geometry that the checks are written in, that the containers are painted
+where they stand, and that the physics keeps proposing outlines that pass, so she doesn't freeze. Her
+ears and tail are decoration, and are only tested to stay out of the walls while she naps in the
+neighbors' dishes.
 
 **She stays when enough of her outline is supported, and otherwise slides out toward a snugger
 container.** Enough is 55% of its length. These are proved, most of them in the words of
 [conduct.stet](site/src/rules/conduct.stet):
 
-- She never naps on less, and a nap only ends when she's picked up, her size changes or the room does.
-  To keep both, she holds still in her sleep where oozing on would take her under the mark.
+- She never naps on less. A nap only ends when she's picked up, changes size or gets a fresh start, so
+  she holds still in her sleep where oozing on would take her under the mark.
 - She neither turns a container down nor sets off from it while her outline, as it is then, has that
   much there. Lying across two, she judges just the one that she noticed.
-- Left alone, she notices a container as soon as 3 of her 64 points are in it. From then until she sets
-  off, the gauge's number is the support that this container gives her. While she's held, it's 0.
+- Unless she's held, sliding or already in one, she notices a container as soon as 3 of her 64 points
+  are in it. The gauge then shows the support that it gives her, until she sets off. While she's held,
+  the gauge shows 0.
 - As she turns one down, she chooses the untried container that promises the most support, if that's
   more than she has then, and the floor only if there's none.
 - She sets off for the place that she chose, by the route that's found to it, if one is.
-- The container that she left counts as tried until she's picked up, her size changes or the room
-  does. If she falls back into it, she doesn't make for the same container again.
+- The container that she left counts as tried until she's picked up, changes size or gets a fresh
+  start. If she falls back into it, she doesn't make for the same container again.
 - Every container that she's in, is making for or has tried is one of the room's.
 
 Measuring her support, estimating what a container promises, finding a route and getting there are only
@@ -87,9 +89,8 @@ she naps in one as soon as she has stopped sloshing, which is within 5 seconds o
 other answer waits until she's at rest: her middle has stayed within a thousandth of the room's width
 for a second and a half. A creep that's slower than that counts as rest, and so does being wedged
 lopsided. After 17 seconds in a container she decides on what she has, so that she's asleep or on her
-way within 20. It's proved that, by her own timers, she gives no such answer before that second and a
-half or those 17 seconds are up. That the timers run and start again when they should, and so how long
-anything really takes, is only tested.
+way within 20. It's proved that on less than 62% she gives no answer until her timers show that rest or
+those 17 seconds. That the timers keep true time, and so how long anything takes, is only tested.
 
 **A close fit, from 53% to 56%, gets its answer once she has lain still for 3 seconds,** and for a nap,
 she has to have had 55% for 3 seconds without a break. In any fit that looks too poor, she turns toward
@@ -116,8 +117,8 @@ the purr sounds.
 ## Sliding a pot
 
 **A pot that's moved keeps its shape, size and color,** and the box's first nap. That's proved, to within
-a billionth of a unit, and so is that no other pot changes. That the shape is exact, so that it's still
-the same pot to an order, is only tested.
+a billionth of a unit, and so is that no other pot changes. That the right pot moves, and that an order
+still knows it as the same pot, are only tested.
 
 **Pots never overlap, or stand on the rug.** A pot stops at either end of the floor that new pots land
 on, and at the usual gap of 32 units from another pot. It's proved that two pots that had that gap still
@@ -125,16 +126,16 @@ have it after a move, to within a thousandth, and haven't changed sides. That a 
 checked whenever one is made, moved or loaded. That a new or returned pot lands with the gap, and that a
 moved one goes as far as it may, are only tested.
 
-**Sliding a pot isn't a fresh start.** It's proved that her nap goes on, and that she keeps her size and
-remembers which containers she has tried and left. The pot moves in strides of at most 2 cm. It's proved
-that in each one she moves with it if she's resting in it, and stays put if she's resting in another.
+**Sliding a pot isn't a fresh start.** It's proved that the move itself doesn't end her nap, change her
+size or make her forget the containers that she has tried. It's also proved that she rides along if she's
+resting in that pot, and stays put if she's resting in another. That the page gives her no fresh start
+after the move is only tested, and it can give her one in another tab, as the list below says.
 
-**Her body never passes through a moving wall either.** Each stride is checked as a step is, with her
-points' paths taken as each wall sees them, and it's proved that no stride fails that check. That rule
-outranks the pot's keeping up, so a pot stops early where it would squash her.
+**Her body never passes through a moving wall either.** A pot moves at most 2 cm at a time, and it's
+proved that none of her points crosses a wall on the way. So a pot stops early where it would squash her.
 
-The handles, the buttons, saving the new place, that the page keeps the same visit going, and that she
-isn't jammed or trapped afterward, are only tested.
+The handles, the buttons, saving the new place, and that she isn't jammed or trapped afterward, are only
+tested.
 
 Where the ticket was silent:
 
@@ -146,8 +147,8 @@ Where the ticket was silent:
 - A move isn't a change of room. It doesn't give a container that she has tried another chance, and it
   neither earns nor undoes the spare bed's slide.
 - Each part of a drag is saved at once, so an interrupted drag leaves the pot where it has got to.
-- Another tab follows the move in the same way. If she's in the way there and can't be pushed, the pot
-  counts as newly drawn in that tab, so she may start again on the rug.
+- Another tab follows the move in the same way. If the pot would have to stop early for her there, it
+  moves anyway, and she gets a fresh start in that tab, even from a nap. No test covers that.
 - A handle takes a press anywhere in 44 by 44 pixels. On a phone that reaches a little below the room.
 
 ## The orders
@@ -175,8 +176,8 @@ counts only while the box is chosen, and is remembered until that pot is put awa
   asleep in that pot. It has her outline, her dinners and the gauge's number at that moment.
 - The chosen order takes a nap's pot and photo just when the nap meets the table above, beats any score
   that it has, and isn't in another order's pot. No other order changes.
-- She counts as having slid in just when she has set off from a different container since she was last
-  picked up or dropped in above the rug.
+- She counts as having slid in just when she has set off from a different pot since she was last picked
+  up or dropped in above the rug. She needn't have been making for this one.
 - A nap counts as the box's first just when the box is chosen, she has had no dinners and it's 70% or
   more. Noting it marks that pot and no other.
 
@@ -186,18 +187,19 @@ returned pot has had no first nap, are only tested.
 **A filled order stays filled, and its score never falls.** It's proved that only a snugger nap
 replaces its photo, score and pot, so a tie doesn't. Saving them is only tested.
 
-**No two orders hold the same pot.** That's proved, and a saved ledger that breaks it isn't read. Pots
-of exactly the same shape and size are the same pot, wherever they stand, and telling whether two are is
-only tested. One that has been replaced is free again.
+**No two orders hold the same pot.** Pots of exactly the same shape and size are the same pot, wherever
+they stand. It's proved that two orders never hold pots that the page takes for the same, and saved
+orders that do aren't loaded. Telling whether two pots are the same is only tested. A pot that has been
+replaced is free again.
 
 **A pot comes home as it was.** It lands, or is refused, as a newly drawn pot would, unless it's there
 already. Neither that nor putting it away changes the order. It's proved that the room's other pots
 stay as they are, and that nothing is added if it's there already or is refused. That it keeps its shape,
 and where it lands, are only tested.
 
-So are the frames, the list of conditions, the guides, the thanks, the shelves and the card's advice.
-While she's asleep in a pot that no order holds, that says whether the nap falls short of the conditions
-or doesn't beat the score.
+The frames, the list of conditions, the guides, the thanks, the shelves and the card's advice are only
+tested. While she's asleep in a pot that no order holds, the card says whether the nap falls short of
+the conditions or doesn't beat the score.
 
 Where the ticket was silent:
 
@@ -220,7 +222,7 @@ Where the ticket was silent:
 - She stops at eight dinners, which is twice her first size. Walking one off was added so that no dish
   is lost for good.
 - If nothing in the room is snugger, she goes back to the rug. She doesn't make for a container that
-  she has tried until she's picked up, her size changes or the room does.
+  she has tried until she's picked up, changes size or gets a fresh start.
 - A slide lasts 14 seconds at most. If she's then back in a container that she has left, the one that
   she was making for counts as tried, even if it would have fitted.
 - On her way to the rug she can drop into another drawn pot, and then she judges that one.
