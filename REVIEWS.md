@@ -55,3 +55,78 @@ I saw each of these, and none breaks a stated rule.
 - **Dragging a pot while she slides can make her miss.** In 544 random slides, each tried with a drag of
   2 and of 7 seconds, she ended outside the pot that she had set off for 4 times. One press of a button
   never did that, and she missed once with no move at all. I only tried this against the rules.
+
+## 2027-01-08, at dc9df7d
+
+I looked at odd pots, at getting out of them, and at what the page says about them. Against the rules
+alone I tried some 5,000 pours into scribbles, combs, tilted bowls and hooded pots, 1,200 sessions of
+rough handling with dinners, and 1,000 drops in the neighbors' rooms. Only the pours found anything. In
+the built page, in Chromium, I tried long strokes, tracing the guides, a second finger, a pot put away
+during its drag, damaged saves, blocked and full storage, and screens from 320 to 2560 wide. Most of
+those runs stepped the page's frames by a clock of my own.
+
+### Bugs
+
+Each was seen in the built page, and starts in the drawing room with nothing saved. Corners are pinned
+with the keys, in the order given, and dinners are served before the pour. To pour at X, press on her at
+(165, 520), move to (X, 80), hold for 5 seconds, and let go.
+
+**1. She turns down a pot with a lip, and never gets out of it.**
+
+| Corners | Dinners | Pour at | Snugness |
+|-|-|-|-|
+| (660, 400) (480, 420) (480, 540) (800, 540) (800, 380) (740, 360) | 4 | 705 | 49% to 50% |
+| (480, 420) (420, 440) (420, 540) (860, 540) (860, 360) (620, 340) | 8 | 556 | 43% to 45% |
+
+She should end up on the rug. SPEC.md says that she slides out when too little of her is supported, and
+README.md that she wells up out of the mouth if a lip holds her back.
+
+Instead the page says "The teal pot is too roomy. Custard is off to the floor." About 15 seconds later
+she's oozing into the same pot, and it all starts again. In the first pot she complained 14 times in 5
+minutes of real time, and was still in it. The second does the same if it's drawn by mouse.
+
+It's rare: 7 of the random pours ended like this, two of them in smooth, tilted bowls. She leaves both
+pots above at each of her other eight sizes, and she can be lifted out by hand.
+
+**2. A large pot loses its neck and a shoulder, with no warning.** Choose the retort, and draw
+(600, 300) (600, 320) (480, 320) (480, 540) (800, 540) (800, 320) (680, 320) (680, 300).
+
+It should land as drawn, 64 cm wide with a mouth of 16, which meets the retort's proportion. It isn't
+too tall, and its rims neither curl down nor flare, so README.md gives no reason to change it.
+
+The page saved (600, 310) (480, 330) (480, 550) (800, 550) (800, 330). The neck and the whole right
+shoulder are gone, and the card shows "64 cm, mouth 40", which fails. The same jar with its sides at 520
+and 760 keeps every corner, unlike the level rims of the last review. By mouse, the large one keeps both
+shoulders, and has a mouth of 18.
+
+**3. She gives the wrong reason for leaving a lopsided or humped pot.** This one is minor.
+
+| Corners | Dinners | Pour at | Right answer | What the page said |
+|-|-|-|-|-|
+| (580, 480) (580, 540) (700, 540) (700, 320) (680, 300) | 4 | 640 | Not too roomy, as she fills it from wall to wall and spills over the low side onto the floor | "The teal pot is too roomy", at 34% |
+| (460, 360) (460, 540) (580, 540) (640, 420) (700, 540) (820, 540) (820, 360) | 3 | 640 | Too roomy, as all of her is inside with space to spare. README.md keeps "too hard to get into" for when she's stuck on top | "The teal pot is too hard to get into", at 29% |
+
+**4. Lying across a sliver of a pot, she never makes up her mind.** This one is minor too. Draw
+(640, 500) (800, 540) (720, 500), serve 5 dinners, and pour at 680.
+
+README.md says that she either decides within 20 seconds, or has missed and lies where she landed.
+Instead the page says "Custard is oozing into the teal pot…" for about 7 seconds, then "Custard lies
+wherever she lands" for under one, and repeats. It was still doing so after 100 seconds.
+
+### For the owner to decide
+
+I saw each of these, and none breaks a stated rule.
+
+- **Tracing an order's guides exactly by mouse fails the order.** For the umbrella stand, (585, 350)
+  (585, 550) (695, 550) (695, 350) is 40 cm high and lands at 39. For the planter, (545, 350) (600, 400)
+  (600, 550) (680, 550) (680, 400) (735, 350) has a mouth of 38 cm and lands with 35. Should a stroke
+  keep its ends?
+- **A damaged save opens as empty, with no notice.** I filled the pie dish, cut the last 5 characters off
+  the saved orders, and reloaded. The page said "0 of 8 filled". The old text is kept in the browser's
+  storage, but the player isn't told.
+- **At 320 by 256, the room is too small to play in once an order is chosen.** It's under 60 pixels wide.
+  That screen is what a window of 1280 by 1024 gives at 400% zoom.
+
+The last review's item about full storage didn't happen for me. With storage filled before I drew the
+pie dish, the page said "Your changes couldn't be saved on this device." It says so with storage blocked
+too.
