@@ -67,11 +67,15 @@ pub fn pour_at(tab: BrowserTab, x: F64) {
   tab.pointer_up()
 }
 
-// The pen starts at (580, 300), and each press of an arrow moves it by 20.
 pub fn draw(tab: BrowserTab, sample: Sample, shift: Int = 0) {
+  pin(tab, samples.corners(sample), shift: shift)
+}
+
+// The pen starts at (580, 300), and each press of an arrow moves it by 20.
+pub fn pin(tab: BrowserTab, corners: [(Int, Int)], shift: Int = 0) {
   tab.press_in(room(), "d")
   var pen = (580 - shift, 300)
-  for (x, y) in samples.corners(sample) {
+  for (x, y) in corners {
     (across, down) = ((x - pen.0) / 20, (y - pen.1) / 20)
     for (key, times) in [("right", across), ("left", -across), ("down", down), ("up", -down)] {
       for _ in 0..times { tab.press(key) }
@@ -84,10 +88,13 @@ pub fn draw(tab: BrowserTab, sample: Sample, shift: Int = 0) {
   tab.press("enter")
 }
 
+pub fn saved_pots(tab: BrowserTab) -> List<Pot> {
+  json.try_decode<List<Pot>>(tab.stored(:local, "pots") else "[]") else panic("bad pots")
+}
+
 // Where each saved pot stands, from its leftmost corner to its rightmost.
 pub fn places(tab: BrowserTab) -> List<(F64, F64)> {
-  pots = json.try_decode<List<Pot>>(tab.stored(:local, "pots") else "[]") else panic("bad pots")
-  pots.map(pot => (pot.vessel().bounds().left, pot.vessel().bounds().right))
+  saved_pots(tab).map(pot => (pot.vessel().bounds().left, pot.vessel().bounds().right))
 }
 
 pub fn handle(color: Color) -> Text { css("#handle-{color.name}") }
