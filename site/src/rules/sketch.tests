@@ -57,6 +57,49 @@ test "any line down one side, along the bottom and up the other makes a pot" (
   expect vessel.holds(xy(650, 520)) and geometry.is_untangled(vessel.line)
 }
 
+// One corner on each side, at the same height, and how far above that the next two are.
+type Tier { left: u8, right: u8, rise: u8 }
+
+// Corners that the keys can pin, from the left rim to the right. Both sides only ever rise, so
+// there's nothing to trim. The pot can be as tall as the room, and nearly as wide as the floor.
+fn tiered(tiers: [Tier]) -> List<Point> {
+  var corners: List<Point> = [xy(580, 620), xy(700, 620)], y = 520.0
+  for tier in [Tier { left: 1, right: 1, rise: 0 }] + tiers {
+    if y < 0.0 { break }
+    corners.insert(0, xy(600.0 - 20.0 * F64(tier.left % 12), y))
+    corners.push(xy(680.0 + 20.0 * F64(tier.right % 12), y))
+    y -= 20.0 * F64(1 + tier.rise % 4)
+  }
+
+  corners
+}
+
+// Whether every point is within `reach` of the line.
+fn are_along(points: [Point], line: [Point], reach: F64) -> Bool {
+  points.all(point => segments(line).any(wall => wall.distance_to(point) <= reach))
+}
+
+// The pot has the drawing's ends and its shape, once that's lowered, and squashed to 48 cm.
+fn expect_as_drawn(vessel: Vessel, drawn: [Point], reach: F64) {
+  span = bounds(drawn)
+  squash = min(240.0 / span.height(), 1.0)
+  wanted = drawn.map(point => xy(point.x, 550.0 - (span.bottom - point.y) * squash))
+  expect distance(vessel.mouth().from, wanted[0]) < 1.0
+  expect distance(vessel.mouth().to, wanted[wanted.size - 1]) < 1.0
+  expect are_along(wanted, vessel.line, reach) and are_along(vessel.line, wanted, reach)
+}
+
+fn either_way(line: [Point]) -> List<Point> {
+  if each(true, false) { line } else { line.reversed() }
+}
+
+test "every corner that's pinned stays in the pot's shape, however large it is" (
+  tiers: List<Tier>,
+) {
+  corners = tiered(tiers)
+  expect_as_drawn(to_vessel(either_way(corners), []), corners, 1.0)
+}
+
 test "rounding doesn't bring a flat rim up against the mouth" {
   left = [xy(480, 419), xy(590, 425), xy(590, 428), xy(590, 435), xy(590, 440), xy(590, 500)]
   stroke = left[..] + [xy(710, 500), xy(710, 440)]
