@@ -104,8 +104,8 @@ fn judge(nap: Nap) {
   }
 }
 
-pub fn add_pot(stroke: [Point]) {
-  @saved_pots.change(it => it.push(Pot.drawn(stroke, it))) catch problem { refuse(problem) }
+pub fn add_pot(corners: [Point]) {
+  @saved_pots.change(it => it.push(Pot.drawn(corners, it))) catch problem { refuse(problem) }
 }
 
 // Returns false if the pot is refused.

@@ -12,6 +12,7 @@ import ./paint/x_ray
 import ./rules/geometry { Point, distance, xy }
 import ./rules/pieces { Color, Pot }
 import ./rules/room
+import ./rules/sketch
 import ./settings
 
 // A press that's within this many screen pixels of the cat picks her up.
@@ -79,7 +80,7 @@ fn release(event: PointerEvent) {
   if @active_pointer != event.id { return }
 
   // A mere click isn't an attempt at a pot.
-  if @stroke.any(point => distance(point, @stroke[0]) > 12.0) { game.add_pot(@stroke) }
+  if @stroke.any(point => distance(point, @stroke[0]) > 12.0) { game.add_pot(sketch.steadied(@stroke)) }
   end_gesture()
 }
 

@@ -1,12 +1,10 @@
 // Drops the cat where people do, which is seldom dead center, and watches every step that follows.
-import math { pi }
 import random
 import ./body { Dinners, size_after }
 import ./dishes { Dish, Place }
 import ./geometry { bounds, xy }
 import ./handling { carry, drawn, lumpy_pot, pass, pour_at, settle, vase }
 import ./narration
-import ./sketch
 import ./support
 import ./vessel { Vessel }
 import ./visit { Visit }
@@ -136,12 +134,12 @@ fn next_vessel(edit visit: Visit) -> Int? {
 // the wall, which is worth half a point.
 test "a nap on just 55% in a rounded pot isn't taken back" {
   set_time_limit(120s)
-  stroke = List.filled_by(61, i => {
-    (across, down) = ((pi * F64(i) / 60.0).cos(), (pi * F64(i) / 60.0).sin())
-    xy(650.0 - 77.0 * across.abs().pow(0.7).copysign(across), 200.0 + 108.0 * down.abs().pow(0.7))
-  })
-
-  var visit = pour_at([sketch.to_vessel(stroke, [])], 4, 650)
+  bowl = drawn([
+    (573, 449), (574, 467), (575, 484), (579, 502), (584, 516), (592, 529), (603, 539), (617, 546),
+    (632, 549), (650, 550), (668, 549), (683, 546), (697, 539), (708, 529), (716, 516), (721, 502),
+    (725, 484), (726, 467), (727, 449),
+  ])
+  var visit = pour_at([bowl], 4, 650)
   settle(edit visit)
   expect visit.activity == :napping(0) and visit.support == 55
   watch(visit)

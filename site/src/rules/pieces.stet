@@ -69,10 +69,10 @@ pub fn at(place: Place, pots: [Pot]) -> List<Piece> {
   }
 }
 
-// Fails with a Problem if the stroke can't be one more pot beside these.
-pub fn Pot.drawn(stroke: [Point], others: [Pot]) -> Pot {
+// Fails with a Problem if the line can't be one more pot beside these.
+pub fn Pot.drawn(line: [Point], others: [Pot]) -> Pot {
   color = free_color(others)
-  Pot { color, line: sketch.to_vessel(stroke, others.map(pot => pot.vessel())).line }
+  Pot { color, line: sketch.to_vessel(line, others.map(pot => pot.vessel())).line }
 }
 
 fn free_color(others: [Pot]) -> Color {

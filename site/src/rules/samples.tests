@@ -1,5 +1,5 @@
 // The pots that the orders are tried with, as the corners that are pinned to draw them.
-import ./geometry { xy }
+import ./geometry { Point, segments, xy }
 import ./pieces { Pot }
 
 pub type Sample = tray | tub | pan | jar | tube | funnel | bottle | flagon
@@ -23,4 +23,12 @@ pub fn pinned(pins: [(Int, Int)], shift: Int = 0, beside: List<Pot> = []) -> Pot
 
 pub fn pot(sample: Sample, shift: Int = 0, beside: List<Pot> = []) -> Pot {
   pinned(corners(sample), shift: shift, beside: beside)
+}
+
+// What a pointer reports as it goes straight from each corner to the next, in steps of about 5.
+pub fn traced(corners: [Point]) -> List<Point> {
+  corners[..1] + segments(corners).flat_map(leg => {
+    steps = (leg.length() / 5.0).round().to_int_clamped(low: 1)
+    List.filled_by(steps, i => leg.at(F64(i + 1) / F64(steps)))
+  })
 }

@@ -1,5 +1,5 @@
 // Turns a line that someone has drawn into a vessel that stands on the floor at home.
-import ./geometry { Point, Segment, average, bounds, distance, segments, total_length, xy }
+import ./geometry { Point, Segment, average, bounds, distance, segments, xy }
 import ./room
 import ./vessel { Vessel, base }
 
@@ -12,6 +12,10 @@ pub const elbow_room = 32.0
 const narrowest_mouth = 64.0
 const shallowest = 35.0
 
+// A steadied stroke's points are at least this far apart, and there are no more than this many.
+const spacing = 14.0
+const most_points = 50
+
 pub table Problem | advice: Str {
   too_shallow     | "That wouldn't hold any cat. Draw it deeper, like a U."
   no_opening      | "She needs a way in. Leave a wider opening at the top."
@@ -20,9 +24,10 @@ pub table Problem | advice: Str {
   too_many        | "Four pots is plenty. Put one away first."
 }
 
-// The vessel stands as near to where it was drawn as its neighbors allow.
-pub fn to_vessel(stroke: [Point], neighbors: [Vessel]) -> Vessel {
-  line = without_spout(standing(without_lips(tidied(stroke))))
+// The corners are those that were pinned, or else a stroke that has been `steadied`. The vessel
+// stands as near to where it was drawn as its neighbors allow.
+pub fn to_vessel(corners: [Point], neighbors: [Vessel]) -> Vessel {
+  line = without_spout(standing(without_lips(without_repeats(corners))))
   if line.size < 3 { fail Problem.too_shallow }
   vessel = Vessel { line: if geometry.area(line) > 0.0 { line.reversed() } else { line } }
   mouth = vessel.mouth()
@@ -37,15 +42,46 @@ pub fn placed(vessel: Vessel, neighbors: [Vessel]) -> Vessel {
   vessel.shifted(shift_to_fit(vessel, neighbors) else fail Problem.no_room)
 }
 
-// Smooths a shaky hand, and keeps no more than about 50 points, however long the stroke is.
-fn tidied(stroke: [Point]) -> List<Point> {
-  spacing = max(14.0, total_length(segments(stroke)) / 50.0)
+// Smooths the stroke of a mouse or a finger, since a hand shakes.
+pub fn steadied(stroke: [Point]) -> List<Point> {
   var kept = List<Point>()
   for i, point in stroke {
     around = stroke[max(i - 4, 0)..min(i + 5, stroke.size)]
-    steadied = average(around.filter(other => distance(other, point) < 14.0))
-    if kept.last() is some(last) and distance(last, steadied) < spacing { continue }
-    kept.push(steadied)
+    middle = average(around.filter(other => distance(other, point) < spacing))
+    if kept.last() is some(last) and distance(last, middle) < spacing { continue }
+    kept.push(middle)
+  }
+
+  thinned(kept)
+}
+
+// Keeps the ends, and then whichever points stray furthest from the line so far, so that a long
+// stroke loses points from its straight stretches and not from its corners.
+fn thinned(line: [Point]) -> List<Point> {
+  if line.size <= most_points { return line }
+  var kept: List<Int> = [0, line.size - 1]
+  while kept.size < most_points {
+    var best = (-1.0, 0, 0)
+    for gap in 1..kept.size {
+      chord = Segment { from: line[kept[gap - 1]], to: line[kept[gap]] }
+      for i in kept[gap - 1] + 1..kept[gap] {
+        stray = chord.distance_to(line[i])
+        if stray > best.0 { best = (stray, gap, i) }
+      }
+    }
+
+    (_, gap, i) = best
+    kept.insert(gap, i)
+  }
+
+  kept.map(i => line[i])
+}
+
+// A corner can be pinned twice, and the last one usually is.
+fn without_repeats(corners: [Point]) -> List<Point> {
+  var kept = List<Point>()
+  for corner in corners {
+    if kept.last() != corner { kept.push(corner) }
   }
 
   kept

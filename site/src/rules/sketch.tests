@@ -1,4 +1,5 @@
 import ./handling { lumpy_pot, pour, settle }
+import ./samples
 
 fn cup(left: F64, width: F64, depth: F64) -> List<Point> {
   [xy(left, 100), xy(left, 100.0 + depth), xy(left + width, 100.0 + depth), xy(left + width, 100)]
@@ -28,7 +29,7 @@ test "a jug isn't taken for a tangle because its spout is higher than its other 
 
 test "a line that doubles back within the pen's own width has run into itself" {
   side = [xy(710, 500), xy(710, 440), xy(724, 438), xy(710, 436), xy(710, 422)]
-  expect to_vessel([xy(590, 440), xy(590, 500)] + side, []) fails Problem.tangled
+  expect to_vessel(steadied([xy(590, 440), xy(590, 500)] + side), []) fails Problem.tangled
 }
 
 expect to_vessel([], []) fails Problem.too_shallow
@@ -37,6 +38,10 @@ expect to_vessel(cup(500, 120, -90), []) fails Problem.too_shallow
 expect to_vessel(cup(500, 40, 90), []) fails Problem.no_opening
 expect to_vessel(cup(100, 800, 90), []) fails Problem.no_room
 expect to_vessel([xy(400, 0), xy(600, 200), xy(400, 200), xy(600, 0)], []) fails Problem.tangled
+
+fn by_keys_or_pointer(line: [Point]) -> List<Point> {
+  if each(true, false) { line } else { steadied(line) }
+}
 
 // The sides keep apart, and each stretch rises by the pen's width, so the line never meets itself.
 fn wavy_side(wiggles: [(u8, u8)], side: F64) -> List<Point> {
@@ -53,7 +58,8 @@ test "any line down one side, along the bottom and up the other makes a pot" (
   left: List<(u8, u8)>,
   right: List<(u8, u8)>,
 ) {
-  vessel = to_vessel(wavy_side(left, -1.0).reversed() + wavy_side(right, 1.0), [])
+  vessel =
+    to_vessel(by_keys_or_pointer(wavy_side(left, -1.0).reversed() + wavy_side(right, 1.0)), [])
   expect vessel.holds(xy(650, 520)) and geometry.is_untangled(vessel.line)
 }
 
@@ -100,16 +106,26 @@ test "every corner that's pinned stays in the pot's shape, however large it is" 
   expect_as_drawn(to_vessel(either_way(corners), []), corners, 1.0)
 }
 
+test "a large jar keeps its neck by pointer too, and a long stroke keeps just 50 points" {
+  jar = [
+    xy(600, 300), xy(600, 320), xy(340, 320), xy(340, 540), xy(940, 540), xy(940, 320),
+    xy(680, 320), xy(680, 300),
+  ]
+  expect_as_drawn(to_vessel(steadied(jar), []), jar, 0.0)
+  line = steadied(samples.traced(jar))
+  expect line.size == 50 and are_along(jar[1..7], line, 10.0) and are_along(line, jar, 5.0)
+}
+
 test "rounding doesn't bring a flat rim up against the mouth" {
   left = [xy(480, 419), xy(590, 425), xy(590, 428), xy(590, 435), xy(590, 440), xy(590, 500)]
   stroke = left[..] + [xy(710, 500), xy(710, 440)]
-  expect geometry.is_untangled(to_vessel(stroke, []).line)
+  expect geometry.is_untangled(to_vessel(steadied(stroke), []).line)
 }
 
 test "any scribble is refused, or stands on the free floor" (scribble: List<(u8, u8)>) {
   neighbor = to_vessel(cup(860, 120, 90), [])
   stroke = scribble.map(((x, y)) => xy(F64(x) * 3.0 - 50.0, F64(y) * 3.0 - 50.0))
-  span = to_vessel(stroke, [neighbor]).bounds() catch _ { return }
+  span = to_vessel(by_keys_or_pointer(stroke), [neighbor]).bounds() catch _ { return }
   expect span.left >= 320.0 and span.right <= 828.0 and span.top >= 310.0 and span.bottom == 550.0
 }
 
