@@ -1,6 +1,6 @@
 // A pot lands as it was drawn.
 import test_tabs { BrowserTab, css }
-import ./player { choose, conditions, open_idle, pin }
+import ./player { choose, conditions, open_idle, pin, pixels, room, sweep }
 import ./rules/geometry { xy }
 
 with test_tabs
@@ -10,6 +10,10 @@ fn figures(tab: BrowserTab) -> List<Text> { tab.texts(css(".pots small")) }
 // The corners are given from the left rim, with the bottom at 540, and pots stand on 550.
 fn has_landed_with(tab: BrowserTab, corners: [(Int, Int)]) -> Bool {
   player.saved_pots(tab).map(pot => pot.line) == [corners.map(((x, y)) => xy(F64(x), F64(y + 10)))]
+}
+
+fn from_either_end(corners: [(Int, Int)]) -> List<(Int, Int)> {
+  if each(true, false) { corners } else { corners.reversed() }
 }
 
 test "a large jar that's drawn by keys keeps its neck and its shoulders" {
@@ -22,4 +26,40 @@ test "a large jar that's drawn by keys keeps its neck and its shoulders" {
   pin(tab, jar)
   expect figures(tab) == ["64 cm wide, 48 high, mouth 16"] and has_landed_with(tab, jar)
   expect conditions(tab)[0] == "Met: At least twice as wide as its mouth: 64 cm, mouth 16"
+}
+
+test "an umbrella stand that's traced along its guides, by mouse or finger, is high enough" {
+  set_time_limit(120s)
+  stand: List<(Int, Int)> = [(585, 350), (585, 550), (695, 550), (695, 350)]
+  tab = open_idle()
+  choose(tab, :umbrella_stand)
+  if each(true, false) {
+    sweep(tab, stand)
+  } else {
+    for i, (x, y) in stand {
+      (across, down) = (pixels(tab, F64(x)), pixels(tab, F64(y)))
+      if i == 0 {
+        tab.finger_down(room(), across, down)
+      } else {
+        tab.finger_move(room(), across, down)
+      }
+    }
+
+    tab.finger_up()
+  }
+
+  expect figures(tab) == ["22 cm wide, 40 high, mouth 22"]
+  expect conditions(tab)[..2]
+    == ["Met: At least 40 cm high: 40 cm", "Met: At most 22 cm wide: 22 cm"]
+}
+
+test "a planter that's traced to its guides has a wide enough mouth" {
+  set_time_limit(120s)
+  tab = open_idle()
+  choose(tab, :planter)
+  sweep(tab, from_either_end([
+    (545, 350), (600, 400), (600, 550), (680, 550), (680, 400), (735, 350),
+  ]))
+  expect figures(tab) == ["38 cm wide, 40 high, mouth 38"]
+  expect conditions(tab)[0] == "Met: A mouth of at least 38 cm: 38 cm"
 }

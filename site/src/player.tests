@@ -1,6 +1,7 @@
 // What a person does to the page and reads from it, in the room's own coordinates.
 import json
 import test_tabs { BrowserTab, css, role, wait }
+import ./rules/geometry { xy }
 import ./rules/orders { Order }
 import ./rules/pieces { Color, Pot }
 import ./rules/samples { Sample }
@@ -86,6 +87,17 @@ pub fn pin(tab: BrowserTab, corners: [(Int, Int)], shift: Int = 0) {
   }
 
   tab.press("enter")
+}
+
+// Presses at the first corner, goes straight from each to the next, and lets go at the last.
+pub fn sweep(tab: BrowserTab, corners: [(Int, Int)]) {
+  scale = pixels(tab, 1.0)
+  for i, place in samples.traced(corners.map(((x, y)) => xy(F64(x), F64(y)))) {
+    tab.point_at(room(), place.x * scale, place.y * scale)
+    if i == 0 { tab.pointer_down() }
+  }
+
+  tab.pointer_up()
 }
 
 pub fn saved_pots(tab: BrowserTab) -> List<Pot> {
