@@ -1,3 +1,4 @@
+import random
 import ./handling { lumpy_pot, pour, settle }
 import ./samples
 
@@ -85,13 +86,19 @@ fn are_along(points: [Point], line: [Point], reach: F64) -> Bool {
   points.all(point => segments(line).any(wall => wall.distance_to(point) <= reach))
 }
 
-// The pot has the drawing's ends and its shape, once that's lowered, and squashed to 48 cm.
-fn expect_as_drawn(vessel: Vessel, drawn: [Point], reach: F64) {
+// The pot has the drawing's ends and its shape, once that's lowered, and squashed to 48 cm. A shaky
+// bottom moves all of it up or down a little, which `slack` allows for.
+fn expect_as_drawn(vessel: Vessel, drawn: [Point], reach: F64, slack: F64 = 0.5) {
   span = bounds(drawn)
   squash = min(240.0 / span.height(), 1.0)
   wanted = drawn.map(point => xy(point.x, 550.0 - (span.bottom - point.y) * squash))
-  expect distance(vessel.mouth().from, wanted[0]) < 1.0
-  expect distance(vessel.mouth().to, wanted[wanted.size - 1]) < 1.0
+  for (rim, end) in [
+    (vessel.mouth().from, wanted[0]),
+    (vessel.mouth().to, wanted[wanted.size - 1]),
+  ] {
+    expect rim.x == end.x and rim.y.is_near(end.y, slack)
+  }
+
   expect are_along(wanted, vessel.line, reach) and are_along(vessel.line, wanted, reach)
 }
 
@@ -114,6 +121,50 @@ test "a large jar keeps its neck by pointer too, and a long stroke keeps just 50
   expect_as_drawn(to_vessel(steadied(jar), []), jar, 0.0)
   line = steadied(samples.traced(jar))
   expect line.size == 50 and are_along(jar[1..7], line, 10.0) and are_along(line, jar, 5.0)
+}
+
+// A hand goes over the corners at an uneven pace. But for its ends, it's off by up to `shake`.
+fn by_hand(corners: [Point], shake: F64, seed: Int) -> List<Point> {
+  var dice = random.new(seed), stroke: List<Point> = [corners[0]]
+  for leg in segments(corners) {
+    var gone = 0.0
+    while gone < leg.length() {
+      slip = xy(dice.float() - 0.5, dice.float() - 0.5) * (2.0 * shake)
+      stroke.push(leg.at(gone / leg.length()) + slip)
+      gone += 1.0 + 5.0 * dice.float()
+    }
+  }
+
+  stroke + [corners[corners.size - 1]]
+}
+
+// Above its shoulders, each side goes on up to a rim that leans in or out.
+data Bowl { half_width: u8, depth: u8, left: (u8, u8), right: (u8, u8) }
+
+fn Bowl.corners(self) -> List<Point> {
+  (half, y) = (80.0 + F64(@half_width % 150), 520.0 - F64(@depth))
+  (left, right) = (650.0 - half, 650.0 + half)
+  [
+    xy(left + 40.0 - F64(@left.0 % 100), y - 40.0 - F64(@left.1 % 20)),
+    xy(left, y),
+    xy(left, 600),
+    xy(right, 600),
+    xy(right, y),
+    xy(right - 40.0 + F64(@right.0 % 100), y - 40.0 - F64(@right.1 % 20)),
+  ]
+}
+
+test "a shaky stroke's rims are where it was pressed and let go" (bowl: Bowl, seed: Int) {
+  stroke = by_hand(bowl.corners(), 2.0, seed)
+  expect_as_drawn(to_vessel(steadied(either_way(stroke)), []), bowl.corners(), 12.0, slack: 3.0)
+}
+
+test "a shaky line is smoothed between its ends" {
+  cup_corners = cup(500, 200, 200)
+  stroke = samples.traced(cup_corners)
+  shaky = List.filled_by(stroke.size, i => stroke[i] + xy([0.0, 4.0, 0.0, -4.0][i % 4], 0))
+  walls = steadied(shaky).filter(point => 110.0 < point.y < 280.0)
+  expect walls.size >= 16 and are_along(walls, cup_corners, 1.5)
 }
 
 test "rounding doesn't bring a flat rim up against the mouth" {
