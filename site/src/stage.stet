@@ -80,7 +80,10 @@ fn release(event: PointerEvent) {
   if @active_pointer != event.id { return }
 
   // A mere click isn't an attempt at a pot.
-  if @stroke.any(point => distance(point, @stroke[0]) > 12.0) { game.add_pot(sketch.steadied(@stroke)) }
+  if @stroke.any(point => distance(point, @stroke[0]) > 12.0) {
+    game.add_pot(sketch.steadied(@stroke + [position(event)]))
+  }
+
   end_gesture()
 }
 

@@ -42,17 +42,18 @@ pub fn placed(vessel: Vessel, neighbors: [Vessel]) -> Vessel {
   vessel.shifted(shift_to_fit(vessel, neighbors) else fail Problem.no_room)
 }
 
-// Smooths the stroke of a mouse or a finger, since a hand shakes.
+// Smooths the stroke of a mouse or a finger, since a hand shakes. Its ends stay where they are.
 pub fn steadied(stroke: [Point]) -> List<Point> {
-  var kept = List<Point>()
+  [start, .., end] = stroke else return stroke
+  var kept: List<Point> = [start]
   for i, point in stroke {
     around = stroke[max(i - 4, 0)..min(i + 5, stroke.size)]
     middle = average(around.filter(other => distance(other, point) < spacing))
-    if kept.last() is some(last) and distance(last, middle) < spacing { continue }
-    kept.push(middle)
+    if distance(kept[kept.size - 1], middle) >= spacing { kept.push(middle) }
   }
 
-  thinned(kept)
+  while kept.size > 1 and distance(kept[kept.size - 1], end) < spacing { _ = kept.pop() }
+  thinned(kept + [end])
 }
 
 // Keeps the ends, and then whichever points stray furthest from the line so far, so that a long

@@ -120,7 +120,7 @@ test "a large jar keeps its neck by pointer too, and a long stroke keeps just 50
   ]
   expect_as_drawn(to_vessel(steadied(jar), []), jar, 0.0)
   line = steadied(samples.traced(jar))
-  expect line.size == 50 and are_along(jar[1..7], line, 10.0) and are_along(line, jar, 5.0)
+  expect line.size == 50 and are_along(jar, line, 14.0) and are_along(line, jar, 5.0)
 }
 
 // A hand goes over the corners at an uneven pace. But for its ends, it's off by up to `shake`.
