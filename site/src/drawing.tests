@@ -63,3 +63,58 @@ test "a planter that's traced to its guides has a wide enough mouth" {
   expect figures(tab) == ["38 cm wide, 40 high, mouth 38"]
   expect conditions(tab)[0] == "Met: A mouth of at least 38 cm: 38 cm"
 }
+
+const tray: List<(Int, Int)> = [
+  (520, 460), (560, 460), (560, 540), (720, 540), (720, 460), (760, 460),
+]
+
+const tube: List<(Int, Int)> = [
+  (560, 340), (600, 340), (600, 540), (680, 540), (680, 340), (720, 340),
+]
+
+const bowl: List<(Int, Int)> = [
+  (520, 420), (560, 420), (560, 500), (600, 540), (680, 540), (720, 500), (720, 420), (760, 420),
+]
+
+test "a pot with a flat rim lands with all its corners" {
+  set_time_limit(120s)
+  (corners, shown) = each(
+    (tray, "48 cm wide, 16 high, mouth 48"),
+    (tube, "32 cm wide, 40 high, mouth 32"),
+    (bowl, "48 cm wide, 24 high, mouth 48"),
+  )
+  tab = player.open_idle_at_home()
+  pin(tab, from_either_end(corners))
+  expect figures(tab) == [shown] and has_landed_with(tab, corners)
+}
+
+test "she naps in a tray with a flat rim" {
+  set_time_limit(120s)
+  tab = player.open_at_home()
+  pin(tab, tray)
+  player.pour_at(tab, 640)
+  expect player.gauge_in_nap(tab).all(shown => 62 <= shown <= 66)
+}
+
+// Its shoulders are at 400, and its lips end at `y`.
+fn lipped_jar(y: Int) -> List<(Int, Int)> {
+  [(600, y), (540, 400), (540, 540), (740, 540), (740, 400), (680, y)]
+}
+
+test "a jar keeps both of its level lips, by keys or by mouse, and even if they dip a little" {
+  set_time_limit(120s)
+  (is_by_keys, y) = each((true, 400), (false, 400), (false, 403))
+  corners = from_either_end(lipped_jar(y))
+  tab = open_idle()
+  choose(tab, :retort)
+  if is_by_keys { pin(tab, corners) } else { sweep(tab, corners) }
+  expect figures(tab) == ["40 cm wide, 28 high, mouth 16"]
+  expect conditions(tab)[0] == "Met: At least twice as wide as its mouth: 40 cm, mouth 16"
+}
+
+test "lips that curl down are trimmed" {
+  set_time_limit(120s)
+  tab = player.open_idle_at_home()
+  pin(tab, from_either_end(lipped_jar(420)))
+  expect figures(tab) == ["40 cm wide, 28 high, mouth 40"]
+}
