@@ -167,6 +167,85 @@ test "a shaky line is smoothed between its ends" {
   expect walls.size >= 16 and are_along(walls, cup_corners, 1.5)
 }
 
+// How far a rim turns out, or in if that's negative, and how far its end is below its shoulder.
+data Rim { turn: i8, dip: i8 }
+
+fn Rim.reach(self) -> F64 { (20.0 + F64(Int(@turn).abs() % 60)).copysign(F64(@turn)) }
+
+fn rimmed(bowl: Bowl, left: Point, right: Point) -> List<Point> {
+  (half, y) = (120.0 + F64(bowl.half_width % 100), 520.0 - F64(bowl.depth))
+  (from, to) = (xy(650.0 - half, y), xy(650.0 + half, y))
+  [from + xy(-left.x, left.y), from, xy(from.x, 600), xy(to.x, 600), to, to + right]
+}
+
+test "a rim that's level to within 1 cm lands as drawn, turned in or out, from either end" (
+  bowl: Bowl,
+  left: Rim,
+  right: Rim,
+  seed: Int,
+) {
+  [from, to] =
+    [left, right].map(rim => xy(rim.reach(), F64(rim.dip % 6))) else panic("there are two")
+  corners = rimmed(bowl, from, to)
+  expect_as_drawn(to_vessel(either_way(corners), []), corners, 1.0)
+  expect_as_drawn(to_vessel(steadied(either_way(by_hand(corners, 0.0, seed))), []), corners, 14.0)
+}
+
+test "a level rim lands as drawn by a shaky hand" (bowl: Bowl, left: Rim, right: Rim, seed: Int) {
+  corners = rimmed(bowl, xy(left.reach(), F64(left.dip % 3)), xy(right.reach(), F64(right.dip % 3)))
+  stroke = either_way(by_hand(corners, 2.0, seed))
+  expect_as_drawn(to_vessel(steadied(stroke), []), corners, 14.0, slack: 3.0)
+}
+
+test "a rim that dips by more than 1 cm is cut back to its shoulder, and a level one isn't" (
+  bowl: Bowl,
+  curled: Rim,
+  level: Rim,
+) {
+  dip = 6.0 + F64(Int(curled.dip).abs() % 30)
+  corners = rimmed(bowl, xy(curled.reach(), dip), xy(level.reach(), 0))
+  expect_as_drawn(to_vessel(either_way(corners), []), corners[1..], 1.0)
+
+  // A pointer's rim is cut where the curl begins, to within a step.
+  mouth = to_vessel(steadied(either_way(samples.traced(corners))), []).mouth()
+  expect mouth.from.x.is_near(corners[1].x, 8.0) and mouth.to.x == corners[5].x
+}
+
+test "a flat rim is only cut back if it turns out, and stands over 1 cm above the other" {
+  (above, turn) = (each(0.0, 5.0, 6.0, 20.0, 60.0), each(-40.0, 40.0))
+  other_rim: List<Point> = each([], [xy(700, 400)], [xy(800, 400)], [xy(800, 403)])
+  side = [xy(540.0 - turn, 400.0 - above), xy(540, 400.0 - above), xy(540, 540)]
+  corners = side[..] + [xy(740, 540), xy(740, 400)] + other_rim
+  kept = if turn > 0.0 and above > 5.0 { corners[1..] } else { corners[..] }
+  expect_as_drawn(to_vessel(either_way(corners), []), kept, 0.0)
+}
+
+test "a level lip is kept up to where it curls down" {
+  corners = [xy(600, 420), xy(600, 400), xy(540, 400), xy(540, 540), xy(740, 540), xy(740, 400)]
+  expect_as_drawn(to_vessel(either_way(corners), []), corners[1..], 0.0)
+}
+
+test "a rim that curls down as far as the bottom, or further, isn't taken for the bottom" {
+  corners = [xy(480, each(540.0, 580.0)), xy(540, 400), xy(540, 540), xy(740, 540), xy(740, 400)]
+  expect_as_drawn(to_vessel(either_way(corners), []), corners[1..], 0.0)
+}
+
+// They're on a small part of the keys' grid, so that many of them are level with each other.
+fn on_grid(pins: [(u8, u8)]) -> List<Point> {
+  pins.map(((x, y)) => xy(500.0 + 40.0 * F64(x % 7), 300.0 + 40.0 * F64(y % 5)))
+}
+
+fn outcome(corners: [Point]) -> (Vessel?, Problem?) {
+  (to_vessel(corners, []) catch problem { return (none, problem) }, none)
+}
+
+test "whichever end a line is drawn from, it makes the same pot or gets the same advice" (
+  pins: List<(u8, u8)>,
+) {
+  corners = on_grid(pins[..min(pins.size, 7)])
+  expect outcome(corners) == outcome(corners.reversed())
+}
+
 test "rounding doesn't bring a flat rim up against the mouth" {
   left = [xy(480, 419), xy(590, 425), xy(590, 428), xy(590, 435), xy(590, 440), xy(590, 500)]
   stroke = left[..] + [xy(710, 500), xy(710, 440)]
