@@ -1,7 +1,7 @@
 // Turns a line that someone has drawn into a vessel that stands on the floor at home.
 import ./geometry { Point, Segment, average, bounds, distance, segments, xy }
 import ./room
-import ./vessel { Vessel, base }
+import ./vessel { Vessel, base, wobble }
 
 // The rug is kept clear, so the cat always has somewhere to land.
 pub const leftmost = 320.0
@@ -32,7 +32,7 @@ pub fn to_vessel(corners: [Point], neighbors: [Vessel]) -> Vessel {
   vessel = Vessel { line: if geometry.area(line) > 0.0 { line.reversed() } else { line } }
   mouth = vessel.mouth()
   if base - max(mouth.from.y, mouth.to.y) < shallowest { fail Problem.too_shallow }
-  if not geometry.is_untangled(vessel.line) { fail Problem.tangled }
+  if is_tangled(vessel.line) { fail Problem.tangled }
   if mouth.to.x - mouth.from.x < narrowest_mouth { fail Problem.no_opening }
   placed(vessel, neighbors)
 }
@@ -42,8 +42,14 @@ pub fn placed(vessel: Vessel, neighbors: [Vessel]) -> Vessel {
   vessel.shifted(shift_to_fit(vessel, neighbors) else fail Problem.no_room)
 }
 
-// Smooths the stroke of a mouse or a finger, since a hand shakes. Its ends stay where they are.
+// Smooths the stroke of a mouse or a finger, since a hand shakes. Its ends stay where they are,
+// unless they're trimmed.
 pub fn steadied(stroke: [Point]) -> List<Point> {
+  // Lips are judged as they were drawn, since smoothing lowers a shoulder and would hide a curl.
+  thinned(smoothed(without_lips(stroke.map(point => point.map(n => n.round())))))
+}
+
+fn smoothed(stroke: [Point]) -> List<Point> {
   [start, .., end] = stroke else return stroke
   var kept: List<Point> = [start]
   for i, point in stroke {
@@ -53,7 +59,7 @@ pub fn steadied(stroke: [Point]) -> List<Point> {
   }
 
   while kept.size > 1 and distance(kept[kept.size - 1], end) < spacing { _ = kept.pop() }
-  thinned(kept + [end])
+  kept + [end]
 }
 
 // Keeps the ends, and then whichever points stray furthest from the line so far, so that a long
@@ -89,31 +95,73 @@ fn without_repeats(corners: [Point]) -> List<Point> {
 }
 
 // Ends each side at its highest point, since a lip that curled down would be outside the mouth.
-fn without_lips(line: [Point]) -> List<Point> {
-  if line.is_empty() { return [] }
-  bottom = furthest(line, xy(0, 1))
-  line[furthest(line[..=bottom], xy(0, -1))..=bottom + furthest(line[bottom..], xy(0, -1))]
+// There's nothing left of a line that has no bottom.
+fn without_lips(drawn: [Point]) -> List<Point> {
+  line = from_lower_end(drawn)
+  bottom = bottom_of(line) else return []
+  up_to_rim(line[..=bottom].reversed()).reversed() + up_to_rim(line[bottom..])[1..]
+}
+
+// The side runs up from the bottom. It keeps a level rim, and the level part of one that curls.
+fn up_to_rim(side: [Point]) -> List<Point> {
+  top = bounds(side).top
+  if side[side.size - 1].y - top <= wobble { return side }
+  side[..=side.find_last_where(point => point.y == top) else panic("some point is the highest")]
 }
 
 // A rim that flares out above the other would be outside the mouth too, so it's cut back.
 fn without_spout(line: [Point]) -> List<Point> {
-  var kept: List<Point> = line
-  while kept.size > 3 {
-    mouth = Segment { from: kept[0], to: kept[kept.size - 1] }
-    if not segments(kept[1..kept.size - 1]).any(wall => wall.meets(mouth)) { break }
-    kept = without_lips(if mouth.from.y < mouth.to.y { kept[1..] } else { kept[..kept.size - 1] })
+  var kept = from_lower_end(line)
+  while kept.size > 3 and ends_in_spout(kept) {
+    kept = from_lower_end(without_lips(kept[..kept.size - 1]))
   }
 
   kept
 }
 
-fn furthest(line: [Point], direction: Point) -> Int {
-  var best = 0
+// A level rim lies along the mouth, and may wobble across it, so meeting the mouth isn't enough.
+fn ends_in_spout(line: [Point]) -> Bool {
+  bottom = bottom_of(line) else return false
+  mouth = Segment { from: line[0], to: line[line.size - 1] }
+  bounds(line[..=bottom]).top - mouth.to.y > wobble
+    and segments(line[bottom..line.size - 1]).any(wall => wall.meets(mouth))
+}
+
+// The line runs the same way whichever end it was drawn from, so ties are settled the same way too.
+fn from_lower_end(line: [Point]) -> List<Point> {
+  order = line.map(point => (-point.y, point.x))
+  if order.reversed() < order { line.reversed() } else { line }
+}
+
+// The lowest point that's deep enough below both sides, since a lip can curl down further still.
+fn bottom_of(line: [Point]) -> Int? {
+  (first, last) = (try first_deep(line), line.size - 1 - try first_deep(line.reversed()))
+  if first > last { return none }
+  lowest = bounds(line[first..=last]).bottom
+  first + try line[first..=last].find_where(point => point.y == lowest)
+}
+
+// Where the line has first come down by the depth of the shallowest pot.
+fn first_deep(line: [Point]) -> Int? {
+  var top = F64.infinity()
   for i, point in line {
-    if point.dot(direction) > line[best].dot(direction) { best = i }
+    top = min(top, point.y)
+    if point.y - top >= shallowest { return i }
   }
 
-  best
+  none
+}
+
+// Whether the line crosses itself, touches itself or doubles back along itself.
+fn is_tangled(line: [Point]) -> Bool {
+  walls = segments(line)
+  for i in 1..walls.size {
+    (wall, next) = (walls[i - 1], walls[i])
+    if wall.side(next.to) == 0.0 and wall.share_nearest(next.to) < 1.0 { return true }
+    if walls[i + 1..].any(later => wall.meets(later)) { return true }
+  }
+
+  false
 }
 
 // Lowers the line to the floor, and squashes it if it's too tall to lift a cat into. It's rounded

@@ -188,7 +188,11 @@ test "a rim that's level to within 1 cm lands as drawn, turned in or out, from e
     [left, right].map(rim => xy(rim.reach(), F64(rim.dip % 6))) else panic("there are two")
   corners = rimmed(bowl, from, to)
   expect_as_drawn(to_vessel(either_way(corners), []), corners, 1.0)
-  expect_as_drawn(to_vessel(steadied(either_way(by_hand(corners, 0.0, seed))), []), corners, 14.0)
+
+  // Smoothing can take the dip off a shoulder's height, and then a tall pot is squashed less.
+  slack = if bounds(corners).height() > 240.0 { 5.5 } else { 0.5 }
+  stroke = either_way(by_hand(corners, 0.0, seed))
+  expect_as_drawn(to_vessel(steadied(stroke), []), corners, 14.0, slack: slack)
 }
 
 test "a level rim lands as drawn by a shaky hand" (bowl: Bowl, left: Rim, right: Rim, seed: Int) {

@@ -5,6 +5,9 @@ import ./room
 pub const wall_thickness = 10.0
 pub const base: F64 = room.floor - wall_thickness
 
+// Hands wobble, so a rim that's off by no more than this, which is 1 cm, counts as level.
+pub const wobble = 5.0
+
 // The line runs down the middle of the wall, from the left rim round to the right one.
 pub data Vessel { line: List<Point> } where line.size >= 3
 
