@@ -1,0 +1,22 @@
+// Getting out of drawn pots, as the page shows it.
+import test_tabs
+import ./player { is_ginger, open_at_home, pin, pour_at, serve, told_over }
+
+with test_tabs
+
+test "she turns down a roomy pot with a lip just once, and goes to the floor" {
+  set_time_limit(240s)
+  case: (List<(Int, Int)>, Int, F64, Int) = each(
+    ([(660, 400), (480, 420), (480, 540), (800, 540), (800, 380), (740, 360)], 4, 705.0, 49),
+    ([(480, 420), (420, 440), (420, 540), (860, 540), (860, 360), (620, 340)], 8, 556.0, 43),
+  )
+  (corners, dinners, x, about) = case
+  tab = open_at_home()
+  pin(tab, corners)
+  serve(tab, dinners)
+  pour_at(tab, x)
+  complaint = "The teal pot is too roomy. Custard is off to the floor."
+  expect player.comes_to_say(tab, complaint) and (player.gauge(tab) - about).abs() <= 2
+  expect told_over(tab, 20) == [complaint, "Custard saw nowhere snugger, so the floor will do."]
+  expect is_ginger(tab, 110, 535) or is_ginger(tab, 220, 535)
+}
