@@ -1,7 +1,10 @@
 // Pots that are easier to get into than out of.
+import math { pi }
 import random
-import ./geometry { Point, bounds, distance, xy }
+import ./body { Dinners }
+import ./geometry { Point, bounds, distance, heading, xy }
 import ./handling { carry, drawn, pass, pour_at, settle }
+import ./samples
 import ./sketch
 import ./vessel { Vessel }
 import ./visit { Visit }
@@ -77,4 +80,69 @@ test "a cat that has been poured into any overhanging pot can be lifted out, up 
   var visit = pour_at([overhung_pot(seed)], seed % 9, 650)
   while visit.activity is not :napping(_) | :eyeing(_, _) { pass(edit visit, 0.5) }
   for x in [170.0, 650.0] { expect is_lifted_out(copy visit, x) }
+}
+
+// A roomy box whose two lips have any length and slope, so that its mouth can be far to one side.
+fn lipped_pot(seed: Int, left: Int, right: Int) -> Vessel {
+  var dice = random.new(seed)
+  mouth = 80 + 20 * dice.below(5)
+  lip_end = left + 20 + 20 * dice.below((right - left - mouth) / 20 - 1)
+  (near, far) = (450 - 20 * dice.below(6), 450 - 20 * dice.below(6))
+  samples.pinned([
+    (lip_end, near - 20 * dice.below(3)),
+    (left, near),
+    (left, 550),
+    (right, 550),
+    (right, far),
+    (lip_end + mouth, far - 20 * dice.below(3)),
+  ]).vessel()
+}
+
+// Part of an oval, whose two sides curve in by different amounts.
+fn hooded_bowl(seed: Int) -> Vessel {
+  var dice = random.new(seed)
+  (half_width, half_height) = (220.0 + 80.0 * dice.float(), 90.0 + 40.0 * dice.float())
+  (from, to) = (-0.5 - 0.6 * dice.float(), pi + 0.3 + 0.8 * dice.float())
+  oval = List.filled_by(37, i => heading(from + (to - from) * F64(i) / 36.0))
+  sketch.to_vessel(oval.map(point => xy(650.0 - half_width * point.x, half_height * point.y)), [])
+}
+
+// If she turns the first pot down, one slide takes her where she said, with time to spare.
+fn expect_to_get_away(pots: [Vessel], dinners: Dinners) {
+  var visit = pour_at(pots, dinners, pots[0].entrance().x)
+  while visit.activity is not :napping(_) | :leaving(_) {
+    // A pour can land on a lip, and miss.
+    if visit.activity is :lounging and visit.seconds > 3.0 { return }
+    pass(edit visit, 0.1)
+  }
+
+  while visit.activity is :leaving(_) {
+    pass(edit visit, 0.1)
+    expect visit.seconds < 13.0
+  }
+
+  if visit.tried.is_empty() { return }
+  pass(edit visit, 2.0)
+  expect visit.tried == [0] and visit.activity.vessel() == visit.last_goal
+  expect visit.cat.points_in(pots[0]) == 0
+  if visit.last_goal is none { expect visit.cat.is_on_floor() }
+}
+
+test "one slide takes a cat from any roomy pot with two lips to the floor" {
+  set_time_limit(240s)
+  seed = each(0..200)
+  expect_to_get_away([lipped_pot(seed, 600 - 20 * (seed % 13), 980)], seed % 9)
+}
+
+test "one slide takes a cat from any hooded bowl to the floor" {
+  set_time_limit(240s)
+  seed = each(0..50)
+  expect_to_get_away([hooded_bowl(seed)], 8 - seed % 6)
+}
+
+test "one slide takes a cat from any roomy pot with two lips to the jar beside it" {
+  set_time_limit(240s)
+  seed = each(0..100)
+  jar = Vessel.turned(F64(380 + 15 * (seed % 7)), [xy(55, 0), xy(55, F64(160 + 20 * (seed % 5)))])
+  expect_to_get_away([lipped_pot(seed, 560, 980), jar], seed % 9)
 }
