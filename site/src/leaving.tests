@@ -18,5 +18,7 @@ test "she turns down a roomy pot with a lip just once, and goes to the floor" {
   complaint = "The teal pot is too roomy. Custard is off to the floor."
   expect player.comes_to_say(tab, complaint) and (player.gauge(tab) - about).abs() <= 2
   expect told_over(tab, 20) == [complaint, "Custard saw nowhere snugger, so the floor will do."]
-  expect is_ginger(tab, 110, 535) or is_ginger(tab, 220, 535)
+
+  // Her back is ginger, and is somewhere on the rug.
+  expect [110.0, 165.0, 220.0].any(across => is_ginger(tab, across, 510))
 }

@@ -4,7 +4,7 @@ import math { tau }
 import ./body { Body, Dinners, outline_size }
 import ./contacts { clearance }
 import ./flesh { Flesh, step_seconds }
-import ./geometry { Point, Segment, approach, average, distance, limited, xy }
+import ./geometry { Bounds, Point, Segment, approach, average, bounds, distance, limited, xy }
 import ./liquid
 import ./room
 import ./route
@@ -58,6 +58,12 @@ pub data Slide {
 const followers = [(3.0, 0.0), (11.0, 6.0), (19.0, 12.0), (28.0, 18.0)]
 const slide_speed: F64 = 200.0 / route.spacing
 
+// A cat that has welled up drifts this far above the rims, until its middle is this near the place
+// where it rejoins its path.
+const drifting_height = 100.0
+const near_enough = 20.0
+const drifting_speed = 320.0
+
 pub fn Slide.is_over(self) -> Bool { @progress > F64(@path.size) + 20.0 }
 
 // The new path starts at the head. That's still led a little way along it, or a cat that was
@@ -66,13 +72,18 @@ pub fn Slide.rerouted(self, take path: List<Point>) -> Slide {
   Slide { ..self, path, progress: min(@progress, 3.0), rejoined: none }
 }
 
-// A cat that has welled up rejoins its path at the vessel's edge, so that it isn't led back in.
-fn Slide.rejoin_beyond(edit self, vessel: Vessel) {
-  span = vessel.bounds()
-  edge = @path.find_last_where(point => point.y < span.top and span.gap_to(point.x) == 0.0) else 0
-  @rejoined = edge
-  @progress = F64(edge)
+// A cat that has welled up rejoins its path beyond every rim: at the mouth that it's making for, or
+// else where it's past the last vessel. Any sooner, and its belly could hook on the same lip again.
+fn Slide.rejoin(edit self, vessels: [Vessel]) -> Point {
+  left = span_of(vessels).left
+  past = if @to is none { @path.find_where(point => point.x < left - near_enough) } else { none }
+  index = past else @path.size - 1
+  @rejoined = index
+  @progress = F64(index)
+  @path[index]
 }
+
+fn span_of(vessels: [Vessel]) -> Bounds { bounds(vessels.flat_map(vessel => vessel.line)) }
 
 // Where a vertebra that's `lag` points behind the head is making for, if it's on the path.
 fn Slide.goal(self, lag: F64) -> Point? {
@@ -167,12 +178,18 @@ pub fn Cat.slide(edit self, edit slide: Slide, vessels: [Vessel]) {
   lead = slide.path.get(slide.progress.to_int_clamped())
   is_lagging = lead is some(goal) and distance(goal, @scruff()) > 60.0
   left = vessels[slide.from]
-  if @points_in(left) > 0 { slide.snag.observe(@scruff(), is_lagging) } else { slide.snag = Snag() }
-  if slide.snag.is_caught() {
-    slide.rejoin_beyond(left)
-    return @well_up(left)
+  is_in = @points_in(left) > 0
+  if is_in {
+    slide.snag.observe(@scruff(), is_lagging or @is_cut_off(lead, left))
   }
 
+  if slide.snag.is_caught() {
+    spot = xy(slide.rejoin(vessels).x, span_of(vessels).top - drifting_height)
+    if is_in { return @well_up(left) }
+    if (spot.x - average(@outline()).x).abs() > near_enough { return @drift_toward(spot) }
+  }
+
+  if not is_in { slide.snag = Snag() }
   pace = if lead is none { 1.6 } else if is_lagging { 0.2 } else { 1.0 }
   slide.progress += slide_speed * pace * step_seconds
 
@@ -195,9 +212,15 @@ pub fn Cat.slide(edit self, edit slide: Slide, vessels: [Vessel]) {
   // A short path can end before it has drawn the cat out, and then the cat takes it again.
   gained = if slide.to is some(to) { @points_in(vessels[to]) } else { 0 }
   if slide.is_over() and @points_in(left) >= max(gained, 1) {
-    slide.rejoin_beyond(left)
+    _ = slide.rejoin(vessels)
     slide.snag = Snag.caught()
   }
+}
+
+// A head that's under a lip can keep up with a goal that's on top of it, and get no nearer to it.
+fn Cat.is_cut_off(self, lead: Point?, vessel: Vessel) -> Bool {
+  reach = Segment { from: @scruff(), to: lead else return false }
+  vessel.walls().any(wall => wall.meets(reach))
 }
 
 // A firm cat can hook on a lip, or jam in a neck. Then it leaves as it came, as a liquid.
@@ -206,6 +229,15 @@ fn Cat.well_up(edit self, vessel: Vessel) {
   var forces = @own_forces()
   liquid.add_suction(edit forces, @outline(), 2.0, vessel.entrance() - xy(0, 150))
   @flesh.step(forces, 0.0)
+}
+
+// The cat draws itself together, and all of it moves as one, slowing down as it arrives.
+fn Cat.drift_toward(edit self, spot: Point) {
+  @ease_toward(tone: 0.0, melt: 0.0, facing: @side())
+  wanted =
+    (spot - average(@outline())).map(gap => (5.0 * gap).clamp(-drifting_speed, drifting_speed))
+  steering = (wanted - average(@flesh.velocities)) * 15.0
+  @flesh.step(@own_forces().map(force => force + steering), 0.0)
 }
 
 fn Cat.ease_toward(edit self, tone: F64, melt: F64, facing: F64) {
