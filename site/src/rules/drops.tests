@@ -82,6 +82,13 @@ test "a cat that finds no route to the snugger pot still gets to it" {
   expect next_vessel(edit visit) == 1
 }
 
+test "a cat gets into a jar that has a wide, flat rim on one side" {
+  set_time_limit(120s)
+  jar = drawn([(692, 350), (692, 550), (792, 550), (792, 350), (932, 350)])
+  var visit = pour_at([box(320, 300, 110), jar], 2, 470)
+  expect next_vessel(edit visit) == 1
+}
+
 test "a cat whose head is already in the snugger pot goes on into it" {
   set_time_limit(120s)
   pots = [
