@@ -224,6 +224,27 @@ test "a flat rim is only cut back if it turns out, and stands over 1 cm above th
   expect_as_drawn(to_vessel(either_way(corners), []), kept, 0.0)
 }
 
+test "the way into a pot is between its walls, however far its level rims turn out" (
+  width: u8,
+  left: Rim,
+  right: Rim,
+) {
+  (from, to) = (xy(570, 400), xy(650.0 + F64(width % 60), 400))
+  ends = [left, right].map(rim => xy(20.0 + F64(Int(rim.turn).abs()) * 1.5, F64(rim.dip % 6)))
+  corners = [
+    from + xy(-ends[0].x, ends[0].y),
+    from,
+    xy(from.x, 550),
+    xy(to.x, 550),
+    to,
+    to + ends[1],
+  ]
+  vessel =
+    to_vessel(if each(true, false) { corners[..] } else { steadied(samples.traced(corners)) }, [])
+  expect vessel.holds(vessel.entrance())
+    and vessel.entrance().x.is_near((from.x + to.x) / 2.0, 14.0)
+}
+
 test "a level lip is kept up to where it curls down" {
   corners = [xy(600, 420), xy(600, 400), xy(540, 400), xy(540, 540), xy(740, 540), xy(740, 400)]
   expect_as_drawn(to_vessel(either_way(corners), []), corners[1..], 0.0)
