@@ -241,8 +241,9 @@ test "the way into a pot is between its walls, however far its level rims turn o
   ]
   vessel =
     to_vessel(if each(true, false) { corners[..] } else { steadied(samples.traced(corners)) }, [])
-  expect vessel.holds(vessel.entrance())
-    and vessel.entrance().x.is_near((from.x + to.x) / 2.0, 14.0)
+
+  // A route keeps at least 15 from a wall.
+  expect vessel.holds(vessel.entrance()) and from.x + 20.0 <= vessel.entrance().x <= to.x - 20.0
 }
 
 test "a level lip is kept up to where it curls down" {

@@ -40,8 +40,19 @@ pub fn Vessel.mouth(self) -> Segment { Segment { from: @line[0], to: @line[@line
 
 pub fn Vessel.holds(self, point: Point) -> Bool { geometry.encloses(@line, point) }
 
-// A point just inside the mouth.
+// A point just inside the mouth, midway across the part that no rim lies along.
 pub fn Vessel.entrance(self) -> Point {
-  mouth = @mouth()
-  mouth.at(0.5) + (mouth.to - mouth.from).normalize_or_zero().perpendicular() * 12.0
+  opening = Segment { from: past_rim(@line, 1.0), to: past_rim(@line.reversed(), -1.0) }
+  opening.at(0.5) + (opening.to - opening.from).normalize_or_zero().perpendicular() * 12.0
+}
+
+// Follows the line from its start for as long as it's level, and heads `inward`, which is 1 for
+// right.
+fn past_rim(line: [Point], inward: F64) -> Point {
+  for stretch in segments(line) {
+    is_level = (stretch.to.y - line[0].y).abs() <= wobble
+    if not is_level or (stretch.to.x - stretch.from.x) * inward <= 0.0 { return stretch.from }
+  }
+
+  line[0]
 }
