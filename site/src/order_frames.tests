@@ -116,6 +116,32 @@ test "the page says whose a pot is, wherever it's drawn again" {
   expect_filled(tab, :pie_dish, :pan, score)
 }
 
+test "a squashed pot with one more corner along a straight side doesn't fill a second order" {
+  set_time_limit(240s)
+  crock: List<(Int, Int)> = [(580, 280), (580, 500), (620, 540), (660, 540), (700, 500), (700, 280)]
+  tab = open_at_home()
+  choose(tab, :bread_crock)
+  player.pin(tab, crock)
+  pour_at(tab, 640)
+  _ = gauge_in_nap(tab)
+  serve(tab, 8)
+  _ = gauge_in_nap(tab)
+  expect delivery(tab, :bread_crock)?.photo.support is some(80..=82)
+  tab.click("Put away the teal pot")
+  for _ in 0..8 { tab.click("Walk one off") }
+  choose(tab, :box)
+  player.return_to_rug(tab)
+  player.pin(tab, crock[..2] + [(600, 520)] + crock[2..])
+  taken = "The teal pot is Nana Bea's bread crock, so it can't fill this order."
+  expect remark(tab) == taken
+  pour_at(tab, 640)
+  _ = gauge_in_nap(tab)
+  serve(tab, 8)
+  _ = gauge_in_nap(tab)
+  expect conditions(tab).all(line => line.starts_with("Met"))
+  expect remark(tab) == taken and tally(tab) == "1 of 8"
+}
+
 test "only a snugger nap replaces an order's pot, and there are no second thanks" {
   set_time_limit(240s)
   tab = open_at_home()
