@@ -1,5 +1,6 @@
 import random
 import ./handling { lumpy_pot, pour, settle }
+import ./pieces { Pot }
 import ./samples
 
 fn cup(left: F64, width: F64, depth: F64) -> List<Point> {
@@ -270,6 +271,40 @@ test "whichever end a line is drawn from, it makes the same pot or gets the same
 ) {
   corners = on_grid(pins[..min(pins.size, 7)])
   expect outcome(corners) == outcome(corners.reversed())
+}
+
+// The same line, with a corner at each place where it passes a point of the keys' grid, if `dice`
+// says so. Some of its own corners are pinned twice.
+fn with_more_corners(corners: [Point], seed: Int) -> List<Point> {
+  var dice = random.new(seed), pinned: List<Point> = [corners[0]]
+  for leg in segments(corners) {
+    steps = ((leg.to - leg.from).max_abs_component() / 20.0).to_int_clamped(low: 1)
+    for step in 0..steps {
+      point = (leg.at(F64(step) / F64(steps)) / 20.0).map(n => n.round()) * 20.0
+      if leg.side(point) == 0.0 and dice.below(2) == 0 { pinned.push(point) }
+    }
+
+    pinned.push(leg.to)
+  }
+
+  pinned
+}
+
+test "corners along its straight sides change nothing about a pot, however it's squashed" (
+  tiers: List<Tier>,
+  seed: Int,
+) {
+  corners = tiered(tiers)
+  expect Pot.drawn(with_more_corners(corners, seed), []).is_same_as(Pot.drawn(corners, []))
+}
+
+test "corners along its straight sides don't change how a line is trimmed, or why it's refused" (
+  pins: List<(u8, u8)>,
+  seed: Int,
+) {
+  corners =
+    on_grid([(1, 0), (2, 4)] + pins[..min(pins.size, 4)]).map(point => point.times(xy(1, 2)))
+  expect outcome(with_more_corners(corners, seed)) == outcome(corners)
 }
 
 test "rounding doesn't bring a flat rim up against the mouth" {
