@@ -2,6 +2,10 @@ import ./geometry { xy }
 import ./handling { lumpy_pot }
 import ./samples { Sample, pinned, pot }
 
+fn saved(line: [(Int, Int)]) -> Pot {
+  Pot { color: :teal, line: line.map(((x, y)) => xy(F64(x), F64(y))) }
+}
+
 test "a pot is the same wherever it stands, whatever its color and whichever end it's drawn from" {
   sample = each(Sample.all)
   first = pot(sample, shift: -300)
@@ -12,7 +16,10 @@ test "a pot is the same wherever it stands, whatever its color and whichever end
 
 test "a corner that's pinned along a straight side doesn't make a new pot" {
   pins = [(560, 460), (560, 500), (560, 540), (600, 540), (680, 540), (720, 540), (720, 460)]
-  expect pinned(pins).line.size == 7 and pinned(pins).is_same_as(pot(:tray))
+  expect pinned(pins).is_same_as(pot(:tray))
+
+  // A pot that was saved some time ago can still have such corners.
+  expect saved(pins.map(((x, y)) => (x, y + 10))).is_same_as(pot(:tray))
 }
 
 test "the least change of shape or size makes a new pot, though its measures are the same" {

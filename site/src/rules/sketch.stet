@@ -27,7 +27,7 @@ pub table Problem | advice: Str {
 // The corners are those that were pinned, or else a stroke that has been `steadied`. The vessel
 // stands as near to where it was drawn as its neighbors allow.
 pub fn to_vessel(corners: [Point], neighbors: [Vessel]) -> Vessel {
-  line = without_spout(standing(without_lips(without_repeats(corners))))
+  line = without_spout(standing(without_lips(bends(corners))))
   if line.size < 3 { fail Problem.too_shallow }
   vessel = Vessel { line: if geometry.area(line) > 0.0 { line.reversed() } else { line } }
   mouth = vessel.mouth()
@@ -84,11 +84,18 @@ fn thinned(line: [Point]) -> List<Point> {
   kept.map(i => line[i])
 }
 
-// A corner can be pinned twice, and the last one usually is.
-fn without_repeats(corners: [Point]) -> List<Point> {
+// Leaves out a corner that's pinned twice, or along a straight side. This comes before squashing,
+// which would round such a corner off its side, and so make a different pot.
+fn bends(corners: [Point]) -> List<Point> {
   var kept = List<Point>()
   for corner in corners {
-    if kept.last() != corner { kept.push(corner) }
+    if kept.last() == corner { continue }
+    if kept.size >= 2 {
+      (came, goes) = (kept[kept.size - 1] - kept[kept.size - 2], corner - kept[kept.size - 1])
+      if came.cross(goes) == 0.0 and came.dot(goes) > 0.0 { _ = kept.pop() }
+    }
+
+    kept.push(corner)
   }
 
   kept
