@@ -6,7 +6,8 @@ import ./rules/figure { Figure }
 import ./rules/handling
 import ./rules/ledger { Delivery }
 import ./rules/orders { Order }
-import ./rules/samples { Sample }
+import ./rules/pieces { Pot }
+import ./rules/samples { Sample, crock }
 
 with test_tabs
 
@@ -67,14 +68,38 @@ test "the conditions are in view with the room, even on a phone" {
   }
 }
 
+fn fill(tab: BrowserTab, held: [(Order, Pot)]) {
+  photo = Photo { support: 100, figure: Figure.of(handling.arrive([], 0).cat, [], 0.0, 0.0) }
+  filled = Map.of(held, ((order, pot)) => (order, Delivery { pot, photo }))
+  tab.store(:local, "orders", `{"filled":` + json.encode(filled) + "}")
+}
+
 // Each order holds one of the samples, and the box's is the jar.
 fn fill_every_order(tab: BrowserTab) {
-  photo = Photo { support: 100, figure: Figure.of(handling.arrive([], 0).cat, [], 0.0, 0.0) }
-  filled = Map.of(
-    Order.all,
-    order => (order, Delivery { pot: samples.pot(Sample.all[Int(order)]), photo }),
-  )
-  tab.store(:local, "orders", `{"filled":` + json.encode(filled) + "}")
+  fill(tab, Order.all.map(order => (order, samples.pot(Sample.all[Int(order)]))))
+}
+
+test "an order's pot that was saved with a corner just off its side is known when it's drawn again" {
+  set_time_limit(120s)
+  tab = open_idle()
+  fill(tab, [(:bread_crock, samples.kinked_crock())])
+  choose(tab, :box)
+  player.pin(tab, crock[..2] + [(600, 520)] + crock[2..])
+  expect remark(tab) == "The teal pot is Nana Bea's bread crock, so it can't fill this order."
+}
+
+test "two orders that were filled by one squashed pot, and that pot, still load as they were saved" {
+  set_time_limit(120s)
+  tab = open_idle()
+  fill(tab, [(:bread_crock, samples.pinned(crock)), (:box, samples.kinked_crock())])
+  tab.store(:local, "pots", json.encode<List<Pot>>([samples.kinked_crock()]))
+  saved = ["orders", "pots"].map(key => tab.stored(:local, key))
+  tab.reload()
+  expect tab.texts(css("#orders-tally"))[0].starts_with("2 of 8")
+  expect ["orders", "pots"].map(key => tab.stored(:local, key)) == saved
+  choose(tab, :planter)
+  expect tab.texts(css(".pots small")) == ["24 cm wide, 48 high, mouth 24"]
+  expect remark(tab).ends_with("so it can't fill this order.")
 }
 
 test "the whole of a filled order's card is in view, even on a small phone on its side" {

@@ -5,7 +5,7 @@ import ./player {
   remark, serve, story,
 }
 import ./rules/ledger { Delivery, Ledger }
-import ./rules/samples { Sample }
+import ./rules/samples { Sample, crock }
 import ./rules/support
 
 with test_tabs
@@ -118,7 +118,6 @@ test "the page says whose a pot is, wherever it's drawn again" {
 
 test "a squashed pot with one more corner along a straight side doesn't fill a second order" {
   set_time_limit(240s)
-  crock: List<(Int, Int)> = [(580, 280), (580, 500), (620, 540), (660, 540), (700, 500), (700, 280)]
   tab = open_at_home()
   choose(tab, :bread_crock)
   player.pin(tab, crock)

@@ -1,10 +1,6 @@
 import ./geometry { xy }
 import ./handling { lumpy_pot }
-import ./samples { Sample, pinned, pot }
-
-fn saved(line: [(Int, Int)]) -> Pot {
-  Pot { color: :teal, line: line.map(((x, y)) => xy(F64(x), F64(y))) }
-}
+import ./samples { Sample, pinned, pot, saved }
 
 test "a pot is the same wherever it stands, whatever its color and whichever end it's drawn from" {
   sample = each(Sample.all)

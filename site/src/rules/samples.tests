@@ -32,3 +32,14 @@ pub fn traced(corners: [Point]) -> List<Point> {
     List.filled_by(steps, i => leg.at(F64(i + 1) / F64(steps)))
   })
 }
+
+pub const crock: List<(Int, Int)> = [(580, 280), (580, 500), (620, 540), (660, 540), (700, 500), (700, 280)]
+
+// The crock as it used to be saved if (600, 520) was pinned too. Squashing took that off its side.
+pub fn kinked_crock() -> Pot {
+  saved([(580, 310), (580, 513), (600, 532), (620, 550), (660, 550), (700, 513), (700, 310)])
+}
+
+pub fn saved(line: [(Int, Int)]) -> Pot {
+  Pot { color: :teal, line: line.map(((x, y)) => xy(F64(x), F64(y))) }
+}
