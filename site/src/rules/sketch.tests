@@ -273,8 +273,8 @@ test "whichever end a line is drawn from, it makes the same pot or gets the same
   expect outcome(corners) == outcome(corners.reversed())
 }
 
-// The same line, with a corner at each place where it passes a point of the keys' grid, if `dice`
-// says so. Some of its own corners are pinned twice.
+// The same line, with a corner at each place where it passes a point of the keys' grid, or at
+// about half of them. Some of its own corners are pinned twice.
 fn with_more_corners(corners: [Point], seed: Int) -> List<Point> {
   var dice = random.new(seed), pinned: List<Point> = [corners[0]]
   for leg in segments(corners) {
@@ -296,6 +296,26 @@ test "corners along its straight sides change nothing about a pot, however it's 
 ) {
   corners = tiered(tiers)
   expect Pot.drawn(with_more_corners(corners, seed), []).is_same_as(Pot.drawn(corners, []))
+}
+
+test "a pot that was saved with such corners is known, but no pot with a corner moved is" (
+  tiers: List<Tier>,
+  seeds: (Int, Int),
+  moved: u8,
+) {
+  corners = tiered(tiers)
+  kinked = [seeds.0, seeds.1].map(seed => {
+    legs = segments(with_more_corners(corners, seed)).filter(leg => leg.from != leg.to)
+    Pot { color: :teal, line: standing(corners[..1] + legs.map(leg => leg.to)) }
+  })
+
+  drawn = Pot.drawn(corners, [])
+  expect kinked[0].is_same_as(drawn)
+    and drawn.is_same_as(kinked[0])
+    and kinked[0].is_same_as(kinked[1])
+  var other = copy corners
+  other[Int(moved) % corners.size].x += 20.0
+  expect not kinked[0].is_same_as(Pot.drawn(other, []))
 }
 
 test "corners along its straight sides don't change how a line is trimmed, or why it's refused" (
