@@ -15,10 +15,13 @@ pub type Ledger {
   pub readonly chosen: Order? = none,
   pub readonly filled: Map<Order, Delivery> = Map(),
 }
-  // No two orders hold the same pot.
+  // No two orders hold exactly the same pot. `offer` also refuses one that only differs by
+  // rounding, but two of those may be in a save, which still has to load.
   // allow(slow-guard): there are only eight orders.
   claim every order, held in @filled {
-    every other, also_held in @filled { order == other or not held.pot.is_same_as(also_held.pot) }
+    every other, also_held in @filled {
+      order == other or not held.pot.has_corners_of(also_held.pot)
+    }
   }
 
   // A filled order stays filled, and keeps its pot and its photo unless its score rises.
@@ -49,19 +52,24 @@ pub fn Ledger.deliveries_to(self, place: Place) -> List<Delivery> {
   Order.all.filter(order => order.place == place).filter_map(order => @filled.get(order))
 }
 
-// The order that holds this pot, wherever it now stands.
+// The order that holds this pot, wherever it now stands. If several do, it's not the chosen one.
 pub fn Ledger.holder(self, pot: Pot) -> Order? {
   claim if result is some(order) {
     @filled.get(order) is some(held) and held.pot.is_same_as(pot)
-  } else {
-    every _, held in @filled { not held.pot.is_same_as(pot) }
   }
 
+  claim if result is none or result == @chosen {
+    every order, held in @filled { result == order or not held.pot.is_same_as(pot) }
+  }
+
+  var found: Order? = none
   for order, held in @filled {
-    if held.pot.is_same_as(pot) { return order }
+    if not held.pot.is_same_as(pot) { continue }
+    if @chosen != order { return order }
+    found = order
   }
 
-  none
+  found
 }
 
 // Whether this is the nap that the box to grow into asks for first.

@@ -104,3 +104,25 @@ test "a saved ledger in which two orders hold the same pot can't be read" {
   saved = `{"filled":` + json.encode(Map.of(entries, entry => entry)) + "}"
   expect (json.try_decode<Ledger>(saved) is none) == (other == :tray)
 }
+
+test "a pot that two saved orders hold can't be taken again by either, or by a third" {
+  set_time_limit(120s)
+  drawn = samples.pinned(samples.crock)
+  var visit = pour_at([drawn.vessel()], 0, 640)
+  settle(edit visit)
+  early = nap_of(visit, drawn) else panic("she didn't nap")
+  entries = [(Order.bread_crock, drawn), (Order.box, samples.kinked_crock())].map(
+    ((order, held)) => (order, Delivery { pot: held, photo: early.photo })
+  )
+  var ledger =
+    json.decode<Ledger>(`{"filled":` + json.encode(Map.of(entries, entry => entry)) + "}")
+  for _ in 0..8 { visit.digest(8) }
+  settle(edit visit)
+  pass(edit visit, 3.0)
+  nap = nap_of(visit, drawn) else panic("she didn't nap")
+  expect nap.fitting().suits(:bread_crock) and nap.photo.support > early.photo.support
+  for order in Order.all {
+    ledger.choose(order)
+    expect not ledger.wants(nap) and ledger.holder(drawn) is some(other) and other != order
+  }
+}

@@ -28,8 +28,33 @@ pub fn Pot.vessel(self) -> Vessel { Vessel { line: @line } }
 // Whether the two are one pot in the room, before or after a first nap, and not just twins.
 pub fn Pot.is_the_very(self, other: Pot) -> Bool { @color == other.color and @line == other.line }
 
-// Whether the two have exactly the same shape and size, wherever they stand.
-pub fn Pot.is_same_as(self, other: Pot) -> Bool { corners(@line) == corners(other.line) }
+// Whether the two have the same shape and size, wherever they stand.
+pub fn Pot.is_same_as(self, other: Pot) -> Bool {
+  @has_corners_of(other) or run_together(corners(@line), corners(other.line))
+}
+
+// Whether they're exactly the same, which is all that saved orders can be held to.
+pub fn Pot.has_corners_of(self, other: Pot) -> Bool { corners(@line) == corners(other.line) }
+
+// Whether each corner that only one of the lines has is less than a unit from the other, in order.
+// A saved pot can have corners that were pinned along a side, and rounded off it by squashing.
+fn run_together(a: [Point], b: [Point]) -> Bool {
+  var i = 1, j = 1
+  while i < a.size and j < b.size {
+    if a[i] == b[j] {
+      i += 1
+      j += 1
+    } else if Segment { from: b[j - 1], to: b[j] }.distance_to(a[i]) < 1.0 {
+      i += 1
+    } else if Segment { from: a[i - 1], to: a[i] }.distance_to(b[j]) < 1.0 {
+      j += 1
+    } else {
+      return false
+    }
+  }
+
+  i == a.size and j == b.size
+}
 
 // The line's ends and bends, measured from its start. A drawn line's points are whole numbers, so
 // this is exact.

@@ -314,7 +314,8 @@ test "a pot that was saved with such corners is known, but no pot with a corner 
     and drawn.is_same_as(kinked[0])
     and kinked[0].is_same_as(kinked[1])
   var other = copy corners
-  other[Int(moved) % corners.size].x += 20.0
+  edit corner = other[Int(moved) % corners.size]
+  corner.x += 20.0.copysign(corner.x - 640.0)
   expect not kinked[0].is_same_as(Pot.drawn(other, []))
 }
 
