@@ -70,6 +70,25 @@ test "she sleeps on in one tab while two tabs take turns to move her pot" {
   expect is_ginger(sleeper, 800, 520) and is_ginger(other, 150, 515)
 }
 
+test "a move in another tab that would squash her goes ahead, and she starts again on the rug" {
+  set_time_limit(240s)
+  sleeper = open_at_home()
+  for shift in [0, -280] { draw(sleeper, :tube, shift: shift) }
+  pour_at(sleeper, 640)
+  _ = gauge_in_nap(sleeper)
+  player.serve(sleeper, 8)
+
+  // She slowly sags over the left rim, until she's in the twin's way.
+  wait(20s)
+  expect is_napping(sleeper) and is_ginger(sleeper, 560, 290)
+  other = open_at_home()
+  for _ in 0..9 { other.click(left) }
+  wait(3s)
+  for tab in [sleeper, other] { expect places(tab) == [(432.0, 512.0), (320.0, 400.0)] }
+  expect player.story(sleeper) == "Custard lies wherever she lands. Drag her into something."
+  expect is_ginger(sleeper, 150, 515)
+}
+
 test "a tab that hasn't heard of another's pot yet still stops short of it" {
   set_time_limit(120s)
   tab = open_idle_at_home()
