@@ -33,7 +33,9 @@ pub fn traced(corners: [Point]) -> List<Point> {
   })
 }
 
-pub const crock: List<(Int, Int)> = [(580, 280), (580, 500), (620, 540), (660, 540), (700, 500), (700, 280)]
+pub const crock: List<(Int, Int)> = [
+  (580, 280), (580, 500), (620, 540), (660, 540), (700, 500), (700, 280),
+]
 
 // The crock as it used to be saved if (600, 520) was pinned too. Squashing took that off its side.
 pub fn kinked_crock() -> Pot {
