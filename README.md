@@ -20,8 +20,8 @@ been tried in Chromium.
   some a large one.
 - **Draw your own** pot in one line. With a keyboard, press D in that room, move the pen with the arrow
   keys, pin each corner with Space, and end with Enter, or give up with Escape. The pot drops onto the
-  nearest free floor, and is squashed if it's very tall. A rim that curls down, or flares out above the
-  other, is trimmed. If it lands on her, she starts again on the rug. There can be four.
+  nearest free floor, [as you drew it](#drawing-a-pot). If it lands on her, she starts again on the rug.
+  There can be four.
 - **Slide a pot** along the floor by the handle below it, or 4 cm at a time with its "Move left" and
   "Move right" buttons. If she's in it, she rides along.
 - **Take an order** from the frames beside the album. Draw a pot that meets its conditions, and have her
@@ -82,7 +82,12 @@ tested. The estimate is within 6 points of a clean pour into each of the neighbo
 8 dinners. It counts nothing below a neck under 40 wide, which is thinner than she can be pinched. Up to
 about 55 wide she only sometimes gets through, and the estimate hopes that she will. That she can get
 out of a pot with a lip or a neck, and that the page names and photographs the container that she's in,
-are only tested.
+are only tested. Getting out is made of ordinary steps, so her area and the walls are checked on each.
+
+One kind of pot can still keep her: one with a long shelf inside, so that the way out doubles back round
+it. She wells up straight toward the mouth, so she can stick under the shelf, and then she complains
+again, perhaps for good. That happened in 4 of 551 slides from such pots, and in none of some 9,000
+from pots with lips, hoods, necks or flat rims. Putting the pot away frees her.
 
 **She doesn't turn a container down while she's still sinking into it.** A plain fit is 62% or more, and
 she naps in one as soon as she has stopped sloshing, which is within 5 seconds of a clean pour. Any
@@ -90,7 +95,8 @@ other answer waits until she's at rest: her middle has stayed within a thousandt
 for a second and a half. A creep that's slower than that counts as rest, and so does being wedged
 lopsided. After 17 seconds in a container she decides on what she has, so that she's asleep or on her
 way within 20. It's proved that on less than 62% she gives no answer until her timers show that rest or
-those 17 seconds. That the timers keep true time, and so how long anything takes, is only tested.
+those 17 seconds. That the timers keep true time, and so how long anything takes, is only tested. Lying
+across a sliver of a pot, she may never decide, since she keeps losing it and noticing it again.
 
 **A close fit, from 53% to 56%, gets its answer once she has lain still for 3 seconds,** and for a nap,
 she has to have had 55% for 3 seconds without a break. In any fit that looks too poor, she turns toward
@@ -102,7 +108,8 @@ and she doesn't set off.
 64 points are inside it when she decides. She has missed if she reaches the floor with none inside, or
 comes to rest with fewer than 3. Then she lies where she landed, and the container doesn't count as
 tried. If a container is large enough but she's stuck on top of it, she calls it too hard to get into.
-Noticing a miss, and the words on the page, are only tested.
+Noticing a miss, and the words on the page, are only tested. She can give the wrong reason for leaving a
+lopsided or humped pot, such as "too roomy" for one that she spills out of.
 
 **The album keeps the snuggest nap in each dish.** A nap scores the highest that the gauge shows during
 it, however short it is, with a picture of that moment. It's proved that a new photo leaves its dish
@@ -113,6 +120,24 @@ moment, and saving and showing it, are only tested.
 Page tests carry her by mouse, finger and keys, interrupt those gestures, draw good and bad pots by
 mouse and keys, and read back the words, the figures and some of the canvas's pixels. Nothing tests how
 the purr sounds.
+
+## Drawing a pot
+
+**A pot lands as it was drawn, from whichever end, or it's refused with the reason.** Only these three
+things change it. All of this section is tested, on generated lines and in the page, and none is proved.
+
+- **Smoothing.** A stroke of a mouse or a finger keeps its ends, where it was pressed and let go. Between
+  them it's smoothed, which rounds a sharp corner by up to about 3 cm, and it keeps at most 50 points.
+  Corners that are pinned by keys aren't smoothed, and there's no limit on how many there are.
+- **Squashing.** A pot that's over 48 cm high is squashed to that, before a flare is trimmed.
+- **Trimming.** A rim that dips by 1 cm or less, or stands above the other by 1 cm or less, counts as
+  level, and lands as drawn, whether it turns in or out. One that curls down further is cut back to that
+  side's highest point. One that flares out further above the other is cut back until the mouth clears
+  its wall. A hump that stands over 1 cm above a rim can be taken for that side's top, and then what lies
+  beyond it is trimmed too.
+
+What's left is refused if its lower rim is under 7 cm high, if it crosses, touches or doubles back along
+itself, if its mouth is under 12.8 cm, or if there's no room for it.
 
 ## Sliding a pot
 
@@ -148,7 +173,7 @@ Where the ticket was silent:
   neither earns nor undoes the spare bed's slide.
 - Each part of a drag is saved at once, so an interrupted drag leaves the pot where it has got to.
 - Another tab follows the move in the same way. If the pot would have to stop early for her there, it
-  moves anyway, and she gets a fresh start in that tab, even from a nap. No test covers that.
+  moves anyway, and she gets a fresh start in that tab, even from a nap.
 - A handle takes a press anywhere in 44 by 44 pixels. On a phone that reaches a little below the room.
 
 ## The orders
@@ -165,7 +190,7 @@ Where the ticket was silent:
 | Dr. Quill | retort | At least twice as wide as its mouth | 85% |
 
 Five of the room's units make a centimeter, and a pot is judged by the rounded figures that it shows.
-Its mouth is the sideways distance between its rims. Dinners are those that have gone down. The gauge
+Its mouth is the sideways distance between its line's two ends. Dinners are those that have gone down. The gauge
 is dimmed while she slides, since its number is then the old container's.
 
 **An order is filled only by a real nap that meets all of its conditions, in the pot that its photo
@@ -187,10 +212,14 @@ returned pot has had no first nap, are only tested.
 **A filled order stays filled, and its score never falls.** It's proved that only a snugger nap
 replaces its photo, score and pot, so a tie doesn't. Saving them is only tested.
 
-**No two orders hold the same pot.** Pots of exactly the same shape and size are the same pot, wherever
-they stand. It's proved that two orders never hold pots that the page takes for the same, and saved
-orders that do aren't loaded. Telling whether two pots are the same is only tested. A pot that has been
-replaced is free again.
+**No two orders hold the same pot.** Pots of the same shape and size are the same pot, wherever they
+stand. Their ends have to match, and between those their lines have to be less than 2 mm apart. It's
+proved that an order never takes a pot that the page takes for the same as another order's. It's also
+proved that two orders never hold pots with exactly the same corners, and saved orders that do aren't
+loaded. Telling whether two pots are the same is only tested. A pot that has been replaced is free again.
+
+An older save can have two orders that hold one squashed pot, with and without an extra corner. It loads
+as it is, and both stay filled, but it takes another pot to raise either score.
 
 **A pot comes home as it was.** It lands, or is refused, as a newly drawn pot would, unless it's there
 already. Neither that nor putting it away changes the order. It's proved that the room's other pots
@@ -199,7 +228,8 @@ and where it lands, are only tested.
 
 The frames, the list of conditions, the guides, the thanks, the shelves and the card's advice are only
 tested. While she's asleep in a pot that no order holds, the card says whether the nap falls short of
-the conditions or doesn't beat the score.
+the conditions or doesn't beat the score. In a pot that has filled the chosen order, it always says that
+a snugger nap raises the score, even during one that misses another condition, and so won't.
 
 Where the ticket was silent:
 
@@ -207,8 +237,8 @@ Where the ticket was silent:
   thanks the first time.
 - While an order is chosen, the page opens in the drawing room.
 - The conditions are shown for the pot that she's in, or else for the newest.
-- Color doesn't make a pot different, and nor does a corner that's pinned along a straight side. A
-  lopsided pot's mirror image is a different pot.
+- Color doesn't make a pot different, and nor does a corner that's pinned along a straight side, even
+  if the pot is squashed. A lopsided pot's mirror image is a different pot.
 - The box's first nap belongs to the very pot that she had it in. A twin beside it doesn't share it,
   and a pot that's brought home needs a new one.
 - For the spare bed, a dinner or a change to the other pots doesn't undo her slide. Dropping in on her
@@ -228,13 +258,14 @@ Where the ticket was silent:
 - On her way to the rug she can drop into another drawn pot, and then she judges that one.
 - Drawn pots have a fifth room to themselves, since the neighbors' floors are full.
 - If a lip or a neck holds her back as she slides out, or as she's lifted by a hand that's higher than
-  the rim, she goes limp and wells up out of the mouth.
+  the rim, she goes limp and wells up out of the mouth. If she was sliding, she then drifts over the rims
+  until she's above the pot that she chose, or past them all on her way to the rug.
 
 ## The code
 
 | In site/src | What it has |
 |-|-|
-| rules/ | Plain values and functions, with no vars or views. `body` holds the rules, `flesh`, `contacts`, `liquid` and `spine` are the physics, and `cat`, `visit`, `support`, `trial`, `verdict`, `route` and `snag` are what she does. `towing` moves a pot with her in the room. `conduct` has only rules for `visit` to claim. `orders`, `measures`, `nap` and `ledger` are the neighbors' orders. |
+| rules/ | Plain values and functions, with no vars or views. `body` holds the rules, `flesh`, `contacts`, `liquid` and `spine` are the physics, and `cat`, `visit`, `support`, `trial`, `verdict`, `route` and `snag` are what she does. `sketch` turns a drawn line into a pot, and `towing` moves one with her in the room. `conduct` has only rules for `visit` to claim. `orders`, `measures`, `nap` and `ledger` are the neighbors' orders. |
 | paint/ | Everything that's painted on a canvas. |
 | game.stet | The page's state, and what's saved. |
 | the rest | The views, the input and the purr. |
