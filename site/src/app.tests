@@ -149,6 +149,21 @@ test "a key that picks up or lets go does so once, however long it's held down" 
   }
 }
 
+test "an arrow key picks her up unless Ctrl, Alt or Meta is down, and Escape lets her go" {
+  set_time_limit(120s)
+  tab = open()
+  for modifier in ["ctrl", "alt", "meta"] {
+    tab.press_in(room(), "{modifier}+up")
+    wait(500ms)
+    expect story(tab) == lounging and is_ginger(tab, 150, 515)
+  }
+
+  tab.press("up")
+  expect story(tab) == "Most of Custard would rather stay where she is. Keep lifting."
+  tab.press("escape")
+  expect story(tab) == lounging
+}
+
 test "the cat is let go when the focus leaves the room" {
   set_time_limit(120s)
   tab = open()

@@ -118,3 +118,33 @@ test "lips that curl down are trimmed" {
   pin(tab, from_either_end(lipped_jar(420)))
   expect figures(tab) == ["40 cm wide, 28 high, mouth 40"]
 }
+
+fn expect_refused(tab: BrowserTab, advice: Str) {
+  toasts = tab.texts(css(".toast"))
+  expect figures(tab) == [] and toasts.size == 1 and toasts[0].starts_with(advice)
+}
+
+test "a line that doubles back along its rim is refused as crossing itself" {
+  set_time_limit(120s)
+  tab = player.open_idle_at_home()
+  pin(tab, [(540, 460), (500, 460), (560, 460), (560, 540), (720, 540), (720, 460)])
+  expect_refused(tab, "That line crosses itself.")
+}
+
+test "level lips that leave a mouth of 12 cm are refused" {
+  set_time_limit(120s)
+  tab = player.open_idle_at_home()
+  pin(tab, [(600, 400), (540, 400), (540, 540), (740, 540), (740, 400), (660, 400)])
+  expect_refused(tab, "She needs a way in.")
+}
+
+test "a stroke takes the place of an unfinished drawing by keys" {
+  set_time_limit(120s)
+  tab = player.open_idle_at_home()
+  tab.focus(room())
+  for key in ["d", "space", "down", "down", "down", "space"] { tab.press(key) }
+  sweep(tab, [(760, 450), (760, 550), (900, 550), (900, 450)])
+  expect player.places(tab) == [(760.0, 900.0)]
+    and figures(tab) == ["28 cm wide, 20 high, mouth 28"]
+  expect tab.count(css(".toast")) == 0
+}

@@ -220,6 +220,27 @@ test "a pot that's put away can be brought home, once, if there's room, and its 
   expect tab.stored(:local, "pots") == tubes and tab.stored(:local, "orders") == filled
 }
 
+test "a mirror image is another pot, and the order's own comes home beside it in a free color" {
+  set_time_limit(180s)
+  tab = open_at_home()
+  choose(tab, :pie_dish)
+  player.pin(tab, [(580, 460), (560, 480), (560, 540), (720, 540), (720, 460)])
+  score = nap_at(tab, 640, about: 68)
+  expect caption(tab, :pie_dish) == "{score}% snug"
+  choose(tab, :petri_dish)
+  expect remark(tab) == "The teal pot is Nana Bea's pie dish, so it can't fill this order."
+  tab.click("Put away the teal pot")
+  player.return_to_rug(tab)
+  player.pin(tab, [(560, 460), (560, 540), (720, 540), (720, 480), (700, 460)])
+  expect remark(tab) == "These figures are for the teal pot. She has to nap in it."
+
+  tab.click("Bring it home: Nana Bea's pie dish")
+  expect player.saved_pots(tab).map(pot => pot.color) == [:teal, :plum]
+  expect player.places(tab) == [(560.0, 720.0), (368.0, 528.0)]
+  expect tab.texts(css(".pots small")) == List.filled(2, "32 cm wide, 16 high, mouth 28")
+  expect remark(tab) == "The plum pot is Nana Bea's pie dish, so it can't fill this order."
+}
+
 test "a pot that fills an order in another tab appears on its own household's shelf" {
   set_time_limit(180s)
   (potter, visitor) = (open_at_home(), open())

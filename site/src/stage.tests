@@ -349,6 +349,24 @@ test "a dragged pot stops at the usual gap from another, and its buttons go on f
   expect places(tab) == [(588.0, 748.0), (830.0, 950.0)]
 }
 
+test "where two handles overlap on a small screen, a press takes the nearer pot" {
+  set_time_limit(120s)
+  tab = open_idle_at_home()
+  tab.resize(320, 640)
+  for shift in [0, 20] { draw(tab, :tube, shift: shift) }
+  expect places(tab) == [(600.0, 680.0), (712.0, 792.0)]
+  pressed = tab.bounding_box(player.room()).x + pixels(tab, 688)
+  (teal, plum) = (tab.bounding_box(handle(:teal)), tab.bounding_box(handle(:plum)))
+  expect plum.x < pressed < teal.x + teal.width
+
+  // The plum pot's handle is the one on top.
+  tab.point_at(handle(:plum), pressed - plum.x, 10)
+  tab.pointer_down()
+  point(tab, 588, 590)
+  tab.pointer_up()
+  expect places(tab) == [(500.0, 580.0), (712.0, 792.0)]
+}
+
 test "she sleeps on, just as snug, while her pot is dragged" {
   set_time_limit(180s)
   tab = open_at_home()
