@@ -1,7 +1,8 @@
 // The cat's trial of one vessel, which goes on until its support there can be judged.
 import ./cat { Cat }
 import ./flesh { step_seconds }
-import ./geometry { Point, average, distance }
+import ./geometry { average }
+import ./stillness { Stillness }
 import ./support { Percent }
 import ./verdict { enough }
 
@@ -14,8 +15,8 @@ const longest = 17.0
 const plain_fit = 62
 const sloshing_speed = 10.0
 
-// The cat can creep in more slowly than its skin shivers, so its speed doesn't tell whether it's
-// still sinking. It's at rest once its middle has stayed this near one spot for this long.
+// The cat can creep in more slowly than its skin shivers. It's only at rest once its middle has
+// stayed this near one spot for this long.
 const leeway = 1.0
 const time_to_rest = 1.5
 
@@ -27,8 +28,7 @@ const time_for_a_close_fit = 3.0
 pub type Trial {
   seconds: F64 = 0.0,
   speed: F64 = 0.0,
-  spot: Point? = none,
-  seconds_still: F64 = 0.0,
+  stillness: Stillness = Stillness(),
   // How long the cat has had enough support without a break.
   seconds_supported: F64 = 0.0,
 }
@@ -40,33 +40,27 @@ pub fn Trial.observe(edit self, cat: Cat, support: Percent) {
   @seconds += step_seconds
   @seconds_supported = if support >= enough { @seconds_supported + step_seconds } else { 0.0 }
   @speed = cat.flesh.speed()
-  middle = average(cat.outline())
-  if @spot is some(spot) and distance(spot, middle) <= leeway {
-    @seconds_still += step_seconds
-  } else {
-    @spot = middle
-    @seconds_still = 0.0
-  }
+  @stillness.observe(average(cat.outline()), leeway)
 }
 
 // The cat is about to move, so the time that it has lain still no longer counts.
-pub fn Trial.stir(edit self) { @seconds_still = 0.0 }
+pub fn Trial.stir(edit self) { @stillness.restart() }
 
 pub fn Trial.has_stopped_sloshing(self) -> Bool {
-  @seconds >= shortest and (@speed < sloshing_speed or @seconds_still >= time_to_rest)
+  @seconds >= shortest and (@speed < sloshing_speed or @stillness.seconds >= time_to_rest)
 }
 
 pub fn Trial.is_over(self, support: Percent) -> Bool {
   claim if @seconds >= 17.0 { result }
 
   // Until then, only a plain fit is judged before the cat is at rest.
-  claim if result and support < 62 { @seconds >= 17.0 or @seconds_still >= 1.5 }
+  claim if result and support < 62 { @seconds >= 17.0 or @stillness.seconds >= 1.5 }
 
   if @seconds >= longest { return true }
   if enough - close_margin <= support < enough + close_margin {
-    return @seconds_still >= time_for_a_close_fit
+    return @stillness.seconds >= time_for_a_close_fit
       and (support < enough or @seconds_supported >= time_for_a_close_fit)
   }
 
-  @has_stopped_sloshing() and (support >= plain_fit or @seconds_still >= time_to_rest)
+  @has_stopped_sloshing() and (support >= plain_fit or @stillness.seconds >= time_to_rest)
 }
