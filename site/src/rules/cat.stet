@@ -4,16 +4,21 @@ import math { tau }
 import ./body { Body, Dinners, outline_size }
 import ./contacts { clearance }
 import ./flesh { Flesh, step_seconds }
-import ./geometry { Bounds, Point, Segment, approach, average, bounds, distance, limited, xy }
+import ./geometry { Point, Segment, approach, average, distance, limited, xy }
 import ./liquid
 import ./room
 import ./route
+import ./slide { Pace, Slide }
 import ./snag { Snag }
 import ./spine
 import ./vessel { Vessel }
 
 const weight: F64 = liquid.gravity * F64(outline_size)
 const haunches = 27.0
+const drifting_speed = 320.0
+
+// These vertebrae steer themselves along a slide's path, each this many points behind the head.
+const followers = [(3.0, 0.0), (11.0, 6.0), (19.0, 12.0), (28.0, 18.0)]
 
 pub type Cat {
   pub readonly flesh: Flesh,
@@ -40,55 +45,6 @@ fn Hold.loosen(edit self, scruff: Point) {
   }
 
   if @reluctance < 1.0 { @grip = approach(@grip, spine.scruff, 20.0 * step_seconds) }
-}
-
-// A move from one of the room's vessels to another, or to the floor if `to` is none.
-// The head is making for the point of the path that's `progress` along it, counted in points.
-// After a snag, the points before `rejoined` are left out.
-pub data Slide {
-  from: Int,
-  to: Int?,
-  path: List<Point>,
-  progress: F64 = 0.0,
-  snag: Snag = Snag(),
-  rejoined: Int? = none,
-}
-
-// These vertebrae steer themselves along the path, each this many points behind the head.
-const followers = [(3.0, 0.0), (11.0, 6.0), (19.0, 12.0), (28.0, 18.0)]
-const slide_speed: F64 = 200.0 / route.spacing
-
-// A cat that has welled up drifts this far above the rims, until its middle is this near the place
-// where it rejoins its path.
-const drifting_height = 100.0
-const near_enough = 20.0
-const drifting_speed = 320.0
-
-pub fn Slide.is_over(self) -> Bool { @progress > F64(@path.size) + 20.0 }
-
-// The new path starts at the head. That's still led a little way along it, or a cat that was
-// rerouted in every frame would never get anywhere.
-pub fn Slide.rerouted(self, take path: List<Point>) -> Slide {
-  Slide { ..self, path, progress: min(@progress, 3.0), rejoined: none }
-}
-
-// A cat that has welled up rejoins its path beyond every rim: at the mouth that it's making for, or
-// else where it's past the last vessel. Any sooner, and its belly could hook on the same lip again.
-fn Slide.rejoin(edit self, vessels: [Vessel]) -> Point {
-  left = span_of(vessels).left
-  past = if @to is none { @path.find_where(point => point.x < left - near_enough) } else { none }
-  index = past else @path.size - 1
-  @rejoined = index
-  @progress = F64(index)
-  @path[index]
-}
-
-fn span_of(vessels: [Vessel]) -> Bounds { bounds(vessels.flat_map(vessel => vessel.line)) }
-
-// Where a vertebra that's `lag` points behind the head is making for, if it's on the path.
-fn Slide.goal(self, lag: F64) -> Point? {
-  behind = (@progress - lag).floor().to_int_clamped()
-  @path.get(max(behind, @rejoined else behind))
 }
 
 pub fn Cat.at(center: Point, dinners: Dinners, take walls: List<Segment>) -> Cat? {
@@ -171,56 +127,40 @@ fn Cat.vessel_below(self, hand: Point, vessels: [Vessel]) -> read Vessel? {
   if @points_in(vessel) > 0 and hand.y < vessel.bounds().top { vessel } else { none }
 }
 
-// The cat pours itself along a path, head first, and into the vessel if there's one at the end.
 pub fn Cat.slide(edit self, edit slide: Slide, vessels: [Vessel]) {
   claim @dinners() == old @dinners()
 
-  lead = slide.path.get(slide.progress.to_int_clamped())
-  is_lagging = lead is some(goal) and distance(goal, @scruff()) > 60.0
-  left = vessels[slide.from]
-  is_in = @points_in(left) > 0
-  if is_in {
-    slide.snag.observe(@scruff(), is_lagging or @is_cut_off(lead, left))
+  pace = slide.pace(self)
+  slide.choose_phase(self, pace, vessels)
+  match slide.phase {
+    :following(_) => {
+      slide.advance(pace)
+      @follow_path(slide, pace, vessels)
+      if slide.has_fallen_short(self, vessels) { slide.start_welling_up(vessels) }
+    }
+    :welling_up => @well_up(vessels[slide.from])
+    :drifting(spot) => @drift_toward(spot)
   }
+}
 
-  if slide.snag.is_caught() {
-    spot = xy(slide.rejoin(vessels).x, span_of(vessels).top - drifting_height)
-    if is_in { return @well_up(left) }
-    if (spot.x - average(@outline()).x).abs() > near_enough { return @drift_toward(spot) }
-  }
-
-  if not is_in { slide.snag = Snag() }
-  pace = if lead is none { 1.6 } else if is_lagging { 0.2 } else { 1.0 }
-  slide.progress += slide_speed * pace * step_seconds
-
-  @ease_toward(tone: if lead is none { 0.1 } else { 0.8 }, melt: 0.5, facing: @side())
+// The cat pours itself along the path, head first, and into the vessel if there's one at the end.
+fn Cat.follow_path(edit self, slide: Slide, pace: Pace, vessels: [Vessel]) {
+  is_arriving = pace == :past_the_end
+  @ease_toward(tone: if is_arriving { 0.1 } else { 0.8 }, melt: 0.5, facing: @side())
   var forces = @own_forces()
   liquid.add_pressure(
     edit forces,
     @outline(),
     1.0 - @tone,
-    if lead is none and slide.to is some(to) { vessels[to] } else { none },
+    if is_arriving and slide.to is some(to) { vessels[to] } else { none },
   )
-  @add_tuck(edit forces, left)
+  @add_tuck(edit forces, vessels[slide.from])
   for (vertebra, lag) in followers {
     goal = slide.goal(lag) else continue
     @add_tug(edit forces, vertebra, goal, if lag == 0.0 { 1.5 * weight } else { 0.6 * weight })
   }
 
   @flesh.step(forces, 0.0)
-
-  // A short path can end before it has drawn the cat out, and then the cat takes it again.
-  gained = if slide.to is some(to) { @points_in(vessels[to]) } else { 0 }
-  if slide.is_over() and @points_in(left) >= max(gained, 1) {
-    _ = slide.rejoin(vessels)
-    slide.snag = Snag.caught()
-  }
-}
-
-// A head that's under a lip can keep up with a goal that's on top of it, and get no nearer to it.
-fn Cat.is_cut_off(self, lead: Point?, vessel: Vessel) -> Bool {
-  reach = Segment { from: @scruff(), to: lead else return false }
-  vessel.walls().any(wall => wall.meets(reach))
 }
 
 // A firm cat can hook on a lip, or jam in a neck. Then it leaves as it came, as a liquid.

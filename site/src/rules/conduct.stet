@@ -1,10 +1,10 @@
 // How the cat has to behave about containers, for Visit to claim. It's worded without any of
 // Visit's own helpers or constants, so that a slip in one of those can't change the rule too.
 import ./body { size_after }
-import ./cat { Slide }
 import ./geometry { xy }
 import ./room
 import ./route
+import ./slide { Slide }
 import ./support
 import ./visit { Visit }
 

@@ -14,8 +14,6 @@ pub type Snag { stillness: Stillness = Stillness(), seconds_lagging: F64 = 0.0 }
 
 pub fn Snag.new() -> Snag { Snag {} }
 
-pub fn Snag.caught() -> Snag { Snag { seconds_lagging: longest_lag } }
-
 pub fn Snag.is_caught(self) -> Bool {
   @stillness.seconds >= time_to_snag or @seconds_lagging >= longest_lag
 }

@@ -1,11 +1,12 @@
 // The cat's visit to one room: what it's doing, and what it does next.
 import ./body { Dinners, keeps_the_rules, size_after }
-import ./cat { Cat, Hold, Slide }
+import ./cat { Cat, Hold }
 import ./conduct
 import ./flesh { step_seconds }
 import ./geometry { Point, average, edges, encloses, xy }
 import ./room
 import ./route
+import ./slide { Slide }
 import ./support { Percent }
 import ./trial { Trial }
 import ./verdict { Verdict }
