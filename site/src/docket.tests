@@ -3,6 +3,7 @@ import test_tabs { BrowserTab, css, role, wait }
 import ./player { choose, conditions, draw, frame, is_at_home, open_idle, pixels, remark, room }
 import ./rules/album { Photo }
 import ./rules/figure { Figure }
+import ./rules/geometry { Point, xy }
 import ./rules/handling
 import ./rules/ledger { Delivery }
 import ./rules/orders { Order }
@@ -82,17 +83,17 @@ fn fill_every_order(tab: BrowserTab) {
 test "an order's pot that was saved with a corner just off its side is known when it's drawn again" {
   set_time_limit(120s)
   tab = open_idle()
-  fill(tab, [(:bread_crock, samples.kinked_crock())])
+  fill(tab, [(:bread_crock, samples.kinked_crock)])
   choose(tab, :box)
-  player.pin(tab, crock[..2] + [(600, 520)] + crock[2..])
+  player.pin(tab, samples.crock_with_extra_corner)
   expect remark(tab) == "The teal pot is Nana Bea's bread crock, so it can't fill this order."
 }
 
 test "two orders that were filled by one squashed pot, and that pot, still load as they were saved" {
   set_time_limit(120s)
   tab = open_idle()
-  fill(tab, [(:bread_crock, samples.pinned(crock)), (:box, samples.kinked_crock())])
-  tab.store(:local, "pots", json.encode<List<Pot>>([samples.kinked_crock()]))
+  fill(tab, [(:bread_crock, samples.pinned(crock)), (:box, samples.kinked_crock)])
+  tab.store(:local, "pots", json.encode<List<Pot>>([samples.kinked_crock]))
   saved = ["orders", "pots"].map(key => tab.stored(:local, key))
   tab.reload()
   expect tab.texts(css("#orders-tally"))[0].starts_with("2 of 8")
@@ -134,27 +135,27 @@ test "on a wide screen, choosing an order from below shows all the words about h
   }
 }
 
-fn is_guide(tab: BrowserTab, x: F64, y: F64) -> Bool {
-  color = tab.color_at(room(), pixels(tab, x), pixels(tab, y))
+fn is_guide(tab: BrowserTab, point: Point) -> Bool {
+  color = tab.color_at(room(), pixels(tab, point.x), pixels(tab, point.y))
   color.a > 128 and color.b - color.r > 80
 }
 
 // Each point is in the first dash of a guide. Pots stand on 550, and widths are centered on 640.
 test "limits on size are drawn in the drawing room, while their order is chosen" {
   set_time_limit(120s)
-  case: (Order, List<(F64, F64)>) = each(
-    (Order.pie_dish, [(326, 460)]),
-    (Order.petri_dish, [(326, 460)]),
-    (Order.umbrella_stand, [(326, 350), (585, 316), (695, 316)]),
-    (Order.planter, [(545, 338), (735, 338)]),
-    (Order.retort, [(595, 338), (685, 338), (550, 436), (730, 436)]),
+  case: (Order, List<Point>) = each(
+    (Order.pie_dish, [xy(326, 460)]),
+    (Order.petri_dish, [xy(326, 460)]),
+    (Order.umbrella_stand, [xy(326, 350), xy(585, 316), xy(695, 316)]),
+    (Order.planter, [xy(545, 338), xy(735, 338)]),
+    (Order.retort, [xy(595, 338), xy(685, 338), xy(550, 436), xy(730, 436)]),
   )
   (order, points) = case
   tab = open_idle()
   choose(tab, order)
   wait(1s)
-  expect points.all(((x, y)) => is_guide(tab, x, y))
+  expect points.all(point => is_guide(tab, point))
   tab.click("Set aside")
   wait(1s)
-  expect not points.any(((x, y)) => is_guide(tab, x, y))
+  expect not points.any(point => is_guide(tab, point))
 }

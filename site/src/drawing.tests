@@ -1,25 +1,23 @@
 // A pot lands as it was drawn.
 import test_tabs { BrowserTab, css }
 import ./player { choose, conditions, open_idle, pin, pixels, room, sweep }
-import ./rules/geometry { xy }
+import ./rules/geometry { Point, xy }
+import ./rules/samples { from_either_end }
 
 with test_tabs
 
 fn figures(tab: BrowserTab) -> List<Text> { tab.texts(css(".pots small")) }
 
 // The corners are given from the left rim, with the bottom at 540, and pots stand on 550.
-fn has_landed_with(tab: BrowserTab, corners: [(Int, Int)]) -> Bool {
-  player.saved_pots(tab).map(pot => pot.line) == [corners.map(((x, y)) => xy(F64(x), F64(y + 10)))]
-}
-
-fn from_either_end(corners: [(Int, Int)]) -> List<(Int, Int)> {
-  if each(true, false) { corners } else { corners.reversed() }
+fn has_landed_with(tab: BrowserTab, corners: [Point]) -> Bool {
+  player.saved_pots(tab).map(pot => pot.line) == [corners.map(corner => corner + xy(0, 10))]
 }
 
 test "a large jar that's drawn by keys keeps its neck and its shoulders" {
   set_time_limit(120s)
-  jar: List<(Int, Int)> = [
-    (600, 300), (600, 320), (480, 320), (480, 540), (800, 540), (800, 320), (680, 320), (680, 300),
+  jar: List<Point> = [
+    xy(600, 300), xy(600, 320), xy(480, 320), xy(480, 540), xy(800, 540), xy(800, 320),
+    xy(680, 320), xy(680, 300),
   ]
   tab = open_idle()
   choose(tab, :retort)
@@ -30,14 +28,14 @@ test "a large jar that's drawn by keys keeps its neck and its shoulders" {
 
 test "an umbrella stand that's traced along its guides, by mouse or finger, is high enough" {
   set_time_limit(120s)
-  stand: List<(Int, Int)> = [(585, 350), (585, 550), (695, 550), (695, 350)]
+  stand: List<Point> = [xy(585, 350), xy(585, 550), xy(695, 550), xy(695, 350)]
   tab = open_idle()
   choose(tab, :umbrella_stand)
   if each(true, false) {
     sweep(tab, stand)
   } else {
-    for i, (x, y) in stand {
-      (across, down) = (pixels(tab, F64(x)), pixels(tab, F64(y)))
+    for i, corner in stand {
+      (across, down) = (pixels(tab, corner.x), pixels(tab, corner.y))
       if i == 0 {
         tab.finger_down(room(), across, down)
       } else {
@@ -58,30 +56,31 @@ test "a planter that's traced to its guides has a wide enough mouth" {
   tab = open_idle()
   choose(tab, :planter)
   sweep(tab, from_either_end([
-    (545, 350), (600, 400), (600, 550), (680, 550), (680, 400), (735, 350),
+    xy(545, 350), xy(600, 400), xy(600, 550), xy(680, 550), xy(680, 400), xy(735, 350),
   ]))
   expect figures(tab) == ["38 cm wide, 40 high, mouth 38"]
   expect conditions(tab)[0] == "Met: A mouth of at least 38 cm: 38 cm"
 }
 
-const tray: List<(Int, Int)> = [
-  (520, 460), (560, 460), (560, 540), (720, 540), (720, 460), (760, 460),
+const rimmed_tray: List<Point> = [
+  xy(520, 460), xy(560, 460), xy(560, 540), xy(720, 540), xy(720, 460), xy(760, 460),
 ]
 
-const tube: List<(Int, Int)> = [
-  (560, 340), (600, 340), (600, 540), (680, 540), (680, 340), (720, 340),
+const rimmed_tube: List<Point> = [
+  xy(560, 340), xy(600, 340), xy(600, 540), xy(680, 540), xy(680, 340), xy(720, 340),
 ]
 
-const bowl: List<(Int, Int)> = [
-  (520, 420), (560, 420), (560, 500), (600, 540), (680, 540), (720, 500), (720, 420), (760, 420),
+const rimmed_bowl: List<Point> = [
+  xy(520, 420), xy(560, 420), xy(560, 500), xy(600, 540), xy(680, 540), xy(720, 500), xy(720, 420),
+  xy(760, 420),
 ]
 
 test "a pot with a flat rim lands with all its corners" {
   set_time_limit(120s)
   (corners, shown) = each(
-    (tray, "48 cm wide, 16 high, mouth 48"),
-    (tube, "32 cm wide, 40 high, mouth 32"),
-    (bowl, "48 cm wide, 24 high, mouth 48"),
+    (rimmed_tray, "48 cm wide, 16 high, mouth 48"),
+    (rimmed_tube, "32 cm wide, 40 high, mouth 32"),
+    (rimmed_bowl, "48 cm wide, 24 high, mouth 48"),
   )
   tab = player.open_idle_at_home()
   pin(tab, from_either_end(corners))
@@ -91,19 +90,19 @@ test "a pot with a flat rim lands with all its corners" {
 test "she naps in a tray with a flat rim" {
   set_time_limit(120s)
   tab = player.open_at_home()
-  pin(tab, tray)
+  pin(tab, rimmed_tray)
   player.pour_at(tab, 640)
   expect player.gauge_in_nap(tab).all(shown => 62 <= shown <= 66)
 }
 
 // Its shoulders are at 400, and its lips end at `y`.
-fn lipped_jar(y: Int) -> List<(Int, Int)> {
-  [(600, y), (540, 400), (540, 540), (740, 540), (740, 400), (680, y)]
+fn lipped_jar(y: F64) -> List<Point> {
+  [xy(600, y), xy(540, 400), xy(540, 540), xy(740, 540), xy(740, 400), xy(680, y)]
 }
 
 test "a jar keeps both of its level lips, by keys or by mouse, and even if they dip a little" {
   set_time_limit(120s)
-  (is_by_keys, y) = each((true, 400), (false, 400), (false, 403))
+  (is_by_keys, y) = each((true, 400.0), (false, 400.0), (false, 403.0))
   corners = from_either_end(lipped_jar(y))
   tab = open_idle()
   choose(tab, :retort)
@@ -127,14 +126,14 @@ fn expect_refused(tab: BrowserTab, advice: Str) {
 test "a line that doubles back along its rim is refused as crossing itself" {
   set_time_limit(120s)
   tab = player.open_idle_at_home()
-  pin(tab, [(540, 460), (500, 460), (560, 460), (560, 540), (720, 540), (720, 460)])
+  pin(tab, [xy(540, 460), xy(500, 460), xy(560, 460), xy(560, 540), xy(720, 540), xy(720, 460)])
   expect_refused(tab, "That line crosses itself.")
 }
 
 test "level lips that leave a mouth of 12 cm are refused" {
   set_time_limit(120s)
   tab = player.open_idle_at_home()
-  pin(tab, [(600, 400), (540, 400), (540, 540), (740, 540), (740, 400), (660, 400)])
+  pin(tab, [xy(600, 400), xy(540, 400), xy(540, 540), xy(740, 540), xy(740, 400), xy(660, 400)])
   expect_refused(tab, "She needs a way in.")
 }
 
@@ -143,7 +142,7 @@ test "a stroke takes the place of an unfinished drawing by keys" {
   tab = player.open_idle_at_home()
   tab.focus(room())
   for key in ["d", "space", "down", "down", "down", "space"] { tab.press(key) }
-  sweep(tab, [(760, 450), (760, 550), (900, 550), (900, 450)])
+  sweep(tab, [xy(760, 450), xy(760, 550), xy(900, 550), xy(900, 450)])
   expect player.places(tab) == [(760.0, 900.0)]
     and figures(tab) == ["28 cm wide, 20 high, mouth 28"]
   expect tab.count(css(".toast")) == 0

@@ -1,14 +1,25 @@
 // Getting out of drawn pots, as the page shows it.
 import test_tabs
 import ./player { is_ginger, open_at_home, pin, pour_at, serve, told_over }
+import ./rules/geometry { Point, xy }
 
 with test_tabs
 
 test "she turns down a roomy pot with a lip just once, and goes to the floor" {
   set_time_limit(240s)
-  case: (List<(Int, Int)>, Int, F64, Int) = each(
-    ([(660, 400), (480, 420), (480, 540), (800, 540), (800, 380), (740, 360)], 4, 705.0, 49),
-    ([(480, 420), (420, 440), (420, 540), (860, 540), (860, 360), (620, 340)], 8, 556.0, 43),
+  case: (List<Point>, Int, F64, Int) = each(
+    (
+      [xy(660, 400), xy(480, 420), xy(480, 540), xy(800, 540), xy(800, 380), xy(740, 360)],
+      4,
+      705.0,
+      49,
+    ),
+    (
+      [xy(480, 420), xy(420, 440), xy(420, 540), xy(860, 540), xy(860, 360), xy(620, 340)],
+      8,
+      556.0,
+      43,
+    ),
   )
   (corners, dinners, x, about) = case
   tab = open_at_home()

@@ -4,6 +4,7 @@ import ./player {
   choose, conditions, dangle_over, draw, gauge_in_nap, is_napping, open, open_at_home, pour_at,
   remark, serve, story,
 }
+import ./rules/geometry { xy }
 import ./rules/ledger { Delivery, Ledger }
 import ./rules/samples { Sample, crock }
 import ./rules/support
@@ -130,7 +131,7 @@ test "a squashed pot with one more corner along a straight side doesn't fill a s
   for _ in 0..8 { tab.click("Walk one off") }
   choose(tab, :box)
   player.return_to_rug(tab)
-  player.pin(tab, crock[..2] + [(600, 520)] + crock[2..])
+  player.pin(tab, samples.crock_with_extra_corner)
   taken = "The teal pot is Nana Bea's bread crock, so it can't fill this order."
   expect remark(tab) == taken
   pour_at(tab, 640)
@@ -224,14 +225,14 @@ test "a mirror image is another pot, and the order's own comes home beside it in
   set_time_limit(180s)
   tab = open_at_home()
   choose(tab, :pie_dish)
-  player.pin(tab, [(580, 460), (560, 480), (560, 540), (720, 540), (720, 460)])
+  player.pin(tab, [xy(580, 460), xy(560, 480), xy(560, 540), xy(720, 540), xy(720, 460)])
   score = nap_at(tab, 640, about: 68)
   expect caption(tab, :pie_dish) == "{score}% snug"
   choose(tab, :petri_dish)
   expect remark(tab) == "The teal pot is Nana Bea's pie dish, so it can't fill this order."
   tab.click("Put away the teal pot")
   player.return_to_rug(tab)
-  player.pin(tab, [(560, 460), (560, 540), (720, 540), (720, 480), (700, 460)])
+  player.pin(tab, [xy(560, 460), xy(560, 540), xy(720, 540), xy(720, 480), xy(700, 460)])
   expect remark(tab) == "These figures are for the teal pot. She has to nap in it."
 
   tab.click("Bring it home: Nana Bea's pie dish")

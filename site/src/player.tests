@@ -1,7 +1,7 @@
 // What a person does to the page and reads from it, in the room's own coordinates.
 import json
 import test_tabs { BrowserTab, css, role, wait }
-import ./rules/geometry { xy }
+import ./rules/geometry { Point, xy }
 import ./rules/orders { Order }
 import ./rules/pieces { Color, Pot }
 import ./rules/samples { Sample }
@@ -73,26 +73,27 @@ pub fn draw(tab: BrowserTab, sample: Sample, shift: Int = 0) {
 }
 
 // The pen starts at (580, 300), and each press of an arrow moves it by 20.
-pub fn pin(tab: BrowserTab, corners: [(Int, Int)], shift: Int = 0) {
+pub fn pin(tab: BrowserTab, corners: [Point], shift: Int = 0) {
   tab.press_in(room(), "d")
-  var pen = (580 - shift, 300)
-  for (x, y) in corners {
-    (across, down) = ((x - pen.0) / 20, (y - pen.1) / 20)
+  var pen = xy(F64(580 - shift), 300)
+  for corner in corners {
+    presses = (corner - pen) / 20.0
+    (across, down) = (presses.x.to_int_clamped(), presses.y.to_int_clamped())
     for (key, times) in [("right", across), ("left", -across), ("down", down), ("up", -down)] {
       for _ in 0..times { tab.press(key) }
     }
 
     tab.press("space")
-    pen = (x, y)
+    pen = corner
   }
 
   tab.press("enter")
 }
 
 // Presses at the first corner, goes straight from each to the next, and lets go at the last.
-pub fn sweep(tab: BrowserTab, corners: [(Int, Int)]) {
+pub fn sweep(tab: BrowserTab, corners: [Point]) {
   scale = pixels(tab, 1.0)
-  for i, place in samples.traced(corners.map(((x, y)) => xy(F64(x), F64(y)))) {
+  for i, place in samples.traced(corners) {
     tab.point_at(room(), place.x * scale, place.y * scale)
     if i == 0 { tab.pointer_down() }
   }

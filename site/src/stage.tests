@@ -93,13 +93,12 @@ test "a drawing by keys shows its pen, outlasts a loss of focus, and is dropped 
   expect not is_ginger(tab, 580, 400) and pots(tab) == [] and tab.count(css(".toast")) == 0
 }
 
-// The pen starts at (580, 300), and each press of an arrow moves it by 20.
 test "the keys draw the same pot, or get the same advice, as a pointer that visits those corners" {
   set_time_limit(120s)
-  corners: List<(Int, Int)> = each(
-    [(-6, 0), (-6, 5), (0, 5), (0, 0)],
-    [(9, -2), (7, 1), (10, 5), (3, 5), (5, 1), (4, -2)],
-    [(0, 0), (0, 1), (6, 1), (6, 0)],
+  corners: List<Point> = each(
+    [xy(460, 300), xy(460, 400), xy(580, 400), xy(580, 300)],
+    [xy(760, 260), xy(720, 320), xy(780, 400), xy(640, 400), xy(680, 320), xy(660, 260)],
+    [xy(580, 300), xy(580, 320), xy(700, 320), xy(700, 300)],
   )
   tabs = ["pointer", "keys"].map(browser => test_tabs.open_tab("/", browser: browser))
   for tab in tabs {
@@ -107,19 +106,13 @@ test "the keys draw the same pot, or get the same advice, as a pointer that visi
     go_home(tab)
   }
 
-  tabs[1].press_in(player.room(), "d")
-  var pen = (0, 0)
-  for i, (x, y) in corners {
-    point(tabs[0], F64(580 + 20 * x), F64(300 + 20 * y))
+  for i, corner in corners {
+    point(tabs[0], corner.x, corner.y)
     if i == 0 { tabs[0].pointer_down() }
-    (across, down) = (x - pen.0, y - pen.1)
-    press_all(tabs[1], [("right", across), ("left", -across), ("down", down), ("up", -down)])
-    tabs[1].press("space")
-    pen = (x, y)
   }
 
   tabs[0].pointer_up()
-  tabs[1].press("enter")
+  player.pin(tabs[1], corners)
   expect tabs[1].stored(:local, "pots") == tabs[0].stored(:local, "pots")
   expect tabs[1].texts(css(".toast")) == tabs[0].texts(css(".toast"))
   expect pots(tabs[1]).size + tabs[1].count(css(".toast")) == 1

@@ -75,8 +75,8 @@ test "a cat that lies across two pots isn't passed back and forth between them" 
 test "a cat that finds no route to the snugger pot still gets to it" {
   set_time_limit(120s)
   funnel = drawn([
-    (738, 432), (776, 455), (726, 494), (719, 511), (749, 550), (845, 550), (875, 513), (862, 485),
-    (819, 459), (842, 440),
+    xy(738, 432), xy(776, 455), xy(726, 494), xy(719, 511), xy(749, 550), xy(845, 550),
+    xy(875, 513), xy(862, 485), xy(819, 459), xy(842, 440),
   ])
   var visit = pour_at([box(400, 240, 110), funnel], 1, 520)
   expect next_vessel(edit visit) == 1
@@ -84,7 +84,7 @@ test "a cat that finds no route to the snugger pot still gets to it" {
 
 test "a cat gets into a jar that has a wide, flat rim on one side" {
   set_time_limit(120s)
-  jar = drawn([(692, 350), (692, 550), (792, 550), (792, 350), (932, 350)])
+  jar = drawn([xy(692, 350), xy(692, 550), xy(792, 550), xy(792, 350), xy(932, 350)])
   var visit = pour_at([box(320, 300, 110), jar], 2, 470)
   expect next_vessel(edit visit) == 1
 }
@@ -93,12 +93,12 @@ test "a cat whose head is already in the snugger pot goes on into it" {
   set_time_limit(120s)
   pots = [
     drawn([
-      (607, 450), (614, 477), (608, 516), (616, 550), (698, 544), (687, 512), (702, 481),
-      (701, 449),
+      xy(607, 450), xy(614, 477), xy(608, 516), xy(616, 550), xy(698, 544), xy(687, 512),
+      xy(702, 481), xy(701, 449),
     ]),
     drawn([
-      (503, 431), (501, 470), (501, 502), (503, 550), (575, 539), (574, 502), (574, 472),
-      (573, 431),
+      xy(503, 431), xy(501, 470), xy(501, 502), xy(503, 550), xy(575, 539), xy(574, 502),
+      xy(574, 472), xy(573, 431),
     ]),
   ]
   var visit = pour_at(pots, 3, 554)
@@ -142,9 +142,10 @@ fn next_vessel(edit visit: Visit) -> Int? {
 test "a nap on just 55% in a rounded pot isn't taken back" {
   set_time_limit(120s)
   bowl = drawn([
-    (573, 449), (574, 467), (575, 484), (579, 502), (584, 516), (592, 529), (603, 539), (617, 546),
-    (632, 549), (650, 550), (668, 549), (683, 546), (697, 539), (708, 529), (716, 516), (721, 502),
-    (725, 484), (726, 467), (727, 449),
+    xy(573, 449), xy(574, 467), xy(575, 484), xy(579, 502), xy(584, 516), xy(592, 529),
+    xy(603, 539), xy(617, 546), xy(632, 549), xy(650, 550), xy(668, 549), xy(683, 546),
+    xy(697, 539), xy(708, 529), xy(716, 516), xy(721, 502), xy(725, 484), xy(726, 467),
+    xy(727, 449),
   ])
   var visit = pour_at([bowl], 4, 650)
   settle(edit visit)

@@ -55,7 +55,11 @@ pub fn settle(edit visit: Visit) {
   panic("the cat was still restless after a minute")
 }
 
-pub fn drawn(line: [(F64, F64)]) -> Vessel { Vessel { line: line.map(((x, y)) => xy(x, y)) } }
+pub fn drawn(line: [Point]) -> Vessel {
+  vessel = sketch.to_vessel(line, [])
+  expect vessel.line == line
+  vessel
+}
 
 // It's roomy enough for a cat, below a neck of this width.
 pub fn vase(center: F64, neck: F64) -> Vessel {

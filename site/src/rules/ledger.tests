@@ -111,7 +111,7 @@ test "a pot that two saved orders hold can't be taken again by either, or by a t
   var visit = pour_at([drawn.vessel()], 0, 640)
   settle(edit visit)
   early = nap_of(visit, drawn) else panic("she didn't nap")
-  entries = [(Order.bread_crock, drawn), (Order.box, samples.kinked_crock())].map(
+  entries = [(Order.bread_crock, drawn), (Order.box, samples.kinked_crock)].map(
     ((order, held)) => (order, Delivery { pot: held, photo: early.photo })
   )
   var ledger =

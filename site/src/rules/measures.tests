@@ -1,5 +1,6 @@
+import ./geometry { xy }
 import ./pieces { Pot }
-import ./samples { Sample, pinned, pot }
+import ./samples { Sample, from_either_end, pinned, pot }
 
 fn figures(drawn: Pot) -> (Int, Int, Int) {
   size = Measures.of(drawn.vessel())
@@ -12,11 +13,11 @@ expect Sample.all.map(sample => figures(pot(sample))) == [
 ]
 
 test "figures are rounded to the nearest centimeter" {
-  expect figures(pinned([(500, 400), (500, 492), (612, 492), (612, 400)])) == (22, 18, 22)
-  expect figures(pinned([(500, 400), (500, 493), (613, 493), (613, 400)])) == (23, 19, 23)
+  expect figures(pinned([xy(500, 400), xy(500, 492), xy(612, 492), xy(612, 400)])) == (22, 18, 22)
+  expect figures(pinned([xy(500, 400), xy(500, 493), xy(613, 493), xy(613, 400)])) == (23, 19, 23)
 }
 
 test "a slanting mouth is measured sideways, and the height is that of the higher rim" {
-  pins = [(500, 300), (500, 500), (600, 500), (600, 420)]
-  expect figures(pinned(if each(true, false) { pins } else { pins.reversed() })) == (20, 40, 20)
+  pins = [xy(500, 300), xy(500, 500), xy(600, 500), xy(600, 420)]
+  expect figures(pinned(from_either_end(pins))) == (20, 40, 20)
 }

@@ -1,17 +1,18 @@
+import ./geometry { xy }
 import ./handling { arrive, pour_at, settle }
 import ./samples { pinned, pot }
 
 // These are in the room's units, of which five make a centimeter.
-fn pot_of(width: Int, height: Int, mouth: Int) -> Pot {
-  (left, right, rim) = (500, 500 + width, 540 - height)
-  inset = (width - mouth) / 2
+fn pot_of(width: F64, height: F64, mouth: F64) -> Pot {
+  (left, right, rim) = (500.0, 500.0 + width, 540.0 - height)
+  inset = ((width - mouth) / 2.0).floor()
   pinned([
-    (left + inset, rim),
-    (left, rim + 30),
-    (left, 540),
-    (right, 540),
-    (right, rim + 30),
-    (left + inset + mouth, rim),
+    xy(left + inset, rim),
+    xy(left, rim + 30.0),
+    xy(left, 540),
+    xy(right, 540),
+    xy(right, rim + 30.0),
+    xy(left + inset + mouth, rim),
   ])
 }
 

@@ -1,6 +1,6 @@
 import ./geometry { xy }
 import ./handling { lumpy_pot }
-import ./samples { Sample, pinned, pot, saved }
+import ./samples { Sample, pinned, pot }
 
 test "a pot is the same wherever it stands, whatever its color and whichever end it's drawn from" {
   sample = each(Sample.all)
@@ -11,18 +11,21 @@ test "a pot is the same wherever it stands, whatever its color and whichever end
 }
 
 test "a corner that's pinned along a straight side doesn't make a new pot" {
-  pins = [(560, 460), (560, 500), (560, 540), (600, 540), (680, 540), (720, 540), (720, 460)]
+  pins = [
+    xy(560, 460), xy(560, 500), xy(560, 540), xy(600, 540), xy(680, 540), xy(720, 540),
+    xy(720, 460),
+  ]
   expect pinned(pins).is_same_as(pot(:tray))
 
   // A pot that was saved some time ago can still have such corners.
-  expect saved(pins.map(((x, y)) => (x, y + 10))).is_same_as(pot(:tray))
+  expect Pot { color: :teal, line: pins.map(pin => pin + xy(0, 10)) }.is_same_as(pot(:tray))
 }
 
 test "the least change of shape or size makes a new pot, though its measures are the same" {
-  pins: List<(Int, Int)> = each(
-    [(560, 460), (560, 540), (721, 540), (721, 460)],
-    [(560, 461), (560, 540), (720, 540), (720, 460)],
-    [(560, 460), (561, 500), (560, 540), (720, 540), (720, 460)],
+  pins: List<Point> = each(
+    [xy(560, 460), xy(560, 540), xy(721, 540), xy(721, 460)],
+    [xy(560, 461), xy(560, 540), xy(720, 540), xy(720, 460)],
+    [xy(560, 460), xy(561, 500), xy(560, 540), xy(720, 540), xy(720, 460)],
   )
   expect not pinned(pins).is_same_as(pot(:tray))
 }
@@ -53,7 +56,7 @@ test "a pot that comes home lands, or is refused, just as if it were drawn again
     pots.push(Pot.drawn(cup, pots) catch _ { continue })
   }
 
-  stroke = samples.corners(sample).map(((x, y)) => xy(F64(x), F64(y)))
+  stroke = samples.corners(sample)
   redrawn = Pot.drawn(stroke, pots) catch problem {
     bring_home(edit pots, pot(sample)) catch refusal {
       expect refusal == problem
@@ -146,7 +149,7 @@ test "however pots come, go and move, they keep apart, off the rug and as they w
   for chore in chores {
     match chore {
       :draw(sample, at) => {
-        stroke = samples.corners(sample).map(((x, y)) => xy(F64(x + 4 * Int(at) - 600), F64(y)))
+        stroke = geometry.shifted(samples.corners(sample), 4.0 * F64(at) - 600.0)
         pots.push(Pot.drawn(stroke, pots) catch _ { continue })
       }
       :fetch(sample) => bring_home(edit pots, pot(sample)) catch _ { continue }

@@ -1,28 +1,30 @@
 // The pots that the orders are tried with, as the corners that are pinned to draw them.
-import ./geometry { Point, segments, xy }
+import ./geometry { Point, segments, shifted, xy }
 import ./pieces { Pot }
 
 pub type Sample = tray | tub | pan | jar | tube | funnel | bottle | flagon
 
-pub table corners(sample: Sample) -> List<(Int, Int)> {
-  :tray   => [(560, 460), (560, 540), (720, 540), (720, 460)]
-  :tub    => [(580, 460), (540, 480), (540, 540), (740, 540), (740, 480), (700, 460)]
-  :pan    => [(560, 460), (520, 480), (520, 540), (760, 540), (760, 480), (720, 460)]
-  :jar    => [(580, 320), (580, 540), (700, 540), (700, 320)]
-  :tube   => [(600, 300), (600, 540), (680, 540), (680, 300)]
-  :funnel => [(540, 340), (600, 380), (600, 540), (680, 540), (680, 380), (740, 340)]
-  :bottle => [(600, 380), (600, 420), (540, 460), (540, 540), (740, 540), (740, 460), (680, 420), (680, 380)]
-  :flagon => [(600, 340), (600, 380), (560, 420), (560, 540), (720, 540), (720, 420), (680, 380), (680, 340)]
+pub table corners(sample: Sample) -> List<Point> {
+  :tray   => [xy(560, 460), xy(560, 540), xy(720, 540), xy(720, 460)]
+  :tub    => [xy(580, 460), xy(540, 480), xy(540, 540), xy(740, 540), xy(740, 480), xy(700, 460)]
+  :pan    => [xy(560, 460), xy(520, 480), xy(520, 540), xy(760, 540), xy(760, 480), xy(720, 460)]
+  :jar    => [xy(580, 320), xy(580, 540), xy(700, 540), xy(700, 320)]
+  :tube   => [xy(600, 300), xy(600, 540), xy(680, 540), xy(680, 300)]
+  :funnel => [xy(540, 340), xy(600, 380), xy(600, 540), xy(680, 540), xy(680, 380), xy(740, 340)]
+  :bottle => [xy(600, 380), xy(600, 420), xy(540, 460), xy(540, 540), xy(740, 540), xy(740, 460), xy(680, 420), xy(680, 380)]
+  :flagon => [xy(600, 340), xy(600, 380), xy(560, 420), xy(560, 540), xy(720, 540), xy(720, 420), xy(680, 380), xy(680, 340)]
 }
 
-pub fn pinned(pins: [(Int, Int)], shift: Int = 0, beside: List<Pot> = []) -> Pot {
-  Pot.drawn(pins.map(((x, y)) => xy(F64(x + shift), F64(y))), beside) catch problem {
-    panic("{problem.advice}")
-  }
+pub fn pinned(pins: [Point], shift: Int = 0, beside: List<Pot> = []) -> Pot {
+  Pot.drawn(shifted(pins, F64(shift)), beside) catch problem { panic("{problem.advice}") }
 }
 
 pub fn pot(sample: Sample, shift: Int = 0, beside: List<Pot> = []) -> Pot {
   pinned(corners(sample), shift: shift, beside: beside)
+}
+
+pub fn from_either_end(corners: [Point]) -> List<Point> {
+  if each(true, false) { corners } else { corners.reversed() }
 }
 
 // What a pointer reports as it goes straight from each corner to the next, in steps of about 5.
@@ -33,15 +35,18 @@ pub fn traced(corners: [Point]) -> List<Point> {
   })
 }
 
-pub const crock: List<(Int, Int)> = [
-  (580, 280), (580, 500), (620, 540), (660, 540), (700, 500), (700, 280),
+pub const crock: List<Point> = [
+  xy(580, 280), xy(580, 500), xy(620, 540), xy(660, 540), xy(700, 500), xy(700, 280),
 ]
 
-// The crock as it used to be saved if (600, 520) was pinned too. Squashing took that off its side.
-pub fn kinked_crock() -> Pot {
-  saved([(580, 310), (580, 513), (600, 532), (620, 550), (660, 550), (700, 513), (700, 310)])
-}
+// The same drawing, with one more corner along its second stretch.
+pub const crock_with_extra_corner: List<Point> = crock[..2] + [xy(600, 520)] + crock[2..]
 
-pub fn saved(line: [(Int, Int)]) -> Pot {
-  Pot { color: :teal, line: line.map(((x, y)) => xy(F64(x), F64(y))) }
+// That drawing as it used to be saved. Squashing took the extra corner off its side.
+pub const kinked_crock = Pot {
+  color: :teal,
+  line: [
+    xy(580, 310), xy(580, 513), xy(600, 532), xy(620, 550), xy(660, 550), xy(700, 513),
+    xy(700, 310),
+  ],
 }

@@ -1,7 +1,7 @@
 import random
 import ./handling { lumpy_pot, pour, settle }
 import ./pieces { Pot }
-import ./samples
+import ./samples { from_either_end }
 
 fn cup(left: F64, width: F64, depth: F64) -> List<Point> {
   [xy(left, 100), xy(left, 100.0 + depth), xy(left + width, 100.0 + depth), xy(left + width, 100)]
@@ -9,7 +9,7 @@ fn cup(left: F64, width: F64, depth: F64) -> List<Point> {
 
 test "a cup drops straight to the floor, whichever end it's drawn from" {
   stroke = cup(500, 120, 90)
-  vessel = to_vessel(if each(true, false) { stroke } else { stroke.reversed() }, [])
+  vessel = to_vessel(from_either_end(stroke), [])
   expect vessel.line == [xy(500, 460), xy(500, 550), xy(620, 550), xy(620, 460)]
 }
 
@@ -103,15 +103,11 @@ fn expect_as_drawn(vessel: Vessel, drawn: [Point], reach: F64, slack: F64 = 0.5)
   expect are_along(wanted, vessel.line, reach) and are_along(vessel.line, wanted, reach)
 }
 
-fn either_way(line: [Point]) -> List<Point> {
-  if each(true, false) { line } else { line.reversed() }
-}
-
 test "every corner that's pinned stays in the pot's shape, however large it is" (
   tiers: List<Tier>,
 ) {
   corners = tiered(tiers)
-  expect_as_drawn(to_vessel(either_way(corners), []), corners, 1.0)
+  expect_as_drawn(to_vessel(from_either_end(corners), []), corners, 1.0)
 }
 
 test "a large jar keeps its neck by pointer too, and a long stroke keeps just 50 points" {
@@ -157,7 +153,12 @@ fn Bowl.corners(self) -> List<Point> {
 
 test "a shaky stroke's rims are where it was pressed and let go" (bowl: Bowl, seed: Int) {
   stroke = by_hand(bowl.corners(), 2.0, seed)
-  expect_as_drawn(to_vessel(steadied(either_way(stroke)), []), bowl.corners(), 12.0, slack: 3.0)
+  expect_as_drawn(
+    to_vessel(steadied(from_either_end(stroke)), []),
+    bowl.corners(),
+    12.0,
+    slack: 3.0,
+  )
 }
 
 test "a shaky line is smoothed between its ends" {
@@ -188,17 +189,17 @@ test "a rim that's level to within 1 cm lands as drawn, turned in or out, from e
   [from, to] =
     [left, right].map(rim => xy(rim.reach(), F64(rim.dip % 6))) else panic("there are two")
   corners = rimmed(bowl, from, to)
-  expect_as_drawn(to_vessel(either_way(corners), []), corners, 1.0)
+  expect_as_drawn(to_vessel(from_either_end(corners), []), corners, 1.0)
 
   // Smoothing can take the dip off a shoulder's height, and then a tall pot is squashed less.
   slack = if bounds(corners).height() > 240.0 { 5.5 } else { 0.5 }
-  stroke = either_way(by_hand(corners, 0.0, seed))
+  stroke = from_either_end(by_hand(corners, 0.0, seed))
   expect_as_drawn(to_vessel(steadied(stroke), []), corners, 14.0, slack: slack)
 }
 
 test "a level rim lands as drawn by a shaky hand" (bowl: Bowl, left: Rim, right: Rim, seed: Int) {
   corners = rimmed(bowl, xy(left.reach(), F64(left.dip % 3)), xy(right.reach(), F64(right.dip % 3)))
-  stroke = either_way(by_hand(corners, 2.0, seed))
+  stroke = from_either_end(by_hand(corners, 2.0, seed))
   expect_as_drawn(to_vessel(steadied(stroke), []), corners, 14.0, slack: 3.0)
 }
 
@@ -209,10 +210,10 @@ test "a rim that dips by more than 1 cm is cut back to its shoulder, and a level
 ) {
   dip = 6.0 + F64(Int(curled.dip).abs() % 30)
   corners = rimmed(bowl, xy(curled.reach(), dip), xy(level.reach(), 0))
-  expect_as_drawn(to_vessel(either_way(corners), []), corners[1..], 1.0)
+  expect_as_drawn(to_vessel(from_either_end(corners), []), corners[1..], 1.0)
 
   // A pointer's rim is cut where the curl begins, to within a step.
-  mouth = to_vessel(steadied(either_way(samples.traced(corners))), []).mouth()
+  mouth = to_vessel(steadied(from_either_end(samples.traced(corners))), []).mouth()
   expect mouth.from.x.is_near(corners[1].x, 8.0) and mouth.to.x == corners[5].x
 }
 
@@ -222,7 +223,7 @@ test "a flat rim is only cut back if it turns out, and stands over 1 cm above th
   side = [xy(540.0 - turn, 400.0 - above), xy(540, 400.0 - above), xy(540, 540)]
   corners = side[..] + [xy(740, 540), xy(740, 400)] + other_rim
   kept = if turn > 0.0 and above > 5.0 { corners[1..] } else { corners[..] }
-  expect_as_drawn(to_vessel(either_way(corners), []), kept, 0.0)
+  expect_as_drawn(to_vessel(from_either_end(corners), []), kept, 0.0)
 }
 
 test "the way into a pot is between its walls, however far its level rims turn out" (
@@ -249,12 +250,12 @@ test "the way into a pot is between its walls, however far its level rims turn o
 
 test "a level lip is kept up to where it curls down" {
   corners = [xy(600, 420), xy(600, 400), xy(540, 400), xy(540, 540), xy(740, 540), xy(740, 400)]
-  expect_as_drawn(to_vessel(either_way(corners), []), corners[1..], 0.0)
+  expect_as_drawn(to_vessel(from_either_end(corners), []), corners[1..], 0.0)
 }
 
 test "a rim that curls down as far as the bottom, or further, isn't taken for the bottom" {
   corners = [xy(480, each(540.0, 580.0)), xy(540, 400), xy(540, 540), xy(740, 540), xy(740, 400)]
-  expect_as_drawn(to_vessel(either_way(corners), []), corners[1..], 0.0)
+  expect_as_drawn(to_vessel(from_either_end(corners), []), corners[1..], 0.0)
 }
 
 // They're on a small part of the keys' grid, so that many of them are level with each other.

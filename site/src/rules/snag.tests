@@ -9,11 +9,11 @@ import ./sketch
 import ./vessel { Vessel }
 import ./visit { Visit }
 
-const lidded = [(598.0, 448.0), (490, 453), (563, 550), (737, 550), (810, 453), (702, 448)]
+const lidded = [xy(598, 448), xy(490, 453), xy(563, 550), xy(737, 550), xy(810, 453), xy(702, 448)]
 
 const bottle = [
-  (603.0, 370.0), (628, 420), (521, 454), (540, 550), (760, 550), (779, 454), (672, 420),
-  (697, 370),
+  xy(603, 370), xy(628, 420), xy(521, 454), xy(540, 550), xy(760, 550), xy(779, 454), xy(672, 420),
+  xy(697, 370),
 ]
 
 test "a cat slides out from under a lip, and out of a bottle" {
@@ -36,7 +36,8 @@ fn is_lifted_out(take visit: Visit, x: F64) -> Bool {
 test "a cat that's asleep in a bottle can be lifted out of it" {
   set_time_limit(120s)
   pot = drawn([
-    (591, 394), (619, 444), (506, 470), (511, 550), (789, 550), (794, 470), (681, 444), (709, 394),
+    xy(591, 394), xy(619, 444), xy(506, 470), xy(511, 550), xy(789, 550), xy(794, 470),
+    xy(681, 444), xy(709, 394),
   ])
   var visit = pour_at([pot], 7, 653)
   settle(edit visit)
@@ -86,15 +87,15 @@ test "a cat that has been poured into any overhanging pot can be lifted out, up 
 fn lipped_pot(seed: Int, left: Int, right: Int) -> Vessel {
   var dice = random.new(seed)
   mouth = 80 + 20 * dice.below(5)
-  lip_end = left + 20 + 20 * dice.below((right - left - mouth) / 20 - 1)
-  (near, far) = (450 - 20 * dice.below(6), 450 - 20 * dice.below(6))
+  lip_end = F64(left + 20 + 20 * dice.below((right - left - mouth) / 20 - 1))
+  (near, far) = (F64(450 - 20 * dice.below(6)), F64(450 - 20 * dice.below(6)))
   samples.pinned([
-    (lip_end, near - 20 * dice.below(3)),
-    (left, near),
-    (left, 550),
-    (right, 550),
-    (right, far),
-    (lip_end + mouth, far - 20 * dice.below(3)),
+    xy(lip_end, near - F64(20 * dice.below(3))),
+    xy(F64(left), near),
+    xy(F64(left), 550),
+    xy(F64(right), 550),
+    xy(F64(right), far),
+    xy(lip_end + F64(mouth), far - F64(20 * dice.below(3))),
   ]).vessel()
 }
 
