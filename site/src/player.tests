@@ -90,16 +90,19 @@ pub fn pin(tab: BrowserTab, corners: [Point], shift: Int = 0) {
   tab.press("enter")
 }
 
-// Presses at the first corner, goes straight from each to the next, and lets go at the last.
-pub fn sweep(tab: BrowserTab, corners: [Point]) {
+// Presses at the first place, jumps to each of the others, and lets go at the last.
+pub fn drag_through(tab: BrowserTab, stroke: [Point]) {
   scale = pixels(tab, 1.0)
-  for i, place in samples.traced(corners) {
+  for i, place in stroke {
     tab.point_at(room(), place.x * scale, place.y * scale)
     if i == 0 { tab.pointer_down() }
   }
 
   tab.pointer_up()
 }
+
+// The same, but the pointer goes from each corner to the next in small steps, as a hand does.
+pub fn sweep(tab: BrowserTab, corners: [Point]) { drag_through(tab, samples.traced(corners)) }
 
 pub fn saved_pots(tab: BrowserTab) -> List<Pot> {
   json.try_decode<List<Pot>>(tab.stored(:local, "pots") else "[]") else panic("bad pots")

@@ -2,23 +2,15 @@
 import json
 import test_tabs { BrowserTab, css, role, wait }
 import ./player {
-  comes_to_say, draw, handle, is_ginger, open, open_at_home, open_idle_at_home, pixels, places,
-  point, pour_at, story, press_handle,
+  comes_to_say, drag_through, draw, handle, is_ginger, open, open_at_home, open_idle_at_home,
+  pixels, places, point, pour_at, story, press_handle,
 }
 import ./rules/pieces { Color, Pot }
+import ./rules/samples { cup }
 
 with test_tabs
 
 fn go_home(tab: BrowserTab) { tab.click(role(:tab, "Draw your own")) }
-
-fn draw_cup(tab: BrowserTab, left: F64, width: F64, depth: F64) {
-  point(tab, left, 200)
-  tab.pointer_down()
-  point(tab, left, 200.0 + depth)
-  point(tab, left + width, 200.0 + depth)
-  point(tab, left + width, 200)
-  tab.pointer_up()
-}
 
 fn pots(tab: BrowserTab) -> List<Text> { tab.texts(css(".pots div > button")) }
 
@@ -32,7 +24,7 @@ test "the cat naps in a drawn pot, and flops to the floor when it's put away" {
   tab = open()
   go_home(tab)
   wait(3s)
-  draw_cup(tab, 600, 130, 110)
+  drag_through(tab, cup(600, 130, 110))
   wait(500ms)
   expect pots(tab) == ["teal pot"] and is_teal(tab, 600, 500) and not is_teal(tab, 600, 250)
   pour_at(tab, 665)
@@ -42,7 +34,7 @@ test "the cat naps in a drawn pot, and flops to the floor when it's put away" {
   expect pots(tab) == [] and is_ginger(tab, 645, 515) and tab.texts(css("#snugness")) == ["0%"]
 
   // A pot that's drawn on top of her sends her back to the rug.
-  draw_cup(tab, 600, 130, 110)
+  drag_through(tab, cup(600, 130, 110))
   wait(3s)
   expect is_ginger(tab, 150, 515) and not is_ginger(tab, 645, 515)
 }
@@ -106,12 +98,7 @@ test "the keys draw the same pot, or get the same advice, as a pointer that visi
     go_home(tab)
   }
 
-  for i, corner in corners {
-    point(tabs[0], corner.x, corner.y)
-    if i == 0 { tabs[0].pointer_down() }
-  }
-
-  tabs[0].pointer_up()
+  drag_through(tabs[0], corners)
   player.pin(tabs[1], corners)
   expect tabs[1].stored(:local, "pots") == tabs[0].stored(:local, "pots")
   expect tabs[1].texts(css(".toast")) == tabs[0].texts(css(".toast"))
@@ -122,12 +109,12 @@ test "a poor drawing gets advice, and so does one pot too many" {
   set_time_limit(120s)
   tab = open()
   go_home(tab)
-  draw_cup(tab, 600, 130, 10)
+  drag_through(tab, cup(600, 130, 10))
   expect pots(tab) == [] and tab.has_text(css(".toast"), "Draw it deeper")
-  for _ in 0..4 { draw_cup(tab, 330, 100, 100) }
+  for _ in 0..4 { drag_through(tab, cup(330, 100, 100)) }
   expect pots(tab) == ["teal pot", "plum pot", "gold pot", "rose pot"]
     and tab.count(css(".toast")) == 1
-  draw_cup(tab, 870, 100, 100)
+  drag_through(tab, cup(870, 100, 100))
   expect pots(tab).size == 4 and tab.has_text(css(".toast"), "Four pots is plenty")
 }
 
@@ -135,7 +122,7 @@ test "a click, or a drawing that's interrupted, leaves nothing behind" {
   set_time_limit(120s)
   tab = open()
   go_home(tab)
-  draw_cup(tab, 600, 0, 0)
+  drag_through(tab, cup(600, 0, 0))
   point(tab, 600, 200)
   tab.pointer_down()
   point(tab, 650, 400)
@@ -150,8 +137,8 @@ test "pots last through a reload, and two tabs share them" {
   (first, second) = (open(), open())
   go_home(first)
   go_home(second)
-  draw_cup(first, 400, 130, 110)
-  draw_cup(second, 700, 130, 110)
+  drag_through(first, cup(400, 130, 110))
+  drag_through(second, cup(700, 130, 110))
   wait(1s)
   expect is_teal(second, 400, 500)
   first.reload()
@@ -173,7 +160,7 @@ test "a double click puts away just one pot" {
   set_time_limit(120s)
   tab = open()
   go_home(tab)
-  for _ in 0..3 { draw_cup(tab, 330, 100, 100) }
+  for _ in 0..3 { drag_through(tab, cup(330, 100, 100)) }
   click_twice(tab, "Put away the teal pot")
   expect pots(tab) == ["plum pot", "gold pot"]
 }
@@ -181,8 +168,7 @@ test "a double click puts away just one pot" {
 fn saved_cups(colors: [Color]) -> Text {
   json.encode(colors.map(color => {
     left = 330.0 + 150.0 * F64(Int(color))
-    (right, rim) = (left + 100.0, 450.0)
-    Pot { color, line: [xy(left, rim), xy(left, 550), xy(right, 550), xy(right, rim)] }
+    Pot { ..samples.pinned(cup(left, 100, 100)), color }
   }))
 }
 
@@ -215,7 +201,7 @@ test "a tab that hasn't heard of another's pot yet draws its own beside it, in t
   tab.set_frame_rate(1)
   go_home(tab)
   tab.store(:local, "pots", saved_cups([:teal]), is_heard: false)
-  draw_cup(tab, 330, 100, 100)
+  drag_through(tab, cup(330, 100, 100))
   saved = json.decode<List<Pot>>(tab.stored(:local, "pots") else "")
   expect saved.map(pot => (pot.color, pot.line[0].x)) == [(:teal, 330.0), (:plum, 462.0)]
 }
@@ -225,7 +211,7 @@ test "a tab that hasn't heard that a pot was redrawn doesn't put away the new on
   tab = test_tabs.open_tab("/")
   tab.set_frame_rate(1)
   go_home(tab)
-  draw_cup(tab, 600, 130, 110)
+  drag_through(tab, cup(600, 130, 110))
   tab.store(:local, "pots", saved_cups([:teal]), is_heard: false)
   tab.click("Put away the teal pot")
   expect tab.stored(:local, "pots") == saved_cups([:teal])
@@ -281,7 +267,7 @@ test "dinners and pots still work when the browser won't save them" {
   go_home(tab)
   for _ in 0..2 {
     tab.click("Serve dinner")
-    draw_cup(tab, 600, 130, 110)
+    drag_through(tab, cup(600, 130, 110))
   }
 
   wait(500ms)
@@ -398,6 +384,6 @@ test "a second finger moves no pot, and a drag ends when it's interrupted or its
   tab.store(:local, "pots", saved_cups([:rose]))
   tab.finger_move(player.room(), pixels(tab, 600), pixels(tab, 590))
   tab.finger_up()
-  draw_cup(tab, 400, 100, 100)
+  drag_through(tab, cup(400, 100, 100))
   expect places(tab) == [(780.0, 880.0), (400.0, 500.0)]
 }

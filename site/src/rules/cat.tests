@@ -1,5 +1,6 @@
 import ./geometry { bounds, distance }
 import ./room
+import ./samples { by_keys, cup }
 
 fn poured(vessel: Vessel?, dinners: Dinners) -> Cat {
   walls = if vessel is some(bed) { room.walls([bed]) } else { room.walls([]) }
@@ -21,7 +22,7 @@ test "a cat that's dropped on the floor spreads out and comes to rest" {
 }
 
 test "a large cat in a small box oozes into the corners and bulges over the rim" {
-  box = Vessel.turned(500, [xy(80, 0), xy(80, 80)])
+  box = by_keys(cup(420, 160, 80))
   outline = copy poured(box, 7).outline()
   for corner in box.line[1..3] { expect outline.any(point => distance(point, corner) < 20.0) }
   expect bounds(outline).top < box.bounds().top - 30.0

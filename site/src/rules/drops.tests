@@ -3,8 +3,9 @@ import random
 import ./body { Dinners, size_after }
 import ./dishes { Dish, Place }
 import ./geometry { bounds, xy }
-import ./handling { carry, drawn, lumpy_pot, pass, pour_at, settle, vase }
+import ./handling { carry, lumpy_pot, pass, pour_at, settle, vase }
 import ./narration
+import ./samples { by_keys, cup }
 import ./support
 import ./vessel { Vessel }
 import ./visit { Visit }
@@ -54,7 +55,9 @@ test "a cat gives one answer about every dish that's near the mark at its size" 
 test "a large cat gives one answer about a tall, narrow pot that it slowly topples over" {
   set_time_limit(120s)
   dinners: Dinners = each(5, 6, 7)
-  for width in [72.0, 76.0, 80.0] { watch(pour_at([box(495, width, 204)], dinners, 514)) }
+  for width in [72.0, 76.0, 80.0] {
+    watch(pour_at([by_keys(cup(495, width, 204))], dinners, 514))
+  }
 }
 
 test "a clean pour into any dish that plainly fits ends in a nap within 5 seconds" {
@@ -67,36 +70,36 @@ test "a clean pour into any dish that plainly fits ends in a nap within 5 second
 }
 
 test "a cat that lies across two pots isn't passed back and forth between them" {
-  pots = [box(330, 132, 51), box(494, 130, 184), box(656, 86, 59), box(774, 74, 85)]
+  pots = [cup(330, 132, 51), cup(494, 130, 184), cup(656, 86, 59), cup(774, 74, 85)].map(by_keys)
   watch(pour_at(pots, 6, each(781.0, 783.0, 785.0)))
 }
 
 // The middle of a shallow funnel is too near its walls for the grid to have a route there.
 test "a cat that finds no route to the snugger pot still gets to it" {
   set_time_limit(120s)
-  funnel = drawn([
+  funnel = by_keys([
     xy(738, 432), xy(776, 455), xy(726, 494), xy(719, 511), xy(749, 550), xy(845, 550),
     xy(875, 513), xy(862, 485), xy(819, 459), xy(842, 440),
   ])
-  var visit = pour_at([box(400, 240, 110), funnel], 1, 520)
+  var visit = pour_at([by_keys(cup(400, 240, 110)), funnel], 1, 520)
   expect next_vessel(edit visit) == 1
 }
 
 test "a cat gets into a jar that has a wide, flat rim on one side" {
   set_time_limit(120s)
-  jar = drawn([xy(692, 350), xy(692, 550), xy(792, 550), xy(792, 350), xy(932, 350)])
-  var visit = pour_at([box(320, 300, 110), jar], 2, 470)
+  jar = by_keys([xy(692, 350), xy(692, 550), xy(792, 550), xy(792, 350), xy(932, 350)])
+  var visit = pour_at([by_keys(cup(320, 300, 110)), jar], 2, 470)
   expect next_vessel(edit visit) == 1
 }
 
 test "a cat whose head is already in the snugger pot goes on into it" {
   set_time_limit(120s)
   pots = [
-    drawn([
+    by_keys([
       xy(607, 450), xy(614, 477), xy(608, 516), xy(616, 550), xy(698, 544), xy(687, 512),
       xy(702, 481), xy(701, 449),
     ]),
-    drawn([
+    by_keys([
       xy(503, 431), xy(501, 470), xy(501, 502), xy(503, 550), xy(575, 539), xy(574, 502),
       xy(574, 472), xy(573, 431),
     ]),
@@ -107,7 +110,7 @@ test "a cat whose head is already in the snugger pot goes on into it" {
 
 test "a cat that's split evenly between two pots as its path ends goes on" {
   set_time_limit(120s)
-  var visit = pour_at([box(552, 95, 119), box(679, 114, 110)], 4, 643)
+  var visit = pour_at([by_keys(cup(552, 95, 119)), by_keys(cup(679, 114, 110))], 4, 643)
   expect next_vessel(edit visit) == 1
 }
 
@@ -116,7 +119,11 @@ test "a cat that's poured between two close pots gets to the place that it sets 
   (width, height) = each((70.0, 110.0), (78.0, 110.0), (78.0, 150.0))
   dinners: Dinners = each(3, 5, 7)
   for (beside, x) in [(468.0, 620.0), (632.0 + width, 616.0 + width / 2.0)] {
-    var visit = pour_at([box(600, width, height), box(beside, 100, height - 20.0)], dinners, x)
+    var visit = pour_at(
+      [by_keys(cup(600, width, height)), by_keys(cup(beside, 100, height - 20.0))],
+      dinners,
+      x,
+    )
     arrived = next_vessel(edit visit)
     if not visit.tried.is_empty() { expect arrived == visit.last_goal }
   }
@@ -124,7 +131,8 @@ test "a cat that's poured between two close pots gets to the place that it sets 
 
 test "a cat makes for a jar that fits, and not for a vase whose neck it can't get through" {
   set_time_limit(120s)
-  var visit = pour_at([box(320, 240, 110), box(600, 140, 100), vase(880, 30)], 0, 440)
+  var visit =
+    pour_at([by_keys(cup(320, 240, 110)), by_keys(cup(600, 140, 100)), vase(880, 30)], 0, 440)
   settle(edit visit)
   expect visit.activity == :napping(1) and visit.tried == [0]
 }
@@ -141,7 +149,7 @@ fn next_vessel(edit visit: Visit) -> Int? {
 // the wall, which is worth half a point.
 test "a nap on just 55% in a rounded pot isn't taken back" {
   set_time_limit(120s)
-  bowl = drawn([
+  bowl = by_keys([
     xy(573, 449), xy(574, 467), xy(575, 484), xy(579, 502), xy(584, 516), xy(592, 529),
     xy(603, 539), xy(617, 546), xy(632, 549), xy(650, 550), xy(668, 549), xy(683, 546),
     xy(697, 539), xy(708, 529), xy(716, 516), xy(721, 502), xy(725, 484), xy(726, 467),
@@ -162,10 +170,6 @@ test "a nap isn't taken back as she topples in the poster tube" {
   settle(edit visit)
   expect visit.activity == :napping(1)
   watch(visit)
-}
-
-fn box(left: F64, width: F64, height: F64) -> Vessel {
-  Vessel.turned(left + width / 2.0, [xy(width / 2.0, 0), xy(width / 2.0, height)])
 }
 
 fn beside_rim(vessel: Vessel, seed: Int) -> F64 {

@@ -2,7 +2,7 @@
 import random
 import ./body { Dinners }
 import ./geometry { Point, xy }
-import ./sketch
+import ./samples
 import ./vessel { Vessel }
 import ./visit { Visit }
 
@@ -55,12 +55,6 @@ pub fn settle(edit visit: Visit) {
   panic("the cat was still restless after a minute")
 }
 
-pub fn drawn(line: [Point]) -> Vessel {
-  vessel = sketch.to_vessel(line, [])
-  expect vessel.line == line
-  vessel
-}
-
 // It's roomy enough for a cat, below a neck of this width.
 pub fn vase(center: F64, neck: F64) -> Vessel {
   Vessel.turned(center, [xy(45, 0), xy(85, 50), xy(70, 95), xy(neck / 2.0, 130), xy(50, 170)])
@@ -74,5 +68,5 @@ pub fn lumpy_pot(seed: Int) -> Vessel {
     stroke.push(xy(650.0 + across, 500.0 - level.abs() * rise - dice.float() * 12.0))
   }
 
-  sketch.to_vessel(stroke, [])
+  samples.by_keys(stroke)
 }

@@ -1,6 +1,6 @@
 import ./geometry { xy }
 import ./handling { lumpy_pot }
-import ./samples { Sample, pinned, pot }
+import ./samples { Sample, cup, pinned, pot }
 
 test "a pot is the same wherever it stands, whatever its color and whichever end it's drawn from" {
   sample = each(Sample.all)
@@ -51,9 +51,9 @@ test "a pot that comes home lands, or is refused, just as if it were drawn again
 ) {
   var pots = List<Pot>()
   for (across, width) in cups {
-    (left, right) = (F64(across) * 4.0, F64(across) * 4.0 + 64.0 + F64(width / 2))
-    cup = [xy(left, 0), xy(left, 70), xy(right, 70), xy(right, 0)]
-    pots.push(Pot.drawn(cup, pots) catch _ { continue })
+    pots.push(Pot.drawn(cup(F64(across) * 4.0, 64.0 + F64(width / 2), 70), pots) catch _ {
+      continue
+    })
   }
 
   stroke = samples.corners(sample)

@@ -1,7 +1,10 @@
-// The pots that the orders are tried with, as the corners that are pinned to draw them.
+// Lines to draw, and the pots that they make, for other tests to use.
 import ./geometry { Point, segments, shifted, xy }
 import ./pieces { Pot }
+import ./sketch
+import ./vessel { Vessel }
 
+// The orders are tried with these.
 pub type Sample = tray | tub | pan | jar | tube | funnel | bottle | flagon
 
 pub table corners(sample: Sample) -> List<Point> {
@@ -14,6 +17,15 @@ pub table corners(sample: Sample) -> List<Point> {
   :bottle => [xy(600, 380), xy(600, 420), xy(540, 460), xy(540, 540), xy(740, 540), xy(740, 460), xy(680, 420), xy(680, 380)]
   :flagon => [xy(600, 340), xy(600, 380), xy(560, 420), xy(560, 540), xy(720, 540), xy(720, 420), xy(680, 380), xy(680, 340)]
 }
+
+// A plain cup, as it's drawn in mid-air.
+pub fn cup(left: F64, width: F64, depth: F64) -> List<Point> {
+  [xy(left, 200), xy(left, 200.0 + depth), xy(left + width, 200.0 + depth), xy(left + width, 200)]
+}
+
+// What a line lands as in an empty room. These two fail with a Problem if it's refused.
+pub fn by_keys(corners: [Point]) -> Vessel { sketch.to_vessel(corners, []) }
+pub fn by_pointer(stroke: [Point]) -> Vessel { sketch.to_vessel(sketch.steadied(stroke), []) }
 
 pub fn pinned(pins: [Point], shift: Int = 0, beside: List<Pot> = []) -> Pot {
   Pot.drawn(shifted(pins, F64(shift)), beside) catch problem { panic("{problem.advice}") }

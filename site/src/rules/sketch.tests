@@ -1,45 +1,40 @@
 import random
 import ./handling { lumpy_pot, pour, settle }
 import ./pieces { Pot }
-import ./samples { from_either_end }
-
-fn cup(left: F64, width: F64, depth: F64) -> List<Point> {
-  [xy(left, 100), xy(left, 100.0 + depth), xy(left + width, 100.0 + depth), xy(left + width, 100)]
-}
+import ./samples { by_keys, by_pointer, cup, from_either_end }
 
 test "a cup drops straight to the floor, whichever end it's drawn from" {
   stroke = cup(500, 120, 90)
-  vessel = to_vessel(from_either_end(stroke), [])
+  vessel = by_keys(from_either_end(stroke))
   expect vessel.line == [xy(500, 460), xy(500, 550), xy(620, 550), xy(620, 460)]
 }
 
 test "a cup moves off the rug, or aside for a neighbor, and a tall one is squashed" {
-  expect to_vessel(cup(50, 120, 90), []).bounds().left == 320.0
-  expect to_vessel(cup(560, 120, 90), [to_vessel(cup(500, 120, 90), [])]).bounds().left == 652.0
-  expect to_vessel(cup(500, 120, 480), []).bounds().top == 310.0
+  expect by_keys(cup(50, 120, 90)).bounds().left == 320.0
+  expect to_vessel(cup(560, 120, 90), [by_keys(cup(500, 120, 90))]).bounds().left == 652.0
+  expect by_keys(cup(500, 120, 480)).bounds().top == 310.0
 }
 
 test "a lip that curls down is trimmed off" {
-  expect to_vessel([xy(470, 130)] + cup(500, 120, 90), []) == to_vessel(cup(500, 120, 90), [])
+  expect by_keys([xy(470, 230)] + cup(500, 120, 90)) == by_keys(cup(500, 120, 90))
 }
 
 test "a jug isn't taken for a tangle because its spout is higher than its other side" {
   jug = [xy(480, 300), xy(540, 315), xy(560, 340), xy(560, 500), xy(680, 500), xy(680, 380)]
-  expect to_vessel(jug, []).line
-    == [xy(540, 365), xy(560, 390), xy(560, 550), xy(680, 550), xy(680, 430)]
+  expect by_keys(jug).line == [xy(540, 365), xy(560, 390), xy(560, 550), xy(680, 550), xy(680, 430)]
 }
 
 test "a line that doubles back within the pen's own width has run into itself" {
   side = [xy(710, 500), xy(710, 440), xy(724, 438), xy(710, 436), xy(710, 422)]
-  expect to_vessel(steadied([xy(590, 440), xy(590, 500)] + side), []) fails Problem.tangled
+  expect by_pointer([xy(590, 440), xy(590, 500)] + side) fails Problem.tangled
 }
 
-expect to_vessel([], []) fails Problem.too_shallow
-expect to_vessel(cup(500, 120, 20), []) fails Problem.too_shallow
-expect to_vessel(cup(500, 120, -90), []) fails Problem.too_shallow
-expect to_vessel(cup(500, 40, 90), []) fails Problem.no_opening
-expect to_vessel(cup(100, 800, 90), []) fails Problem.no_room
-expect to_vessel([xy(400, 0), xy(600, 200), xy(400, 200), xy(600, 0)], []) fails Problem.tangled
+expect by_keys([]) fails Problem.too_shallow
+expect by_keys(cup(500, 120, 20)) fails Problem.too_shallow
+expect by_keys(cup(500, 120, -90)) fails Problem.too_shallow
+expect by_keys(cup(500, 40, 90)) fails Problem.no_opening
+expect by_keys(cup(100, 800, 90)) fails Problem.no_room
+expect by_keys([xy(400, 0), xy(600, 200), xy(400, 200), xy(600, 0)]) fails Problem.tangled
 
 fn by_keys_or_pointer(line: [Point]) -> List<Point> {
   if each(true, false) { line } else { steadied(line) }
@@ -107,7 +102,7 @@ test "every corner that's pinned stays in the pot's shape, however large it is" 
   tiers: List<Tier>,
 ) {
   corners = tiered(tiers)
-  expect_as_drawn(to_vessel(from_either_end(corners), []), corners, 1.0)
+  expect_as_drawn(by_keys(from_either_end(corners)), corners, 1.0)
 }
 
 test "a large jar keeps its neck by pointer too, and a long stroke keeps just 50 points" {
@@ -115,7 +110,7 @@ test "a large jar keeps its neck by pointer too, and a long stroke keeps just 50
     xy(600, 300), xy(600, 320), xy(340, 320), xy(340, 540), xy(940, 540), xy(940, 320),
     xy(680, 320), xy(680, 300),
   ]
-  expect_as_drawn(to_vessel(steadied(jar), []), jar, 0.0)
+  expect_as_drawn(by_pointer(jar), jar, 0.0)
   line = steadied(samples.traced(jar))
   expect line.size == 50 and are_along(jar, line, 14.0) and are_along(line, jar, 5.0)
 }
@@ -153,19 +148,14 @@ fn Bowl.corners(self) -> List<Point> {
 
 test "a shaky stroke's rims are where it was pressed and let go" (bowl: Bowl, seed: Int) {
   stroke = by_hand(bowl.corners(), 2.0, seed)
-  expect_as_drawn(
-    to_vessel(steadied(from_either_end(stroke)), []),
-    bowl.corners(),
-    12.0,
-    slack: 3.0,
-  )
+  expect_as_drawn(by_pointer(from_either_end(stroke)), bowl.corners(), 12.0, slack: 3.0)
 }
 
 test "a shaky line is smoothed between its ends" {
   cup_corners = cup(500, 200, 200)
   stroke = samples.traced(cup_corners)
   shaky = List.filled_by(stroke.size, i => stroke[i] + xy([0.0, 4.0, 0.0, -4.0][i % 4], 0))
-  walls = steadied(shaky).filter(point => 110.0 < point.y < 280.0)
+  walls = steadied(shaky).filter(point => 210.0 < point.y < 380.0)
   expect walls.size >= 16 and are_along(walls, cup_corners, 1.5)
 }
 
@@ -189,18 +179,18 @@ test "a rim that's level to within 1 cm lands as drawn, turned in or out, from e
   [from, to] =
     [left, right].map(rim => xy(rim.reach(), F64(rim.dip % 6))) else panic("there are two")
   corners = rimmed(bowl, from, to)
-  expect_as_drawn(to_vessel(from_either_end(corners), []), corners, 1.0)
+  expect_as_drawn(by_keys(from_either_end(corners)), corners, 1.0)
 
   // Smoothing can take the dip off a shoulder's height, and then a tall pot is squashed less.
   slack = if bounds(corners).height() > 240.0 { 5.5 } else { 0.5 }
   stroke = from_either_end(by_hand(corners, 0.0, seed))
-  expect_as_drawn(to_vessel(steadied(stroke), []), corners, 14.0, slack: slack)
+  expect_as_drawn(by_pointer(stroke), corners, 14.0, slack: slack)
 }
 
 test "a level rim lands as drawn by a shaky hand" (bowl: Bowl, left: Rim, right: Rim, seed: Int) {
   corners = rimmed(bowl, xy(left.reach(), F64(left.dip % 3)), xy(right.reach(), F64(right.dip % 3)))
   stroke = from_either_end(by_hand(corners, 2.0, seed))
-  expect_as_drawn(to_vessel(steadied(stroke), []), corners, 14.0, slack: 3.0)
+  expect_as_drawn(by_pointer(stroke), corners, 14.0, slack: 3.0)
 }
 
 test "a rim that dips by more than 1 cm is cut back to its shoulder, and a level one isn't" (
@@ -210,10 +200,10 @@ test "a rim that dips by more than 1 cm is cut back to its shoulder, and a level
 ) {
   dip = 6.0 + F64(Int(curled.dip).abs() % 30)
   corners = rimmed(bowl, xy(curled.reach(), dip), xy(level.reach(), 0))
-  expect_as_drawn(to_vessel(from_either_end(corners), []), corners[1..], 1.0)
+  expect_as_drawn(by_keys(from_either_end(corners)), corners[1..], 1.0)
 
   // A pointer's rim is cut where the curl begins, to within a step.
-  mouth = to_vessel(steadied(from_either_end(samples.traced(corners))), []).mouth()
+  mouth = by_pointer(from_either_end(samples.traced(corners))).mouth()
   expect mouth.from.x.is_near(corners[1].x, 8.0) and mouth.to.x == corners[5].x
 }
 
@@ -223,7 +213,7 @@ test "a flat rim is only cut back if it turns out, and stands over 1 cm above th
   side = [xy(540.0 - turn, 400.0 - above), xy(540, 400.0 - above), xy(540, 540)]
   corners = side[..] + [xy(740, 540), xy(740, 400)] + other_rim
   kept = if turn > 0.0 and above > 5.0 { corners[1..] } else { corners[..] }
-  expect_as_drawn(to_vessel(from_either_end(corners), []), kept, 0.0)
+  expect_as_drawn(by_keys(from_either_end(corners)), kept, 0.0)
 }
 
 test "the way into a pot is between its walls, however far its level rims turn out" (
@@ -241,8 +231,7 @@ test "the way into a pot is between its walls, however far its level rims turn o
     to,
     to + ends[1],
   ]
-  vessel =
-    to_vessel(if each(true, false) { corners[..] } else { steadied(samples.traced(corners)) }, [])
+  vessel = if each(true, false) { by_keys(corners) } else { by_pointer(samples.traced(corners)) }
 
   // A route keeps at least 15 from a wall.
   expect vessel.holds(vessel.entrance()) and from.x + 20.0 <= vessel.entrance().x <= to.x - 20.0
@@ -250,12 +239,12 @@ test "the way into a pot is between its walls, however far its level rims turn o
 
 test "a level lip is kept up to where it curls down" {
   corners = [xy(600, 420), xy(600, 400), xy(540, 400), xy(540, 540), xy(740, 540), xy(740, 400)]
-  expect_as_drawn(to_vessel(from_either_end(corners), []), corners[1..], 0.0)
+  expect_as_drawn(by_keys(from_either_end(corners)), corners[1..], 0.0)
 }
 
 test "a rim that curls down as far as the bottom, or further, isn't taken for the bottom" {
   corners = [xy(480, each(540.0, 580.0)), xy(540, 400), xy(540, 540), xy(740, 540), xy(740, 400)]
-  expect_as_drawn(to_vessel(from_either_end(corners), []), corners[1..], 0.0)
+  expect_as_drawn(by_keys(from_either_end(corners)), corners[1..], 0.0)
 }
 
 // They're on a small part of the keys' grid, so that many of them are level with each other.
@@ -264,7 +253,7 @@ fn on_grid(pins: [(u8, u8)]) -> List<Point> {
 }
 
 fn outcome(corners: [Point]) -> (Vessel?, Problem?) {
-  (to_vessel(corners, []) catch problem { return (none, problem) }, none)
+  (by_keys(corners) catch problem { return (none, problem) }, none)
 }
 
 test "whichever end a line is drawn from, it makes the same pot or gets the same advice" (
@@ -332,11 +321,11 @@ test "corners along its straight sides don't change how a line is trimmed, or wh
 test "rounding doesn't bring a flat rim up against the mouth" {
   left = [xy(480, 419), xy(590, 425), xy(590, 428), xy(590, 435), xy(590, 440), xy(590, 500)]
   stroke = left[..] + [xy(710, 500), xy(710, 440)]
-  expect geometry.is_untangled(to_vessel(steadied(stroke), []).line)
+  expect geometry.is_untangled(by_pointer(stroke).line)
 }
 
 test "any scribble is refused, or stands on the free floor" (scribble: List<(u8, u8)>) {
-  neighbor = to_vessel(cup(860, 120, 90), [])
+  neighbor = by_keys(cup(860, 120, 90))
   stroke = scribble.map(((x, y)) => xy(F64(x) * 3.0 - 50.0, F64(y) * 3.0 - 50.0))
   span = to_vessel(by_keys_or_pointer(stroke), [neighbor]).bounds() catch _ { return }
   expect span.left >= 320.0 and span.right <= 828.0 and span.top >= 310.0 and span.bottom == 550.0

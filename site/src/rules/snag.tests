@@ -3,22 +3,21 @@ import math { pi }
 import random
 import ./body { Dinners }
 import ./geometry { Point, bounds, distance, heading, xy }
-import ./handling { carry, drawn, pass, pour_at, settle }
-import ./samples
-import ./sketch
+import ./handling { carry, pass, pour_at, settle }
+import ./samples { by_keys, cup }
 import ./vessel { Vessel }
 import ./visit { Visit }
 
 const lidded = [xy(598, 448), xy(490, 453), xy(563, 550), xy(737, 550), xy(810, 453), xy(702, 448)]
 
-const bottle = [
+const ink_bottle = [
   xy(603, 370), xy(628, 420), xy(521, 454), xy(540, 550), xy(760, 550), xy(779, 454), xy(672, 420),
   xy(697, 370),
 ]
 
 test "a cat slides out from under a lip, and out of a bottle" {
   set_time_limit(120s)
-  (pot, dinners, x) = each((drawn(lidded), 2, 626.0), (drawn(bottle), 5, 646.0))
+  (pot, dinners, x) = each((by_keys(lidded), 2, 626.0), (by_keys(ink_bottle), 5, 646.0))
   var visit = pour_at([pot], dinners, x)
   settle(edit visit)
   expect visit.activity == :lounging and visit.tried == [0]
@@ -35,7 +34,7 @@ fn is_lifted_out(take visit: Visit, x: F64) -> Bool {
 
 test "a cat that's asleep in a bottle can be lifted out of it" {
   set_time_limit(120s)
-  pot = drawn([
+  pot = by_keys([
     xy(591, 394), xy(619, 444), xy(506, 470), xy(511, 550), xy(789, 550), xy(794, 470),
     xy(681, 444), xy(709, 394),
   ])
@@ -59,7 +58,7 @@ fn overhung_pot(seed: Int) -> Vessel {
     profile += [xy(22.0 + dice.float() * 10.0, shoulder), xy(50, shoulder + 50.0)]
   }
 
-  sketch.to_vessel(Vessel.turned(650, profile).line, [])
+  by_keys(Vessel.turned(650, profile).line)
 }
 
 test "one slide takes a cat out of any pot that she turns down, however it overhangs" {
@@ -89,14 +88,14 @@ fn lipped_pot(seed: Int, left: Int, right: Int) -> Vessel {
   mouth = 80 + 20 * dice.below(5)
   lip_end = F64(left + 20 + 20 * dice.below((right - left - mouth) / 20 - 1))
   (near, far) = (F64(450 - 20 * dice.below(6)), F64(450 - 20 * dice.below(6)))
-  samples.pinned([
+  by_keys([
     xy(lip_end, near - F64(20 * dice.below(3))),
     xy(F64(left), near),
     xy(F64(left), 550),
     xy(F64(right), 550),
     xy(F64(right), far),
     xy(lip_end + F64(mouth), far - F64(20 * dice.below(3))),
-  ]).vessel()
+  ])
 }
 
 // Part of an oval, whose two sides curve in by different amounts.
@@ -105,7 +104,7 @@ fn hooded_bowl(seed: Int) -> Vessel {
   (half_width, half_height) = (220.0 + 80.0 * dice.float(), 90.0 + 40.0 * dice.float())
   (from, to) = (-0.5 - 0.6 * dice.float(), pi + 0.3 + 0.8 * dice.float())
   oval = List.filled_by(37, i => heading(from + (to - from) * F64(i) / 36.0))
-  sketch.to_vessel(oval.map(point => xy(650.0 - half_width * point.x, half_height * point.y)), [])
+  by_keys(oval.map(point => xy(650.0 - half_width * point.x, half_height * point.y)))
 }
 
 // If she turns the first pot down, one slide takes her where she said, with time to spare.
@@ -144,6 +143,6 @@ test "one slide takes a cat from any hooded bowl to the floor" {
 test "one slide takes a cat from any roomy pot with two lips to the jar beside it" {
   set_time_limit(240s)
   seed = each(0..100)
-  jar = Vessel.turned(F64(380 + 15 * (seed % 7)), [xy(55, 0), xy(55, F64(160 + 20 * (seed % 5)))])
+  jar = by_keys(cup(F64(325 + 15 * (seed % 7)), 110, F64(160 + 20 * (seed % 5))))
   expect_to_get_away([lipped_pot(seed, 560, 980), jar], seed % 9)
 }

@@ -2,8 +2,9 @@ import ./body { Dinners, size_after }
 import ./dishes { Dish }
 import ./geometry { xy }
 import ./handling { pass, pour, vase }
+import ./samples { by_keys, cup }
 
-const box = Vessel.turned(500, [xy(58, 0), xy(58, 150)])
+const box = by_keys(cup(442, 116, 150))
 
 fn block(left: F64, top: F64, right: F64, bottom: F64) -> List<Point> {
   [xy(left, top), xy(right, top), xy(right, bottom), xy(left, bottom)]
@@ -30,8 +31,8 @@ test "leaning on the outside doesn't count" { expect measured(block(334, 442, 43
 
 test "a vessel that's far too small or too wide promises less than one that fits" {
   expect expected(12_000, box) > 65
-  expect expected(12_000, Vessel.turned(500, [xy(40, 0), xy(40, 40)])) < 35
-  expect expected(12_000, Vessel.turned(500, [xy(250, 0), xy(250, 150)])) < 50
+  expect expected(12_000, by_keys(cup(460, 80, 40))) < 35
+  expect expected(12_000, by_keys(cup(320, 500, 150))) < 50
 }
 
 // The choice of a snugger dish is only as good as this estimate.
