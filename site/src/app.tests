@@ -1,6 +1,7 @@
 import test_tabs { css, wait }
 import ./player {
-  comes_to_say, dangle_over, is_ginger, open, pixels, point, pour_at, room, story, told_over,
+  comes_to_say, dangle_over, gauge, go_to, is_ginger, open, open_idle, pixels, point, pour_at, room,
+  serve, story, told_over,
 }
 
 with test_tabs
@@ -12,7 +13,7 @@ test "the cat is carried from the floor to the bowl, and falls asleep in it" {
   set_time_limit(120s)
   tab = open()
   expect is_ginger(tab, 150, 515) and not is_ginger(tab, 395, 490)
-  expect tab.texts(css("#snugness")) == ["0%"]
+  expect gauge(tab) == 0
   dangle_over(tab, 420)
   expect story(tab) == dangling and not is_ginger(tab, 150, 515)
   tab.pointer_up()
@@ -20,7 +21,7 @@ test "the cat is carried from the floor to the bowl, and falls asleep in it" {
   expect is_ginger(tab, 395, 490) and tab.count(css(".gauge.is-enough")) == 1
 
   // About 260 of the outline's 430 units lie against the bowl.
-  shown = tab.texts(css("#snugness"))[0].strip_suffix("%")?.to_int() else 0
+  shown = gauge(tab)
   expect 58 <= shown <= 63
   filled = tab.attribute(css(".gauge .level"), "style")
   expect filled == "width: {shown}%;"
@@ -62,7 +63,7 @@ test "the gauge is dimmed while she slides, and at no other time" {
 test "a cat that slips in off the poster tube's rim stays, and the gauge shows how snug it is" {
   set_time_limit(120s)
   tab = open()
-  tab.click(css("[role=tab]", showing: "The Okafors"))
+  go_to(tab, "The Okafors")
   wait(3s)
   pour_at(tab, 520)
   expect told_over(tab, 10) == [
@@ -70,27 +71,24 @@ test "a cat that slips in off the poster tube's rim stays, and the gauge shows h
     "Custard is oozing into the poster tube…",
     "The cat fits! Custard is asleep in the poster tube.",
   ]
-  shown = tab.texts(css("#snugness"))[0].strip_suffix("%")?.to_int() else 0
-  expect 75 <= shown <= 80
+  expect 75 <= gauge(tab) <= 80
 }
 
 test "a cat that slips off the outside of the fishbowl lies where she lands, with no complaint" {
   set_time_limit(120s)
   tab = open()
-  for _ in 0..6 { tab.click("Serve dinner") }
-  wait(1s)
-  tab.click(css("[role=tab]", showing: "Dr. Quill"))
+  serve(tab, 6)
+  go_to(tab, "Dr. Quill")
   wait(3s)
   pour_at(tab, 329)
   expect told_over(tab, 20) == [lounging, "Custard is oozing into the fishbowl…", lounging]
-  expect tab.texts(css("#snugness")) == ["0%"] and is_ginger(tab, 220, 510)
+  expect gauge(tab) == 0 and is_ginger(tab, 220, 510)
 }
 
 test "a close fit gets one answer" {
   set_time_limit(120s)
   tab = open()
-  for _ in 0..3 { tab.click("Serve dinner") }
-  wait(1s)
+  serve(tab, 3)
   pour_at(tab, 845)
   expect told_over(tab, 22) == [
     lounging,
@@ -133,8 +131,7 @@ test "a long press of Space lets go of the cat, and doesn't pick her up again" {
 
 test "a key that picks up or lets go does so once, however long it's held down" {
   set_time_limit(120s)
-  tab = test_tabs.open_tab("/")
-  tab.set_frame_rate(1)
+  tab = open_idle()
   tab.focus(room())
   for key in ["space", "enter"] {
     for is_held in [true, false] {
@@ -190,7 +187,7 @@ test "each household has its own room and dishes" {
   set_time_limit(120s)
   tab = open()
   expect tab.color_at(css("#scenery"), 4, 100).r == 0xfb
-  tab.click(css("[role=tab]", showing: "Mr. Sato"))
+  go_to(tab, "Mr. Sato")
   wait(3s)
   expect tab.color_at(css("#scenery"), 4, 100).r == 0xe8
   pour_at(tab, 590)
@@ -202,11 +199,10 @@ test "dinners fatten the cat up to a limit, last through a reload, and can be wa
   tab = open()
   expect tab.texts(css("#weight")) == ["3.2 kg of cat"] and tab.is_disabled("Walk one off")
   expect not is_ginger(tab, 165, 462)
-  for _ in 0..8 { tab.click("Serve dinner") }
-  wait(2s)
+  serve(tab, 8)
   expect tab.texts(css("#weight")) == ["6.4 kg of cat"] and tab.is_disabled("Serve dinner")
   expect is_ginger(tab, 165, 462)
-  tab.click(css("[role=tab]", showing: "Dr. Quill"))
+  go_to(tab, "Dr. Quill")
   expect tab.texts(css("#weight")) == ["6.4 kg of cat"]
   tab.click("Walk one off")
   tab.reload()
@@ -218,7 +214,7 @@ test "a cat that's fed until she overflows says that her jar is too small" {
   tab = open()
   pour_at(tab, 610)
   expect comes_to_say(tab, "The cat fits! Custard is asleep in the jam jar.")
-  for _ in 0..6 { tab.click("Serve dinner") }
+  serve(tab, 6)
   expect comes_to_say(tab, "The jam jar is too small. Custard is off to the stockpot.")
 }
 
@@ -233,8 +229,7 @@ test "the page fits a phone, and the cat can be poured there" {
 
 test "clicking and typing at random breaks nothing" {
   set_time_limit(120s)
-  tab = test_tabs.open_tab("/")
-  tab.set_frame_rate(1)
+  tab = open_idle()
   tab.run_random_steps(40)
 }
 

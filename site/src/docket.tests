@@ -1,6 +1,9 @@
 import json
-import test_tabs { BrowserTab, css, role, wait }
-import ./player { choose, conditions, draw, frame, is_at_home, open_idle, pixels, remark, room }
+import test_tabs { BrowserTab, css, wait }
+import ./player {
+  choose, conditions, draw, expect_bench_in_view, frame, go_to, is_at_home, is_in_view, open_idle,
+  open_idle_at_home, pin, pixels, pot_sizes, remark, room,
+}
 import ./rules/album { Photo }
 import ./rules/figure { Figure }
 import ./rules/geometry { Point, xy }
@@ -33,7 +36,7 @@ test "one order is chosen at most, until it's set aside, and that lasts through 
   choose(tab, :planter)
   tab.reload()
   expect tab.texts(css(".orders [aria-current=true] strong")) == ["planter"] and is_at_home(tab)
-  tab.click(role(:tab, "Mr. Sato"))
+  go_to(tab, "Mr. Sato")
   expect remark(tab) == "Only a pot that you draw can fill it."
   tab.click("Set aside")
   expect conditions(tab) == [] and tab.count(css(".orders [aria-current=true]")) == 0
@@ -85,7 +88,7 @@ test "an order's pot that was saved with a corner just off its side is known whe
   tab = open_idle()
   fill(tab, [(:bread_crock, samples.kinked_crock)])
   choose(tab, :box)
-  player.pin(tab, samples.crock_with_extra_corner)
+  pin(tab, samples.crock_with_extra_corner)
   expect remark(tab) == "The teal pot is Nana Bea's bread crock, so it can't fill this order."
 }
 
@@ -99,21 +102,21 @@ test "two orders that were filled by one squashed pot, and that pot, still load 
   expect tab.texts(css("#orders-tally"))[0].starts_with("2 of 8")
   expect ["orders", "pots"].map(key => tab.stored(:local, key)) == saved
   choose(tab, :planter)
-  expect tab.texts(css(".pots small")) == ["24 cm wide, 48 high, mouth 24"]
+  expect pot_sizes(tab) == ["24 cm wide, 48 high, mouth 24"]
   expect remark(tab).ends_with("so it can't fill this order.")
 }
 
 test "the whole of a filled order's card is in view, even on a small phone on its side" {
   set_time_limit(120s)
   (width, height) = each((740, 360), (667, 375), (640, 360), (844, 390), (360, 640))
-  tab = player.open_idle_at_home()
+  tab = open_idle_at_home()
   draw(tab, :jar)
   fill_every_order(tab)
   tab.resize(width, height)
   for order in Order.all {
     choose(tab, order)
     expect tab.is_visible("Filled at 100%")
-    player.expect_bench_in_view(tab, width, height)
+    expect_bench_in_view(tab, width, height)
   }
 }
 
@@ -127,10 +130,10 @@ test "on a wide screen, choosing an order from below shows all the words about h
   for depth in [100.0, 300.0, 500.0, 2000.0] {
     tab.scroll_by(css(".orders h2"), 0, -3000)
     tab.scroll_by(room(), 0, 150.0 + depth)
-    expect not player.is_in_view(tab, css(".story"), width, height)
+    expect not is_in_view(tab, css(".story"), width, height)
     choose(tab, :pie_dish)
-    player.expect_bench_in_view(tab, width, height)
-    expect player.is_in_view(tab, css(".story"), width, height)
+    expect_bench_in_view(tab, width, height)
+    expect is_in_view(tab, css(".story"), width, height)
     tab.click("Set aside")
   }
 }

@@ -1,16 +1,17 @@
 // A pot lands as it was drawn.
 import test_tabs { BrowserTab, css }
-import ./player { choose, conditions, open_idle, pin, pixels, room, sweep }
+import ./player {
+  choose, conditions, gauge_in_nap, open_at_home, open_idle, open_idle_at_home, pin, pixels, places,
+  pot_sizes, pour_at, room, saved_pots, sweep,
+}
 import ./rules/geometry { Point, xy }
 import ./rules/samples { from_either_end }
 
 with test_tabs
 
-fn figures(tab: BrowserTab) -> List<Text> { tab.texts(css(".pots small")) }
-
 // The corners are given from the left rim, with the bottom at 540, and pots stand on 550.
 fn has_landed_with(tab: BrowserTab, corners: [Point]) -> Bool {
-  player.saved_pots(tab).map(pot => pot.line) == [corners.map(corner => corner + xy(0, 10))]
+  saved_pots(tab).map(pot => pot.line) == [corners.map(corner => corner + xy(0, 10))]
 }
 
 test "a large jar that's drawn by keys keeps its neck and its shoulders" {
@@ -22,7 +23,7 @@ test "a large jar that's drawn by keys keeps its neck and its shoulders" {
   tab = open_idle()
   choose(tab, :retort)
   pin(tab, jar)
-  expect figures(tab) == ["64 cm wide, 48 high, mouth 16"] and has_landed_with(tab, jar)
+  expect pot_sizes(tab) == ["64 cm wide, 48 high, mouth 16"] and has_landed_with(tab, jar)
   expect conditions(tab)[0] == "Met: At least twice as wide as its mouth: 64 cm, mouth 16"
 }
 
@@ -46,7 +47,7 @@ test "an umbrella stand that's traced along its guides, by mouse or finger, is h
     tab.finger_up()
   }
 
-  expect figures(tab) == ["22 cm wide, 40 high, mouth 22"]
+  expect pot_sizes(tab) == ["22 cm wide, 40 high, mouth 22"]
   expect conditions(tab)[..2]
     == ["Met: At least 40 cm high: 40 cm", "Met: At most 22 cm wide: 22 cm"]
 }
@@ -58,7 +59,7 @@ test "a planter that's traced to its guides has a wide enough mouth" {
   sweep(tab, from_either_end([
     xy(545, 350), xy(600, 400), xy(600, 550), xy(680, 550), xy(680, 400), xy(735, 350),
   ]))
-  expect figures(tab) == ["38 cm wide, 40 high, mouth 38"]
+  expect pot_sizes(tab) == ["38 cm wide, 40 high, mouth 38"]
   expect conditions(tab)[0] == "Met: A mouth of at least 38 cm: 38 cm"
 }
 
@@ -82,17 +83,17 @@ test "a pot with a flat rim lands with all its corners" {
     (rimmed_tube, "32 cm wide, 40 high, mouth 32"),
     (rimmed_bowl, "48 cm wide, 24 high, mouth 48"),
   )
-  tab = player.open_idle_at_home()
+  tab = open_idle_at_home()
   pin(tab, from_either_end(corners))
-  expect figures(tab) == [shown] and has_landed_with(tab, corners)
+  expect pot_sizes(tab) == [shown] and has_landed_with(tab, corners)
 }
 
 test "she naps in a tray with a flat rim" {
   set_time_limit(120s)
-  tab = player.open_at_home()
+  tab = open_at_home()
   pin(tab, rimmed_tray)
-  player.pour_at(tab, 640)
-  expect player.gauge_in_nap(tab).all(shown => 62 <= shown <= 66)
+  pour_at(tab, 640)
+  expect gauge_in_nap(tab).all(shown => 62 <= shown <= 66)
 }
 
 // Its shoulders are at 400, and its lips end at `y`.
@@ -107,43 +108,42 @@ test "a jar keeps both of its level lips, by keys or by mouse, and even if they 
   tab = open_idle()
   choose(tab, :retort)
   if is_by_keys { pin(tab, corners) } else { sweep(tab, corners) }
-  expect figures(tab) == ["40 cm wide, 28 high, mouth 16"]
+  expect pot_sizes(tab) == ["40 cm wide, 28 high, mouth 16"]
   expect conditions(tab)[0] == "Met: At least twice as wide as its mouth: 40 cm, mouth 16"
 }
 
 test "lips that curl down are trimmed" {
   set_time_limit(120s)
-  tab = player.open_idle_at_home()
+  tab = open_idle_at_home()
   pin(tab, from_either_end(lipped_jar(420)))
-  expect figures(tab) == ["40 cm wide, 28 high, mouth 40"]
+  expect pot_sizes(tab) == ["40 cm wide, 28 high, mouth 40"]
 }
 
 fn expect_refused(tab: BrowserTab, advice: Str) {
   toasts = tab.texts(css(".toast"))
-  expect figures(tab) == [] and toasts.size == 1 and toasts[0].starts_with(advice)
+  expect pot_sizes(tab) == [] and toasts.size == 1 and toasts[0].starts_with(advice)
 }
 
 test "a line that doubles back along its rim is refused as crossing itself" {
   set_time_limit(120s)
-  tab = player.open_idle_at_home()
+  tab = open_idle_at_home()
   pin(tab, [xy(540, 460), xy(500, 460), xy(560, 460), xy(560, 540), xy(720, 540), xy(720, 460)])
   expect_refused(tab, "That line crosses itself.")
 }
 
 test "level lips that leave a mouth of 12 cm are refused" {
   set_time_limit(120s)
-  tab = player.open_idle_at_home()
+  tab = open_idle_at_home()
   pin(tab, [xy(600, 400), xy(540, 400), xy(540, 540), xy(740, 540), xy(740, 400), xy(660, 400)])
   expect_refused(tab, "She needs a way in.")
 }
 
 test "a stroke takes the place of an unfinished drawing by keys" {
   set_time_limit(120s)
-  tab = player.open_idle_at_home()
+  tab = open_idle_at_home()
   tab.focus(room())
   for key in ["d", "space", "down", "down", "down", "space"] { tab.press(key) }
   sweep(tab, [xy(760, 450), xy(760, 550), xy(900, 550), xy(900, 450)])
-  expect player.places(tab) == [(760.0, 900.0)]
-    and figures(tab) == ["28 cm wide, 20 high, mouth 28"]
+  expect places(tab) == [(760.0, 900.0)] and pot_sizes(tab) == ["28 cm wide, 20 high, mouth 28"]
   expect tab.count(css(".toast")) == 0
 }

@@ -1,6 +1,9 @@
 import json
 import test_tabs { BrowserTab, css, role, wait }
-import ./player { comes_to_say, dangle_over, gauge, gauge_in_nap, open, pour_at, room, story }
+import ./player {
+  choose, comes_to_say, dangle_over, gauge, gauge_in_nap, go_to, has_cat_in, is_napping, open,
+  pour_at, room, serve, story,
+}
 import ./rules/album { Album, Photo }
 import ./rules/geometry { area }
 import ./rules/support
@@ -8,12 +11,7 @@ import ./rules/support
 with test_tabs
 
 // An empty jar is clear in the middle.
-fn has_cat_in_jar_photo(tab: BrowserTab) -> Bool {
-  photo = css("#photo-jam_jar")
-  side = tab.bounding_box(photo).width
-  color = tab.color_at(photo, side * 0.5, side * 0.65)
-  color.a == 255 and color.r - color.b > 50
-}
+fn has_cat_in_jar_photo(tab: BrowserTab) -> Bool { has_cat_in(tab, css("#photo-jam_jar"), 0.65) }
 
 test "a nap earns a lasting photo, but a dish that she walks out of doesn't" {
   set_time_limit(120s)
@@ -78,7 +76,7 @@ test "a nap that's broken off at once still scores what the gauge showed" {
   tab = open()
   pour_at(tab, 610)
   for _ in 0..50 {
-    if not story(tab).starts_with("The cat fits!") { wait(100ms) }
+    if not is_napping(tab) { wait(100ms) }
   }
 
   expect story(tab) == "The cat fits! Custard is asleep in the jam jar."
@@ -91,9 +89,9 @@ test "a nap that's broken off at once still scores what the gauge showed" {
 test "a nap that grows snugger scores its highest, with a picture of that moment" {
   set_time_limit(120s)
   tab = open()
-  player.choose(tab, :bread_crock)
-  player.serve(tab, 8)
-  tab.click(role(:tab, "Dr. Quill"))
+  choose(tab, :bread_crock)
+  serve(tab, 8)
+  go_to(tab, "Dr. Quill")
   wait(3s)
   pour_at(tab, 865)
   shown = gauge_in_nap(tab)

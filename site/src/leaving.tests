@@ -1,6 +1,6 @@
 // Getting out of drawn pots, as the page shows it.
 import test_tabs
-import ./player { is_ginger, open_at_home, pin, pour_at, serve, told_over }
+import ./player { comes_to_say, gauge, is_ginger, open_at_home, pin, pour_at, serve, told_over }
 import ./rules/geometry { Point, xy }
 
 with test_tabs
@@ -27,7 +27,7 @@ test "she turns down a roomy pot with a lip just once, and goes to the floor" {
   serve(tab, dinners)
   pour_at(tab, x)
   complaint = "The teal pot is too roomy. Custard is off to the floor."
-  expect player.comes_to_say(tab, complaint) and (player.gauge(tab) - about).abs() <= 2
+  expect comes_to_say(tab, complaint) and (gauge(tab) - about).abs() <= 2
   expect told_over(tab, 20) == [complaint, "Custard saw nowhere snugger, so the floor will do."]
 
   // Her back is ginger, and is somewhere on the rug.

@@ -1,8 +1,9 @@
 import json
 import test_tabs { BrowserTab, css, role, wait }
 import ./player {
-  choose, conditions, dangle_over, draw, gauge_in_nap, is_napping, open, open_at_home, pour_at,
-  remark, serve, story,
+  choose, comes_to_say, conditions, dangle_over, draw, gauge, gauge_in_nap, go_home, go_to,
+  has_cat_in, has_color, is_at_home, is_napping, open, open_at_home, pin, places, pot_sizes,
+  pour_at, remark, return_to_rug, saved_pots, serve, story, told_over,
 }
 import ./rules/geometry { xy }
 import ./rules/ledger { Delivery, Ledger }
@@ -36,21 +37,17 @@ fn nap_at(tab: BrowserTab, x: F64, about: Int) -> Int {
 
 fn swap_pot(tab: BrowserTab, sample: Sample, shift: Int = 0) {
   tab.click("Put away the teal pot")
-  player.return_to_rug(tab)
+  return_to_rug(tab)
   draw(tab, sample, shift: shift)
 }
 
 fn has_cat_in_photo(tab: BrowserTab, order: Order) -> Bool {
-  photo = css("#order-{order.name} canvas")
-  side = tab.bounding_box(photo).width
-  color = tab.color_at(photo, side * 0.5, side * 0.75)
-  color.a == 255 and color.r - color.b > 50
+  has_cat_in(tab, css("#order-{order.name} canvas"), 0.75)
 }
 
 // Whether the inside of a small teal pot shows here on the wall.
 fn is_on_shelf(tab: BrowserTab, x: F64, y: F64) -> Bool {
-  color = tab.color_at(css("#scenery"), player.pixels(tab, x), player.pixels(tab, y))
-  (color.r, color.g, color.b) == (0xc9, 0xeb, 0xe4)
+  has_color(tab, css("#scenery"), x, y, 0xc9ebe4)
 }
 
 test "an order that's chosen while she sleeps is filled, with thanks, and she sleeps on" {
@@ -73,7 +70,7 @@ test "an order that's chosen while she sleeps is filled, with thanks, and she sl
   expect tally(tab) == "1 of 8" and tab.texts(css("#tally"))[0].starts_with("0 of 12")
   expect has_cat_in_photo(tab, :pie_dish)
   for place in ["Nana Bea", "The Okafors"] {
-    tab.click(role(:tab, place))
+    go_to(tab, place)
     expect is_on_shelf(tab, 745, 98) == (place == "Nana Bea") and not is_on_shelf(tab, 543, 248)
   }
 }
@@ -88,7 +85,7 @@ test "a nap that meets only some of the conditions fills nothing" {
     and conditions(tab) == [
       "Met: At least 40 cm high: 44 cm",
       "Not met: At most 22 cm wide: 24 cm",
-      "Not met: At least 80% snug: {player.gauge(tab)}%",
+      "Not met: At least 80% snug: {gauge(tab)}%",
     ]
   expect remark(tab) == "This nap in the teal pot falls short of the conditions."
   swap_pot(tab, :tube)
@@ -121,7 +118,7 @@ test "a squashed pot with one more corner along a straight side doesn't fill a s
   set_time_limit(240s)
   tab = open_at_home()
   choose(tab, :bread_crock)
-  player.pin(tab, crock)
+  pin(tab, crock)
   pour_at(tab, 640)
   _ = gauge_in_nap(tab)
   serve(tab, 8)
@@ -130,8 +127,8 @@ test "a squashed pot with one more corner along a straight side doesn't fill a s
   tab.click("Put away the teal pot")
   for _ in 0..8 { tab.click("Walk one off") }
   choose(tab, :box)
-  player.return_to_rug(tab)
-  player.pin(tab, samples.crock_with_extra_corner)
+  return_to_rug(tab)
+  pin(tab, samples.crock_with_extra_corner)
   taken = "The teal pot is Nana Bea's bread crock, so it can't fill this order."
   expect remark(tab) == taken
   pour_at(tab, 640)
@@ -153,9 +150,9 @@ test "only a snugger nap replaces an order's pot, and there are no second thanks
   for _ in 0..2 { tab.click("Walk one off") }
 
   // The pan's copy is wider, and so lower, than the tub's.
-  tab.click(role(:tab, "Nana Bea"))
+  go_to(tab, "Nana Bea")
   expect is_on_shelf(tab, 745, 100) and not is_on_shelf(tab, 745, 88.5)
-  tab.click(role(:tab, "Draw your own"))
+  go_home(tab)
   swap_pot(tab, :tray)
   choose(tab, :pie_dish)
   _ = nap_at(tab, 640, about: 64)
@@ -164,7 +161,7 @@ test "only a snugger nap replaces an order's pot, and there are no second thanks
   swap_pot(tab, :tub)
   expect_filled(tab, :pie_dish, :tub, nap_at(tab, 640, about: 75))
   expect tab.count(css(".toast")) == 0 and tally(tab) == "1 of 8"
-  tab.click(role(:tab, "Nana Bea"))
+  go_to(tab, "Nana Bea")
   expect is_on_shelf(tab, 745, 88.5)
 }
 
@@ -175,7 +172,7 @@ test "the box remembers its first nap through a reload, but not once the pot is 
   choose(tab, :box)
   draw(tab, :jar)
   pour_at(tab, 640)
-  expect player.told_over(tab, 6).count(words => words.starts_with("The cat fits!")) == 1
+  expect told_over(tab, 6).count(words => words.starts_with("The cat fits!")) == 1
   expect is_napping(tab) and tally(tab) == "0 of 8"
   expect conditions(tab)[..2]
     == ["Met: First, a nap of 70% or more in it with no dinners: yes", "Not met: 8 dinners: 0"]
@@ -208,8 +205,8 @@ test "a pot that's put away can be brought home, once, if there's room, and its 
   for _ in 0..2 {
     tab.click(elsewhere)
     tab.click(bring_it_home)
-    expect player.is_at_home(tab) and tab.stored(:local, "pots") == tray
-    expect tab.texts(css(".pots small")) == ["32 cm wide, 16 high, mouth 32"]
+    expect is_at_home(tab) and tab.stored(:local, "pots") == tray
+    expect pot_sizes(tab) == ["32 cm wide, 16 high, mouth 32"]
   }
 
   tab.click("Put away the teal pot")
@@ -217,7 +214,7 @@ test "a pot that's put away can be brought home, once, if there's room, and its 
   tubes = tab.stored(:local, "pots")
   tab.click(elsewhere)
   tab.click(bring_it_home)
-  expect tab.is_visible("Four pots is plenty. Put one away first.") and not player.is_at_home(tab)
+  expect tab.is_visible("Four pots is plenty. Put one away first.") and not is_at_home(tab)
   expect tab.stored(:local, "pots") == tubes and tab.stored(:local, "orders") == filled
 }
 
@@ -225,27 +222,27 @@ test "a mirror image is another pot, and the order's own comes home beside it in
   set_time_limit(180s)
   tab = open_at_home()
   choose(tab, :pie_dish)
-  player.pin(tab, [xy(580, 460), xy(560, 480), xy(560, 540), xy(720, 540), xy(720, 460)])
+  pin(tab, [xy(580, 460), xy(560, 480), xy(560, 540), xy(720, 540), xy(720, 460)])
   score = nap_at(tab, 640, about: 68)
   expect caption(tab, :pie_dish) == "{score}% snug"
   choose(tab, :petri_dish)
   expect remark(tab) == "The teal pot is Nana Bea's pie dish, so it can't fill this order."
   tab.click("Put away the teal pot")
-  player.return_to_rug(tab)
-  player.pin(tab, [xy(560, 460), xy(560, 540), xy(720, 540), xy(720, 480), xy(700, 460)])
+  return_to_rug(tab)
+  pin(tab, [xy(560, 460), xy(560, 540), xy(720, 540), xy(720, 480), xy(700, 460)])
   expect remark(tab) == "These figures are for the teal pot. She has to nap in it."
 
   tab.click("Bring it home: Nana Bea's pie dish")
-  expect player.saved_pots(tab).map(pot => pot.color) == [:teal, :plum]
-  expect player.places(tab) == [(560.0, 720.0), (368.0, 528.0)]
-  expect tab.texts(css(".pots small")) == List.filled(2, "32 cm wide, 16 high, mouth 28")
+  expect saved_pots(tab).map(pot => pot.color) == [:teal, :plum]
+  expect places(tab) == [(560.0, 720.0), (368.0, 528.0)]
+  expect pot_sizes(tab) == List.filled(2, "32 cm wide, 16 high, mouth 28")
   expect remark(tab) == "The plum pot is Nana Bea's pie dish, so it can't fill this order."
 }
 
 test "a pot that fills an order in another tab appears on its own household's shelf" {
   set_time_limit(180s)
   (potter, visitor) = (open_at_home(), open())
-  visitor.click(role(:tab, "Dr. Quill"))
+  go_to(visitor, "Dr. Quill")
   choose(potter, :retort)
   serve(potter, 4)
   draw(potter, :bottle)
@@ -262,9 +259,9 @@ test "the spare bed is only filled by a pot that she slid to" {
   choose(tab, :spare_bed)
   _ = nap_at(tab, 860, about: 72)
   expect tally(tab) == "0 of 8" and conditions(tab)[0].starts_with("Not met: She slid")
-  player.return_to_rug(tab)
+  return_to_rug(tab)
   pour_at(tab, 640)
-  expect player.comes_to_say(tab, "The teal pot is too roomy. Custard is off to the plum pot.")
+  expect comes_to_say(tab, "The teal pot is too roomy. Custard is off to the plum pot.")
   expect test_tabs.becomes_true(3s, () => tab.count(css(".is-dimmed")) == 1)
   score = gauge_in_nap(tab).max() else 0
   expect 70 <= score <= 74 and story(tab) == "The cat fits! Custard is asleep in the plum pot."
@@ -275,7 +272,7 @@ test "a nap in a neighbor's dish fills no order" {
   set_time_limit(180s)
   tab = open()
   choose(tab, :spare_bed)
-  tab.click(role(:tab, "Nana Bea"))
+  go_to(tab, "Nana Bea")
   wait(3s)
 
   // She slides from the stockpot to the jam jar, which would do if it were drawn.

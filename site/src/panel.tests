@@ -2,8 +2,8 @@
 import json
 import test_tabs { css, wait }
 import ./player {
-  choose, conditions, draw, gauge_in_nap, is_ginger, is_napping, open_at_home, open_idle_at_home,
-  places, pour_at,
+  choose, conditions, draw, expect_bench_in_view, gauge_in_nap, is_ginger, is_napping, open_at_home,
+  open_idle_at_home, places, pour_at, serve, story,
 }
 import ./rules/pieces { Pot }
 import ./rules/samples
@@ -42,13 +42,13 @@ test "the box's first nap is remembered when its pot is moved, and the order can
   }
 
   expect places(tab) == [(480.0, 600.0)] and conditions(tab)[0].starts_with("Met: First")
-  player.serve(tab, 8)
+  serve(tab, 8)
   score = gauge_in_nap(tab).max() else 0
   expect 79 <= score <= 83 and tab.is_visible("Filled at {score}%")
   for (width, height) in [(740, 360), (667, 375)] {
     tab.resize(width, height)
     choose(tab, :box)
-    player.expect_bench_in_view(tab, width, height)
+    expect_bench_in_view(tab, width, height)
   }
 }
 
@@ -76,7 +76,7 @@ test "a move in another tab that would squash her goes ahead, and she starts aga
   for shift in [0, -280] { draw(sleeper, :tube, shift: shift) }
   pour_at(sleeper, 640)
   _ = gauge_in_nap(sleeper)
-  player.serve(sleeper, 8)
+  serve(sleeper, 8)
 
   // She slowly sags over the left rim, until she's in the twin's way.
   wait(20s)
@@ -85,7 +85,7 @@ test "a move in another tab that would squash her goes ahead, and she starts aga
   for _ in 0..9 { other.click(left) }
   wait(3s)
   for tab in [sleeper, other] { expect places(tab) == [(432.0, 512.0), (320.0, 400.0)] }
-  expect player.story(sleeper) == "Custard lies wherever she lands. Drag her into something."
+  expect story(sleeper) == "Custard lies wherever she lands. Drag her into something."
   expect is_ginger(sleeper, 150, 515)
 }
 

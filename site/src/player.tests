@@ -27,17 +27,6 @@ pub fn open_at_home() -> BrowserTab {
   tab
 }
 
-// She drops in above the rug whenever the room changes.
-pub fn return_to_rug(tab: BrowserTab) {
-  for place in ["Nana Bea", "Draw your own"] { tab.click(role(:tab, place)) }
-  wait(3s)
-}
-
-pub fn serve(tab: BrowserTab, dinners: Int) {
-  for _ in 0..dinners { tab.click("Serve dinner") }
-  wait(2s)
-}
-
 // For a test in which the cat plays no part.
 pub fn open_idle() -> BrowserTab {
   tab = test_tabs.open_tab("/")
@@ -47,8 +36,24 @@ pub fn open_idle() -> BrowserTab {
 
 pub fn open_idle_at_home() -> BrowserTab {
   tab = open_idle()
-  tab.click(role(:tab, "Draw your own"))
+  go_home(tab)
   tab
+}
+
+pub fn go_to(tab: BrowserTab, place: Str) { tab.click(role(:tab, place)) }
+
+pub fn go_home(tab: BrowserTab) { go_to(tab, "Draw your own") }
+
+// She drops in above the rug whenever the room changes.
+pub fn return_to_rug(tab: BrowserTab) {
+  go_to(tab, "Nana Bea")
+  go_home(tab)
+  wait(3s)
+}
+
+pub fn serve(tab: BrowserTab, dinners: Int) {
+  for _ in 0..dinners { tab.click("Serve dinner") }
+  wait(2s)
 }
 
 pub fn point(tab: BrowserTab, x: F64, y: F64) {
@@ -113,6 +118,10 @@ pub fn places(tab: BrowserTab) -> List<(F64, F64)> {
   saved_pots(tab).map(pot => (pot.vessel().bounds().left, pot.vessel().bounds().right))
 }
 
+pub fn pot_names(tab: BrowserTab) -> List<Text> { tab.texts(css(".pots div > button")) }
+
+pub fn pot_sizes(tab: BrowserTab) -> List<Text> { tab.texts(css(".pots small")) }
+
 pub fn handle(color: Color) -> Text { css("#handle-{color.name}") }
 
 // Presses the pointer on the middle of a pot's handle, and returns where in the room that is.
@@ -169,6 +178,21 @@ pub fn told_over(tab: BrowserTab, seconds: Int) -> List<Text> {
 pub fn is_ginger(tab: BrowserTab, x: F64, y: F64) -> Bool {
   color = tab.color_at(room(), pixels(tab, x), pixels(tab, y))
   color.r > 190 and color.r - color.b > 110 and 110 < color.g < 185
+}
+
+// The canvas spans the room, and the color is in the form 0xrrggbb.
+pub fn has_color(tab: BrowserTab, canvas: Str, x: F64, y: F64, wanted: Int) -> Bool {
+  color = tab.color_at(canvas, pixels(tab, x), pixels(tab, y))
+  Int(color.r) * 0x10000 + Int(color.g) * 0x100 + Int(color.b) == wanted
+}
+
+pub fn is_teal(tab: BrowserTab, x: F64, y: F64) -> Bool { has_color(tab, room(), x, y, 0x3fa39b) }
+
+// Whether her fur shows in the middle of a frame's picture, this share of the way down.
+pub fn has_cat_in(tab: BrowserTab, picture: Str, down: F64) -> Bool {
+  side = tab.bounding_box(picture).width
+  color = tab.color_at(picture, side * 0.5, side * down)
+  color.a == 255 and color.r - color.b > 50
 }
 
 pub fn is_at_home(tab: BrowserTab) -> Bool {

@@ -1,10 +1,7 @@
 import test_tabs { BrowserTab, wait }
-import ./player { comes_to_say, open, pixels, pour_at, room }
+import ./player { comes_to_say, has_color, open, pour_at, room }
 
-fn is_marked(tab: BrowserTab, x: F64, y: F64) -> Bool {
-  color = tab.color_at(room(), pixels(tab, x), pixels(tab, y))
-  (color.r, color.g, color.b) == (0x5c, 0xf2, 0x9a)
-}
+fn is_marked(tab: BrowserTab, x: F64, y: F64) -> Bool { has_color(tab, room(), x, y, 0x5cf29a) }
 
 test "the X-ray marks where she's supported, and the purr can be turned on" with test_tabs {
   set_time_limit(120s)

@@ -1,23 +1,15 @@
 // Drawing pots at home, and dragging them by their handles.
 import json
-import test_tabs { BrowserTab, css, role, wait }
+import test_tabs { BrowserTab, css, wait }
 import ./player {
-  comes_to_say, drag_through, draw, handle, is_ginger, open, open_at_home, open_idle_at_home,
-  pixels, places, point, pour_at, story, press_handle,
+  comes_to_say, drag_through, draw, gauge, gauge_in_nap, go_home, handle, is_ginger, is_teal, open,
+  open_at_home, open_idle, open_idle_at_home, pin, pixels, places, point, pot_names, pot_sizes,
+  pour_at, press_handle, return_to_rug, room, saved_pots, story,
 }
 import ./rules/pieces { Color, Pot }
 import ./rules/samples { cup }
 
 with test_tabs
-
-fn go_home(tab: BrowserTab) { tab.click(role(:tab, "Draw your own")) }
-
-fn pots(tab: BrowserTab) -> List<Text> { tab.texts(css(".pots div > button")) }
-
-fn is_teal(tab: BrowserTab, x: F64, y: F64) -> Bool {
-  color = tab.color_at(player.room(), pixels(tab, x), pixels(tab, y))
-  (color.r, color.g, color.b) == (0x3f, 0xa3, 0x9b)
-}
 
 test "the cat naps in a drawn pot, and flops to the floor when it's put away" {
   set_time_limit(120s)
@@ -26,12 +18,12 @@ test "the cat naps in a drawn pot, and flops to the floor when it's put away" {
   wait(3s)
   drag_through(tab, cup(600, 130, 110))
   wait(500ms)
-  expect pots(tab) == ["teal pot"] and is_teal(tab, 600, 500) and not is_teal(tab, 600, 250)
+  expect pot_names(tab) == ["teal pot"] and is_teal(tab, 600, 500) and not is_teal(tab, 600, 250)
   pour_at(tab, 665)
   expect comes_to_say(tab, "The cat fits! Custard is asleep in the teal pot.")
   tab.click("Put away the teal pot")
   wait(3s)
-  expect pots(tab) == [] and is_ginger(tab, 645, 515) and tab.texts(css("#snugness")) == ["0%"]
+  expect pot_names(tab) == [] and is_ginger(tab, 645, 515) and gauge(tab) == 0
 
   // A pot that's drawn on top of her sends her back to the rug.
   drag_through(tab, cup(600, 130, 110))
@@ -47,42 +39,37 @@ fn press_all(tab: BrowserTab, keys: [(Str, Int)]) {
 
 test "a pot can be drawn with the keyboard alone" {
   set_time_limit(120s)
-  tab = test_tabs.open_tab("/")
-  tab.set_frame_rate(1)
-  go_home(tab)
-  tab.press_in(player.room(), "d")
+  tab = open_idle_at_home()
+  tab.press_in(room(), "d")
   press_all(tab, [("space", 1), ("down", 5), ("space", 1), ("right", 6), ("space", 1), ("up", 5)])
   tab.press("enter")
-  expect pots(tab) == ["teal pot"]
+  expect pot_names(tab) == ["teal pot"]
 }
 
 test "each pot shows its width, its height and its mouth" {
   set_time_limit(120s)
-  tab = test_tabs.open_tab("/")
-  tab.set_frame_rate(1)
-  go_home(tab)
-  player.draw(tab, :tub)
-  player.draw(tab, :jar, shift: 220)
-  expect tab.texts(css(".pots small"))
-    == ["40 cm wide, 16 high, mouth 24", "24 cm wide, 44 high, mouth 24"]
+  tab = open_idle_at_home()
+  draw(tab, :tub)
+  draw(tab, :jar, shift: 220)
+  expect pot_sizes(tab) == ["40 cm wide, 16 high, mouth 24", "24 cm wide, 44 high, mouth 24"]
 }
 
 test "a drawing by keys shows its pen, outlasts a loss of focus, and is dropped by Escape" {
   set_time_limit(120s)
   tab = open()
-  tab.press_in(player.room(), "d")
+  tab.press_in(room(), "d")
   wait(200ms)
   expect not is_ginger(tab, 580, 300)
   go_home(tab)
   wait(3s)
-  tab.press_in(player.room(), "d")
+  tab.press_in(room(), "d")
   press_all(tab, [("space", 1), ("down", 5)])
   tab.focus("Serve dinner")
   wait(200ms)
   expect is_ginger(tab, 580, 400) and not is_ginger(tab, 580, 300)
-  tab.press_in(player.room(), "escape")
+  tab.press_in(room(), "escape")
   wait(200ms)
-  expect not is_ginger(tab, 580, 400) and pots(tab) == [] and tab.count(css(".toast")) == 0
+  expect not is_ginger(tab, 580, 400) and pot_names(tab) == [] and tab.count(css(".toast")) == 0
 }
 
 test "the keys draw the same pot, or get the same advice, as a pointer that visits those corners" {
@@ -99,10 +86,10 @@ test "the keys draw the same pot, or get the same advice, as a pointer that visi
   }
 
   drag_through(tabs[0], corners)
-  player.pin(tabs[1], corners)
+  pin(tabs[1], corners)
   expect tabs[1].stored(:local, "pots") == tabs[0].stored(:local, "pots")
   expect tabs[1].texts(css(".toast")) == tabs[0].texts(css(".toast"))
-  expect pots(tabs[1]).size + tabs[1].count(css(".toast")) == 1
+  expect pot_names(tabs[1]).size + tabs[1].count(css(".toast")) == 1
 }
 
 test "a poor drawing gets advice, and so does one pot too many" {
@@ -110,12 +97,12 @@ test "a poor drawing gets advice, and so does one pot too many" {
   tab = open()
   go_home(tab)
   drag_through(tab, cup(600, 130, 10))
-  expect pots(tab) == [] and tab.has_text(css(".toast"), "Draw it deeper")
+  expect pot_names(tab) == [] and tab.has_text(css(".toast"), "Draw it deeper")
   for _ in 0..4 { drag_through(tab, cup(330, 100, 100)) }
-  expect pots(tab) == ["teal pot", "plum pot", "gold pot", "rose pot"]
+  expect pot_names(tab) == ["teal pot", "plum pot", "gold pot", "rose pot"]
     and tab.count(css(".toast")) == 1
   drag_through(tab, cup(870, 100, 100))
-  expect pots(tab).size == 4 and tab.has_text(css(".toast"), "Four pots is plenty")
+  expect pot_names(tab).size == 4 and tab.has_text(css(".toast"), "Four pots is plenty")
 }
 
 test "a click, or a drawing that's interrupted, leaves nothing behind" {
@@ -129,7 +116,7 @@ test "a click, or a drawing that's interrupted, leaves nothing behind" {
   point(tab, 750, 200)
   tab.press("escape")
   tab.pointer_up()
-  expect pots(tab) == [] and tab.count(css(".toast")) == 0
+  expect pot_names(tab) == [] and tab.count(css(".toast")) == 0
 }
 
 test "pots last through a reload, and two tabs share them" {
@@ -143,7 +130,7 @@ test "pots last through a reload, and two tabs share them" {
   expect is_teal(second, 400, 500)
   first.reload()
   go_home(first)
-  expect pots(first) == ["teal pot", "plum pot"]
+  expect pot_names(first) == ["teal pot", "plum pot"]
 }
 
 // The second click lands on the same spot, whatever has moved there since the first.
@@ -162,7 +149,7 @@ test "a double click puts away just one pot" {
   go_home(tab)
   for _ in 0..3 { drag_through(tab, cup(330, 100, 100)) }
   click_twice(tab, "Put away the teal pot")
-  expect pots(tab) == ["plum pot", "gold pot"]
+  expect pot_names(tab) == ["plum pot", "gold pot"]
 }
 
 fn saved_cups(colors: [Color]) -> Text {
@@ -175,9 +162,7 @@ fn saved_cups(colors: [Color]) -> Text {
 test "whichever pots there are, pressing a pot's button twice puts away that pot and no other" {
   set_time_limit(120s)
   by_keys = each(false, true)
-  tab = test_tabs.open_tab("/")
-  tab.set_frame_rate(1)
-  go_home(tab)
+  tab = open_idle_at_home()
   for chosen in 1..16 {
     colors = Color.all.filter(color => (chosen >> Int(color)) & 1 == 1)
     for color in colors {
@@ -197,20 +182,16 @@ test "whichever pots there are, pressing a pot's button twice puts away that pot
 
 test "a tab that hasn't heard of another's pot yet draws its own beside it, in the next color" {
   set_time_limit(120s)
-  tab = test_tabs.open_tab("/")
-  tab.set_frame_rate(1)
-  go_home(tab)
+  tab = open_idle_at_home()
   tab.store(:local, "pots", saved_cups([:teal]), is_heard: false)
   drag_through(tab, cup(330, 100, 100))
-  saved = json.decode<List<Pot>>(tab.stored(:local, "pots") else "")
+  saved = saved_pots(tab)
   expect saved.map(pot => (pot.color, pot.line[0].x)) == [(:teal, 330.0), (:plum, 462.0)]
 }
 
 test "a tab that hasn't heard that a pot was redrawn doesn't put away the new one" {
   set_time_limit(120s)
-  tab = test_tabs.open_tab("/")
-  tab.set_frame_rate(1)
-  go_home(tab)
+  tab = open_idle_at_home()
   drag_through(tab, cup(600, 130, 110))
   tab.store(:local, "pots", saved_cups([:teal]), is_heard: false)
   tab.click("Put away the teal pot")
@@ -219,11 +200,11 @@ test "a tab that hasn't heard that a pot was redrawn doesn't put away the new on
 
 test "a pot that was saved before there were orders opens, and goes even after an unheard first nap" {
   set_time_limit(120s)
-  tab = player.open_idle()
+  tab = open_idle()
   line = `[{"x":330,"y":450},{"x":330,"y":550},{"x":430,"y":550},{"x":430,"y":450}]`
   tab.store(:local, "pots", `[{"color":"teal","line":` + line + "}]")
   go_home(tab)
-  expect pots(tab) == ["teal pot"]
+  expect pot_names(tab) == ["teal pot"]
   napped_in = `[{"color":"teal","has_had_first_nap":true,"line":` + line + "}]"
   tab.store(:local, "pots", napped_in, is_heard: false)
   tab.click("Put away the teal pot")
@@ -238,8 +219,7 @@ test "a tab that hasn't heard of another's dinners yet still changes them by one
     (8, "Serve dinner", 8),
     (0, "Walk one off", 0),
   )
-  tab = test_tabs.open_tab("/")
-  tab.set_frame_rate(1)
+  tab = open_idle()
   tab.click("Serve dinner")
   tab.store(:local, "dinners", "{elsewhere}", is_heard: false)
   tab.click(button)
@@ -257,7 +237,7 @@ test "saved values that make no sense are ignored" {
   )
   tab.visit("/")
   go_home(tab)
-  expect pots(tab) == [] and tab.texts(css("#weight")) == ["3.2 kg of cat"]
+  expect pot_names(tab) == [] and tab.texts(css("#weight")) == ["3.2 kg of cat"]
 }
 
 test "dinners and pots still work when the browser won't save them" {
@@ -271,7 +251,8 @@ test "dinners and pots still work when the browser won't save them" {
   }
 
   wait(500ms)
-  expect pots(tab) == ["teal pot", "plum pot"] and tab.texts(css("#weight")) == ["4.0 kg of cat"]
+  expect pot_names(tab) == ["teal pot", "plum pot"]
+    and tab.texts(css("#weight")) == ["4.0 kg of cat"]
 }
 
 test "a pot follows its handle along the floor, is saved there, and is as snug as before" {
@@ -286,12 +267,12 @@ test "a pot follows its handle along the floor, is saved there, and is as snug a
   expect places(tab) == [(660.0, 820.0)] and story(tab) == lounging
   expect is_teal(tab, 660, 500) and is_teal(tab, 740, 550) and not is_teal(tab, 560, 500)
   tab.pointer_up()
-  expect tab.texts(css(".pots small")) == ["32 cm wide, 16 high, mouth 32"]
+  expect pot_sizes(tab) == ["32 cm wide, 16 high, mouth 32"]
   expect tab.count(css(".toast")) == 0 and is_ginger(tab, 150, 515)
   tab.reload()
-  player.return_to_rug(tab)
+  return_to_rug(tab)
   pour_at(tab, 740)
-  expect player.gauge_in_nap(tab).all(shown => 62 <= shown <= 66)
+  expect gauge_in_nap(tab).all(shown => 62 <= shown <= 66)
 }
 
 test "a pot keeps up with a finger's flick, and stops at either end of the floor" {
@@ -302,7 +283,7 @@ test "a pot keeps up with a finger's flick, and stops at either end of the floor
   grip = tab.bounding_box(handle(:teal))
   expect grip.width >= 44.0 and grip.height >= 44.0
   tab.finger_down(handle(:teal), 22, 42)
-  tab.finger_move(player.room(), pixels(tab, 1000), pixels(tab, 590))
+  tab.finger_move(room(), pixels(tab, 1000), pixels(tab, 590))
   tab.finger_up()
   expect places(tab) == [(820.0, 980.0)]
   (_, y) = press_handle(tab, :teal)
@@ -334,7 +315,7 @@ test "where two handles overlap on a small screen, a press takes the nearer pot"
   tab.resize(320, 640)
   for shift in [0, 20] { draw(tab, :tube, shift: shift) }
   expect places(tab) == [(600.0, 680.0), (712.0, 792.0)]
-  pressed = tab.bounding_box(player.room()).x + pixels(tab, 688)
+  pressed = tab.bounding_box(room()).x + pixels(tab, 688)
   (teal, plum) = (tab.bounding_box(handle(:teal)), tab.bounding_box(handle(:plum)))
   expect plum.x < pressed < teal.x + teal.width
 
@@ -351,14 +332,14 @@ test "she sleeps on, just as snug, while her pot is dragged" {
   tab = open_at_home()
   draw(tab, :jar)
   pour_at(tab, 640)
-  shown = player.gauge_in_nap(tab).last()
+  shown = gauge_in_nap(tab).last()
   expect shown is some(70..=74)
   (x, y) = press_handle(tab, :teal)
   for dragged in [5.0, 10.0, 60.0, 199.0, 200.0] {
     point(tab, x + dragged, y)
     for _ in 0..2 {
       expect story(tab) == "The cat fits! Custard is asleep in the teal pot."
-      expect player.gauge(tab) == shown
+      expect gauge(tab) == shown
       wait(100ms)
     }
   }
@@ -375,14 +356,14 @@ test "a second finger moves no pot, and a drag ends when it's interrupted or its
   tab.store(:local, "pots", saved_cups([:teal, :rose]))
   tab.finger_down(handle(:teal), 22, 20)
   tab.finger_down(handle(:rose), 22, 20, finger: 2)
-  tab.finger_move(player.room(), pixels(tab, 900), pixels(tab, 590), finger: 2)
+  tab.finger_move(room(), pixels(tab, 900), pixels(tab, 590), finger: 2)
   tab.finger_up(finger: 2)
-  tab.finger_move(player.room(), pixels(tab, 480), pixels(tab, 590))
+  tab.finger_move(room(), pixels(tab, 480), pixels(tab, 590))
   tab.cancel_touch()
   expect places(tab) == [(430.0, 530.0), (780.0, 880.0)]
   tab.finger_down(handle(:teal), 22, 20)
   tab.store(:local, "pots", saved_cups([:rose]))
-  tab.finger_move(player.room(), pixels(tab, 600), pixels(tab, 590))
+  tab.finger_move(room(), pixels(tab, 600), pixels(tab, 590))
   tab.finger_up()
   drag_through(tab, cup(400, 100, 100))
   expect places(tab) == [(780.0, 880.0), (400.0, 500.0)]

@@ -141,18 +141,12 @@ test "a sleeping cat that outgrows its jar wakes up and moves" {
 }
 
 test "a move is told in order, with no word of giving up on the way" {
-  var visit = pour(Place.kitchen.vessels(), 2, 0), told = List<Text>()
-  for _ in 0..2500 {
-    visit.step()
-    words = narration.describe(visit, ["bowl", "jar", "pot"])
-    if told.last() != words { told.push(words) }
-  }
-
-  expect told[1..] == [
-    "Custard is oozing into the pot…",
-    "The pot is too roomy. Custard is off to the jar.",
-    "Custard is oozing into the jar…",
-    "The cat fits! Custard is asleep in the jar.",
+  var visit = pour(Place.kitchen.vessels(), 2, 0)
+  expect told_over(edit visit, :kitchen, 14)[1..] == [
+    "Custard is oozing into the stockpot…",
+    "The stockpot is too roomy. Custard is off to the jam jar.",
+    "Custard is oozing into the jam jar…",
+    "The cat fits! Custard is asleep in the jam jar.",
   ]
 }
 
