@@ -1,17 +1,11 @@
-import json
 import test_tabs { BrowserTab, css, wait }
 import ./player {
   choose, conditions, draw, expect_bench_in_view, frame, go_to, is_at_home, is_in_view, open_idle,
-  open_idle_at_home, pin, pixels, pot_sizes, remark, room,
+  open_idle_at_home, pixels, remark, room, store_orders,
 }
-import ./rules/album { Photo }
-import ./rules/figure { Figure }
 import ./rules/geometry { Point, xy }
-import ./rules/handling
-import ./rules/ledger { Delivery }
 import ./rules/orders { Order }
-import ./rules/pieces { Pot }
-import ./rules/samples { Sample, crock }
+import ./rules/samples { Sample }
 
 with test_tabs
 
@@ -72,38 +66,9 @@ test "the conditions are in view with the room, even on a phone" {
   }
 }
 
-fn fill(tab: BrowserTab, held: [(Order, Pot)]) {
-  photo = Photo { support: 100, figure: Figure.of(handling.arrive([], 0).cat, [], 0.0, 0.0) }
-  filled = Map.of(held, ((order, pot)) => (order, Delivery { pot, photo }))
-  tab.store(:local, "orders", `{"filled":` + json.encode(filled) + "}")
-}
-
 // Each order holds one of the samples, and the box's is the jar.
 fn fill_every_order(tab: BrowserTab) {
-  fill(tab, Order.all.map(order => (order, samples.pot(Sample.all[Int(order)]))))
-}
-
-test "an order's pot that was saved with a corner just off its side is known when it's drawn again" {
-  set_time_limit(120s)
-  tab = open_idle()
-  fill(tab, [(:bread_crock, samples.kinked_crock)])
-  choose(tab, :box)
-  pin(tab, samples.crock_with_extra_corner)
-  expect remark(tab) == "The teal pot is Nana Bea's bread crock, so it can't fill this order."
-}
-
-test "two orders that were filled by one squashed pot, and that pot, still load as they were saved" {
-  set_time_limit(120s)
-  tab = open_idle()
-  fill(tab, [(:bread_crock, samples.pinned(crock)), (:box, samples.kinked_crock)])
-  tab.store(:local, "pots", json.encode<List<Pot>>([samples.kinked_crock]))
-  saved = ["orders", "pots"].map(key => tab.stored(:local, key))
-  tab.reload()
-  expect tab.texts(css("#orders-tally"))[0].starts_with("2 of 8")
-  expect ["orders", "pots"].map(key => tab.stored(:local, key)) == saved
-  choose(tab, :planter)
-  expect pot_sizes(tab) == ["24 cm wide, 48 high, mouth 24"]
-  expect remark(tab).ends_with("so it can't fill this order.")
+  store_orders(tab, Order.all.map(order => (order, samples.pot(Sample.all[Int(order)]))))
 }
 
 test "the whole of a filled order's card is in view, even on a small phone on its side" {

@@ -1,11 +1,12 @@
-// A pot lands as it was drawn.
-import test_tabs { BrowserTab, css }
+// Drawing pots at home, by pointer and by keys, and how they land.
+import test_tabs { BrowserTab, css, wait }
 import ./player {
-  choose, conditions, gauge_in_nap, open_at_home, open_idle, open_idle_at_home, pin, pixels, places,
-  pot_sizes, pour_at, room, saved_pots, sweep,
+  choose, conditions, drag_through, draw, gauge_in_nap, go_home, is_ginger, open, open_at_home,
+  open_idle, open_idle_at_home, pin, pixels, places, point, pot_names, pot_sizes, pour_at, room,
+  saved_pots, sweep,
 }
 import ./rules/geometry { Point, xy }
-import ./rules/samples { from_either_end }
+import ./rules/samples { cup, from_either_end }
 
 with test_tabs
 
@@ -142,8 +143,96 @@ test "a stroke takes the place of an unfinished drawing by keys" {
   set_time_limit(120s)
   tab = open_idle_at_home()
   tab.focus(room())
-  for key in ["d", "space", "down", "down", "down", "space"] { tab.press(key) }
+  press_all(tab, [("d", 1), ("space", 1), ("down", 3), ("space", 1)])
   sweep(tab, [xy(760, 450), xy(760, 550), xy(900, 550), xy(900, 450)])
   expect places(tab) == [(760.0, 900.0)] and pot_sizes(tab) == ["28 cm wide, 20 high, mouth 28"]
   expect tab.count(css(".toast")) == 0
+}
+
+fn press_all(tab: BrowserTab, keys: [(Str, Int)]) {
+  for (key, times) in keys {
+    for _ in 0..times { tab.press(key) }
+  }
+}
+
+test "a pot can be drawn with the keyboard alone" {
+  set_time_limit(120s)
+  tab = open_idle_at_home()
+  tab.press_in(room(), "d")
+  press_all(tab, [("space", 1), ("down", 5), ("space", 1), ("right", 6), ("space", 1), ("up", 5)])
+  tab.press("enter")
+  expect pot_names(tab) == ["teal pot"]
+}
+
+test "each pot shows its width, its height and its mouth" {
+  set_time_limit(120s)
+  tab = open_idle_at_home()
+  draw(tab, :tub)
+  draw(tab, :jar, shift: 220)
+  expect pot_sizes(tab) == ["40 cm wide, 16 high, mouth 24", "24 cm wide, 44 high, mouth 24"]
+}
+
+test "a drawing by keys shows its pen, outlasts a loss of focus, and is dropped by Escape" {
+  set_time_limit(120s)
+  tab = open()
+  tab.press_in(room(), "d")
+  wait(200ms)
+  expect not is_ginger(tab, 580, 300)
+  go_home(tab)
+  wait(3s)
+  tab.press_in(room(), "d")
+  press_all(tab, [("space", 1), ("down", 5)])
+  tab.focus("Serve dinner")
+  wait(200ms)
+  expect is_ginger(tab, 580, 400) and not is_ginger(tab, 580, 300)
+  tab.press_in(room(), "escape")
+  wait(200ms)
+  expect not is_ginger(tab, 580, 400) and pot_names(tab) == [] and tab.count(css(".toast")) == 0
+}
+
+test "the keys draw the same pot, or get the same advice, as a pointer that visits those corners" {
+  set_time_limit(120s)
+  corners: List<Point> = each(
+    [xy(460, 300), xy(460, 400), xy(580, 400), xy(580, 300)],
+    [xy(760, 260), xy(720, 320), xy(780, 400), xy(640, 400), xy(680, 320), xy(660, 260)],
+    [xy(580, 300), xy(580, 320), xy(700, 320), xy(700, 300)],
+  )
+  tabs = ["pointer", "keys"].map(browser => test_tabs.open_tab("/", browser: browser))
+  for tab in tabs {
+    tab.set_frame_rate(1)
+    go_home(tab)
+  }
+
+  drag_through(tabs[0], corners)
+  pin(tabs[1], corners)
+  expect tabs[1].stored(:local, "pots") == tabs[0].stored(:local, "pots")
+  expect tabs[1].texts(css(".toast")) == tabs[0].texts(css(".toast"))
+  expect pot_names(tabs[1]).size + tabs[1].count(css(".toast")) == 1
+}
+
+test "a poor drawing gets advice, and so does one pot too many" {
+  set_time_limit(120s)
+  tab = open()
+  go_home(tab)
+  drag_through(tab, cup(600, 130, 10))
+  expect pot_names(tab) == [] and tab.has_text(css(".toast"), "Draw it deeper")
+  for _ in 0..4 { drag_through(tab, cup(330, 100, 100)) }
+  expect pot_names(tab) == ["teal pot", "plum pot", "gold pot", "rose pot"]
+    and tab.count(css(".toast")) == 1
+  drag_through(tab, cup(870, 100, 100))
+  expect pot_names(tab).size == 4 and tab.has_text(css(".toast"), "Four pots is plenty")
+}
+
+test "a click, or a drawing that's interrupted, leaves nothing behind" {
+  set_time_limit(120s)
+  tab = open()
+  go_home(tab)
+  drag_through(tab, cup(600, 0, 0))
+  point(tab, 600, 200)
+  tab.pointer_down()
+  point(tab, 650, 400)
+  point(tab, 750, 200)
+  tab.press("escape")
+  tab.pointer_up()
+  expect pot_names(tab) == [] and tab.count(css(".toast")) == 0
 }

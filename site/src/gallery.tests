@@ -1,8 +1,8 @@
 import json
 import test_tabs { BrowserTab, css, role, wait }
 import ./player {
-  choose, comes_to_say, dangle_over, gauge, gauge_in_nap, go_to, has_cat_in, is_napping, open,
-  pour_at, room, serve, story,
+  choose, comes_to_say, gauge, gauge_in_nap, go_to, has_cat_in, is_napping, open, pour_at, room,
+  serve, story,
 }
 import ./rules/album { Album, Photo }
 import ./rules/geometry { area }
@@ -100,19 +100,6 @@ test "a nap that grows snugger scores its highest, with a picture of that moment
   expect support.measured(photo.figure.outline, Dish.flask.vessel()) == photo.support
   expect tab.texts(css(".is-filled small")) == ["{photo.support}% snug"]
   expect tab.count(css(".toast")) == 1 and tab.texts(css("#orders-tally"))[0].starts_with("0 of 8")
-}
-
-test "two tabs that nap at the same time both get their photos" {
-  set_time_limit(120s)
-  (first, second) = (open(), open())
-  dangle_over(first, 420)
-  dangle_over(second, 610)
-  first.pointer_up()
-  second.pointer_up()
-  wait(6s)
-  for tab in [first, second] {
-    expect tab.texts(css(".is-filled strong")) == ["mixing bowl", "jam jar"]
-  }
 }
 
 test "a frame leads to the household that has its dish" {

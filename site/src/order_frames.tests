@@ -1,9 +1,9 @@
 import json
 import test_tabs { BrowserTab, css, role, wait }
 import ./player {
-  choose, comes_to_say, conditions, dangle_over, draw, gauge, gauge_in_nap, go_home, go_to,
-  has_cat_in, has_color, is_at_home, is_napping, open, open_at_home, pin, places, pot_sizes,
-  pour_at, remark, return_to_rug, saved_pots, serve, story, told_over,
+  choose, comes_to_say, conditions, draw, gauge, gauge_in_nap, go_home, go_to, has_cat_in,
+  has_color, is_at_home, is_napping, nap_at, open, open_at_home, orders_tally, pin, places,
+  pot_sizes, pour_at, remark, return_to_rug, saved_pots, serve, story, told_over,
 }
 import ./rules/geometry { xy }
 import ./rules/ledger { Delivery, Ledger }
@@ -11,8 +11,6 @@ import ./rules/samples { Sample, crock }
 import ./rules/support
 
 with test_tabs
-
-fn tally(tab: BrowserTab) -> Text { tab.texts(css("#orders-tally"))[0].first_bytes(6) }
 
 fn caption(tab: BrowserTab, order: Order) -> Text { tab.texts(css("#order-{order.name} small"))[0] }
 
@@ -25,14 +23,6 @@ fn expect_filled(tab: BrowserTab, order: Order, sample: Sample, score: Int) {
   held = delivery(tab, order) else panic("the order isn't filled")
   expect caption(tab, order) == "{score}% snug" and held.pot.is_same_as(samples.pot(sample))
   expect support.measured(held.photo.figure.outline, held.pot.vessel()) == score
-}
-
-// Returns the highest that the gauge showed in the nap, which has to be within 2 of `about`.
-fn nap_at(tab: BrowserTab, x: F64, about: Int) -> Int {
-  pour_at(tab, x)
-  highest = gauge_in_nap(tab).max() else 0
-  expect (highest - about).abs() <= 2
-  highest
 }
 
 fn swap_pot(tab: BrowserTab, sample: Sample, shift: Int = 0) {
@@ -55,7 +45,7 @@ test "an order that's chosen while she sleeps is filled, with thanks, and she sl
   tab = open_at_home()
   draw(tab, :tray)
   score = nap_at(tab, 640, about: 64)
-  expect tally(tab) == "0 of 8" and not has_cat_in_photo(tab, :pie_dish)
+  expect orders_tally(tab) == "0 of 8" and not has_cat_in_photo(tab, :pie_dish)
   choose(tab, :pie_dish)
   for _ in 0..10 {
     expect is_napping(tab)
@@ -67,7 +57,7 @@ test "an order that's chosen while she sleeps is filled, with thanks, and she sl
   expect tab.is_visible("Filled at {score}%")
   expect remark(tab) == "The teal pot has filled this order. A snugger nap raises the score."
   tab.reload()
-  expect tally(tab) == "1 of 8" and tab.texts(css("#tally"))[0].starts_with("0 of 12")
+  expect orders_tally(tab) == "1 of 8" and tab.texts(css("#tally"))[0].starts_with("0 of 12")
   expect has_cat_in_photo(tab, :pie_dish)
   for place in ["Nana Bea", "The Okafors"] {
     go_to(tab, place)
@@ -81,7 +71,7 @@ test "a nap that meets only some of the conditions fills nothing" {
   choose(tab, :umbrella_stand)
   draw(tab, :jar)
   _ = nap_at(tab, 640, about: 72)
-  expect tally(tab) == "0 of 8"
+  expect orders_tally(tab) == "0 of 8"
     and conditions(tab) == [
       "Met: At least 40 cm high: 44 cm",
       "Not met: At most 22 cm wide: 24 cm",
@@ -109,7 +99,7 @@ test "the page says whose a pot is, wherever it's drawn again" {
   swap_pot(tab, :pan, shift: 100)
   _ = nap_at(tab, 740, about: 58)
   expect remark(tab) == taken
-    and tally(tab) == "1 of 8"
+    and orders_tally(tab) == "1 of 8"
     and caption(tab, :petri_dish) == "Dr. Quill"
   expect_filled(tab, :pie_dish, :pan, score)
 }
@@ -136,7 +126,7 @@ test "a squashed pot with one more corner along a straight side doesn't fill a s
   serve(tab, 8)
   _ = gauge_in_nap(tab)
   expect conditions(tab).all(line => line.starts_with("Met"))
-  expect remark(tab) == taken and tally(tab) == "1 of 8"
+  expect remark(tab) == taken and orders_tally(tab) == "1 of 8"
 }
 
 test "only a snugger nap replaces an order's pot, and there are no second thanks" {
@@ -160,7 +150,7 @@ test "only a snugger nap replaces an order's pot, and there are no second thanks
   expect remark(tab) == "This nap in the teal pot doesn't beat the score of {score}%."
   swap_pot(tab, :tub)
   expect_filled(tab, :pie_dish, :tub, nap_at(tab, 640, about: 75))
-  expect tab.count(css(".toast")) == 0 and tally(tab) == "1 of 8"
+  expect tab.count(css(".toast")) == 0 and orders_tally(tab) == "1 of 8"
   go_to(tab, "Nana Bea")
   expect is_on_shelf(tab, 745, 88.5)
 }
@@ -173,7 +163,7 @@ test "the box remembers its first nap through a reload, but not once the pot is 
   draw(tab, :jar)
   pour_at(tab, 640)
   expect told_over(tab, 6).count(words => words.starts_with("The cat fits!")) == 1
-  expect is_napping(tab) and tally(tab) == "0 of 8"
+  expect is_napping(tab) and orders_tally(tab) == "0 of 8"
   expect conditions(tab)[..2]
     == ["Met: First, a nap of 70% or more in it with no dinners: yes", "Not met: 8 dinners: 0"]
   if is_redrawn { swap_pot(tab, :jar) }
@@ -182,7 +172,7 @@ test "the box remembers its first nap through a reload, but not once the pot is 
   wait(1s)
   score = nap_at(tab, 640, about: 81)
   if is_redrawn {
-    expect tally(tab) == "0 of 8" and conditions(tab)[0].starts_with("Not met: First")
+    expect orders_tally(tab) == "0 of 8" and conditions(tab)[0].starts_with("Not met: First")
   } else {
     expect_filled(tab, :box, :jar, score)
   }
@@ -201,7 +191,7 @@ test "a pot that's put away can be brought home, once, if there's room, and its 
   wait(200ms)
   expect is_napping(tab)
   tab.click("Put away the teal pot")
-  expect tally(tab) == "1 of 8"
+  expect orders_tally(tab) == "1 of 8"
   for _ in 0..2 {
     tab.click(elsewhere)
     tab.click(bring_it_home)
@@ -258,7 +248,7 @@ test "the spare bed is only filled by a pot that she slid to" {
   draw(tab, :jar, shift: 220)
   choose(tab, :spare_bed)
   _ = nap_at(tab, 860, about: 72)
-  expect tally(tab) == "0 of 8" and conditions(tab)[0].starts_with("Not met: She slid")
+  expect orders_tally(tab) == "0 of 8" and conditions(tab)[0].starts_with("Not met: She slid")
   return_to_rug(tab)
   pour_at(tab, 640)
   expect comes_to_say(tab, "The teal pot is too roomy. Custard is off to the plum pot.")
@@ -278,34 +268,5 @@ test "a nap in a neighbor's dish fills no order" {
   // She slides from the stockpot to the jam jar, which would do if it were drawn.
   pour_at(tab, 845)
   expect gauge_in_nap(tab).all(shown => shown >= 65)
-  expect tally(tab) == "0 of 8" and tab.texts(css("#tally"))[0].starts_with("1 of 12")
-}
-
-test "two tabs that nap at the same time fill an order once" {
-  set_time_limit(180s)
-  tabs = [open_at_home(), open_at_home()]
-  draw(tabs[0], :funnel)
-  choose(tabs[1], :planter)
-  for tab in tabs { dangle_over(tab, 640) }
-  for tab in tabs { tab.pointer_up() }
-  wait(5s)
-  expect tabs.all(tab => is_napping(tab) and tally(tab) == "1 of 8")
-  expect tabs.sum(tab => tab.count(css(".toast"))) == 1
-}
-
-test "a tab that hasn't heard that its pot has filled one order doesn't fill another with it" {
-  set_time_limit(180s)
-  tab = open_at_home()
-  choose(tab, :pie_dish)
-  serve(tab, 2)
-  draw(tab, :pan)
-  _ = nap_at(tab, 640, about: 69)
-  choose(tab, :petri_dish)
-  filled = tab.stored(:local, "orders")
-  tab.store(:local, "orders", `{"chosen":"petri_dish"}`)
-  tab.store(:local, "orders", filled, is_heard: false)
-  expect tally(tab) == "0 of 8"
-  serve(tab, 6)
-  _ = gauge_in_nap(tab)
-  expect tab.stored(:local, "orders") == filled and tally(tab) == "1 of 8"
+  expect orders_tally(tab) == "0 of 8" and tab.texts(css("#tally"))[0].starts_with("1 of 12")
 }

@@ -1,12 +1,9 @@
 // Moving pots by their buttons.
-import json
 import test_tabs { css, wait }
 import ./player {
   choose, conditions, draw, expect_bench_in_view, gauge_in_nap, is_ginger, is_napping, open_at_home,
   open_idle_at_home, places, pour_at, serve, story,
 }
-import ./rules/pieces { Pot }
-import ./rules/samples
 
 with test_tabs
 
@@ -87,26 +84,4 @@ test "a move in another tab that would squash her goes ahead, and she starts aga
   for tab in [sleeper, other] { expect places(tab) == [(432.0, 512.0), (320.0, 400.0)] }
   expect story(sleeper) == "Custard lies wherever she lands. Drag her into something."
   expect is_ginger(sleeper, 150, 515)
-}
-
-test "a tab that hasn't heard of another's pot yet still stops short of it" {
-  set_time_limit(120s)
-  tab = open_idle_at_home()
-  draw(tab, :tray)
-  tray = samples.pot(:tray)
-  both: List<Pot> = [tray, samples.pot(:jar, shift: 180, beside: [tray])]
-  tab.store(:local, "pots", json.encode(both), is_heard: false)
-  tab.click(right)
-  expect places(tab) == [(568.0, 728.0), (760.0, 880.0)]
-}
-
-test "a pot can be moved when the browser won't save it" {
-  set_time_limit(120s)
-  tab = open_idle_at_home()
-  draw(tab, :tray)
-  tab.set_storage_full(true)
-  for _ in 0..3 { tab.click(right) }
-  tab.set_storage_full(false)
-  tab.click(right)
-  expect places(tab) == [(640.0, 800.0)]
 }

@@ -1,10 +1,14 @@
 // What a person does to the page and reads from it, in the room's own coordinates.
 import json
 import test_tabs { BrowserTab, css, role, wait }
+import ./rules/album { Photo }
+import ./rules/figure { Figure }
 import ./rules/geometry { Point, xy }
+import ./rules/handling
+import ./rules/ledger { Delivery }
 import ./rules/orders { Order }
 import ./rules/pieces { Color, Pot }
-import ./rules/samples { Sample }
+import ./rules/samples { Sample, cup }
 
 pub fn room() -> Text { css("#room") }
 
@@ -228,3 +232,28 @@ pub fn expect_bench_in_view(tab: BrowserTab, width: Int, height: Int) {
 }
 
 pub fn remark(tab: BrowserTab) -> Text { tab.texts(css(".docket p")).join("") }
+
+// Small cups in a row, each in its own color's place, as they would be saved.
+pub fn saved_cups(colors: [Color]) -> Text {
+  json.encode(colors.map(color => {
+    left = 330.0 + 150.0 * F64(Int(color))
+    Pot { ..samples.pinned(cup(left, 100, 100)), color }
+  }))
+}
+
+pub fn orders_tally(tab: BrowserTab) -> Text { tab.texts(css("#orders-tally"))[0].first_bytes(6) }
+
+// Returns the highest that the gauge showed in the nap, which has to be within 2 of `about`.
+pub fn nap_at(tab: BrowserTab, x: F64, about: Int) -> Int {
+  pour_at(tab, x)
+  highest = gauge_in_nap(tab).max() else 0
+  expect (highest - about).abs() <= 2
+  highest
+}
+
+// Fills each order with its pot, at 100%, as another tab might.
+pub fn store_orders(tab: BrowserTab, held: [(Order, Pot)]) {
+  photo = Photo { support: 100, figure: Figure.of(handling.arrive([], 0).cat, [], 0.0, 0.0) }
+  filled = Map.of(held, ((order, pot)) => (order, Delivery { pot, photo }))
+  tab.store(:local, "orders", `{"filled":` + json.encode(filled) + "}")
+}
