@@ -8,10 +8,13 @@ import ./rules/figure { Figure }
 import ./rules/flesh { step_seconds }
 import ./rules/geometry { Point }
 import ./rules/ledger { Ledger }
+import ./rules/moving
 import ./rules/nap { Nap }
 import ./rules/narration
 import ./rules/orders { Fitting, Order }
-import ./rules/pieces { Color, Piece, Pot }
+import ./rules/pieces { Piece }
+import ./rules/placing
+import ./rules/pots { Color, Pot, note_first_nap }
 import ./rules/sketch { Problem }
 import ./rules/towing
 import ./rules/vessel { Vessel }
@@ -96,7 +99,7 @@ fn photograph(dish: Dish) {
 
 fn judge(nap: Nap) {
   if @ledger.counts_as_first(nap) and not nap.pot.has_had_first_nap {
-    @saved_pots.change(it => pieces.note_first_nap(edit it, nap.pot))
+    @saved_pots.change(it => note_first_nap(edit it, nap.pot))
   }
 
   if @ledger.wants(nap) and @saved_ledger.change(it => it.offer(nap)) is some(order) {
@@ -105,12 +108,12 @@ fn judge(nap: Nap) {
 }
 
 pub fn add_pot(corners: [Point]) {
-  @saved_pots.change(it => it.push(Pot.drawn(corners, it))) catch problem { refuse(problem) }
+  @saved_pots.change(it => it.push(placing.new_pot(corners, it))) catch problem { refuse(problem) }
 }
 
 // Returns false if the pot is refused.
 pub fn bring_home(pot: Pot) -> Bool {
-  @saved_pots.change(it => pieces.bring_home(edit it, pot)) catch problem {
+  @saved_pots.change(it => placing.bring_home(edit it, pot)) catch problem {
     refuse(problem)
     return false
   }
@@ -122,17 +125,17 @@ pub fn bring_home(pot: Pot) -> Bool {
 fn refuse(problem: Problem) { toasts.show(problem.advice, kind: :warning, duration: 7s) }
 
 pub fn put_away(pot: Pot) {
-  @saved_pots.change(it => it.retain(other => not other.is_the_very(pot)))
+  @saved_pots.change(it => it.retain(other => not other.is_same_in_room(pot)))
 }
 
 // Moves the pot to the right, or to the left if `distance` is negative, as far as it will go.
 pub fn move_pot(color: Color, distance: Int) {
   if @place != :home { return }
   index = @pots.find_where(pot => pot.color == color) else return
-  towed = towing.tow(edit @visit, index, pieces.room_to_move(@pots, index, distance))
+  towed = towing.tow(edit @visit, index, moving.room_to_move(@pots, index, distance))
   if towed == 0 { return }
   pot = copy @pots[index]
-  @saved_pots.change(it => pieces.move(edit it, pot, towed))
+  @saved_pots.change(it => moving.move(edit it, pot, towed))
   refurnish()
 }
 

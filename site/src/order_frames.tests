@@ -21,7 +21,7 @@ fn delivery(tab: BrowserTab, order: Order) -> Delivery? {
 // The frame has this score, and the saved photo is of a nap that's as snug as that in this pot.
 fn expect_filled(tab: BrowserTab, order: Order, sample: Sample, score: Int) {
   held = delivery(tab, order) else panic("the order isn't filled")
-  expect caption(tab, order) == "{score}% snug" and held.pot.is_same_as(samples.pot(sample))
+  expect caption(tab, order) == "{score}% snug" and held.pot.is_twin_of(samples.pot(sample))
   expect support.measured(held.photo.figure.outline, held.pot.vessel()) == score
 }
 

@@ -3,7 +3,7 @@ import icons { Icon }
 import ./game
 import ./rules/body { most_dinners, size_after }
 import ./rules/measures { Measures, units_per_cm }
-import ./rules/pieces { Color }
+import ./rules/pots { Color }
 import ./rules/verdict { enough }
 import ./settings { Settings }
 

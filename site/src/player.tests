@@ -7,7 +7,7 @@ import ./rules/geometry { Point, xy }
 import ./rules/handling
 import ./rules/ledger { Delivery }
 import ./rules/orders { Order }
-import ./rules/pieces { Color, Pot }
+import ./rules/pots { Color, Pot }
 import ./rules/samples { Sample, cup }
 
 pub fn room() -> Text { css("#room") }

@@ -6,7 +6,7 @@ import ./player {
   open_at_home, open_idle, open_idle_at_home, orders_tally, pin, places, pot_names, pot_sizes,
   remark, saved_cups, saved_pots, serve, store_orders,
 }
-import ./rules/pieces { Pot }
+import ./rules/pots { Pot }
 import ./rules/samples { crock, cup }
 
 with test_tabs

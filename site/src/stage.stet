@@ -10,7 +10,7 @@ import ./paint/scenery
 import ./paint/shapes { Pen, fit_to_screen }
 import ./paint/x_ray
 import ./rules/geometry { Point, distance, xy }
-import ./rules/pieces { Color, Pot }
+import ./rules/pots { Color, Pot }
 import ./rules/room
 import ./rules/sketch
 import ./settings

@@ -5,7 +5,7 @@ import ./player {
   open_at_home, open_idle_at_home, pixels, places, point, pot_names, pot_sizes, pour_at,
   press_handle, return_to_rug, room, saved_cups, story,
 }
-import ./rules/pieces { Color }
+import ./rules/pots { Color }
 import ./rules/samples { cup }
 
 with test_tabs

@@ -3,7 +3,7 @@ import browser
 import ../rules/geometry { Point, xy }
 import ../rules/measures { units_per_cm }
 import ../rules/orders { Condition }
-import ../rules/sketch { leftmost, rightmost, tallest }
+import ../rules/pots { leftmost, rightmost, tallest }
 import ../rules/vessel { base }
 import ./shapes { Pen, isolated, line }
 

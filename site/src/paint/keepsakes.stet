@@ -3,7 +3,7 @@
 import browser
 import ../rules/dishes { Place }
 import ../rules/geometry { Point, xy }
-import ../rules/pieces { Pot }
+import ../rules/pots { Pot }
 import ./furniture { shelf }
 import ./pottery
 import ./shapes { Pen, line, polygon }

@@ -2,7 +2,8 @@
 import browser
 import ../rules/dishes { Dish }
 import ../rules/geometry { xy }
-import ../rules/pieces { Color, Piece }
+import ../rules/pieces { Piece }
+import ../rules/pots { Color }
 import ../rules/room
 import ../rules/vessel { Vessel, wall_thickness }
 import ./shapes { Pen, box, disc, fill, ink, isolated, line, oval, polygon, trace_line }

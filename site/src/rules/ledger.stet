@@ -4,7 +4,7 @@ import ./album { Photo }
 import ./dishes { Place }
 import ./nap { Nap }
 import ./orders { Order, is_as_ordered }
-import ./pieces { Pot }
+import ./pots { Pot }
 import ./support { Percent }
 
 // The pot is as it stood for the photo.
@@ -20,7 +20,7 @@ pub type Ledger {
   // allow(slow-guard): there are only eight orders.
   claim every order, held in @filled {
     every other, also_held in @filled {
-      order == other or not held.pot.has_corners_of(also_held.pot)
+      order == other or not held.pot.is_exact_twin_of(also_held.pot)
     }
   }
 
@@ -55,16 +55,16 @@ pub fn Ledger.deliveries_to(self, place: Place) -> List<Delivery> {
 // The order that holds this pot, wherever it now stands. If several do, it's not the chosen one.
 pub fn Ledger.holder(self, pot: Pot) -> Order? {
   claim if result is some(order) {
-    @filled.get(order) is some(held) and held.pot.is_same_as(pot)
+    @filled.get(order) is some(held) and held.pot.is_twin_of(pot)
   }
 
   claim if result is none or result == @chosen {
-    every order, held in @filled { result == order or not held.pot.is_same_as(pot) }
+    every order, held in @filled { result == order or not held.pot.is_twin_of(pot) }
   }
 
   var found: Order? = none
   for order, held in @filled {
-    if not held.pot.is_same_as(pot) { continue }
+    if not held.pot.is_twin_of(pot) { continue }
     if @chosen != order { return order }
     found = order
   }
@@ -95,7 +95,7 @@ spec fn earns(ledger: Ledger, order: Order, nap: Nap) -> Bool {
       if other == order {
         nap.photo.support > held.photo.support
       } else {
-        not held.pot.is_same_as(nap.pot)
+        not held.pot.is_twin_of(nap.pot)
       }
     }
 }

@@ -1,5 +1,5 @@
 import ./geometry { xy }
-import ./pieces { Pot }
+import ./pots { Pot }
 import ./samples { Sample, from_either_end, pinned, pot }
 
 fn figures(drawn: Pot) -> (Int, Int, Int) {

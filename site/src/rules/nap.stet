@@ -3,7 +3,7 @@ import ./album { Photo }
 import ./body { Dinners }
 import ./figure { Figure }
 import ./orders { Fitting }
-import ./pieces { Pot }
+import ./pots { Pot }
 import ./visit { Visit }
 
 pub type Nap {

@@ -3,7 +3,7 @@ import json { Json }
 import ./body { Dinners, most_dinners }
 import ./dishes { Place }
 import ./measures { Measures }
-import ./pieces { Pot }
+import ./pots { Pot }
 import ./support { Percent }
 import ./visit { Visit }
 

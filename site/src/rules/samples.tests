@@ -1,6 +1,7 @@
 // Lines to draw, and the pots that they make, for other tests to use.
 import ./geometry { Point, segments, shifted, xy }
-import ./pieces { Pot }
+import ./placing { new_pot }
+import ./pots { Pot }
 import ./sketch
 import ./vessel { Vessel }
 
@@ -24,11 +25,11 @@ pub fn cup(left: F64, width: F64, depth: F64) -> List<Point> {
 }
 
 // What a line lands as in an empty room. These two fail with a Problem if it's refused.
-pub fn by_keys(corners: [Point]) -> Vessel { sketch.to_vessel(corners, []) }
-pub fn by_pointer(stroke: [Point]) -> Vessel { sketch.to_vessel(sketch.steadied(stroke), []) }
+pub fn by_keys(corners: [Point]) -> Vessel { new_pot(corners, []).vessel() }
+pub fn by_pointer(stroke: [Point]) -> Vessel { new_pot(sketch.steadied(stroke), []).vessel() }
 
 pub fn pinned(pins: [Point], shift: Int = 0, beside: List<Pot> = []) -> Pot {
-  Pot.drawn(shifted(pins, F64(shift)), beside) catch problem { panic("{problem.advice}") }
+  new_pot(shifted(pins, F64(shift)), beside) catch problem { panic("{problem.advice}") }
 }
 
 pub fn pot(sample: Sample, shift: Int = 0, beside: List<Pot> = []) -> Pot {

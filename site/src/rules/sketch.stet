@@ -1,13 +1,7 @@
 // Turns a line that someone has drawn into a vessel that stands on the floor at home.
 import ./geometry { Point, Segment, average, bounds, distance, segments, xy }
-import ./room
+import ./pots { tallest }
 import ./vessel { Vessel, base, wobble }
-
-// The rug is kept clear, so the cat always has somewhere to land.
-pub const leftmost = 320.0
-pub const rightmost: F64 = room.width - 20.0
-pub const tallest = 240.0
-pub const elbow_room = 32.0
 
 const narrowest_mouth = 64.0
 const shallowest = 35.0
@@ -24,9 +18,8 @@ pub table Problem | advice: Str {
   too_many        | "Four pots is plenty. Put one away first."
 }
 
-// The corners are those that were pinned, or else a stroke that has been `steadied`. The vessel
-// stands as near to where it was drawn as its neighbors allow.
-pub fn to_vessel(corners: [Point], neighbors: [Vessel]) -> Vessel {
+// The corners are those that were pinned, or else a stroke that has been `steadied`.
+pub fn to_vessel(corners: [Point]) -> Vessel {
   line = without_spout(standing(without_lips(bends(corners))))
   if line.size < 3 { fail Problem.too_shallow }
   vessel = Vessel { line: if geometry.area(line) > 0.0 { line.reversed() } else { line } }
@@ -34,12 +27,7 @@ pub fn to_vessel(corners: [Point], neighbors: [Vessel]) -> Vessel {
   if base - max(mouth.from.y, mouth.to.y) < shallowest { fail Problem.too_shallow }
   if is_tangled(vessel.line) { fail Problem.tangled }
   if mouth.to.x - mouth.from.x < narrowest_mouth { fail Problem.no_opening }
-  placed(vessel, neighbors)
-}
-
-// The same vessel, moved sideways onto the nearest free floor.
-pub fn placed(vessel: Vessel, neighbors: [Vessel]) -> Vessel {
-  vessel.shifted(shift_to_fit(vessel, neighbors) else fail Problem.no_room)
+  vessel
 }
 
 // Smooths the stroke of a mouse or a finger, since a hand shakes. Its ends stay where they are,
@@ -177,18 +165,4 @@ fn standing(line: [Point]) -> List<Point> {
   span = bounds(line)
   squash = tallest / max(span.height(), tallest)
   line.map(point => xy(point.x, base - (span.bottom - point.y) * squash).map(n => n.round()))
-}
-
-// The smallest sideways move that leaves the vessel clear of the rug, the wall and its neighbors.
-fn shift_to_fit(vessel: Vessel, neighbors: [Vessel]) -> F64? {
-  own = vessel.bounds()
-  spans = neighbors.map(neighbor => neighbor.bounds()).sorted_by(span => span.left)
-  var shifts = List<F64>()
-  for gap in 0..=spans.size {
-    least = (if gap == 0 { leftmost } else { spans[gap - 1].right + elbow_room }) - own.left
-    most = (if gap == spans.size { rightmost } else { spans[gap].left - elbow_room }) - own.right
-    if least <= most { shifts.push(0.0.clamp(least, most)) }
-  }
-
-  shifts.min_by(shift => shift.abs())
 }

@@ -1,6 +1,7 @@
 import random
 import ./handling { lumpy_pot, pour, settle }
-import ./pieces { Pot }
+import ./placing { new_pot }
+import ./pots { Pot }
 import ./samples { by_keys, by_pointer, cup, from_either_end }
 
 test "a cup drops straight to the floor, whichever end it's drawn from" {
@@ -11,7 +12,10 @@ test "a cup drops straight to the floor, whichever end it's drawn from" {
 
 test "a cup moves off the rug, or aside for a neighbor, and a tall one is squashed" {
   expect by_keys(cup(50, 120, 90)).bounds().left == 320.0
-  expect to_vessel(cup(560, 120, 90), [by_keys(cup(500, 120, 90))]).bounds().left == 652.0
+  expect samples.pinned(cup(560, 120, 90), beside: [samples.pinned(cup(500, 120, 90))])
+      .vessel()
+      .bounds().left
+    == 652.0
   expect by_keys(cup(500, 120, 480)).bounds().top == 310.0
 }
 
@@ -55,8 +59,7 @@ test "any line down one side, along the bottom and up the other makes a pot" (
   left: List<(u8, u8)>,
   right: List<(u8, u8)>,
 ) {
-  vessel =
-    to_vessel(by_keys_or_pointer(wavy_side(left, -1.0).reversed() + wavy_side(right, 1.0)), [])
+  vessel = by_keys(by_keys_or_pointer(wavy_side(left, -1.0).reversed() + wavy_side(right, 1.0)))
   expect vessel.holds(xy(650, 520)) and geometry.is_untangled(vessel.line)
 }
 
@@ -285,7 +288,7 @@ test "corners along its straight sides change nothing about a pot, however it's 
   seed: Int,
 ) {
   corners = tiered(tiers)
-  expect Pot.drawn(with_more_corners(corners, seed), []).is_same_as(Pot.drawn(corners, []))
+  expect new_pot(with_more_corners(corners, seed), []).is_twin_of(new_pot(corners, []))
 }
 
 test "a pot that was saved with such corners is known, but no pot with a corner moved is" (
@@ -299,14 +302,14 @@ test "a pot that was saved with such corners is known, but no pot with a corner 
     Pot { color: :teal, line: standing(corners[..1] + legs.map(leg => leg.to)) }
   })
 
-  drawn = Pot.drawn(corners, [])
-  expect kinked[0].is_same_as(drawn)
-    and drawn.is_same_as(kinked[0])
-    and kinked[0].is_same_as(kinked[1])
+  drawn = new_pot(corners, [])
+  expect kinked[0].is_twin_of(drawn)
+    and drawn.is_twin_of(kinked[0])
+    and kinked[0].is_twin_of(kinked[1])
   var other = copy corners
   edit corner = other[Int(moved) % corners.size]
   corner.x += 20.0.copysign(corner.x - 640.0)
-  expect not kinked[0].is_same_as(Pot.drawn(other, []))
+  expect not kinked[0].is_twin_of(new_pot(other, []))
 }
 
 test "corners along its straight sides don't change how a line is trimmed, or why it's refused" (
@@ -325,9 +328,9 @@ test "rounding doesn't bring a flat rim up against the mouth" {
 }
 
 test "any scribble is refused, or stands on the free floor" (scribble: List<(u8, u8)>) {
-  neighbor = by_keys(cup(860, 120, 90))
+  neighbor = samples.pinned(cup(860, 120, 90))
   stroke = scribble.map(((x, y)) => xy(F64(x) * 3.0 - 50.0, F64(y) * 3.0 - 50.0))
-  span = to_vessel(by_keys_or_pointer(stroke), [neighbor]).bounds() catch _ { return }
+  span = new_pot(by_keys_or_pointer(stroke), [neighbor]).vessel().bounds() catch _ { return }
   expect span.left >= 320.0 and span.right <= 828.0 and span.top >= 310.0 and span.bottom == 550.0
 }
 

@@ -2,7 +2,9 @@ import random
 import ./body { Dinners }
 import ./geometry { bounds, shifted, xy }
 import ./handling { carry, lumpy_pot, pass, pour_at, settle }
-import ./pieces { Pot }
+import ./moving
+import ./placing { new_pot }
+import ./pots { Pot }
 import ./samples { Sample }
 import ./vessel { Vessel }
 
@@ -114,15 +116,15 @@ test "pots that are flung about never jam the cat, press it into a wall or trap 
   seed = each(0..8)
   var dice = random.new(seed), pots = List<Pot>()
   for line in [lumpy_pot(seed).line, standing(Sample.all[seed]).line, standing(:tube).line] {
-    pots.push(Pot.drawn(shifted(line, F64(dice.below(700) - 350)), pots) catch _ { continue })
+    pots.push(new_pot(shifted(line, F64(dice.below(700) - 350)), pots) catch _ { continue })
   }
 
   dinners = Dinners.of(seed) else panic("that's in range")
   var visit = pour_at(pots.map(pot => pot.vessel()), dinners, 330.0 + dice.float() * 650.0)
   for _ in 0..25 {
     index = dice.below(pots.size)
-    wanted = pieces.room_to_move(pots, index, dice.below(1200) - 600)
-    pieces.move(edit pots, copy pots[index], tow(edit visit, index, wanted))
+    wanted = moving.room_to_move(pots, index, dice.below(1200) - 600)
+    moving.move(edit pots, copy pots[index], tow(edit visit, index, wanted))
     expect visit.vessels == pots.map(pot => pot.vessel())
     expect visit.cat.flesh.body.walls.all(
       wall => visit.cat.outline().all(point => not wall.is_within(point, 5.0))

@@ -3,7 +3,8 @@ import ./dishes { Dish, Place }
 import ./geometry { area, bounds }
 import ./handling { arrive, carry, lumpy_pot, pass, pour, pour_at, settle, vase }
 import ./narration
-import ./sketch
+import ./placing
+import ./pots { Pot }
 
 // Each thing that the page says in the time to come, in order.
 fn told_over(edit visit: Visit, place: Place, seconds: Int) -> List<Text> {
@@ -93,7 +94,7 @@ test "rough handling never jams the cat, changes its area or presses it into a w
 test "the cat is never jammed by pots that come and go while it's carried and fed" {
   set_time_limit(120s)
   seed = each(0..6)
-  var dice = random.new(seed), pots = List<Vessel>()
+  var dice = random.new(seed), pots = List<Pot>()
   var visit = arrive([], 4)
   for _ in 0..30 {
     match dice.below(5) {
@@ -105,8 +106,9 @@ test "the cat is never jammed by pots that come and go while it's carried and fe
       }
       2 => {
         if pots.size == 2 { pots.remove(0) }
-        _ = pots.push(sketch.to_vessel(lumpy_pot(dice.below(18)).line, pots)) catch _ { continue }
-        visit = visit.refurnished(copy pots) else arrive(pots, visit.cat.dinners())
+        _ = pots.push(placing.new_pot(lumpy_pot(dice.below(18)).line, pots)) catch _ { continue }
+        vessels = pots.map(pot => pot.vessel())
+        visit = visit.refurnished(copy vessels) else arrive(vessels, visit.cat.dinners())
       }
       else => carry(edit visit, xy(300.0 + dice.float() * 700.0, dice.float() * 600.0), 0.0)
     }

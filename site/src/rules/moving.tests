@@ -1,84 +1,6 @@
-import ./geometry { xy }
 import ./handling { lumpy_pot }
-import ./samples { Sample, cup, pinned, pot }
-
-test "a pot is the same wherever it stands, whatever its color and whichever end it's drawn from" {
-  sample = each(Sample.all)
-  first = pot(sample, shift: -300)
-  second = pinned(samples.corners(sample).reversed(), shift: each(-300, 0, 101), beside: [first])
-  expect second.color != first.color and second.line != first.line
-  for other in Sample.all { expect second.is_same_as(pot(other)) == (other == sample) }
-}
-
-test "a corner that's pinned along a straight side doesn't make a new pot" {
-  pins = [
-    xy(560, 460), xy(560, 500), xy(560, 540), xy(600, 540), xy(680, 540), xy(720, 540),
-    xy(720, 460),
-  ]
-  expect pinned(pins).is_same_as(pot(:tray))
-
-  // A pot that was saved some time ago can still have such corners.
-  expect Pot { color: :teal, line: pins.map(pin => pin + xy(0, 10)) }.is_same_as(pot(:tray))
-}
-
-test "the least change of shape or size makes a new pot, though its measures are the same" {
-  pins: List<Point> = each(
-    [xy(560, 460), xy(560, 540), xy(721, 540), xy(721, 460)],
-    [xy(560, 461), xy(560, 540), xy(720, 540), xy(720, 460)],
-    [xy(560, 460), xy(561, 500), xy(560, 540), xy(720, 540), xy(720, 460)],
-  )
-  expect not pinned(pins).is_same_as(pot(:tray))
-}
-
-test "a twin doesn't share a pot's first nap" {
-  jar = pot(:jar)
-  var pots: List<Pot> = [jar, pot(:jar, shift: 220, beside: [jar])]
-  note_first_nap(edit pots, jar)
-  expect pots.map(drawn => drawn.has_had_first_nap) == [true, false]
-}
-
-test "a pot comes home as it was, but without its first nap" {
-  seed = each(0..20)
-  held = Pot { color: :gold, line: lumpy_pot(seed).line, has_had_first_nap: true }
-  var pots = List<Pot>()
-  for _ in 0..2 { bring_home(edit pots, held) }
-  expect pots == [Pot { color: :gold, line: held.line }]
-}
-
-test "a pot that comes home lands, or is refused, just as if it were drawn again" (
-  cups: List<(u8, u8)>,
-  sample: Sample,
-) {
-  var pots = List<Pot>()
-  for (across, width) in cups {
-    pots.push(Pot.drawn(cup(F64(across) * 4.0, 64.0 + F64(width / 2), 70), pots) catch _ {
-      continue
-    })
-  }
-
-  stroke = samples.corners(sample)
-  redrawn = Pot.drawn(stroke, pots) catch problem {
-    bring_home(edit pots, pot(sample)) catch refusal {
-      expect refusal == problem
-      return
-    }
-
-    panic("it came home where it couldn't be drawn")
-  }
-
-  expected = pots + [redrawn]
-  bring_home(edit pots, pot(sample))
-  expect pots == expected and redrawn.is_same_as(pot(sample))
-}
-
-test "a pot whose twin is in a full room is already home" {
-  var pots = List<Pot>()
-  for _ in 0..4 { pots.push(pot(:tube, shift: -300, beside: pots)) }
-  full = copy pots
-  bring_home(edit pots, pot(:tube))
-  expect bring_home(edit pots, pot(:jar)) fails Problem.too_many
-  expect pots == full
-}
+import ./placing { bring_home, new_pot }
+import ./samples { Sample, pot }
 
 fn spans(pots: [Pot]) -> List<(F64, F64)> {
   pots.map(drawn => (drawn.vessel().bounds().left, drawn.vessel().bounds().right))
@@ -150,7 +72,7 @@ test "however pots come, go and move, they keep apart, off the rug and as they w
     match chore {
       :draw(sample, at) => {
         stroke = geometry.shifted(samples.corners(sample), 4.0 * F64(at) - 600.0)
-        pots.push(Pot.drawn(stroke, pots) catch _ { continue })
+        pots.push(new_pot(stroke, pots) catch _ { continue })
       }
       :fetch(sample) => bring_home(edit pots, pot(sample)) catch _ { continue }
       :put_away(which) => if pots.size > 1 { _ = pots.remove(Int(which) % pots.size) }
@@ -159,7 +81,7 @@ test "however pots come, go and move, they keep apart, off the rug and as they w
         move(edit pots, before[index], wanted)
         expect spans(pots) == inched(spans(before), index, wanted)
         for i, was in before {
-          expect pots[i].is_same_as(was) and Pot { ..pots[i], line: was.line } == was
+          expect pots[i].is_twin_of(was) and Pot { ..pots[i], line: was.line } == was
         }
       }
     }
