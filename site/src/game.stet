@@ -124,17 +124,18 @@ pub fn bring_home(pot: Pot) -> Bool {
 
 fn refuse(problem: Problem) { toasts.show(problem.advice, kind: :warning, duration: 7s) }
 
+pub fn pot_named(color: Color) -> Pot? { @pots.first_where(pot => pot.color == color) }
+
 pub fn put_away(pot: Pot) {
   @saved_pots.change(it => it.retain(other => not other.is_same_in_room(pot)))
 }
 
 // Moves the pot to the right, or to the left if `distance` is negative, as far as it will go.
-pub fn move_pot(color: Color, distance: Int) {
+pub fn move_pot(pot: Pot, distance: Int) {
   if @place != :home { return }
-  index = @pots.find_where(pot => pot.color == color) else return
+  index = @pots.find_where(other => other.is_same_in_room(pot)) else return
   towed = towing.tow(edit @visit, index, moving.room_to_move(@pots, index, distance))
   if towed == 0 { return }
-  pot = copy @pots[index]
   @saved_pots.change(it => moving.move(edit it, pot, towed))
   refurnish()
 }

@@ -75,7 +75,7 @@ view Pots() {
     // Each color keeps its own place, or a double click would also put away the pot that moved up.
     <div class="pots" tabindex="-1">
       for color in Color.all {
-        if game.pots.first_where(drawn => drawn.color == color) is some(pot) {
+        if game.pot_named(color) is some(pot) {
           size = Measures.of(pot.vessel())
           <div>
             <button
@@ -92,7 +92,7 @@ view Pots() {
                 <button
                   class="small"
                   aria-label="{words}: {color.name} pot"
-                  on.click={game.move_pot(color, distance)}
+                  on.click={game.move_pot(pot, distance)}
                 >
                   {words}
                 </button>

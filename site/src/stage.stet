@@ -72,8 +72,8 @@ fn take_handle(event: PointerEvent) {
 fn drag_handle(event: PointerEvent) {
   if @active_pointer != event.id { return }
   (color, offset) = @tug else return
-  pot = game.pots.first_where(drawn => drawn.color == color) else return
-  game.move_pot(color, (position(event).x - offset - middle(pot)).round().to_int_clamped())
+  pot = game.pot_named(color) else return
+  game.move_pot(pot, (position(event).x - offset - middle(pot)).round().to_int_clamped())
 }
 
 fn release(event: PointerEvent) {
