@@ -15,7 +15,8 @@ import ./rules/orders { Fitting, Order }
 import ./rules/pieces { Piece }
 import ./rules/placing
 import ./rules/pots { Color, Pot, note_first_nap }
-import ./rules/sketch { Problem }
+import ./rules/problem { Problem }
+import ./rules/sketch { Drawing }
 import ./rules/towing
 import ./rules/vessel { Vessel }
 import ./rules/visit { Visit }
@@ -107,8 +108,8 @@ fn judge(nap: Nap) {
   }
 }
 
-pub fn add_pot(corners: [Point]) {
-  @saved_pots.change(it => it.push(placing.new_pot(corners, it))) catch problem { refuse(problem) }
+pub fn add_pot(drawing: Drawing) {
+  @saved_pots.change(it => it.push(placing.new_pot(drawing, it))) catch problem { refuse(problem) }
 }
 
 // Returns false if the pot is refused.

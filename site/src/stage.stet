@@ -12,7 +12,6 @@ import ./paint/x_ray
 import ./rules/geometry { Point, distance, xy }
 import ./rules/pots { Color, Pot }
 import ./rules/room
-import ./rules/sketch
 import ./settings
 
 // A press that's within this many screen pixels of the cat picks her up.
@@ -81,7 +80,7 @@ fn release(event: PointerEvent) {
 
   // A mere click isn't an attempt at a pot.
   if @stroke.any(point => distance(point, @stroke[0]) > 12.0) {
-    game.add_pot(sketch.steadied(@stroke + [position(event)]))
+    game.add_pot(:swept(@stroke + [position(event)]))
   }
 
   end_gesture()
@@ -131,7 +130,7 @@ fn draw_by_key(event: KeyEvent, take nib: Point) {
   match event.key {
     " " => @stroke.push(nib)
     "Enter" => {
-      game.add_pot(@stroke + [nib])
+      game.add_pot(:pinned(@stroke + [nib]))
       end_gesture()
     }
     "Escape" => end_gesture()

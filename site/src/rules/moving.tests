@@ -71,8 +71,8 @@ test "however pots come, go and move, they keep apart, off the rug and as they w
   for chore in chores {
     match chore {
       :draw(sample, at) => {
-        stroke = geometry.shifted(samples.corners(sample), 4.0 * F64(at) - 600.0)
-        pots.push(new_pot(stroke, pots) catch _ { continue })
+        corners = geometry.shifted(samples.corners(sample), 4.0 * F64(at) - 600.0)
+        pots.push(new_pot(:pinned(corners), pots) catch _ { continue })
       }
       :fetch(sample) => bring_home(edit pots, pot(sample)) catch _ { continue }
       :put_away(which) => if pots.size > 1 { _ = pots.remove(Int(which) % pots.size) }

@@ -1,16 +1,17 @@
 // Finds a color and a place on the floor for a pot that's new, or is brought home.
-import ./geometry { Point }
 import ./pots { Color, Pot, leftmost, rightmost }
-import ./sketch { Problem }
+import ./problem { Problem }
+import ./sketch { Drawing }
 import ./vessel { Vessel }
 
 // This is the usual gap between two pots.
 pub const elbow_room = 32.0
 
-// Fails with a Problem if the line can't be one more pot beside these.
-pub fn new_pot(line: [Point], others: [Pot]) -> Pot {
+// Fails with a Problem if the drawing can't be one more pot beside these. A full room comes first,
+// since no better drawing would help.
+pub fn new_pot(drawing: Drawing, others: [Pot]) -> Pot {
   color = free_color(others)
-  Pot { color, line: placed(sketch.to_vessel(line), others).line }
+  Pot { color, line: placed(sketch.to_vessel(drawing), others).line }
 }
 
 fn free_color(others: [Pot]) -> Color {

@@ -2,7 +2,6 @@
 import ./geometry { Point, segments, shifted, xy }
 import ./placing { new_pot }
 import ./pots { Pot }
-import ./sketch
 import ./vessel { Vessel }
 
 // The orders are tried with these.
@@ -25,11 +24,11 @@ pub fn cup(left: F64, width: F64, depth: F64) -> List<Point> {
 }
 
 // What a line lands as in an empty room. These two fail with a Problem if it's refused.
-pub fn by_keys(corners: [Point]) -> Vessel { new_pot(corners, []).vessel() }
-pub fn by_pointer(stroke: [Point]) -> Vessel { new_pot(sketch.steadied(stroke), []).vessel() }
+pub fn by_keys(corners: [Point]) -> Vessel { new_pot(:pinned(corners), []).vessel() }
+pub fn by_pointer(stroke: [Point]) -> Vessel { new_pot(:swept(stroke), []).vessel() }
 
 pub fn pinned(pins: [Point], shift: Int = 0, beside: List<Pot> = []) -> Pot {
-  new_pot(shifted(pins, F64(shift)), beside) catch problem { panic("{problem.advice}") }
+  new_pot(:pinned(shifted(pins, F64(shift))), beside) catch problem { panic("{problem.advice}") }
 }
 
 pub fn pot(sample: Sample, shift: Int = 0, beside: List<Pot> = []) -> Pot {

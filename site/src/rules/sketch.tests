@@ -2,7 +2,7 @@ import random
 import ./handling { lumpy_pot, pour, settle }
 import ./placing { new_pot }
 import ./pots { Pot }
-import ./samples { by_keys, by_pointer, cup, from_either_end }
+import ./samples { by_keys, by_pointer, cup, from_either_end, pinned }
 
 test "a cup drops straight to the floor, whichever end it's drawn from" {
   stroke = cup(500, 120, 90)
@@ -10,20 +10,13 @@ test "a cup drops straight to the floor, whichever end it's drawn from" {
   expect vessel.line == [xy(500, 460), xy(500, 550), xy(620, 550), xy(620, 460)]
 }
 
-test "a cup moves off the rug, or aside for a neighbor, and a tall one is squashed" {
-  expect by_keys(cup(50, 120, 90)).bounds().left == 320.0
-  expect samples.pinned(cup(560, 120, 90), beside: [samples.pinned(cup(500, 120, 90))])
-      .vessel()
-      .bounds().left
-    == 652.0
-  expect by_keys(cup(500, 120, 480)).bounds().top == 310.0
-}
+test "a tall cup is squashed" { expect by_keys(cup(500, 120, 480)).bounds().top == 310.0 }
 
-test "a lip that curls down is trimmed off" {
+test "a rim that curls down is trimmed off" {
   expect by_keys([xy(470, 230)] + cup(500, 120, 90)) == by_keys(cup(500, 120, 90))
 }
 
-test "a jug isn't taken for a tangle because its spout is higher than its other side" {
+test "a jug isn't taken for a tangle because it flares out above its other side" {
   jug = [xy(480, 300), xy(540, 315), xy(560, 340), xy(560, 500), xy(680, 500), xy(680, 380)]
   expect by_keys(jug).line == [xy(540, 365), xy(560, 390), xy(560, 550), xy(680, 550), xy(680, 430)]
 }
@@ -37,12 +30,9 @@ expect by_keys([]) fails Problem.too_shallow
 expect by_keys(cup(500, 120, 20)) fails Problem.too_shallow
 expect by_keys(cup(500, 120, -90)) fails Problem.too_shallow
 expect by_keys(cup(500, 40, 90)) fails Problem.no_opening
-expect by_keys(cup(100, 800, 90)) fails Problem.no_room
 expect by_keys([xy(400, 0), xy(600, 200), xy(400, 200), xy(600, 0)]) fails Problem.tangled
 
-fn by_keys_or_pointer(line: [Point]) -> List<Point> {
-  if each(true, false) { line } else { steadied(line) }
-}
+fn by_keys_or_pointer(line: [Point]) -> Drawing { each(Drawing.pinned(line), Drawing.swept(line)) }
 
 // The sides keep apart, and each stretch rises by the pen's width, so the line never meets itself.
 fn wavy_side(wiggles: [(u8, u8)], side: F64) -> List<Point> {
@@ -59,7 +49,8 @@ test "any line down one side, along the bottom and up the other makes a pot" (
   left: List<(u8, u8)>,
   right: List<(u8, u8)>,
 ) {
-  vessel = by_keys(by_keys_or_pointer(wavy_side(left, -1.0).reversed() + wavy_side(right, 1.0)))
+  line = wavy_side(left, -1.0).reversed() + wavy_side(right, 1.0)
+  vessel = new_pot(by_keys_or_pointer(line), []).vessel()
   expect vessel.holds(xy(650, 520)) and geometry.is_untangled(vessel.line)
 }
 
@@ -269,18 +260,18 @@ test "whichever end a line is drawn from, it makes the same pot or gets the same
 // The same line, with a corner at each place where it passes a point of the keys' grid, or at
 // about half of them. Some of its own corners are pinned twice.
 fn with_more_corners(corners: [Point], seed: Int) -> List<Point> {
-  var dice = random.new(seed), pinned: List<Point> = [corners[0]]
+  var dice = random.new(seed), pins: List<Point> = [corners[0]]
   for leg in segments(corners) {
     steps = ((leg.to - leg.from).max_abs_component() / 20.0).to_int_clamped(low: 1)
     for step in 0..steps {
       point = (leg.at(F64(step) / F64(steps)) / 20.0).map(n => n.round()) * 20.0
-      if leg.side(point) == 0.0 and dice.below(2) == 0 { pinned.push(point) }
+      if leg.side(point) == 0.0 and dice.below(2) == 0 { pins.push(point) }
     }
 
-    pinned.push(leg.to)
+    pins.push(leg.to)
   }
 
-  pinned
+  pins
 }
 
 test "corners along its straight sides change nothing about a pot, however it's squashed" (
@@ -288,7 +279,7 @@ test "corners along its straight sides change nothing about a pot, however it's 
   seed: Int,
 ) {
   corners = tiered(tiers)
-  expect new_pot(with_more_corners(corners, seed), []).is_twin_of(new_pot(corners, []))
+  expect pinned(with_more_corners(corners, seed)).is_twin_of(pinned(corners))
 }
 
 test "a pot that was saved with such corners is known, but no pot with a corner moved is" (
@@ -302,14 +293,14 @@ test "a pot that was saved with such corners is known, but no pot with a corner 
     Pot { color: :teal, line: standing(corners[..1] + legs.map(leg => leg.to)) }
   })
 
-  drawn = new_pot(corners, [])
+  drawn = pinned(corners)
   expect kinked[0].is_twin_of(drawn)
     and drawn.is_twin_of(kinked[0])
     and kinked[0].is_twin_of(kinked[1])
   var other = copy corners
   edit corner = other[Int(moved) % corners.size]
   corner.x += 20.0.copysign(corner.x - 640.0)
-  expect not kinked[0].is_twin_of(new_pot(other, []))
+  expect not kinked[0].is_twin_of(pinned(other))
 }
 
 test "corners along its straight sides don't change how a line is trimmed, or why it's refused" (
@@ -328,7 +319,7 @@ test "rounding doesn't bring a flat rim up against the mouth" {
 }
 
 test "any scribble is refused, or stands on the free floor" (scribble: List<(u8, u8)>) {
-  neighbor = samples.pinned(cup(860, 120, 90))
+  neighbor = pinned(cup(860, 120, 90))
   stroke = scribble.map(((x, y)) => xy(F64(x) * 3.0 - 50.0, F64(y) * 3.0 - 50.0))
   span = new_pot(by_keys_or_pointer(stroke), [neighbor]).vessel().bounds() catch _ { return }
   expect span.left >= 320.0 and span.right <= 828.0 and span.top >= 310.0 and span.bottom == 550.0

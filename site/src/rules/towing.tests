@@ -116,7 +116,8 @@ test "pots that are flung about never jam the cat, press it into a wall or trap 
   seed = each(0..8)
   var dice = random.new(seed), pots = List<Pot>()
   for line in [lumpy_pot(seed).line, standing(Sample.all[seed]).line, standing(:tube).line] {
-    pots.push(new_pot(shifted(line, F64(dice.below(700) - 350)), pots) catch _ { continue })
+    corners = shifted(line, F64(dice.below(700) - 350))
+    pots.push(new_pot(:pinned(corners), pots) catch _ { continue })
   }
 
   dinners = Dinners.of(seed) else panic("that's in range")

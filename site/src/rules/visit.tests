@@ -106,7 +106,10 @@ test "the cat is never jammed by pots that come and go while it's carried and fe
       }
       2 => {
         if pots.size == 2 { pots.remove(0) }
-        _ = pots.push(placing.new_pot(lumpy_pot(dice.below(18)).line, pots)) catch _ { continue }
+        _ = pots.push(placing.new_pot(:pinned(lumpy_pot(dice.below(18)).line), pots)) catch _ {
+          continue
+        }
+
         vessels = pots.map(pot => pot.vessel())
         visit = visit.refurnished(copy vessels) else arrive(vessels, visit.cat.dinners())
       }
