@@ -29,6 +29,8 @@ fn is_on_free_floor(point: Point) -> Bool {
 
 pub fn Pot.vessel(self) -> Vessel { Vessel { line: @line } }
 
+pub fn Pot.middle(self) -> F64 { @vessel().bounds().center().x }
+
 // Use this to find a pot among those at home. It's true of one pot, before or after a first nap,
 // and not of its twin, or of another that has been drawn since in its color.
 pub fn Pot.is_same_in_room(self, other: Pot) -> Bool {
