@@ -1,6 +1,7 @@
 // The card that goes with the room, and says how the chosen order's conditions stand.
 import icons { Icon }
 import ./game
+import ./rules/album { beats }
 import ./rules/orders { Condition, Order }
 
 pub view Docket(order: Order) {
@@ -48,7 +49,7 @@ fn nap_advice(order: Order, name: Str) -> Text {
     return "This nap in the {name} falls short of the conditions."
   }
 
-  if game.ledger.score(order) is some(best) and best >= game.fitting.support {
+  if game.ledger.score(order) is some(best) and not beats(game.fitting.support, best) {
     return "This nap in the {name} doesn't beat the score of {best}%."
   }
 

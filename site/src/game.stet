@@ -86,7 +86,7 @@ fn refurnish() {
 
 fn photograph(dish: Dish) {
   // This is called for every frame of a nap, so it only saves one that's an improvement.
-  if @album.record(dish) is some(best) and best >= @visit.support { return }
+  if not @album.wants(dish, @visit.support) { return }
   photo = Photo { support: @visit.support, figure: @figure }
   is_first = @album.record(dish) is none
   @saved_album.change(it => it.offer(dish, photo))

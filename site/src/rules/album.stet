@@ -8,6 +8,12 @@ import ./support { Percent }
 pub data Photo { support: Percent, figure: Figure } where figure.outline.size == outline_size
 pub Photo is Json
 
+// Whether a nap beats a score, in the album or in an order. A tie doesn't, and any nap beats none.
+pub fn beats(support: Percent, score: Percent?) -> Bool {
+  best = score else return true
+  support > best
+}
+
 pub type Album { pub readonly photos: Map<Dish, Photo> = Map() }
   // Nothing ever takes a photo out of the album, or swaps it for one that isn't snugger.
   claim every method {
@@ -19,6 +25,8 @@ pub type Album { pub readonly photos: Map<Dish, Photo> = Map() }
 pub Album is Json
 
 pub fn Album.new() -> Album { Album {} }
+
+pub fn Album.wants(self, dish: Dish, support: Percent) -> Bool { beats(support, @record(dish)) }
 
 pub fn Album.offer(edit self, dish: Dish, photo: Photo) {
   // The dish's record is the better of this nap and its old one.
@@ -37,8 +45,7 @@ pub fn Album.offer(edit self, dish: Dish, photo: Photo) {
     other == dish or identical(@photos.get(other), (old @photos).get(other))
   }
 
-  if @record(dish) is some(best) and best >= photo.support { return }
-  @photos[dish] = photo
+  if @wants(dish, photo.support) { @photos[dish] = photo }
 }
 
 pub fn Album.record(self, dish: Dish) -> Percent? { @photos.get(dish)?.support }

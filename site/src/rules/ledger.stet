@@ -1,6 +1,6 @@
 // Which order is chosen, and the pot and the photo that each filled one holds.
 import json { Json }
-import ./album { Photo }
+import ./album { Photo, beats }
 import ./dishes { Place }
 import ./nap { Nap }
 import ./orders { Order, is_as_ordered }
@@ -84,8 +84,9 @@ pub fn Ledger.wants(self, nap: Nap) -> Bool {
   claim result == (@chosen is some(order) and earns(self, order, nap))
 
   order = @chosen else return false
-  if @score(order) is some(best) and best >= nap.photo.support { return false }
-  nap.fitting().suits(order) and (@holder(nap.pot) else order) == order
+  beats(nap.photo.support, @score(order))
+    and nap.fitting().suits(order)
+    and (@holder(nap.pot) else order) == order
 }
 
 // The nap meets all of the order's conditions, beats its score, and isn't in another order's pot.
