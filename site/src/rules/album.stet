@@ -29,13 +29,7 @@ pub fn Album.new() -> Album { Album {} }
 pub fn Album.wants(self, dish: Dish, support: Percent) -> Bool { beats(support, @record(dish)) }
 
 pub fn Album.offer(edit self, dish: Dish, photo: Photo) {
-  // The dish's record is the better of this nap and its old one.
-  claim @record(dish) == max(photo.support, old @record(dish) else 0)
-
-  // No other dish's record is made, lost or changed.
-  claim every other: Dish { other == dish or @record(other) == (old self).record(other) }
-
-  // A picture stays with its score. The old one wins a tie, and the other dishes keep theirs.
+  // The dish keeps the snugger photo, and the old one wins a tie. The other dishes keep theirs.
   spec earlier = (old @photos).get(dish)
   claim identical(
     @photos.get(dish),
@@ -48,4 +42,8 @@ pub fn Album.offer(edit self, dish: Dish, photo: Photo) {
   if @wants(dish, photo.support) { @photos[dish] = photo }
 }
 
-pub fn Album.record(self, dish: Dish) -> Percent? { @photos.get(dish)?.support }
+pub fn Album.record(self, dish: Dish) -> Percent? {
+  claim if @photos.get(dish) is some(photo) { result == photo.support } else { result is none }
+
+  @photos.get(dish)?.support
+}
