@@ -1,5 +1,6 @@
 // The album below the room, which has a frame for each dish.
 import browser
+import ./frame { Frame }
 import ./game
 import ./paint/scene
 import ./rules/dishes { Dish }
@@ -19,30 +20,20 @@ pub view Gallery() {
       </p>
     </header>
     <ul>
-      for dish in Dish.all { <Frame dish={dish}/> }
+      for dish in Dish.all { <DishFrame dish={dish}/> }
     </ul>
   </section>
 }
 
-view Frame(dish: Dish) {
-  live record = game.album.record(dish)
-
-  <li class.is-filled={@record is not none}>
-    <button class="plain" on.click={call_on(dish)}>
-      <canvas
-        id="photo-{dish.name}"
-        key={@record}
-        width="320"
-        height="320"
-        aria-hidden="true"
-        on.mount={develop(element, dish)}
-      ></canvas>
-      <strong>{dish.label}</strong>
-      <small>
-        if @record is some(support) { "{support}% snug" } else { {dish.place.label} }
-      </small>
-    </button>
-  </li>
+view DishFrame(dish: Dish) {
+  <Frame
+    id="photo-{dish.name}"
+    label={dish.label}
+    place={dish.place}
+    score={game.album.record(dish)}
+    on.choose={call_on(dish)}
+    on.develop={develop(value, dish)}
+  />
 }
 
 fn call_on(dish: Dish) {

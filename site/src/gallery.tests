@@ -11,7 +11,9 @@ import ./rules/support
 with test_tabs
 
 // An empty jar is clear in the middle.
-fn has_cat_in_jar_photo(tab: BrowserTab) -> Bool { has_cat_in(tab, css("#photo-jam_jar"), 0.65) }
+fn has_cat_in_jar_photo(tab: BrowserTab) -> Bool {
+  has_cat_in(tab, css("#photo-jam_jar canvas"), 0.65)
+}
 
 test "a nap earns a lasting photo, but a dish that she walks out of doesn't" {
   set_time_limit(120s)
@@ -35,7 +37,7 @@ fn saved_photo(tab: BrowserTab, dish: Dish) -> Photo {
 
 // The colors down the middle of the jam jar's frame, which is enough to tell two naps apart.
 fn strip_of_jar_photo(tab: BrowserTab) -> List<Text> {
-  photo = css("#photo-jam_jar")
+  photo = css("#photo-jam_jar canvas")
   side = tab.bounding_box(photo).width
   List.filled_by(10, i => {
     color = tab.color_at(photo, side * 0.5, side * F64(i + 1) / 12.0)

@@ -1,5 +1,6 @@
 // The frames beside the album, one for each of the neighbors' orders.
 import browser
+import ./frame { Frame }
 import ./game
 import ./paint/easel
 import ./paint/scene
@@ -20,29 +21,21 @@ pub view OrderFrames() {
       </p>
     </header>
     <ul>
-      for order in Order.all { <Frame order={order}/> }
+      for order in Order.all { <OrderFrame order={order}/> }
     </ul>
   </section>
 }
 
-view Frame(order: Order) {
-  live is_chosen = game.ledger.chosen == order
-  live score = game.ledger.score(order)
-
-  <li id="order-{order.name}" class.is-filled={@score is not none} class.is-chosen={@is_chosen}>
-    <button class="plain" aria-current={@is_chosen} on.click={take_on(order)}>
-      <canvas
-        key={@score}
-        width="320"
-        height="320"
-        aria-hidden="true"
-        on.mount={develop(element, order)}
-      ></canvas>
-      <strong>{order.label}</strong>
-      <small>
-        if @score is some(support) { "{support}% snug" } else { {order.place.label} }
-      </small>
-    </button>
+view OrderFrame(order: Order) {
+  <Frame
+    id="order-{order.name}"
+    label={order.label}
+    place={order.place}
+    score={game.ledger.score(order)}
+    is_chosen={game.ledger.chosen == order}
+    on.choose={take_on(order)}
+    on.develop={develop(value, order)}
+  >
     if game.ledger.filled.get(order) is some(held) {
       <button
         class="link"
@@ -52,7 +45,7 @@ view Frame(order: Order) {
         "Bring it home"
       </button>
     }
-  </li>
+  </Frame>
 }
 
 fn take_on(order: Order) {
