@@ -92,7 +92,6 @@ main:has(.docket) { --spare-height: 16rem }
 .moves { display: grid; grid-template-columns: 1fr 1fr; gap: 0.25rem }
 .moves button { height: auto; padding: 0.2rem 0.4rem; font-size: 0.75rem; line-height: 1.1; white-space: normal }
 .settings { display: flex; gap: 1.5rem; margin-top: auto }
-.problem { color: var(--primary-text); font-weight: 600 }
 
 .frames { display: grid; gap: 1.25rem 2.5rem; margin-top: 1.25rem }
 .gallery header { display: flex; flex-wrap: wrap; align-items: baseline; gap: 0 1rem }

@@ -5,7 +5,7 @@ import ../rules/room
 import ./shapes { Pen, box, disc, fill, isolated, line, oval, polygon, stroke, trace_curve }
 
 // The back wall meets the floor a little above the line that things stand on.
-pub const skirting: F64 = room.floor - 48.0
+const skirting: F64 = room.floor - 48.0
 
 pub fn wall(pen: Pen, color: Str) { box(pen, 0, 0, room.width, room.height, color) }
 

@@ -42,7 +42,7 @@ fn push_vertebra(edit forces: List<Point>, number: Int, force: Point) {
 }
 
 // How long the cat is when it's awake, and nothing pulls on it.
-pub fn natural_length(size: F64) -> F64 { 110.0 + size.sqrt() * 0.55 }
+fn natural_length(size: F64) -> F64 { 110.0 + size.sqrt() * 0.55 }
 
 // Muscles draw the cat into a long, pear-shaped sausage. With no tone, it's just a liquid.
 pub fn add_muscles(edit forces: List<Point>, outline: [Point], tone: F64) {
