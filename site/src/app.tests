@@ -9,6 +9,7 @@ with test_tabs
 const lounging = "Custard lies wherever she lands. Drag her into something."
 const dangling = "That's all of her. Lower her into something, and let go."
 
+// This is README.md's first nap.
 test "the cat is carried from the floor to the bowl, and falls asleep in it" {
   set_time_limit(120s)
   tab = open()
@@ -108,6 +109,7 @@ test "a drag that misses the cat does nothing" {
   expect story(tab) == lounging
 }
 
+// README.md gives these keys too.
 test "the cat can be poured with the keyboard alone" {
   set_time_limit(120s)
   tab = open()
